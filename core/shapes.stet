@@ -1,0 +1,64 @@
+// Normalises a window for level and scale, and compares two windows directly.
+//
+// The comments here and in ./band bound rounding errors in terms of u, which is 2^-53, the largest
+// relative error of one operation. m is the number of readings in a window.
+
+import math
+
+// Scaling by 2^1000 at most keeps the factor itself an ordinary float, and is enough to bring the
+// square of any difference between readings into range.
+const max_shift = 1000
+
+// How to normalise one window, so that its readings have a mean of 0 and a sum of squares of 1.
+pub type Shape {
+  // The readings are multiplied by `scale`, which is 2^shift. That brings the largest near 1, where
+  // squares neither overflow nor vanish.
+  shift: Int,
+  scale: F64,
+  // The first scaled reading, and the mean's distance from it. Their sum would round away a small
+  // wiggle on a high level, so they're subtracted one at a time.
+  anchor: F64,
+  mean: F64,
+  // One over the root of the sum of squared deviations, or 0 for a flat window.
+  gain: F64,
+}
+
+// The readings must be finite.
+pub simd fn Shape.of(window: [F64]) -> Shape {
+  require window.size > 0
+
+  var peak = 0.0
+  for reading in window { peak = peak.max_ignoring_nan(reading.abs()) }
+  shift = (-peak.frexp().1).clamp(-max_shift, max_shift)
+  scale = 1.0.ldexp(shift)
+  anchor = window[0] * scale
+
+  // An ordinary sum's error would grow with the window, and ./band counts on one that doesn't.
+  mean = math.exact_sum(window.map(reading => reading * scale - anchor)) / F64(window.size)
+  centred = Shape { shift, scale, anchor, mean, gain: 1.0 }
+  squares = math.sum_of(window, reading => centred.normalise(reading).powi(2))
+  Shape { ..centred, gain: if squares == 0.0 { 0.0 } else { 1.0 / squares.sqrt() } }
+}
+
+// Whether all of the window's readings are equal.
+pub fn Shape.is_flat(self) -> Bool { @gain == 0.0 }
+
+// Normalises one of the window's readings. Taking `gain` as exact, the error is under 7u.
+pub inline fn Shape.normalise(self, reading: F64) -> F64 {
+  (reading * @scale - @anchor - @mean) * @gain
+}
+
+// How many times more normalising magnifies `next` than this window, or 0 if either is flat. It can
+// overflow to infinity.
+pub fn Shape.magnification_of(self, next: Shape) -> F64 {
+  if @is_flat() { 0.0 } else { (next.gain / @gain).ldexp(next.shift - @shift) }
+}
+
+// The covariance of two normalised windows, which is their correlation. It depends only on their
+// readings, and not on where they are or on which comes first. Taking the gains as exact, the error
+// is under (2m + 8)u.
+pub simd fn correlation(a: [F64], a_shape: Shape, b: [F64], b_shape: Shape) -> F64 {
+  require a.size == b.size
+
+  math.sum_of_pairs(a, b, (x, y) => a_shape.normalise(x) * b_shape.normalise(y))
+}
