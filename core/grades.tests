@@ -1,0 +1,14 @@
+expect of(1.0) == 0 and of(0.0) == 1 << 32 and of(-1.0) == worst
+
+test "rounding noise doesn't change a grade" {
+  expect of(each(1.0 - 1e-12, 1.0 + 1e-12)) == 0
+  expect of(1.0 - 2e-10) == 1
+  expect of(-1.0 - 1e-9) == worst
+}
+
+expect distance(0, 8) == 0.0 and distance(1 << 32, 8) == 4.0 and distance(worst, 9) == 6.0
+
+test "different grades have different distances" (grade: Grade, window: u32) {
+  if grade == 0 or window == 0 { return }
+  expect distance(grade - 1, window) < distance(grade, window)
+}
