@@ -1,0 +1,83 @@
+import motifs { Match }
+import ./model { Model }
+import ./samples { Kind, Sample }
+
+fn expect_agreement(series: [F64], window: Size) {
+  profile = motifs.profile(series, window)
+  model = Model.new(series, window)
+  allowed = motifs.tolerance(window).powi(2)
+  expect profile.size() == series.size - window + 1
+  for at in 0..profile.size() {
+    least = model.least_squared_distance(at)
+    expect (profile.nearest(at) is none) == (least is none)
+    if profile.nearest(at) is some(found) and least is some(best) {
+      direct = model.squared_distance(at, found.neighbour) else panic("a forbidden match")
+      expect (found.distance.powi(2) - direct).abs() <= allowed
+      expect (found.distance.powi(2) - best).abs() <= allowed
+
+      // No earlier window is just as close.
+      for earlier in 0..found.neighbour { expect model.squared_distance(at, earlier) != direct }
+    }
+  }
+}
+
+test "generated series agree with direct comparison" (sample: Sample) {
+  expect_agreement(sample.series(), sample.window)
+}
+
+test "each kind of series agrees with direct comparison" {
+  expect_agreement(samples.stretch(each(Kind.all), 120, 1), each(2, 3, 35))
+}
+
+test "a shape is found again at another level and scale" {
+  profile = motifs.profile([0.0, 1.0, 3.0, 2.0, -9.0, 100.0, 110.0, 130.0, 120.0], 4)
+  expect profile.nearest(0) == Match { position: 0, neighbour: 5, distance: 0.0 }
+  expect profile.nearest(5) == Match { position: 5, neighbour: 0, distance: 0.0 }
+  expect profile.nearest(each(-1, 6)) is none
+}
+
+test "windows may touch but not overlap" {
+  profile = motifs.profile([1.0, 2.0, 3.0, 3.0, 2.0, 1.0], 3)
+  expect profile.nearest(0) == Match { position: 0, neighbour: 3, distance: 12.0.sqrt() }
+  expect profile.nearest(1) is none and profile.nearest(2) is none
+}
+
+test "on a ramp, each window gets the earliest that it doesn't overlap" {
+  profile = motifs.profile(samples.stretch(:ramp, 300, 0), 10)
+  for position in 0..profile.size() {
+    neighbour = if position < 10 { position + 10 } else { 0 }
+    expect profile.nearest(position) == Match { position, neighbour, distance: 0.0 }
+  }
+}
+
+test "of two copies that are equally far from a window, the earlier wins" (seed: u8) {
+  swell = samples.stretch(:walk, 16, seed)
+  noise = samples.stretch(:noise, 60, Int(seed) + 1)
+  var lookalike = copy swell
+  lookalike[5] += 0.125
+  series = noise[..9] + swell + noise[9..] + lookalike + noise[..20] + swell.map(x => 3.0 * x + 7.0)
+  expect motifs.profile(series, 16).nearest(76)?.neighbour == 9
+}
+
+test "a flat window has no match, and is nobody's match" {
+  profile = motifs.profile([4.0, 4.0, 4.0, 4.0, 4.0, 5.0, 4.0, 3.0], 2)
+  expect profile.nearest(each(0..4)) is none
+  expect profile.nearest(4)?.neighbour == 6
+  expect profile.nearest(5) is none
+}
+
+test "input that has no profile is refused" {
+  series = [1.0, 2.0, 4.0, 3.0, 5.0]
+  expect motifs.profile(series, each(Int.min_value(), 0, 1)) fails :window_too_small
+  expect motifs.profile(series, each(3, Int.max_value())) fails :series_too_short
+  expect motifs.profile([], 2) fails :series_too_short
+}
+
+test "a reading that isn't a number is refused, with its position" {
+  bad = each(F64.nan(), F64.infinity(), -F64.infinity())
+  expect motifs.profile([1.0, 2.0, bad, 3.0, bad], 2) fails :not_finite(2)
+}
+
+test "the tolerance is what README.md says" {
+  expect motifs.tolerance(168).is_near(0.000198, 0.000001)
+}

@@ -1,0 +1,56 @@
+// Series for tests, pieced together from stretches that are hard on the arithmetic.
+
+import random
+
+pub type Kind =
+  | noise
+  | walk
+  | coin_flips  // Many windows tie.
+  | ramp        // All windows tie.
+  | cycle
+  | flat
+  | high_level
+  | glitches
+  | decay
+  | huge
+  | tiny
+  | any_magnitude
+  | last_bit  // The readings are neighbouring floats.
+
+pub fn stretch(kind: Kind, size: Size, seed: Int) -> List<F64> {
+  var rng = random.new(seed), walked = 0.0, readings = List<F64>()
+  for at in 0..size {
+    noise = rng.normal()
+    walked += noise
+    readings.push(match kind {
+      :noise => noise
+      :walk => walked
+      :coin_flips => F64(rng.below(2))
+      :ramp => 0.1 * F64(at)
+      :cycle => (F64(at % 7) + 0.3).sin()
+      :flat => 0.1
+      :high_level => 1e13 + walked
+      :glitches => if rng.chance(0.05) { 10.0.powi(rng.below(16)) } else { noise }
+      :decay => (2.0 + noise.abs()) * 0.5.powi(at)
+      :huge => (2.0 * rng.float() - 1.0) * F64.max_value()
+      :tiny => noise * 1e-320
+      :any_magnitude => noise.ldexp(rng.below(2080) - 1070)
+      :last_bit => 1.0 + F64(rng.below(2)) * F64.epsilon()
+    })
+  }
+
+  readings
+}
+
+type Window = Int where 2 <= it <= 12
+type Length = Int where 1 <= it <= 30
+type Stretches = List<(Kind, Length)> where it.size <= 4
+
+pub data Sample { window: Window, start: Kind, rest: Stretches, seed: u8 }
+
+// It always has room for two windows.
+pub fn Sample.series(self) -> List<F64> {
+  var readings = stretch(@start, 2 * @window, @seed)
+  for i, (kind, size) in @rest { readings.append(stretch(kind, size, Int(@seed) + i + 1)) }
+  readings
+}
