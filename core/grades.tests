@@ -12,3 +12,14 @@ test "different grades have different distances" (grade: Grade, window: u32) {
   if grade == 0 or window == 0 { return }
   expect distance(grade - 1, window) < distance(grade, window)
 }
+
+test "a grade is only given if there's no doubt about it" {
+  expect of_all_near(1.0, 1e-10) == 0
+  expect of_all_near(1.0 - 1e-10, 2e-11) is none
+  expect of_all_near(1.0, each(2e-10, F64.infinity(), F64.nan())) is none
+  expect of_all_near(each(F64.infinity(), -F64.infinity(), F64.nan()), 0.0) is none
+}
+
+test "a correlation at a grade's floor has a worse grade" (grade: Grade) {
+  expect if grade == worst { floor(grade) < -2.0 } else { of(floor(grade)) == grade + 1 }
+}

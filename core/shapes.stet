@@ -55,10 +55,15 @@ pub fn Shape.magnification_of(self, next: Shape) -> F64 {
 }
 
 // The covariance of two normalised windows, which is their correlation. It depends only on their
-// readings, and not on where they are or on which comes first. Taking the gains as exact, the error
-// is under (2m + 8)u.
+// readings, and not on where they are or on which comes first.
 pub simd fn correlation(a: [F64], a_shape: Shape, b: [F64], b_shape: Shape) -> F64 {
   require a.size == b.size
 
   math.sum_of_pairs(a, b, (x, y) => a_shape.normalise(x) * b_shape.normalise(y))
+}
+
+// A bound on the error of `correlation`, taking the gains as exact. Subtracting the anchors costs
+// under 3u * sqrt(m), the sum about mu / 32, and the rest under 20u. This is twice their total.
+pub fn correlation_error(window: Size) -> F64 {
+  (3.0 * F64(window).sqrt() + F64(window) / 32.0 + 20.0) * F64.epsilon()
 }
