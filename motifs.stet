@@ -8,6 +8,7 @@ import ./core/minima { Minima }
 import ./core/sweep
 
 pub type Problem =
+  | no_threads
   | window_too_small  // It takes two readings to make a shape.
   | series_too_short  // It doesn't hold two windows side by side.
   | not_finite(Int)   // The reading at this position is a NaN or an infinity.
@@ -15,6 +16,7 @@ pub type Problem =
 Problem is Shown {
   fn text(self) -> Text {
     match self {
+      :no_threads => "the work needs at least 1 thread"
       :window_too_small => "a window needs at least 2 readings"
       :series_too_short => "the series needs to be at least twice as long as the window"
       :not_finite(at) => "reading {at} isn't a finite number"
@@ -29,13 +31,17 @@ pub data Match { position: Size, neighbour: Size, distance: F64 }
 
 pub type Profile { minima: Minima }
 
-// Compares every run of `window` readings with every other that it doesn't overlap.
-pub fn profile(series: [F64], window: Int) -> Profile fails Problem {
+Profile is Equal
+
+// Compares every run of `window` readings with every other that it doesn't overlap. The work is
+// divided among up to `threads` threads, and the result is the same to the last bit for any number.
+pub fn profile(series: [F64], window: Int, threads: Int) -> Profile fails Problem {
+  if threads < 1 { fail :no_threads }
   if window < 2 { fail :window_too_small }
   if window > series.size / 2 { fail :series_too_short }
   if series.find_where(reading => not reading.is_finite()) is some(at) { fail :not_finite(at) }
 
-  Profile { minima: sweep.find_minima(series, window) }
+  Profile { minima: sweep.find_minima(series, window, threads) }
 }
 
 // The number of readings in a window.

@@ -6,24 +6,43 @@
 // matter, or leaves just one grade possible. So its rounding errors never reach the result.
 
 import masks
+import parallel
 import ./band { Band, Terms, lanes }
 import ./grades { Grade }
 import ./minima { Minima }
 import ./shapes { Shape }
 
-pub fn find_minima(series: [F64], window: Size) -> Minima {
-  require 2 <= window <= series.size
+// The bands are dealt out in turn, so that each thread gets as many long diagonals as short ones.
+pub fn find_minima(series: [F64], window: Size, threads: Int) -> Minima {
+  require 2 <= window <= series.size / 2, threads > 0
 
-  table = Table.new(series, window)
-  var search = Search.new(table)
-  for diagonal in window..table.shapes.size by lanes { search.sweep_band(table, diagonal) }
-  search.minima
+  count = series.size - window + 1
+  shares = min(threads, (count - window).ceil_div(lanes))  // A share with no band would be wasted.
+  table = Table.new(series, window, shares)
+  parts = parallel.filled_by(shares, share => {
+    var search = Search.new(table)
+    for diagonal in window + share * lanes..count by shares * lanes {
+      search.sweep_band(table, diagonal)
+    }
+
+    search.minima
+  })
+
+  var merged = Minima.new(count, window)
+  for part in parts { merged.merge(part) }
+  merged
 }
 
+// What all the threads read.
 type Table { series: [F64], window: Size, shapes: List<Shape>, terms: Terms, direct_error: F64 }
 
-fn Table.new(series: [F64], window: Size) -> Table {
-  all_shapes = List.filled_by(series.size - window + 1, at => Shape.of(series[at..at + window]))
+fn Table.new(series: [F64], window: Size, threads: Int) -> Table {
+  count = series.size - window + 1
+  var all_shapes = List.filled(count, Shape.of([0.0]))
+  all_shapes.parallel_chunks(count.ceil_div(threads), (start, edit chunk) => {
+    for k, edit shape in chunk { shape = Shape.of(series[start + k..start + k + window]) }
+  })
+
   terms = Terms.new(series, window, all_shapes)
   direct_error = shapes.correlation_error(window)
   Table { series, window, shapes: all_shapes, terms, direct_error }
@@ -46,7 +65,8 @@ fn Table.grade(self, edit band: Band, lane: Size) -> Grade {
   grades.of(correlation)
 }
 
-// A pair whose covariance is below a window's bar can neither beat nor tie that window's match.
+// One thread's state. A pair whose covariance is below a window's bar can neither beat nor tie that
+// window's match.
 type Search { minima: Minima, bars: List<F64> }
 
 fn Search.new(table: Table) -> Search {

@@ -19,16 +19,16 @@ fn plain_minima(series: [F64], window: Size) -> Minima {
 
 test "rolling gives exactly what comparing directly does" (sample: Sample) {
   series = sample.series()
-  expect find_minima(series, sample.window) == plain_minima(series, sample.window)
+  expect find_minima(series, sample.window, each(1, 3)) == plain_minima(series, sample.window)
 }
 
 test "no kind of stretch spoils the ordinary readings after it" {
   series = samples.stretch(each(Kind.all), 90, 1) + samples.stretch(:walk, 130, 2)
   window = each(2, 8, 33)
-  expect find_minima(series, window) == plain_minima(series, window)
+  expect find_minima(series, window, 2) == plain_minima(series, window)
 }
 
 test "a band may run off the table at any lane" {
   series = samples.stretch(:noise, each(8..8 + 3 * lanes), 1)
-  expect find_minima(series, 4) == plain_minima(series, 4)
+  expect find_minima(series, 4, each(1, 2)) == plain_minima(series, 4)
 }

@@ -3,7 +3,7 @@ import ./model { Model }
 import ./samples { Kind, Sample }
 
 fn expect_agreement(series: [F64], window: Size) {
-  profile = motifs.profile(series, window)
+  profile = motifs.profile(series, window, threads: 3)
   model = Model.new(series, window)
   allowed = motifs.tolerance(window).powi(2)
   expect profile.size() == series.size - window + 1
@@ -29,21 +29,42 @@ test "each kind of series agrees with direct comparison" {
   expect_agreement(samples.stretch(each(Kind.all), 120, 1), each(2, 3, 35))
 }
 
+fn bits_of(series: [F64], window: Size, threads: Int) -> List<(Size, u64)?> {
+  profile = motifs.profile(series, window, threads)
+  List.filled_by(
+    profile.size(),
+    at => profile.nearest(at).map(m => (m.neighbour, m.distance.bits())),
+  )
+}
+
+test "the number of threads doesn't change a bit" (sample: Sample) {
+  series = sample.series()
+  alone = bits_of(series, sample.window, 1)
+  for threads in [2, 3, 4, 7, Int.max_value()] {
+    expect bits_of(series, sample.window, threads) == alone
+  }
+}
+
+test "nor does it when each thread has many bands, or ties to settle" {
+  series = samples.stretch(each(Kind.walk, :coin_flips, :cycle, :glitches), 400, 1)
+  expect bits_of(series, 6, each(2, 3, 5, 24, 25, 26)) == bits_of(series, 6, 1)
+}
+
 test "a shape is found again at another level and scale" {
-  profile = motifs.profile([0.0, 1.0, 3.0, 2.0, -9.0, 100.0, 110.0, 130.0, 120.0], 4)
+  profile = motifs.profile([0.0, 1.0, 3.0, 2.0, -9.0, 100.0, 110.0, 130.0, 120.0], 4, threads: 3)
   expect profile.nearest(0) == Match { position: 0, neighbour: 5, distance: 0.0 }
   expect profile.nearest(5) == Match { position: 5, neighbour: 0, distance: 0.0 }
   expect profile.nearest(each(-1, 6)) is none
 }
 
 test "windows may touch but not overlap" {
-  profile = motifs.profile([1.0, 2.0, 3.0, 3.0, 2.0, 1.0], 3)
+  profile = motifs.profile([1.0, 2.0, 3.0, 3.0, 2.0, 1.0], 3, threads: 3)
   expect profile.nearest(0) == Match { position: 0, neighbour: 3, distance: 12.0.sqrt() }
   expect profile.nearest(1) is none and profile.nearest(2) is none
 }
 
 test "on a ramp, each window gets the earliest that it doesn't overlap" {
-  profile = motifs.profile(samples.stretch(:ramp, 300, 0), 10)
+  profile = motifs.profile(samples.stretch(:ramp, 300, 0), 10, threads: 3)
   for position in 0..profile.size() {
     neighbour = if position < 10 { position + 10 } else { 0 }
     expect profile.nearest(position) == Match { position, neighbour, distance: 0.0 }
@@ -56,11 +77,11 @@ test "of two copies that are equally far from a window, the earlier wins" (seed:
   var lookalike = copy swell
   lookalike[5] += 0.125
   series = noise[..9] + swell + noise[9..] + lookalike + noise[..20] + swell.map(x => 3.0 * x + 7.0)
-  expect motifs.profile(series, 16).nearest(76)?.neighbour == 9
+  expect motifs.profile(series, 16, threads: 3).nearest(76)?.neighbour == 9
 }
 
 test "a flat window has no match, and is nobody's match" {
-  profile = motifs.profile([4.0, 4.0, 4.0, 4.0, 4.0, 5.0, 4.0, 3.0], 2)
+  profile = motifs.profile([4.0, 4.0, 4.0, 4.0, 4.0, 5.0, 4.0, 3.0], 2, threads: 3)
   expect profile.nearest(each(0..4)) is none
   expect profile.nearest(4)?.neighbour == 6
   expect profile.nearest(5) is none
@@ -68,14 +89,15 @@ test "a flat window has no match, and is nobody's match" {
 
 test "input that has no profile is refused" {
   series = [1.0, 2.0, 4.0, 3.0, 5.0]
-  expect motifs.profile(series, each(Int.min_value(), 0, 1)) fails :window_too_small
-  expect motifs.profile(series, each(3, Int.max_value())) fails :series_too_short
-  expect motifs.profile([], 2) fails :series_too_short
+  expect motifs.profile(series, each(Int.min_value(), 0, 1), threads: 3) fails :window_too_small
+  expect motifs.profile(series, each(3, Int.max_value()), threads: 3) fails :series_too_short
+  expect motifs.profile(series, 2, threads: each(Int.min_value(), 0)) fails :no_threads
+  expect motifs.profile([], 2, threads: 3) fails :series_too_short
 }
 
 test "a reading that isn't a number is refused, with its position" {
   bad = each(F64.nan(), F64.infinity(), -F64.infinity())
-  expect motifs.profile([1.0, 2.0, bad, 3.0, bad], 2) fails :not_finite(2)
+  expect motifs.profile([1.0, 2.0, bad, 3.0, bad], 2, threads: 3) fails :not_finite(2)
 }
 
 test "the tolerance is what README.md says" {
