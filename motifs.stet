@@ -5,6 +5,7 @@ pub module
 
 import ./core/grades
 import ./core/minima { Minima }
+import ./core/ranking
 import ./core/sweep
 
 pub type Problem =
@@ -28,6 +29,9 @@ Problem is Shown {
 // reading. The distance is Euclidean, once each window has a mean of 0 and a standard deviation of
 // 1, so it runs from 0 for the same shape to 2 * sqrt(window) for the opposite one.
 pub data Match { position: Size, neighbour: Size, distance: F64 }
+
+// Two windows that are alike, of which `first` is the earlier.
+pub data Pair { first: Size, second: Size, distance: F64 }
 
 pub type Profile { minima: Minima }
 
@@ -61,6 +65,43 @@ pub fn Profile.nearest(self, position: Int) -> Match? {
 
   found = try (try @minima.nearest.get(position))
   Match { position, neighbour: found.position, distance: grades.distance(found.grade, @window()) }
+}
+
+// Returns up to `count` repeated patterns, closest first, and earliest first if they tie. Each is a
+// window and its closest match, and no two windows in the list overlap.
+pub fn Profile.closest_pairs(self, count: Size) -> List<Pair> {
+  claim result.size <= count
+  claim every pair in result { pair.first + @window() <= pair.second < @size() }
+  claim every i, pair in result {
+    every other in result[..i] {
+      are_apart(pair.first, other.first, @window())
+        and are_apart(pair.first, other.second, @window())
+        and are_apart(pair.second, other.first, @window())
+        and are_apart(pair.second, other.second, @window())
+    }
+  }
+
+  ranking.closest(@minima, count).map(link => Pair {
+    first: min(link.position, link.neighbour),
+    second: max(link.position, link.neighbour),
+    distance: grades.distance(link.grade, @window()),
+  })
+}
+
+// Returns up to `count` windows that are farthest from their closest matches, farthest first, and
+// earliest first if they tie. No two of them overlap. A window that has no match is left out.
+pub fn Profile.loneliest(self, count: Size) -> List<Match> {
+  claim result.size <= count
+  claim every found in result { are_apart(found.position, found.neighbour, @window()) }
+  claim every i, found in result {
+    every other in result[..i] { are_apart(found.position, other.position, @window()) }
+  }
+
+  ranking.loneliest(@minima, count).map(link => Match {
+    position: link.position,
+    neighbour: link.neighbour,
+    distance: grades.distance(link.grade, @window()),
+  })
 }
 
 // How far rounding can move a distance. If d is reported and D is exact, then d² is within
