@@ -29,13 +29,9 @@ fn main() {
 
 // When a window begins, how it looks, and what the volcano was really doing.
 fn describe(history: History, position: Size) -> Text {
-  event = history.events.first_where(event => {
-    event.start < position + window and position < event.start + event.kind.hours
-  })
-
   day = "{position / 24 + 1}".pad_start(4)
   picture = sparkline(history.tilt[position..position + window])
-  "day {day}  {picture}  {event?.kind.title else "quiet"}"
+  "day {day}  {picture}  {history.kind_during(position, window)?.title else "quiet"}"
 }
 
 // Draws a bar for every two readings, which mustn't all be equal.

@@ -50,6 +50,15 @@ pub fn simulate(years: Size, seed: Int) -> History {
 
 pub fn recurs(kind: Kind) -> Bool { kind is :swelling | :sigh | :pulses }
 
+// What the volcano was doing in some part of these hours, or none if it was quiet.
+pub fn History.kind_during(self, start: Size, hours: Size) -> Kind? {
+  event = try @events.first_where(event => {
+    event.start < start + hours and start < event.start + event.kind.hours
+  })
+
+  event.kind
+}
+
 // The moon's tide, the day's warmth, the seasons, a slow wander and the instrument's noise.
 fn background(hours: Size, edit rng: random.Rng) -> List<F64> {
   var tilt = List<F64>(), wander = 0.0

@@ -1,0 +1,14 @@
+#!/bin/sh
+# Builds and runs the full-size check, and then the demo on one core and on several.
+set -e
+work=$(mktemp -d)
+trap 'rm -rf "$work"' EXIT
+
+stet build tests/five_years.stet -o "$work/five_years"
+STET_CORES=4 "$work/five_years"
+
+stet build demo/main.stet -o "$work/demo"
+STET_CORES=1 "$work/demo" > "$work/one"
+STET_CORES=4 "$work/demo" > "$work/four"
+cmp "$work/one" "$work/four"
+grep -q "lava lake sloshing" "$work/one"
