@@ -40,6 +40,15 @@ Profile is Equal
 // Compares every run of `window` readings with every other that it doesn't overlap. The work is
 // divided among up to `threads` threads, and the result is the same to the last bit for any number.
 pub fn profile(series: [F64], window: Int, threads: Int) -> Profile fails Problem {
+  claim succeeds
+    == (threads >= 1
+      and window >= 2
+      and series.size >= 2 * window
+      and series.all(x => x.is_finite()))
+  claim if succeeds {
+    result.window() == window and result.size() == series.size - window + 1
+  }
+
   if threads < 1 { fail :no_threads }
   if window < 2 { fail :window_too_small }
   if window > series.size / 2 { fail :series_too_short }

@@ -15,6 +15,7 @@ import ./shapes { Shape }
 // The bands are dealt out in turn, so that each thread gets as many long diagonals as short ones.
 pub fn find_minima(series: [F64], window: Size, threads: Int) -> Minima {
   require 2 <= window <= series.size / 2, threads > 0
+  claim result.window == window and result.nearest.size == series.size - window + 1
 
   count = series.size - window + 1
   shares = min(threads, (count - window).ceil_div(lanes))  // A share with no band would be wasted.
