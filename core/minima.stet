@@ -24,7 +24,8 @@ pub fn Minima.new(count: Size, window: Size) -> Minima {
 
 // Offers two windows to each other as a match.
 pub fn Minima.record(edit self, first: Size, second: Size, grade: Grade) {
-  require first + @window <= second < @nearest.size, first < second
+  require first < second < @nearest.size
+  proved require first + @window <= second
   claim @window == old @window and @nearest.size == old @nearest.size
   claim every at, entry in old @nearest {
     @nearest[at]

@@ -81,6 +81,8 @@ fn Search.new(table: Table) -> Search {
 
 // Covers `lanes` whole diagonals, starting with this one.
 fn Search.sweep_band(edit self, table: Table, diagonal: Size) {
+  proved require diagonal >= @minima.window
+
   var band = Band.new(diagonal), reached = (u64(1) << lanes) - 1
   while reached != 0 {
     for _ in 0..reached.count_ones() {
@@ -93,6 +95,8 @@ fn Search.sweep_band(edit self, table: Table, diagonal: Size) {
 }
 
 fn Search.consider(edit self, table: Table, edit band: Band, lane: Size) {
+  proved require band.diagonal >= @minima.window
+
   (i, j) = (band.row, band.row + band.diagonal + lane)
   if not (table.has_shape(i) and table.has_shape(j)) {
     band.restart(lane, 0.0, 0.0)  // A flat window's covariance with anything is exactly 0.
