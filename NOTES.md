@@ -18,3 +18,14 @@
    loneliest windows, overlap.
 6. Five years of hourly readings take seconds, and each thread's memory is proportional to the
    length of the series.
+
+## Other rules
+- A closest pair is always a window and its own closest match. If that match overlaps a pair that's
+  already listed, the window is passed over, and isn't paired with its second best. So a pattern
+  that recurs many times may be listed fewer times than it could be.
+- Pairs that tie are ordered by their earlier window, and then by their later one.
+- A window that overlaps all the others, as in the middle of a very short series, has no match, and
+  isn't counted as lonely.
+- Only exactly equal readings make a window flat. One that differs in its last bit has a shape, as
+  does one that's partly in a flat stretch.
+- `threads` is an upper limit. No more are used than there are cores, or bands of 16 diagonals.
