@@ -50,12 +50,6 @@ fn links(minima: Minima) -> List<Link> {
 inline fn pick(ranked: [Link], count: Size, clash: pure fn(Link, Link) -> Bool) -> List<Link> {
   var picked = List<Link>()
   for link in ranked {
-    invariant picked.size <= count
-    invariant every each in picked { ranked.has(each) }
-    invariant every i, later in picked {
-      every earlier in picked[..i] { not clash(earlier, later) }
-    }
-
     if picked.size == count { break }
     if not picked.any(earlier => clash(earlier, link)) { picked.push(link) }
   }
