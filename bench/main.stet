@@ -11,8 +11,10 @@ fn main() {
     for window in [24, 72, 720] {
       start = Clock.monotonic()
       profile = motifs.profile(tilt, window, threads: cores.count())
+      profiled = Clock.monotonic()
       Console.print("axis {seed}, window {window}: {digest(profile).hex(16)}")
-      Log.line("  {(Clock.monotonic() - start).ms()} ms")
+      reading = Clock.monotonic() - profiled
+      Log.line("window {window}: {(profiled - start).ms()} ms, and {reading.ms()} ms to read it")
     }
   }
 }

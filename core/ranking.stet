@@ -1,65 +1,109 @@
 // Picks the closest pairs and the loneliest windows. The windows beside a good pick are nearly as
 // good, since they show the same event, so those that overlap an earlier pick are passed over.
+//
+// Sorting every window would cost far more than a short list needs. So the windows are divided into
+// blocks, and a heap holds the best candidate from each.
 
 must only panic explicitly
 
 import ./grades { Grade }
 import ./minima { Minima }
 
+const block_size = 64
+
 // A window and its closest match.
 pub data Link { position: Size, neighbour: Size, grade: Grade }
 
+type Order = closest_pairs | loneliest_windows
+
 pub fn closest(minima: Minima, count: Size) -> List<Link> {
-  claim result.size <= count
-  claim every link in result { is_in(minima, link) }
-  claim every i, link in result {
+  tested claim result.size <= count
+  tested claim every link in result { is_in(minima, link) }
+  tested claim every i, link in result {
     every earlier in result[..i] { not pairs_overlap(earlier, link, minima.window) }
   }
 
-  ranked = links(minima).sorted_by(link => {
-    (link.grade, min(link.position, link.neighbour), max(link.position, link.neighbour))
-  })
-
-  pick(ranked, count, (a, b) => pairs_overlap(a, b, minima.window))
+  pick(minima, count, :closest_pairs)
 }
 
 pub fn loneliest(minima: Minima, count: Size) -> List<Link> {
-  claim result.size <= count
-  claim every link in result { is_in(minima, link) }
-  claim every i, link in result {
+  tested claim result.size <= count
+  tested claim every link in result { is_in(minima, link) }
+  tested claim every i, link in result {
     every earlier in result[..i] { not overlap(earlier.position, link.position, minima.window) }
   }
 
-  ranked = links(minima).sorted_by(link => (-link.grade, link.position))
-  pick(ranked, count, (a, b) => overlap(a.position, b.position, minima.window))
+  pick(minima, count, :loneliest_windows)
 }
 
-fn links(minima: Minima) -> List<Link> {
-  claim every link in result { is_in(minima, link) }
-
-  var all_links = List<Link>()
-  for position, entry in minima.nearest {
-    found = entry else continue
-    all_links.push(Link { position, neighbour: found.position, grade: found.grade })
+// Takes up to `count` links in order, passing over each that overlaps one that's been taken.
+inline fn pick(minima: Minima, count: Size, order: Order) -> List<Link> {
+  var picked = List<Link>(), covered = List.filled(minima.nearest.size, false), heap = Heap<Link>()
+  for start in 0..minima.nearest.size by block_size {
+    best = best_in_block(minima, covered, start, order) else continue
+    heap.push(best, (a, b) => order.is_before(a, b))
   }
 
-  all_links
-}
+  while picked.size < count {
+    link = heap.pop((a, b) => order.is_before(a, b)) else break
+    if order.is_free(link, covered) {
+      picked.push(link)
+      cover(edit covered, link.position, minima.window)
+      if order is :closest_pairs { cover(edit covered, link.neighbour, minima.window) }
+    }
 
-// Takes up to `count` links in order, passing over each that clashes with one that's been taken.
-inline fn pick(ranked: [Link], count: Size, clash: pure fn(Link, Link) -> Bool) -> List<Link> {
-  var picked = List<Link>()
-  for link in ranked {
-    if picked.size == count { break }
-    if not picked.any(earlier => clash(earlier, link)) { picked.push(link) }
+    start = link.position - link.position % block_size
+    next = best_in_block(minima, covered, start, order) else continue
+    heap.push(next, (a, b) => order.is_before(a, b))
   }
 
   picked
 }
 
-fn overlap(a: Size, b: Size, window: Size) -> Bool { a < b + window and b < a + window }
+inline fn best_in_block(minima: Minima, covered: [Bool], start: Size, order: Order) -> Link? {
+  var best: Link? = none
+  for position in start..min(start + block_size, minima.nearest.size) {
+    found = minima.nearest[position] else continue
+    link = Link { position, neighbour: found.position, grade: found.grade }
+    if best is some(leader) and not order.is_before(link, leader) { continue }
+    if order.is_free(link, covered) { best = link }
+  }
 
-fn pairs_overlap(a: Link, b: Link, window: Size) -> Bool {
+  best
+}
+
+inline fn Order.is_before(self, a: Link, b: Link) -> Bool {
+  match self {
+    :closest_pairs => if a.grade == b.grade {
+      a.in_order() < b.in_order()
+    } else {
+      a.grade < b.grade
+    }
+    :loneliest_windows => if a.grade == b.grade {
+      a.position < b.position
+    } else {
+      a.grade > b.grade
+    }
+  }
+}
+
+fn Link.in_order(self) -> (Size, Size) { (min(@position, @neighbour), max(@position, @neighbour)) }
+
+// A lonely window's match isn't listed, so it may be anywhere.
+inline fn Order.is_free(self, link: Link, covered: [Bool]) -> Bool {
+  not covered[link.position] and (self is :loneliest_windows or not covered[link.neighbour])
+}
+
+// Marks every window that overlaps this one.
+fn cover(edit covered: [Bool], position: Size, window: Size) {
+  require position < covered.size, window > 0
+
+  covered[max(position - window + 1, 0)..min(position + window, covered.size)].fill(true)
+}
+
+spec fn overlap(a: Size, b: Size, window: Size) -> Bool { a < b + window and b < a + window }
+
+spec fn pairs_overlap(a: Link, b: Link, window: Size) -> Bool {
   overlap(a.position, b.position, window)
     or overlap(a.position, b.neighbour, window)
     or overlap(a.neighbour, b.position, window)

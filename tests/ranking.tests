@@ -1,5 +1,5 @@
 import motifs { Match, Pair, Profile }
-import ./samples { Sample }
+import ./samples { Kind, Sample }
 
 fn matches(profile: Profile) -> List<Match> {
   List.filled_by(profile.size(), at => at).filter_map(at => profile.nearest(at))
@@ -41,6 +41,13 @@ test "both lists agree with a plain search" (sample: Sample, count: u8) {
   profile = motifs.profile(sample.series(), sample.window, threads: 2)
   expect profile.closest_pairs(count) == plain_pairs(profile, count)
   expect profile.loneliest(count) == plain_loneliest(profile, count)
+}
+
+test "so do the lists of a series that has many blocks of windows" {
+  series = samples.stretch(each(Kind.walk, :coin_flips, :cycle), 300, 1)
+  profile = motifs.profile(series, each(3, 70), threads: 2)
+  expect profile.closest_pairs(300) == plain_pairs(profile, 300)
+  expect profile.loneliest(300) == plain_loneliest(profile, 300)
 }
 
 test "a pattern that's planted twice in noise is the closest pair" {
