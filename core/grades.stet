@@ -9,20 +9,25 @@ pub type Grade = Int where 0 <= it <= worst
 
 // A higher correlation never has a higher grade. The clamp is for correlations that rounding has
 // taken past 1 or -1.
-pub fn of(correlation: F64) -> Grade {
-  ((1.0 - correlation) * F64(grades_per_unit) + 0.5).to_int_clamped(0, worst)
+pub fn of(correlation: F64) -> Grade { unclamped(correlation).to_int_clamped(0, worst) }
+
+inline fn unclamped(correlation: F64) -> F64 {
+  ((1.0 - correlation) * F64(grades_per_unit) + 0.5).floor()
 }
 
-// Returns the grade of every correlation within `doubt` of this one, if they all have the same.
-pub fn of_all_near(correlation: F64, doubt: F64) -> Grade? {
-  if not (correlation + doubt).is_finite() { return none }
-  grade = of(correlation + doubt)
-  if grade == of(correlation - doubt) { grade } else { none }
+// Returns the grade of every correlation within `doubt` of this one, or NaN if they may differ.
+// It's a float so that vector lanes can work it out, and `if_sure` converts it.
+pub inline fn estimate(correlation: F64, doubt: F64) -> F64 {
+  best = unclamped(correlation + doubt)
+  if unclamped(correlation - doubt) - best == 0.0 { best } else { F64.nan() }
 }
 
-// A correlation that's below all those of this grade or a lower one, with half a grade to spare.
-pub fn floor(grade: Grade) -> F64 {
-  if grade == worst { -F64.infinity() } else { 1.0 - F64(grade + 1) / F64(grades_per_unit) }
+pub inline fn if_sure(estimated: F64) -> Grade? { estimated.to_int(0, worst) }
+
+// How far below 1 an estimate can be, if it's within `doubt` of a correlation of this grade or a
+// lower one. There's half a grade to spare, and the margin makes up for rounding to an F32.
+pub fn gap(grade: Grade, doubt: F64) -> F32 {
+  F32((F64(grade + 1) / F64(grades_per_unit) + 2.0 * doubt) * (1.0 + 1.0.ldexp(-23)))
 }
 
 // The Euclidean distance between two windows, once each has a mean of 0 and a standard deviation

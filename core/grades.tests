@@ -13,6 +13,8 @@ test "different grades have different distances" (grade: Grade, window: u32) {
   expect distance(grade - 1, window) < distance(grade, window)
 }
 
+fn of_all_near(correlation: F64, doubt: F64) -> Grade? { if_sure(estimate(correlation, doubt)) }
+
 test "a grade is only given if there's no doubt about it" {
   expect of_all_near(1.0, 1e-10) == 0
   expect of_all_near(1.0 - 1e-10, 2e-11) is none
@@ -20,6 +22,8 @@ test "a grade is only given if there's no doubt about it" {
   expect of_all_near(each(F64.infinity(), -F64.infinity(), F64.nan()), 0.0) is none
 }
 
-test "a correlation at a grade's floor has a worse grade" (grade: Grade) {
-  expect if grade == worst { floor(grade) < -2.0 } else { of(floor(grade)) == grade + 1 }
+test "a correlation that's a grade's gap below 1 has a worse grade" (grade: Grade) {
+  correlation = 1.0 - F64(gap(grade, 0.0))
+  expect if grade == worst { correlation < -1.0 } else { of(correlation) > grade }
+  expect F64(gap(grade, 0.0)) < 1.000001 * F64(grade + 1) / F64(grades_per_unit)
 }

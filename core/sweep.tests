@@ -1,3 +1,4 @@
+import ./shapes { Shape }
 import ../tests/samples { Kind, Sample }
 
 // Compares every pair directly.
@@ -28,16 +29,7 @@ test "no kind of stretch spoils the ordinary readings after it" {
   expect find_minima(series, window, 2) == plain_minima(series, window)
 }
 
-test "a band may run off the table at any lane" {
-  series = samples.stretch(:noise, each(8..8 + 3 * lanes), 1)
+test "a diagonal may run off the table at any lane" {
+  series = samples.stretch(:noise, each(8..56), 1)
   expect find_minima(series, 4, each(1, 2)) == plain_minima(series, 4)
-}
-
-// Without the restart the answers would still be right, but every step would cost a whole window.
-test "a lane that had to be compared directly can be rolled on from there" {
-  series = samples.stretch(:noise, 40, 1)
-  table = Table.new(series, 8, 1)
-  var band = Band.new(8)
-  expect table.grade(edit band, 3) == grades.of(table.correlation(0, 11))
-  expect band.covariance[3] == table.correlation(0, 11) and band.drift[3] < 1e-13
 }

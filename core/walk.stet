@@ -1,0 +1,185 @@
+// Rolls the covariance down a stretch of one diagonal, and records the pairs that matter.
+//
+// By Welford's update, a step from windows (i - 1, j - 1) to (i, j) takes out m / (m - 1) times the
+// product of the first readings' deviations, and adds as much of the last readings'. Eight steps
+// are worked out side by side, and then summed. Each also adds a bound on its own rounding error,
+// so the rolled covariance is never below the true one.
+
+import hint
+import masks
+import ./grades { Grade }
+import ./minima { Minima }
+import ./shapes { Shape }
+import ./windows { Windows }
+
+const lanes = 8
+
+// Covariances are rolled at a sixteenth of their size, so that their error bounds overflow first.
+const headroom = 16.0
+
+// This much of a spread covers what underflow can do to the numbers that it's multiplied by.
+const underflow = 1.0.ldexp(-900)
+
+// The pairs of windows (row, row + diagonal), for each row in start..end that's in the table.
+pub data Stretch { diagonal: Size, start: Size, end: Size }
+
+// A pair can't beat or tie a window's match if its correlation is more than that window's gap below
+// 1. The gap of a flat window is negative, and no other is.
+pub type Table { series: [F64], pub readonly windows: Windows, pub readonly gaps: List<F32> }
+  where gaps.size == windows.spreads.size
+
+// Starts with gaps that every pair is within.
+pub fn Table.new(series: [F64], take measured: Windows) -> Table {
+  gaps = measured.spreads.map(spread => if spread == 0.0 { F32(-1) } else { F32(3) })
+  Table { series, windows: measured, gaps }
+}
+
+// Narrows each window's gap to the closest match that any thread has.
+pub fn Table.narrow_gaps(edit self, parts: [Minima]) {
+  doubt = @windows.doubt
+  @gaps.parallel_chunks(4096, (start, edit gaps) => {
+    for part in parts {
+      for k, edit gap in gaps {
+        found = part.nearest[start + k] else continue
+        gap = min(gap, grades.gap(found.grade, doubt))
+      }
+    }
+  })
+}
+
+// Records at least every pair in the stretches that's within the gap of one of its windows.
+pub simd fn Table.walk(self, stretches: [Stretch], edit minima: Minima) {
+  for stretch in stretches {
+    end = min(stretch.end, @windows.count() - stretch.diagonal)
+    var row = stretch.start
+    while row < end {
+      if @windows.is_flat(row) {
+        row += 1
+      } else if row + stretch.diagonal + lanes <= @windows.count() {
+        row = @roll(stretch.diagonal, row, end, edit minima)
+      } else {
+        @compare(row, row + stretch.diagonal, edit minima)
+        row += 1
+      }
+    }
+  }
+}
+
+// Starts afresh at row `start`, and rolls until `end`, the table's edge, or a pair whose grade the
+// rounding errors leave in doubt. Returns the first row that's still to do.
+inline fn Table.roll(self, diagonal: Size, start: Size, end: Int, edit minima: Minima) -> Size {
+  (firsts, lasts) = (@windows.readings[..@windows.count()], @windows.readings[@windows.size - 1..])
+  (means, spreads, gaps) = (@windows.means[..], @windows.spreads[..], @gaps[..])
+  var i = start, j = start + diagonal
+
+  // Twice what a step can add to the error, as a share of the product of the two spreads. The four
+  // deviations cost (sqrt(m) / 2 + 92)u, and the arithmetic under 36u.
+  m = F64(@windows.size)
+  step_error = (m.sqrt() / 2.0 + 128.0) * F64.epsilon() / headroom
+  gain = 1.0 / spreads[i]
+  weight = gain * (m / (m - 1.0) / headroom)
+
+  // `shared` is the covariance of the readings that the next pair shares with the one before it.
+  start_error = (@windows.doubt / headroom + step_error) * spreads[j]
+  last_product = (lasts[i] - firsts[i] - means[i]) * weight * (lasts[j] - firsts[j] - means[j])
+  var shared = @windows.covariance(i, j, gain) / headroom - last_product + start_error
+  var all_sizes = [0.0; lanes]
+  loop {
+    (first_i, last_i, mean_i) = (firsts[i..i + lanes], lasts[i..i + lanes], means[i..i + lanes])
+    (first_j, last_j, mean_j) = (firsts[j..j + lanes], lasts[j..j + lanes], means[j..j + lanes])
+    (spread_i, gap_i) = (spreads[i..i + lanes], gaps[i..i + lanes])
+    (spread_j, gap_j) = (spreads[j..j + lanes], gaps[j..j + lanes])
+    var leaving = [0.0; lanes], steps = [0.0; lanes], norms = [0.0; lanes], bars = [0.0; lanes]
+    for k in 0..lanes {
+      leaving[k] = mean_i[k] * weight * mean_j[k]
+      norms[k] = spread_i[k] * gain * spread_j[k]
+      size = spread_j[k].mul_add(underflow, norms[k])
+      all_sizes[k] += size
+      (x, y) = (last_i[k] - first_i[k] - mean_i[k], last_j[k] - first_j[k] - mean_j[k])
+      steps[k] = (x * weight).mul_add(y, size.mul_add(step_error, -leaving[k]))
+      gap = F64(if gap_i[k] > gap_j[k] { gap_i[k] } else { gap_j[k] })
+      bars[k] = (-gap).mul_add(norms[k], norms[k])
+    }
+
+    sums = running_sums(steps)
+    var highs = [0.0; lanes], reached: u64 = 0
+    for k in 0..lanes { highs[k] = (shared + sums[k] + leaving[k]) * headroom }
+
+    // It's this way round so that a NaN counts as reaching the bar.
+    for k in 0..lanes {
+      reached |= if highs[k] < bars[k] { 0 } else { u64(1) << k }
+    }
+
+    if reached != 0 {
+      error = (start_error + step_error * windows.total(all_sizes)) * headroom
+      var estimates = [0.0; lanes]
+      for k in 0..lanes {
+        scale = 1.0 / norms[k]
+        estimates[k] = grades.estimate((highs[k] - error) * scale, error * scale + @windows.doubt)
+      }
+
+      if not @record(i, j, reached, estimates, edit minima) { return i + lanes }
+    }
+
+    shared += sums[lanes - 1]
+    i += lanes
+    j += lanes
+    if i >= end or j + lanes > @windows.count() { return i }
+  }
+}
+
+// Records the pairs (i + k, j + k) for each bit k of `reached`. Returns false if the estimate of
+// any of their grades was in doubt.
+fn Table.record(
+  self,
+  i: Size,
+  j: Size,
+  reached: u64,
+  estimates: [F64; lanes],
+  edit minima: Minima,
+) -> Bool {
+  hint.no_inline()
+  var left = reached, is_sure = true
+  while left != 0 {
+    k = masks.first_set_bit(left)
+    left = masks.clear_first_set_bit(left)
+    if @gaps[i + k] < 0.0 or @gaps[j + k] < 0.0 { continue }
+
+    if grades.if_sure(estimates[k]) is some(grade) {
+      minima.record(i + k, j + k, grade)
+    } else {
+      @compare(i + k, j + k, edit minima)
+      is_sure = false
+    }
+  }
+
+  is_sure
+}
+
+// Records one pair, without rolling.
+simd fn Table.compare(self, i: Size, j: Size, edit minima: Minima) {
+  hint.no_inline()
+  if @windows.is_flat(i) or @windows.is_flat(j) { return }
+
+  estimate = grades.estimate(@windows.correlation(i, j), @windows.doubt)
+  minima.record(i, j, grades.if_sure(estimate) else @exact_grade(i, j))
+}
+
+fn Table.exact_grade(self, i: Size, j: Size) -> Grade {
+  (a, b) = (@series[i..i + @windows.size], @series[j..j + @windows.size])
+  grades.of(shapes.correlation(a, Shape.of(a), b, Shape.of(b)))
+}
+
+inline fn running_sums(steps: [F64; lanes]) -> [F64; lanes] {
+  add_shifted(add_shifted(add_shifted(steps, 1), 2), 4)
+}
+
+inline fn add_shifted(xs: [F64; lanes], shift: Size) -> [F64; lanes] {
+  var shifted = [0.0; lanes], sums = [0.0; lanes]
+  for k in 0..lanes {
+    shifted[k] = if k >= shift { xs[k - shift] } else { 0.0 }
+  }
+
+  for k in 0..lanes { sums[k] = xs[k] + shifted[k] }
+  sums
+}

@@ -1,0 +1,57 @@
+import ../tests/samples { Kind }
+
+fn table_of(series: [F64], window: Size) -> Table {
+  Table.new(series, Windows.new(series, series, window))
+}
+
+// On one diagonal, nearly every pair is some window's closest, so nearly every grade is checked.
+test "a walk gives each pair its exact grade" (kind: Kind, next: Kind, seed: u8) {
+  series = samples.stretch(kind, 70, seed) + samples.stretch(next, 50, Int(seed) + 1)
+  readings = windows.rescaled(series) else copy series
+  window = each(2, 3, 20)
+  table = Table.new(series, Windows.new(series, readings, window))
+  count = table.windows.count()
+  var walked = Minima.new(count, window), compared = Minima.new(count, window)
+  table.walk([Stretch { diagonal: 33, start: 5, end: count }], edit walked)
+  for i in 5..count - 33 {
+    if table.windows.is_flat(i) or table.windows.is_flat(i + 33) { continue }
+    compared.record(i, i + 33, table.exact_grade(i, i + 33))
+  }
+
+  expect walked == compared
+}
+
+test "a pair is recorded if it ties, and passed over if it's beaten for both windows" {
+  series = samples.stretch(:cycle, 100, 1)
+  var table = table_of(series, 7), known = Minima.new(94, 7)
+  table.walk([Stretch { diagonal: 14, start: 0, end: 94 }], edit known)
+  table.narrow_gaps([known])
+
+  var later = Minima.new(94, 7)
+  table.walk([Stretch { diagonal: 8, start: 0, end: 64 }], edit later)
+  expect later == Minima.new(94, 7)
+  table.walk([Stretch { diagonal: 7, start: 0, end: 64 }], edit later)
+  expect later.nearest[each(0..71)]?.grade == 0
+}
+
+// Otherwise the answers would still be right, but every step would cost a whole window.
+test "on ordinary readings, a roll seldom needs a fresh start" {
+  table = table_of(samples.stretch(each(Kind.noise, :high_level), 500, 1), 40)
+  var minima = Minima.new(461, 40), row = 0, starts = 0
+  while row < 400 {
+    row = table.roll(50, row, 400, edit minima)
+    starts += 1
+  }
+
+  // Every pair is graded here, and about one in a hundred is too near another grade to be sure.
+  expect starts <= 10
+}
+
+test "a roll stops once a glitch has gone by, and the next one goes on" {
+  var series = samples.stretch(:noise, 200, 1)
+  series[10] = each(1e12, 1e250)
+  var minima = Minima.new(193, 8)
+  table = table_of(series, 8)
+  expect table.roll(50, 0, 56, edit minima) < 24
+  expect table.roll(50, 16, 56, edit minima) == 56
+}

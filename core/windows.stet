@@ -1,0 +1,146 @@
+// Each window's mean and spread, and a quick way to compare two windows. These are only estimates,
+// with bounds on their errors. ./shapes has the comparison that defines a pair's grade.
+//
+// As there, u is 2^-53 and m is the number of readings in a window. The error of a mean is under
+// (sqrt(m) / 16 + 12)u times the spread, and that of a spread under (m / 32 + sqrt(m) + 6)u times
+// it.
+
+import math
+import parallel
+import ./shapes
+
+const piece_size = 2048  // A thread measures this many windows at a time.
+
+// Underflow could spoil the estimates for a window whose spread is less.
+const least_spread = 1.0.ldexp(-900)
+
+pub type Windows {
+  pub readonly size: Size,
+  pub readonly readings: [F64],
+  // A mean is kept as its distance from the window's first reading, since their sum would round
+  // away a small wiggle on a high level.
+  pub readonly means: List<F64>,
+  // A spread is the root of the sum of squared deviations. It's 0 for a flat window, and NaN for
+  // one that's too faint to estimate.
+  pub readonly spreads: List<F64>,
+  // A bound on how far `correlation` can be from shapes.correlation.
+  pub readonly doubt: F64,
+} where size >= 2 and means.size == readings.size - size + 1 and spreads.size == means.size
+
+// If the series is near either end of the range of floats, returns a copy that isn't.
+pub simd fn rescaled(series: [F64]) -> List<F64>? {
+  if series.any(reading => reading.abs() > 1.0.ldexp(900)) {
+    series.map(reading => reading.ldexp(-124))
+  } else if series.all(reading => reading.abs() < 1.0.ldexp(-500)) {
+    series.map(reading => reading.ldexp(600))
+  } else {
+    none
+  }
+}
+
+// `readings` is what `rescaled` returned, or else the series.
+pub fn Windows.new(series: [F64], readings: [F64], size: Size) -> Windows {
+  require 2 <= size <= series.size, readings.size == series.size
+
+  count = series.size - size + 1
+  var means = List.filled(count, 0.0), spreads = List.filled(count, 0.0)
+  parallel.each_index(count.ceil_div(piece_size), piece => {
+    start = piece * piece_size
+    edit some_means = means.chunk_up_to(piece, piece_size)
+    edit some_spreads = spreads.chunk_up_to(piece, piece_size)
+    measure(series[start..], readings[start..], size, edit some_means, edit some_spreads)
+  })
+
+  // Beyond shapes.correlation_error, the estimate costs (m / 8 + 4 * sqrt(m) + 25)u, and the gains
+  // in ./shapes cost (m / 32 + 2 * sqrt(m) + 16)u. This is twice their total.
+  m = F64(size)
+  doubt = shapes.correlation_error(size) + (m / 6.0 + 6.0 * m.sqrt() + 48.0) * F64.epsilon()
+  Windows { size, readings, means, spreads, doubt }
+}
+
+pub fn Windows.count(self) -> Size { @means.size }
+
+// Whether all of the window's readings are equal.
+pub inline fn Windows.is_flat(self, at: Size) -> Bool { @spreads[at] == 0.0 }
+
+// The sum of the products of two windows' deviations, with window i's multiplied by `gain`. One
+// over its spread keeps the products in range.
+pub inline fn Windows.covariance(self, i: Size, j: Size, gain: F64) -> F64 {
+  (a, b) = (@readings[i..i + @size], @readings[j..j + @size])
+  (a_first, a_shift, b_first, b_mean) = (a[0], -@means[i] * gain, b[0], @means[j])
+  sum_of_pairs(a, b, (x, y) => (x - a_first).mul_add(gain, a_shift) * (y - b_first - b_mean))
+}
+
+// It's NaN if either window is flat or too faint.
+pub inline fn Windows.correlation(self, i: Size, j: Size) -> F64 {
+  @covariance(i, j, 1.0 / @spreads[i]) / @spreads[j]
+}
+
+simd fn measure(
+  series: [F64],
+  readings: [F64],
+  size: Size,
+  edit means: [F64],
+  edit spreads: [F64],
+) {
+  require size > 0, spreads.size == means.size
+
+  share = 1.0 / F64(size)
+  for at in 0..means.size {
+    window = readings[at..at + size]
+    first = window[0]
+
+    // The second sum takes out most of the first one's error.
+    rough = share * sum_of(window, x => x - first)
+    means[at] = rough + share * sum_of(window, x => x - first - rough)
+    mean = means[at]
+    squares = sum_of(window, x => (x - first - mean) * (x - first - mean))
+    spreads[at] = if 1.0.ldexp(-800) < squares < 1.0.ldexp(800) {
+      squares.sqrt()
+    } else if series[at..at + size].all(x => x == series[at]) {
+      0.0
+    } else {
+      extreme_spread(window, mean, scale: 1.0.ldexp(if squares < 1.0 { 600 } else { -600 }))
+    }
+  }
+}
+
+// Finds a spread whose square is out of range, unless it's multiplied by `scale`.
+fn extreme_spread(window: [F64], mean: F64, scale: F64) -> F64 {
+  spread = math.sum_of(window, x => ((x - window[0] - mean) * scale).powi(2)).sqrt() / scale
+  if spread < least_spread { F64.nan() } else { spread }
+}
+
+inline fn sum_of(xs: [F64], f: fn(F64) -> F64) -> F64 { sum_of_pairs(xs, xs, (x, _) => f(x)) }
+
+// Unlike the one in math, this uses whole vectors for short windows too. Its error is under
+// (m / 16 + 6)u times the sum of the terms' sizes.
+inline fn sum_of_pairs(a: [F64], b: [F64], f: fn(F64, F64) -> F64) -> F64 {
+  require a.size == b.size
+
+  if a.size < 16 { return math.sum_of_pairs(a, b, f) }
+
+  // The last 16 come first, without those that the loop will reach.
+  end = a.size - 16
+  repeated = F64(end.round_up(16) - end)
+  var sums = [0.0; 16], at: Size = 0
+  for k in 0..16 {
+    term = f(a[end + k], b[end + k])
+    sums[k] = if F64(k) >= repeated { term } else { 0.0 }
+  }
+
+  while at < end {
+    for k in 0..16 { sums[k] += f(a[at + k], b[at + k]) }
+    at += 16
+  }
+
+  var halves = [0.0; 8]
+  for k in 0..8 { halves[k] = sums[k] + sums[k + 8] }
+  total(halves)
+}
+
+pub inline fn total(lanes: [F64; 8]) -> F64 {
+  var fours = [0.0; 4]
+  for k in 0..4 { fours[k] = lanes[k] + lanes[k + 4] }
+  (fours[0] + fours[2]) + (fours[1] + fours[3])
+}

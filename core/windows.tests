@@ -1,0 +1,45 @@
+import ./shapes { Shape }
+import ../tests/samples { Kind }
+
+// Checks the first window against each of the others.
+fn expect_within_doubt(series: [F64], size: Size) {
+  readings = rescaled(series) else copy series
+  measured = Windows.new(series, readings, size)
+  a = series[..size]
+  for at in 0..measured.count() {
+    b = series[at..at + size]
+    expect measured.is_flat(at) == Shape.of(b).is_flat()
+    if measured.spreads[0] > 0.0 and measured.spreads[at] > 0.0 {
+      direct = shapes.correlation(a, Shape.of(a), b, Shape.of(b))
+      expect measured.correlation(0, at).is_near(direct, measured.doubt / 2.0)
+    }
+  }
+}
+
+test "an estimate is within its doubt of direct comparison" (kind: Kind, next: Kind, seed: u8) {
+  series = samples.stretch(kind, 50, seed) + samples.stretch(next, 40, Int(seed) + 1)
+  expect_within_doubt(series, each(2, 3, 16, 37))
+}
+
+test "so is that of long windows" {
+  expect_within_doubt(samples.stretch(each(Kind.all), 730, 1), 720)
+}
+
+test "a mean and a spread that can be worked out by hand" {
+  series = [1.0, 3.0, 5.0, 7.0].map(x => x + 9e15)
+  measured = Windows.new(series, series, 4)
+  expect measured.means == [3.0] and measured.spreads == [20.0.sqrt()]
+}
+
+test "only a window that's faint beside the rest of the series has no spread" {
+  series = [0.0, 1e-320, 0.0, each(1e-300, 1.0, F64.max_value())]
+  readings = rescaled(series) else series.map(x => x)
+  spreads = Windows.new(series, readings, 2).spreads
+  expect spreads[0].is_nan() == (series[3] >= 1.0)
+  expect spreads[2] > 0.0 and spreads[2].is_finite()
+}
+
+test "a sum takes each item once" {
+  size = each(0..70)
+  expect sum_of(List.filled_by(size, at => F64(at + 1)), x => x) == F64(size * (size + 1) / 2)
+}
