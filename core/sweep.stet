@@ -2,45 +2,118 @@
 // diagonals below the window's size are left out, since their windows overlap.
 //
 // A pair's grade is always the one that comparing its windows directly would give. The rolled
-// covariance only saves that work: nearly always, it shows that the pair is too far apart to
-// matter, or leaves just one grade possible. So its rounding errors never reach the result.
+// covariances only save that work: nearly always, they show that the pair is too far apart to
+// matter, or leave just one grade possible. So their rounding errors never reach the result.
 //
 // The diagonals are swept in rounds. Between those, the threads tell each other how close a match
-// they have for each window, so that none of them records pairs that another has beaten.
+// they have for each window, so that none of them looks at pairs that another has beaten.
 
 import parallel
-import ./grades
+import ./band { Screen }
+import ./guesses { Guesses }
 import ./minima { Minima }
+import ./outlines { Grain, Outlines }
 import ./walk { Stretch, Table }
 import ./windows { Windows }
 
-const growth = 3  // Each round covers this many times as many diagonals as all those before it.
+const growth = 3  // Each round has this many times as many bands as all those before it.
+const max_sheaf = 8
 
 pub fn find_minima(series: [F64], window: Size, threads: Int) -> Minima {
   require 2 <= window <= series.size / 2, threads > 0
   tested claim result.window == window and result.nearest.size == series.size - window + 1
 
-  count = series.size - window + 1
   rescaled = windows.rescaled(series)
   readings = if rescaled is some(moved) { moved[..] } else { series }
-  var table = Table.new(series, Windows.new(series, readings, window))
+  var sweep = Sweep.new(Table.new(series, Windows.new(series, readings, window)), threads)
+  sweep.follow(Guesses.new(sweep.table.windows))
+  sweep.cover_table()
 
-  // A share with few diagonals would be wasted.
-  shares = min(threads, (count - window).ceil_div(16))
-  var parts = parallel.filled_by(shares, _ => Minima.new(count, window)), start = window
-  while start < count {
-    end = min(start + max(shares, growth * (start - window)), count)
-    parts.parallel_each((share, edit part) => {
-      for diagonal in start + share..end by shares {
-        table.walk([Stretch { diagonal, start: 0, end: count }], edit part)
+  var merged = sweep.parts.pop() else panic("there are no threads")
+  for part in sweep.parts { merged.merge(part) }
+  merged
+}
+
+// What all the threads read, and each one's minima.
+type Sweep { table: Table, parts: List<Minima> }
+
+fn Sweep.new(take table: Table, threads: Int) -> Sweep {
+  (count, window) = (table.windows.count(), table.windows.size)
+  shares = min(threads, (count - window).ceil_div(band.width))  // More would have no band.
+  Sweep { table, parts: parallel.filled_by(shares, _ => Minima.new(count, window)) }
+}
+
+// Walks the stretch around each guess. Those overlap, so a few go first, to narrow the gaps.
+fn Sweep.follow(edit self, guessed: Guesses) {
+  shares = @parts.size
+  for (spacing, done) in [(16, 0), (4, 16), (1, 4)] {
+    @parts.parallel_each((share, edit part) => {
+      var stretches = List<Stretch>()
+      for start in 256 * share..guessed.count() by 256 * shares {
+        stretches.clear()
+        for probe in start..min(start + 256, guessed.count()) by spacing {
+          if done > 0 and probe % done == 0 { continue }
+          if guessed.stretch(probe) is some(stretch) { stretches.push(stretch) }
+        }
+
+        @table.walk(stretches, edit part)
       }
     })
 
-    table.narrow_gaps(parts)
-    start = end
+    @table.narrow_gaps(@parts)
   }
+}
 
-  var merged = parts.pop() else panic("there are no shares")
-  for part in parts { merged.merge(part) }
-  merged
+fn Sweep.cover_table(edit self) {
+  (count, window) = (@table.windows.count(), @table.windows.size)
+  bands = (count - window).ceil_div(band.width)
+  var sketches = Outlines.new(@table.windows, grain_for(window)), done = 0
+  while done < bands {
+    if done > 0 { @table.narrow_gaps(@parts) }
+    sketches.set_bars(@table)
+    end = min(done + max(@parts.size, growth * done), bands)
+    @cover_bands(sketches, done, end)
+    done = end
+  }
+}
+
+fn grain_for(window: Size) -> Grain {
+  stride = if window < 8 { 1 } else if window < 16 { 2 } else if window < 48 { 4 } else { 8 }
+  Grain { stride, block: if window < 64 { 1 } else if window < 256 { 2 } else { 4 } }
+}
+
+// The bands are dealt out in sheaves, whose tiles share most of what they read. The deal goes back
+// and forth, so that each thread gets as many long diagonals as short ones.
+fn Sweep.cover_bands(edit self, sketches: Outlines, start: Size, end: Size) {
+  shares = @parts.size
+  sheaf = ((end - start) / (4 * shares)).clamp(1, max_sheaf)
+  @parts.parallel_each((share, edit part) => {
+    var screen = Screen.new()
+    for turn in 0..(end - start).ceil_div(sheaf * shares) {
+      first =
+        start + sheaf * (turn * shares + if turn % 2 == 0 { share } else { shares - 1 - share })
+      cover_sheaf(@table, sketches, first, min(first + sheaf, end), edit screen, edit part)
+    }
+  })
+}
+
+// Covers the whole of each diagonal in these bands.
+fn cover_sheaf(
+  table: Table,
+  sketches: Outlines,
+  start: Size,
+  end: Size,
+  edit screen: Screen,
+  edit minima: Minima,
+) {
+  if start >= end { return }
+
+  (count, window) = (table.windows.count(), table.windows.size)
+  for row in 0..count - window - start * band.width by band.tile_height(sketches) {
+    screen.move_to(table.windows, sketches, row)
+    for index in start..end {
+      screen.scan(table.windows, sketches, window + index * band.width)
+      table.walk(screen.stretches, edit minima)
+    }
+  }
 }

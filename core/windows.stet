@@ -27,15 +27,21 @@ pub type Windows {
   pub readonly doubt: F64,
 } where size >= 2 and means.size == readings.size - size + 1 and spreads.size == means.size
 
-// If the series is near either end of the range of floats, returns a copy that isn't.
+// If some reading is near either end of the range of floats, returns a copy of the series that's
+// scaled to avoid overflow, and as far as it can be to avoid underflow.
 pub simd fn rescaled(series: [F64]) -> List<F64>? {
-  if series.any(reading => reading.abs() > 1.0.ldexp(900)) {
-    series.map(reading => reading.ldexp(-124))
-  } else if series.all(reading => reading.abs() < 1.0.ldexp(-500)) {
-    series.map(reading => reading.ldexp(600))
-  } else {
-    none
+  var extremes = 0
+  for reading in series {
+    size = reading.abs()
+    extremes |= Int((size > 1.0.ldexp(900)) | ((size < 1.0.ldexp(-800)) & (size > 0.0)))
   }
+
+  if extremes == 0 { return none }
+
+  var peak = 0.0
+  for reading in series { peak = max(peak, reading.abs()) }
+  scale = 1.0.ldexp(min(900 - peak.frexp().1, 274))
+  series.map(reading => reading * scale)
 }
 
 // `readings` is what `rescaled` returned, or else the series.

@@ -35,7 +35,7 @@ test "only a window that's faint beside the rest of the series has no spread" {
   series = [0.0, 1e-320, 0.0, each(1e-300, 1.0, F64.max_value())]
   readings = rescaled(series) else series.map(x => x)
   spreads = Windows.new(series, readings, 2).spreads
-  expect spreads[0].is_nan() == (series[3] >= 1.0)
+  expect spreads[0].is_nan() == (series[3] > 1.0)
   expect spreads[2] > 0.0 and spreads[2].is_finite()
 }
 

@@ -46,8 +46,9 @@ test "the number of threads doesn't change a bit" (sample: Sample) {
 }
 
 test "nor does it when each thread has many bands, or ties to settle" {
-  series = samples.stretch(each(Kind.walk, :coin_flips, :cycle, :glitches), 400, 1)
-  expect bits_of(series, 6, each(2, 3, 5, 24, 25, 26)) == bits_of(series, 6, 1)
+  series = samples.stretch(each(Kind.walk, :coin_flips, :cycle, :glitches), 1100, 1)
+  alone = bits_of(series, 6, 1)
+  for threads in [2, 3, 5, 24, 25, 26] { expect bits_of(series, 6, threads) == alone }
 }
 
 test "a shape is found again at another level and scale" {

@@ -8,6 +8,7 @@ pub type Kind =
   | coin_flips  // Many windows tie.
   | ramp        // All windows tie.
   | cycle
+  | tides  // A noisy cycle, so that many windows nearly tie.
   | flat
   | high_level
   | glitches
@@ -28,6 +29,7 @@ pub fn stretch(kind: Kind, size: Size, seed: Int) -> List<F64> {
       :coin_flips => F64(rng.below(2))
       :ramp => 0.1 * F64(at)
       :cycle => (F64(at % 7) + 0.3).sin()
+      :tides => (F64(at) / 3.82).sin() + 0.5 * (F64(at) / 1.98).sin() + 0.05 * noise
       :flat => 0.1
       :high_level => 1e13 + walked
       :glitches => if rng.chance(0.05) { 10.0.powi(rng.below(16)) } else { noise }

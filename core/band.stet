@@ -1,0 +1,205 @@
+// Rolls the covariance of outlines down a band of 256 neighbouring diagonals, in single precision,
+// and flags the stretches in which some pair might matter.
+//
+// The band's covariances fill 16 vectors. Vector 4c + r is at row `row + skew - 16r`, and its lanes
+// are at the columns from `column + 64c` on. Staggering the rows like that gives each lane a
+// diagonal of its own, and lets four vectors share each load, which would otherwise set the pace.
+//
+// A band is rolled a tile at a time. Each starts afresh, with a bound on all of its rounding errors
+// added in, so the rolled covariance is never below the true one.
+
+import hint
+import masks
+import ./outlines { Outlines }
+import ./walk { Stretch }
+import ./windows { Windows }
+
+pub const width = 256
+
+const lanes = 16
+const skew = 48
+const span = 3 * 64 + lanes  // The number of columns from the first lane's to the last one's.
+
+// The number of rows in a tile. A taller one needs fewer fresh starts, but has more error.
+pub fn tile_height(sketches: Outlines) -> Size {
+  steps = max(512, min(8 * sketches.blocks, 4096 + 2 * sketches.blocks))
+  (steps * sketches.grain.block).round_up(sketches.grain.stride)
+}
+
+// One thread's workspace, for the tiles that start at one row.
+pub type Screen {
+  row: Size = 0,
+  // The outlines at the four staggered rows, interleaved, and the rows' share of a tile's error.
+  row_outlines: List<[F64; 4]> = [],
+  row_weight: F64 = 0.0,
+  column_sums: List<F64> = [],
+  covariances: List<F32> = List.filled(width, F32(0)),
+  // For each group of rows, a bit for each diagonal.
+  flags: List<u16> = [],
+  // For each diagonal, the index of its latest stretch and the last row that can be joined to that.
+  latest: List<(Size, Int)> = List.filled(width, (0, -1)),
+  pub readonly stretches: List<Stretch> = [],
+}
+
+pub fn Screen.new() -> Screen { Screen {} }
+
+pub simd fn Screen.move_to(edit self, measured: Windows, sketches: Outlines, row: Size) {
+  @row = row
+  @row_outlines.clear()
+  if row + skew >= measured.count() { return }
+
+  end = min(row + skew + tile_height(sketches), measured.count())
+  @row_weight = sketches.error_weight(row, end)
+  (block, blocks) = (sketches.grain.block, sketches.blocks)
+  @row_outlines.grow_to(blocks, [0.0; 4])
+  for r in 0..4 {
+    shared = measured.readings[row + skew - 16 * r + sketches.grain.stride - 1..]
+    var total = 0.0
+    for t, edit sums in @row_outlines {
+      for x in shared[t * block..(t + 1) * block] { sums[r] += (x - shared[0]) * sketches.scale }
+      total += sums[r]
+    }
+
+    mean = total / F64(blocks)
+    for edit sums in @row_outlines { sums[r] -= mean }
+  }
+}
+
+// Sets `stretches` to cover every pair in one tile of the band that's within the gap of one of its
+// windows. The tiles at rows 0, tile_height and so on cover the band between them.
+pub simd fn Screen.scan(edit self, measured: Windows, sketches: Outlines, diagonal: Size) {
+  @stretches.clear()
+  if @row == 0 {
+    // The stagger leaves out the top of three diagonals in four.
+    for lane in 0..min(width, measured.count() - diagonal) {
+      end = skew - lane / 16 % 4 * 16
+      if end > 0 {
+        @stretches.push(Stretch { diagonal: diagonal + lane, start: 0, end })
+      }
+    }
+  }
+
+  column = @row + skew + diagonal
+  if column >= measured.count() { return }
+
+  height = min(tile_height(sketches), measured.count() - column)
+  used = 16 * height.ceil_div(sketches.grain.stride)
+  @flags.grow_to(used.round_up(64), 0)
+  @flags[used..used.round_up(64)].fill(0)
+  @start(measured, sketches, column, height)
+  roll(sketches, @covariances, @row, column, edit @flags[..used])
+
+  // Rolling across a short gap is quicker than a fresh start after it.
+  @collect(used.round_up(64), diagonal, sketches.grain.stride, bridge: 8 + measured.size / 8)
+}
+
+// Works out the covariances at the top of a tile, and adds the bound on its errors.
+simd fn Screen.start(edit self, measured: Windows, sketches: Outlines, column: Size, height: Size) {
+  block = sketches.grain.block
+  error = @row_weight * sketches.error_weight(column, column + span + height)
+
+  // The rows' outlines sum to 0, so the columns' means needn't be subtracted.
+  readings = measured.readings[column + sketches.grain.stride - 1..]
+  (anchor, scale) = (readings[0], sketches.scale)
+  @column_sums.clear()
+  @column_sums.grow_to(span + (sketches.blocks - 1) * block, 0.0)
+  for k in 0..block {
+    later = readings[k..].first_items(@column_sums.size)
+    for at, edit sum in @column_sums[..later.size] { sum += (later[at] - anchor) * scale }
+  }
+
+  for c in 0..4 {
+    var sums = [[0.0; lanes]; 4]
+    for t in 0..@row_outlines.size {
+      others = @column_sums[64 * c + t * block..][..lanes]
+      for r in 0..4 {
+        for k in 0..lanes {
+          sums[r][k] = @row_outlines[t][r].mul_add(others[k], sums[r][k])
+        }
+      }
+    }
+
+    edit out = @covariances[64 * c..][..64]
+    for r in 0..4 {
+      for k in 0..lanes { out[16 * r + k] = F32(sums[r][k] + error) }
+    }
+  }
+}
+
+simd fn roll(sketches: Outlines, start: [F32], row: Size, column: Size, edit flags: [u16]) {
+  require start.size == width
+
+  hint.no_inline()
+  block = sketches.grain.block
+  steps = sketches.grain.stride / block
+  (first, last) = (sketches.first[..], sketches.last[..])
+  (spreads, bars) = (sketches.spreads[..], sketches.bars[..])
+  var covariances = [[F32(0); lanes]; 16], i = row, j = column
+  for v in 0..16 {
+    for k in 0..lanes { covariances[v][k] = start[lanes * v + k] }
+  }
+
+  for at in 0..flags.size by 16 {
+    (spread_i, bar_i) = (spreads[i..i + skew + 1], bars[i..i + skew + 1])
+    (spread_j, bar_j) = (spreads[j..j + span], bars[j..j + span])
+    edit out = flags[at..at + 16]
+    for r in 0..4 {
+      for c in 0..4 {
+        var bar = [F32(0); lanes]
+        for k in 0..lanes {
+          for_i = bar_i[skew - 16 * r] * spread_j[64 * c + k]
+          for_j = spread_i[skew - 16 * r] * bar_j[64 * c + k]
+          bar[k] = if for_i < for_j { for_i } else { for_j }
+        }
+
+        // It's this way round so that a NaN is flagged.
+        out[4 * c + r] = masks.bitmask_x16(k => not (covariances[4 * c + r][k] < bar[k]))
+      }
+    }
+
+    for _ in 0..steps {
+      (first_i, first_j) = (first[i..i + skew + 1], first[j..j + span])
+      i += block
+      j += block
+      (last_i, last_j) = (last[i..i + skew + 1], last[j..j + span])
+      for r in 0..4 {
+        for c in 0..4 {
+          for k in 0..lanes {
+            before = covariances[4 * c + r][k]
+            shared = (-first_j[64 * c + k]).mul_add(first_i[skew - 16 * r], before)
+            covariances[4 * c + r][k] = last_i[skew - 16 * r].mul_add(last_j[64 * c + k], shared)
+          }
+        }
+      }
+    }
+  }
+}
+
+// Turns the first `count` flags into stretches, joining those that are up to `bridge` rows apart.
+simd fn Screen.collect(edit self, count: Size, diagonal: Size, stride: Size, bridge: Size) {
+  edit latest = @latest[..width]
+  latest.fill((0, -1))
+  for at in 0..count by 64 {
+    batch = @flags[at..at + 64]
+    var flagged = masks.bitmask_x64(k => batch[k] != 0)
+    while flagged != 0 {
+      k = masks.first_set_bit(flagged)
+      flagged = masks.clear_first_set_bit(flagged)
+      start = @row + (at + k) / 16 * stride + skew - k % 4 * 16
+      end = start + stride
+      var bits = u64(batch[k])
+      while bits != 0 {
+        lane = k % 16 * 16 + masks.first_set_bit(bits)
+        bits = masks.clear_first_set_bit(bits)
+        if start <= latest[lane].1 {
+          @stretches[latest[lane].0].end = end
+        } else {
+          latest[lane].0 = @stretches.size
+          @stretches.push(Stretch { diagonal: diagonal + lane, start, end })
+        }
+
+        latest[lane].1 = end + bridge
+      }
+    }
+  }
+}

@@ -1,0 +1,66 @@
+import ./outlines { Grain }
+import ./walk { Table }
+import ../tests/plain
+import ../tests/samples { Kind }
+
+// Screens the first band, with the gaps as narrow as they can be. That's the hardest case, since
+// each window's best pair is then right at its bar. Returns the share of pairs that were flagged.
+fn screen_and_check(series: [F64], window: Size, grain: Grain) -> F64 {
+  readings = windows.rescaled(series) else copy series
+  var table = Table.new(series, Windows.new(series, readings, window))
+  expected = plain.minima_of(series, window)
+  table.narrow_gaps([expected])
+  var sketches = Outlines.new(table.windows, grain)
+  sketches.set_bars(table)
+
+  count = table.windows.count()
+  var screen = Screen.new(), flagged = Set<(Size, Size)>(), pairs = 0
+  for row in 0..count - window by tile_height(sketches) {
+    screen.move_to(table.windows, sketches, row)
+    screen.scan(table.windows, sketches, window)
+    for stretch in screen.stretches {
+      expect window <= stretch.diagonal < window + width
+      for i in stretch.start..min(stretch.end, count - stretch.diagonal) {
+        flagged.add((i, i + stretch.diagonal))
+      }
+    }
+  }
+
+  for at in 0..count {
+    pairs += (count - window - at).clamp(0, width)
+    found = expected.nearest[at] else continue
+    pair = (min(at, found.position), max(at, found.position))
+    if pair.1 - pair.0 < window + width { expect flagged.has(pair) }
+  }
+
+  F64(flagged.size) / F64(pairs)
+}
+
+const grains = [
+  Grain { stride: 1, block: 1 },
+  Grain { stride: 4, block: 1 },
+  Grain { stride: 4, block: 2 },
+  Grain { stride: 8, block: 4 },
+]
+
+test "no window's closest match is screened out" (kind: Kind, next: Kind, seed: u8) {
+  series = samples.stretch(kind, 90, seed) + samples.stretch(next, 70, Int(seed) + 1)
+  _ = screen_and_check(series, 16, grains[seed % 4])
+}
+
+test "nor is it in a later tile, after a glitch" {
+  var series = samples.stretch(each(Kind.tides, :cycle), 640, 1)
+  series[100] = each(1e3, 1e30)
+  _ = screen_and_check(series, 8, grains[1])
+}
+
+// Otherwise the answers would still be right, but slow. The top of the band is always flagged.
+test "most pairs are screened out" {
+  series = samples.stretch(each(Kind.walk, :tides, :high_level, :tiny, :huge), 600, 1)
+  expect screen_and_check(series, 16, grains[0]) < 0.1
+}
+
+test "so are those of flat windows" {
+  series = samples.stretch(:walk, 100, 1) + samples.stretch(:flat, 500, 1)
+  expect screen_and_check(series, 16, grains[1]) < 0.15
+}

@@ -1,0 +1,268 @@
+// A cheap stand-in for each group of neighbouring windows, which can show that two groups are too
+// far apart for any of their pairs to matter.
+//
+// The group at position p is the `stride` windows from p on. Its outline is made from the readings
+// that they all share, by summing those in blocks and subtracting the blocks' mean. That's a
+// projection, so it can only shorten a vector. Say that windows a and b have a correlation r > 0.
+// Then a's deviations are a positive multiple of b's, plus a remainder whose square is 1 - r² times
+// a's. The same goes for their outlines A and B, with a remainder R that's no longer. So unless R
+// is longer than A, the covariance A·B is at least sqrt(|A|² - |R|²) times |B|. That root, for the
+// longest R of any match that would matter to the group, is A's *bar*. |A| is its spread.
+
+import math
+import parallel
+import ./walk { Table }
+import ./windows { Windows }
+
+pub const max_stride = 64
+
+// The lists go on this far past the last window, so that a band can run off the table's edge.
+const padding = 256 + max_stride
+
+const piece_size = 2048  // A thread works on this many outlines at a time.
+const lanes = 16
+
+// Outlines are scaled so that a typical window's spread is 1. Their products stay in an F32's
+// range, since a number under `least` becomes 0, and a window over `most` is given an infinite
+// error.
+const least = 1.0.ldexp(-62)
+const most = 1.0.ldexp(50)
+
+// The spread and the bar of a group with nothing to match, which no ordinary covariance reaches.
+const out_of_reach = F32(1.0.ldexp(60))
+
+pub data Grain { stride: Size, block: Size }
+  where 1 <= block <= stride <= max_stride and stride % block == 0
+
+// The number of blocks in an outline.
+pub fn Grain.blocks(self, window: Size) -> Int { (window - @stride + 1) / @block }
+
+pub type Outlines {
+  pub readonly grain: Grain,
+  pub readonly blocks: Size,
+  // What a block's sum is multiplied by.
+  pub readonly scale: F64,
+  // By Welford's update, moving two outlines on by a block takes the product of their `first`s out
+  // of their covariance, and adds that of the new ones' `last`s.
+  pub readonly first: List<F32>,
+  pub readonly last: List<F32>,
+  pub readonly spreads: List<F32>,
+  pub readonly bars: List<F32>,
+  // The error of a step is under 2^-24 times the root of the product of its outlines' weights. This
+  // has the largest of each 16.
+  weights: List<F64>,
+} where last.size == first.size and spreads.size == first.size and bars.size == first.size
+
+// The bars have to be set before the outlines are used.
+pub fn Outlines.new(measured: Windows, grain: Grain) -> Outlines {
+  require grain.blocks(measured.size) >= 2
+
+  size = (measured.count() + padding).round_up(lanes)
+  scale = 1.0 / typical_spread(measured) / F64(grain.block).sqrt()
+  var first = List.filled(size, F32(0)), last = List.filled(size, F32(0))
+  var spreads = List.filled(size, out_of_reach), weights = List.filled(size / lanes, 0.0)
+  parallel.each_index(measured.count().ceil_div(piece_size), index => {
+    piece = Piece.new(measured, grain, scale, index * piece_size)
+    edit some_first = first.chunk_up_to(index, piece_size)
+    edit some_last = last.chunk_up_to(index, piece_size)
+    edit some_spreads = spreads.chunk_up_to(index, piece_size)
+    edit some_weights = weights.chunk_up_to(index, piece_size / lanes)
+    piece.sketch(edit some_first, edit some_last, edit some_spreads, edit some_weights)
+    piece.allow_for_windows(measured, edit some_spreads, edit some_weights)
+  })
+
+  bars = List.filled(size, out_of_reach)
+  Outlines {
+    grain,
+    blocks: grain.blocks(measured.size),
+    scale,
+    first,
+    last,
+    spreads,
+    bars,
+    weights,
+  }
+}
+
+// The error of rolling over the outlines in start..end on each side of a diagonal is under the
+// product of the two sides' error weights, by the Cauchy-Schwarz inequality.
+pub inline fn Outlines.error_weight(self, start: Size, end: Size) -> F64 {
+  steps_per_weight = F64(lanes.ceil_div(@grain.block))
+  total = steps_per_weight * math.sum(@weights[start / lanes..end.ceil_div(lanes)])
+
+  // Each step also rounds the error that's been added in.
+  compounding = (F64(end - start) * 1.0.ldexp(-22)).exp()
+  (1.01 * 1.0.ldexp(-24) * compounding * total).sqrt()
+}
+
+// Sets each outline's bar from the gaps of the windows in its group.
+pub fn Outlines.set_bars(edit self, table: Table) {
+  (spreads, stride, unit) = (@spreads[..], @grain.stride, @scale * F64(@grain.block).sqrt())
+  @bars[..table.windows.count()].parallel_chunks(piece_size, (start, edit bars) => {
+    remainders = longest_remainders(table, start, bars.size, stride, unit)
+    subtract_remainders(spreads[start..start + bars.size], remainders, edit bars)
+  })
+}
+
+fn typical_spread(measured: Windows) -> F64 {
+  var sample = List<F64>()
+  for at in 0..measured.count() by measured.count().ceil_div(64) {
+    if measured.spreads[at] > 0.0 { sample.push(measured.spreads[at]) }
+  }
+
+  sample.sort()
+  if sample.is_empty() { 1.0 } else { sample[sample.size / 2] }
+}
+
+// The blocks for `count` outlines, from `start` on. The scaled sum of the block at k is kept in two
+// parts, levels[k] * block * scale + wiggles[k], so that a high level doesn't round a wiggle away.
+type Piece {
+  start: Size,
+  count: Size,
+  grain: Grain,
+  blocks: Size,
+  scale: F64,
+  levels: List<F64>,
+  wiggles: List<F64>,
+}
+
+simd fn Piece.new(measured: Windows, grain: Grain, scale: F64, start: Size) -> Piece {
+  (count, blocks) = (min(piece_size, measured.count() - start), grain.blocks(measured.size))
+  size = count.round_up(lanes) + (blocks - 1) * grain.block
+  var levels = copy measured.readings[start + grain.stride - 1..].first_items(size + grain.block)
+  levels.grow_to(size + grain.block, levels[levels.size - 1])
+  var wiggles = List.filled(size, 0.0)
+  for k in 1..grain.block {
+    (these, later) = (levels[..wiggles.size], levels[k..k + wiggles.size])
+    for at, edit wiggle in wiggles { wiggle += (later[at] - these[at]) * scale }
+  }
+
+  Piece { start, count, grain, blocks, scale, levels, wiggles }
+}
+
+simd fn Piece.sketch(
+  self,
+  edit first: [F32],
+  edit last: [F32],
+  edit spreads: [F32],
+  edit weights: [F64],
+) {
+  (block, level_scale) = (@grain.block, @scale * F64(@grain.block))
+  (share, welford) = (1.0 / F64(@blocks), (F64(@blocks) / F64(@blocks - 1)).sqrt())
+  for at in 0..@count by lanes {
+    (anchors, first_wiggles) = (@levels[at..at + lanes], @wiggles[at..at + lanes])
+    var sums = [0.0; lanes], squares = [0.0; lanes], deviations = [0.0; lanes]
+    for t in 0..@blocks {
+      (level, wiggle) = (@levels[at + t * block..][..lanes], @wiggles[at + t * block..][..lanes])
+      for k in 0..lanes {
+        sums[k] += (level[k] - anchors[k]).mul_add(level_scale, wiggle[k])
+      }
+    }
+
+    for t in 0..@blocks {
+      (level, wiggle) = (@levels[at + t * block..][..lanes], @wiggles[at + t * block..][..lanes])
+      for k in 0..lanes {
+        deviations[k] = (level[k] - anchors[k]).mul_add(level_scale, wiggle[k]) - share * sums[k]
+        squares[k] = deviations[k].mul_add(deviations[k], squares[k])
+      }
+    }
+
+    edit some_first = first[at..at + lanes]
+    edit some_last = last[at..at + lanes]
+    edit some_spreads = spreads[at..at + lanes]
+    var all_weights = [0.0; lanes], heaviest = 0.0
+    for k in 0..lanes {
+      (a, b) = (welford * (first_wiggles[k] - share * sums[k]), welford * deviations[k])
+      some_first[k] = narrowed(a)
+      some_last[k] = narrowed(b)
+      some_spreads[k] = narrowed(squares[k].sqrt())
+
+      // A step rounds two covariances, and both factors of two products.
+      all_weights[k] = 2.0 * (squares[k] + a * a + b * b)
+    }
+
+    for k in 0..lanes {
+      heaviest = if all_weights[k] > heaviest { all_weights[k] } else { heaviest }
+    }
+
+    weights[at / lanes] = heaviest
+  }
+}
+
+inline fn narrowed(x: F64) -> F32 {
+  F32(if x.abs() < least { 0.0 } else { x })
+}
+
+// Adds to the weights what depends on the whole windows, and marks the groups that are all flat.
+fn Piece.allow_for_windows(self, measured: Windows, edit spreads: [F32], edit weights: [F64]) {
+  // The sums in double precision, here and where a tile starts, are off by under
+  // 2^-39 + m^1.5 * 2^-50 times the windows' spreads. The floor is for numbers under `least`.
+  share = 1.0.ldexp(-14) + F64(measured.size).pow(1.5) * 1.0.ldexp(-25)
+  floor = 1.0.ldexp(-56)
+  unit = @scale * F64(@grain.block).sqrt()
+  for at in 0..@count by lanes {
+    var widest = 0.0, is_in_range = true
+    for k, spread in measured.spreads[@start + at..].first_items(lanes) {
+      widest = if spread > widest { spread } else { widest }
+      is_in_range &= spread * unit < most
+      if spread == 0.0
+          and measured.spreads[@start + at + k..].first_items(@grain.stride).all(s => s == 0.0) {
+        spreads[at + k] = out_of_reach
+      }
+    }
+
+    weights[at / lanes] += if is_in_range {
+      share * (widest * unit).powi(2) + floor
+    } else {
+      F64.infinity()
+    }
+  }
+
+  spreads[@count..@count.round_up(lanes)].fill(out_of_reach)
+}
+
+// For `count` groups from `start` on, the square of the longest remainder that would matter.
+simd fn longest_remainders(
+  table: Table,
+  start: Size,
+  count: Size,
+  stride: Size,
+  unit: F64,
+) -> List<F64> {
+  // The margin covers rounding the spreads and the bars, and their products.
+  margin = 1.0.ldexp(-20) + F64(table.windows.size) * 1.0.ldexp(-48)
+  gaps = table.gaps[start..].first_items(count + stride)
+  spreads = table.windows.spreads[start..start + gaps.size]
+  var squares = List.filled(count + stride, 0.0)
+  for at, edit square in squares[..gaps.size] {
+    (gap, spread) = (F64(gaps[at]), spreads[at] * unit)
+    known = spread * spread * (gap * (2.0 - gap) + margin)
+    square = if gap < 0.0 {
+      0.0
+    } else if (gap < 1.0) & (known >= 0.0) {
+      known
+    } else {
+      F64.infinity()
+    }
+  }
+
+  var longest = copy squares[..count]
+  for k in 1..stride {
+    later = squares[k..k + longest.size]
+    for at, edit square in longest {
+      square = if later[at] > square { later[at] } else { square }
+    }
+  }
+
+  longest
+}
+
+// If the remainder may be the longer, the bar is below any covariance.
+simd fn subtract_remainders(spreads: [F32], remainders: [F64], edit bars: [F32]) {
+  require spreads.size == bars.size, remainders.size == bars.size
+
+  for at, edit bar in bars {
+    square = F64(spreads[at]) * F64(spreads[at]) - remainders[at]
+    bar = if square > 0.0 { F32(square.sqrt()) } else { -2.0 * spreads[at] }
+  }
+}

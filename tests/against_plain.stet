@@ -1,0 +1,58 @@
+// Compares the sweep with its plain version, as optimized code on real threads. These series are
+// too long for an ordinary test, and have many bands, tiles and rounds. The argument is how many
+// generated ones to try.
+
+import parallel
+import random
+import ../bench/tiltmeter
+import ../core/sweep
+import ./plain
+import ./samples { Kind }
+
+type Case { name: Text, series: List<F64>, window: Size }
+
+fn main() {
+  [argument] = Env.args() else panic("give the number of series to try")
+  tries = argument.to_int() else panic("that isn't a number")
+  tilt = tiltmeter.axis(years: 1, seed: 1)
+  compare([24, 72, 720].map(window => Case { name: "the tiltmeter", series: tilt, window }))
+  for seed in 0..tries by 16 { compare(List.filled_by(16, k => generated(seed + k))) }
+}
+
+fn compare(all: [Case]) {
+  expected = parallel.map(all, one => plain.minima_of(one.series, one.window))
+  for k, one in all {
+    for threads in [1, 3] {
+      if sweep.find_minima(one.series, one.window, threads) != expected[k] {
+        panic("{one.name} differs at a window of {one.window}, on {threads} threads")
+      }
+    }
+  }
+}
+
+// Stretches of any kind, with more of the ordinary ones, and a few spikes and steps.
+fn generated(seed: Int) -> Case {
+  var rng = random.new(seed), series = List<F64>()
+  window = 2 + rng.below(4 << rng.below(8))
+  size = 2 * window + rng.below(3000)
+  usual = Kind.all[rng.below(Kind.all.size)]
+  while series.size < size {
+    kind = match rng.below(8) {
+      0 => Kind.all[rng.below(Kind.all.size)]
+      1..=2 => usual
+      3..=4 => Kind.walk
+      else => Kind.tides
+    }
+
+    series.append(samples.stretch(kind, 1 + rng.below(size), rng.below(1 << 30)))
+  }
+
+  series.truncate(size)
+  for _ in 0..rng.below(6) {
+    at = rng.below(size)
+    jump = 10.0.powi(rng.below(4)) * rng.normal()
+    for edit reading in series[at..min(at + (1 << rng.below(8)), size)] { reading += jump }
+  }
+
+  Case { name: "series {seed}", series, window }
+}
