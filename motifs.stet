@@ -61,7 +61,7 @@ pub fn profile(series: [F64], window: Int, threads: Int) -> Profile fails Proble
 pub fn Profile.window(self) -> Size { @minima.window }
 
 // The number of windows. Their positions start at 0.
-pub fn Profile.size(self) -> Size { @minima.nearest.size }
+pub fn Profile.size(self) -> Size { @minima.size() }
 
 // Returns the window's closest match, or the earliest of several that are equally close. It's none
 // if there's no such window, if the window is flat, or if all the others are flat or overlap it.
@@ -72,7 +72,9 @@ pub fn Profile.nearest(self, position: Int) -> Match? {
       and are_apart(position, found.neighbour, @window())
   }
 
-  found = try (try @minima.nearest.get(position))
+  if not (0 <= position < @size()) { return none }
+
+  found = try @minima.nearest(position)
   Match { position, neighbour: found.position, distance: grades.distance(found.grade, @window()) }
 }
 

@@ -28,7 +28,7 @@ fn screen_and_check(series: [F64], window: Size, grain: Grain) -> F64 {
 
   for at in 0..count {
     pairs += (count - window - at).clamp(0, width)
-    found = expected.nearest[at] else continue
+    found = expected.nearest(at) else continue
     pair = (min(at, found.position), max(at, found.position))
     if pair.1 - pair.0 < window + width { expect flagged.has(pair) }
   }

@@ -6,52 +6,108 @@ import ./grades { Grade }
 
 pub data Nearest { grade: Grade, position: Size }
 
-pub type Minima { pub readonly window: Size, pub readonly nearest: List<Nearest?> }
+// A match is kept as one number, grade * span + position % span, which has room for no more.
+const span = 1 << 29
+const no_match = (grades.worst + 1) * span
+
+type Key = Int where 0 <= it <= no_match
+
+// `far` has each match's position / span. It's empty if those are all 0, as they are for any series
+// of under 500 million readings.
+pub type Minima { pub readonly window: Size, keys: List<Key>, far: List<u32> }
+  where far.size == keys.size or (far.size == 0 and keys.size <= span)
   // Every match is a real window, and shares no reading with the one that it's matched with.
-  claim every at, entry in @nearest {
-    if entry is some(found) {
-      found.position < @nearest.size
+  tested claim every at in 0..@keys.size {
+    if decode(@keys, @far, at) is some(found) {
+      found.position < @keys.size
         and (found.position + @window <= at or at + @window <= found.position)
     }
   }
 
-pub fn Minima.new(count: Size, window: Size) -> Minima {
-  claim result.window == window and result.nearest.size == count
-  claim every entry in result.nearest { entry is none }
+pub Minima is Equal
 
-  Minima { window, nearest: List<Nearest?>.filled(count, none) }
+pub fn Minima.new(count: Size, window: Size) -> Minima {
+  tested claim result.window == window and result.size() == count
+  tested claim every at in 0..count { result.nearest(at) is none }
+
+  far = List.filled(if count <= span { 0 } else { count }, u32(0))
+  Minima { window, keys: List<Key>.filled(count, no_match), far }
+}
+
+// The number of windows.
+pub fn Minima.size(self) -> Size { @keys.size }
+
+pub inline fn Minima.nearest(self, at: Size) -> Nearest? {
+  require at < @size()
+
+  decode(@keys, @far, at)
+}
+
+// Lowers the gap of each window from `start` on to that of its match.
+pub simd fn Minima.narrow(self, start: Size, doubt: F64, edit gaps: [F32]) {
+  require start + gaps.size <= @size()
+
+  keys = @keys[start..start + gaps.size]
+  for k, edit gap in gaps {
+    own = grades.gap(keys[k] / span, doubt)
+    gap = if own < gap { own } else { gap }
+  }
 }
 
 // Offers two windows to each other as a match.
-pub fn Minima.record(edit self, first: Size, second: Size, grade: Grade) {
-  require first < second < @nearest.size
-  proved require first + @window <= second
-  claim @window == old @window and @nearest.size == old @nearest.size
-  claim every at, entry in old @nearest {
-    @nearest[at]
+pub inline fn Minima.record(edit self, first: Size, second: Size, grade: Grade) {
+  require first + @window <= second, first < second < @size()
+  tested claim @window == old @window and @size() == old @size()
+  tested claim every at in 0..@size() {
+    @nearest(at)
       == if at == first {
-        better(entry, Nearest { grade, position: second })
+        better((old self).nearest(at), Nearest { grade, position: second })
       } else if at == second {
-        better(entry, Nearest { grade, position: first })
+        better((old self).nearest(at), Nearest { grade, position: first })
       } else {
-        entry
+        (old self).nearest(at)
       }
   }
 
-  @nearest[first] = better(@nearest[first], Nearest { grade, position: second })
-  @nearest[second] = better(@nearest[second], Nearest { grade, position: first })
+  offer(edit @keys, edit @far, first, Nearest { grade, position: second })
+  offer(edit @keys, edit @far, second, Nearest { grade, position: first })
 }
 
 // Keeps the better of the two matches for each window.
 pub fn Minima.merge(edit self, other: Minima) {
-  require other.window == @window, other.nearest.size == @nearest.size
-  claim @window == old @window and @nearest.size == old @nearest.size
-  claim every at, entry in old @nearest { @nearest[at] == better(entry, other.nearest[at]) }
+  require other.window == @window, other.size() == @size()
+  tested claim @window == old @window and @size() == old @size()
+  tested claim every at in 0..@size() {
+    @nearest(at) == better((old self).nearest(at), other.nearest(at))
+  }
 
-  for at, entry in other.nearest { @nearest[at] = better(@nearest[at], entry) }
+  for at in 0..@size() {
+    if other.nearest(at) is some(found) { offer(edit @keys, edit @far, at, found) }
+  }
 }
 
-fn better(a: Nearest?, b: Nearest?) -> Nearest? {
+inline fn decode(keys: [Key], far: [u32], at: Size) -> Nearest? {
+  if keys[at] == no_match { return none }
+
+  high = if far.is_empty() { 0 } else { Int(far[at]) }
+  Nearest { grade: keys[at] / span, position: high * span + keys[at] % span }
+}
+
+inline fn offer(edit keys: [Key], edit far: [u32], at: Size, offered: Nearest) {
+  key = offered.grade * span + offered.position % span
+  if far.is_empty() {
+    keys[at] = min(keys[at], key)
+    return
+  }
+
+  high = u32(offered.position / span)
+  if (offered.grade, high, key) < (keys[at] / span, far[at], keys[at]) {
+    keys[at] = key
+    far[at] = high
+  }
+}
+
+spec fn better(a: Nearest?, b: Nearest?) -> Nearest? {
   claim result == a or result == b
 
   // Neither match is dropped for nothing, for a farther one, or for a later one that's as close.

@@ -38,8 +38,8 @@ pub fn loneliest(minima: Minima, count: Size) -> List<Link> {
 
 // Takes up to `count` links in order, passing over each that overlaps one that's been taken.
 inline fn pick(minima: Minima, count: Size, order: Order) -> List<Link> {
-  var picked = List<Link>(), covered = List.filled(minima.nearest.size, false), heap = Heap<Link>()
-  for start in 0..minima.nearest.size by block_size {
+  var picked = List<Link>(), covered = List.filled(minima.size(), false), heap = Heap<Link>()
+  for start in 0..minima.size() by block_size {
     best = best_in_block(minima, covered, start, order) else continue
     heap.push(best, (a, b) => order.is_before(a, b))
   }
@@ -62,8 +62,8 @@ inline fn pick(minima: Minima, count: Size, order: Order) -> List<Link> {
 
 inline fn best_in_block(minima: Minima, covered: [Bool], start: Size, order: Order) -> Link? {
   var best: Link? = none
-  for position in start..min(start + block_size, minima.nearest.size) {
-    found = minima.nearest[position] else continue
+  for position in start..min(start + block_size, minima.size()) {
+    found = minima.nearest(position) else continue
     link = Link { position, neighbour: found.position, grade: found.grade }
     if best is some(leader) and not order.is_before(link, leader) { continue }
     if order.is_free(link, covered) { best = link }
@@ -111,8 +111,8 @@ spec fn pairs_overlap(a: Link, b: Link, window: Size) -> Bool {
 }
 
 spec fn is_in(minima: Minima, link: Link) -> Bool {
-  link.position < minima.nearest.size
-    and minima.nearest[link.position] is some(found)
+  link.position < minima.size()
+    and minima.nearest(link.position) is some(found)
     and found.position == link.neighbour
     and found.grade == link.grade
 }

@@ -21,7 +21,7 @@ const max_sheaf = 8
 
 pub fn find_minima(series: [F64], window: Size, threads: Int) -> Minima {
   require 2 <= window <= series.size / 2, threads > 0
-  tested claim result.window == window and result.nearest.size == series.size - window + 1
+  tested claim result.window == window and result.size() == series.size - window + 1
 
   rescaled = windows.rescaled(series)
   readings = if rescaled is some(moved) { moved[..] } else { series }

@@ -38,12 +38,7 @@ pub fn Table.new(series: [F64], take measured: Windows) -> Table {
 pub fn Table.narrow_gaps(edit self, parts: [Minima]) {
   doubt = @windows.doubt
   @gaps.parallel_chunks(4096, (start, edit gaps) => {
-    for part in parts {
-      for k, edit gap in gaps {
-        found = part.nearest[start + k] else continue
-        gap = min(gap, grades.gap(found.grade, doubt))
-      }
-    }
+    for part in parts { part.narrow(start, doubt, edit gaps) }
   })
 }
 

@@ -31,7 +31,7 @@ test "a pair is recorded if it ties, and passed over if it's beaten for both win
   table.walk([Stretch { diagonal: 8, start: 0, end: 64 }], edit later)
   expect later == Minima.new(94, 7)
   table.walk([Stretch { diagonal: 7, start: 0, end: 64 }], edit later)
-  expect later.nearest[each(0..71)]?.grade == 0
+  expect later.nearest(each(0..71))?.grade == 0
 }
 
 // Otherwise the answers would still be right, but every step would cost a whole window.
