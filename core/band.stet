@@ -15,9 +15,9 @@ import ./walk { Stretch }
 import ./windows { Windows }
 
 pub const width = 256
+pub const skew = 48
 
 const lanes = 16
-const skew = 48
 const span = 3 * 64 + lanes  // The number of columns from the first lane's to the last one's.
 
 // The number of rows in a tile. A taller one needs fewer fresh starts, but has more error.
@@ -29,6 +29,7 @@ pub fn tile_height(sketches: Outlines) -> Size {
 // One thread's workspace, for the tiles that start at one row.
 pub type Screen {
   row: Size = 0,
+  height: Size = 0,
   // The outlines at the four staggered rows, interleaved, and the rows' share of a tile's error.
   row_outlines: List<[F64; 4]> = [],
   row_weight: F64 = 0.0,
@@ -43,12 +44,18 @@ pub type Screen {
 
 pub fn Screen.new() -> Screen { Screen {} }
 
-pub simd fn Screen.move_to(edit self, measured: Windows, sketches: Outlines, row: Size) {
-  @row = row
+pub simd fn Screen.move_to(
+  edit self,
+  measured: Windows,
+  sketches: Outlines,
+  row: Size,
+  height: Size,
+) {
+  (@row, @height) = (row, height)
   @row_outlines.clear()
   if row + skew >= measured.count() { return }
 
-  end = min(row + skew + tile_height(sketches), measured.count())
+  end = min(row + skew + height, measured.count())
   @row_weight = sketches.error_weight(row, end)
   (block, blocks) = (sketches.grain.block, sketches.blocks)
   @row_outlines.grow_to(blocks, [0.0; 4])
@@ -66,10 +73,13 @@ pub simd fn Screen.move_to(edit self, measured: Windows, sketches: Outlines, row
 }
 
 // Sets `stretches` to cover every pair in one tile of the band that's within the gap of one of its
-// windows. The tiles at rows 0, tile_height and so on cover the band between them.
-pub simd fn Screen.scan(edit self, measured: Windows, sketches: Outlines, diagonal: Size) {
+// windows. Tiles that follow each other from row 0 cover the band between them. Any other tile
+// covers its rows from `skew` on. A negative diagonal pairs each window with an earlier one.
+pub simd fn Screen.scan(edit self, measured: Windows, sketches: Outlines, diagonal: Int) {
+  require @row + skew + diagonal >= 0
+
   @stretches.clear()
-  if @row == 0 {
+  if @row == 0 and diagonal >= measured.size {
     // The stagger leaves out the top of three diagonals in four.
     for lane in 0..min(width, measured.count() - diagonal) {
       end = skew - lane / 16 % 4 * 16
@@ -82,15 +92,13 @@ pub simd fn Screen.scan(edit self, measured: Windows, sketches: Outlines, diagon
   column = @row + skew + diagonal
   if column >= measured.count() { return }
 
-  height = min(tile_height(sketches), measured.count() - column)
+  height = min(@height, measured.count() - column)
   used = 16 * height.ceil_div(sketches.grain.stride)
   @flags.grow_to(used.round_up(64), 0)
   @flags[used..used.round_up(64)].fill(0)
   @start(measured, sketches, column, height)
   roll(sketches, @covariances, @row, column, edit @flags[..used])
-
-  // Rolling across a short gap is quicker than a fresh start after it.
-  @collect(used.round_up(64), diagonal, sketches.grain.stride, bridge: 8 + measured.size / 8)
+  @collect(used.round_up(64), diagonal, sketches.grain.stride, measured.size)
 }
 
 // Works out the covariances at the top of a tile, and adds the bound on its errors.
@@ -175,8 +183,10 @@ simd fn roll(sketches: Outlines, start: [F32], row: Size, column: Size, edit fla
   }
 }
 
-// Turns the first `count` flags into stretches, joining those that are up to `bridge` rows apart.
-simd fn Screen.collect(edit self, count: Size, diagonal: Size, stride: Size, bridge: Size) {
+// Turns the first `count` flags into stretches, leaving out those of windows that overlap.
+simd fn Screen.collect(edit self, count: Size, lowest: Int, stride: Size, window: Size) {
+  // Rolling across a short gap is quicker than a fresh start after it.
+  bridge = 8 + window / 8
   edit latest = @latest[..width]
   latest.fill((0, -1))
   for at in 0..count by 64 {
@@ -185,17 +195,21 @@ simd fn Screen.collect(edit self, count: Size, diagonal: Size, stride: Size, bri
     while flagged != 0 {
       k = masks.first_set_bit(flagged)
       flagged = masks.clear_first_set_bit(flagged)
-      start = @row + (at + k) / 16 * stride + skew - k % 4 * 16
-      end = start + stride
+      row = @row + (at + k) / 16 * stride + skew - k % 4 * 16
       var bits = u64(batch[k])
       while bits != 0 {
         lane = k % 16 * 16 + masks.first_set_bit(bits)
         bits = masks.clear_first_set_bit(bits)
+        diagonal = lowest + lane
+        if diagonal.abs() < window { continue }
+
+        start = row + min(diagonal, 0)
+        end = start + stride
         if start <= latest[lane].1 {
           @stretches[latest[lane].0].end = end
         } else {
           latest[lane].0 = @stretches.size
-          @stretches.push(Stretch { diagonal: diagonal + lane, start, end })
+          @stretches.push(Stretch { diagonal: diagonal.abs(), start, end })
         }
 
         latest[lane].1 = end + bridge

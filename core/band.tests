@@ -16,7 +16,7 @@ fn screen_and_check(series: [F64], window: Size, grain: Grain) -> F64 {
   count = table.windows.count()
   var screen = Screen.new(), flagged = Set<(Size, Size)>(), pairs = 0
   for row in 0..count - window by tile_height(sketches) {
-    screen.move_to(table.windows, sketches, row)
+    screen.move_to(table.windows, sketches, row, tile_height(sketches))
     screen.scan(table.windows, sketches, window)
     for stretch in screen.stretches {
       expect window <= stretch.diagonal < window + width

@@ -34,13 +34,17 @@ const out_of_reach = F32(1.0.ldexp(60))
 pub data Grain { stride: Size, block: Size }
   where 1 <= block <= stride <= max_stride and stride % block == 0
 
+// Each outline is then its one window.
+pub const finest = Grain { stride: 1, block: 1 }
+
 // The number of blocks in an outline.
 pub fn Grain.blocks(self, window: Size) -> Int { (window - @stride + 1) / @block }
 
 pub type Outlines {
   pub readonly grain: Grain,
   pub readonly blocks: Size,
-  // What a block's sum is multiplied by.
+  // What a window's spread is multiplied by, and what a block's sum is.
+  unit: F64,
   pub readonly scale: F64,
   // By Welford's update, moving two outlines on by a block takes the product of their `first`s out
   // of their covariance, and adds that of the new ones' `last`s.
@@ -58,23 +62,32 @@ pub fn Outlines.new(measured: Windows, grain: Grain) -> Outlines {
   require grain.blocks(measured.size) >= 2
 
   size = (measured.count() + padding).round_up(lanes)
-  scale = 1.0 / typical_spread(measured) / F64(grain.block).sqrt()
+  unit = 1.0 / typical_spread(measured)
+  scale = unit / F64(grain.block).sqrt()
   var first = List.filled(size, F32(0)), last = List.filled(size, F32(0))
   var spreads = List.filled(size, out_of_reach), weights = List.filled(size / lanes, 0.0)
   parallel.each_index(measured.count().ceil_div(piece_size), index => {
-    piece = Piece.new(measured, grain, scale, index * piece_size)
+    start = index * piece_size
     edit some_first = first.chunk_up_to(index, piece_size)
     edit some_last = last.chunk_up_to(index, piece_size)
     edit some_spreads = spreads.chunk_up_to(index, piece_size)
     edit some_weights = weights.chunk_up_to(index, piece_size / lanes)
-    piece.sketch(edit some_first, edit some_last, edit some_spreads, edit some_weights)
-    piece.allow_for_windows(measured, edit some_spreads, edit some_weights)
+    if grain == finest {
+      copy_windows(measured, unit, start, edit some_first, edit some_last, edit some_spreads)
+    } else {
+      Piece.new(measured, grain, scale, start)
+        .sketch(edit some_first, edit some_last, edit some_spreads)
+    }
+
+    weigh(measured, unit, start, some_first, some_last, some_spreads, edit some_weights)
+    mark_flat_groups(measured, grain.stride, start, edit some_spreads)
   })
 
   bars = List.filled(size, out_of_reach)
   Outlines {
     grain,
     blocks: grain.blocks(measured.size),
+    unit,
     scale,
     first,
     last,
@@ -97,7 +110,7 @@ pub inline fn Outlines.error_weight(self, start: Size, end: Size) -> F64 {
 
 // Sets each outline's bar from the gaps of the windows in its group.
 pub fn Outlines.set_bars(edit self, table: Table) {
-  (spreads, stride, unit) = (@spreads[..], @grain.stride, @scale * F64(@grain.block).sqrt())
+  (spreads, stride, unit) = (@spreads[..], @grain.stride, @unit)
   @bars[..table.windows.count()].parallel_chunks(piece_size, (start, edit bars) => {
     remainders = longest_remainders(table, start, bars.size, stride, unit)
     subtract_remainders(spreads[start..start + bars.size], remainders, edit bars)
@@ -117,7 +130,6 @@ fn typical_spread(measured: Windows) -> F64 {
 // The blocks for `count` outlines, from `start` on. The scaled sum of the block at k is kept in two
 // parts, levels[k] * block * scale + wiggles[k], so that a high level doesn't round a wiggle away.
 type Piece {
-  start: Size,
   count: Size,
   grain: Grain,
   blocks: Size,
@@ -137,16 +149,10 @@ simd fn Piece.new(measured: Windows, grain: Grain, scale: F64, start: Size) -> P
     for at, edit wiggle in wiggles { wiggle += (later[at] - these[at]) * scale }
   }
 
-  Piece { start, count, grain, blocks, scale, levels, wiggles }
+  Piece { count, grain, blocks, scale, levels, wiggles }
 }
 
-simd fn Piece.sketch(
-  self,
-  edit first: [F32],
-  edit last: [F32],
-  edit spreads: [F32],
-  edit weights: [F64],
-) {
+simd fn Piece.sketch(self, edit first: [F32], edit last: [F32], edit spreads: [F32]) {
   (block, level_scale) = (@grain.block, @scale * F64(@grain.block))
   (share, welford) = (1.0 / F64(@blocks), (F64(@blocks) / F64(@blocks - 1)).sqrt())
   for at in 0..@count by lanes {
@@ -170,55 +176,80 @@ simd fn Piece.sketch(
     edit some_first = first[at..at + lanes]
     edit some_last = last[at..at + lanes]
     edit some_spreads = spreads[at..at + lanes]
-    var all_weights = [0.0; lanes], heaviest = 0.0
     for k in 0..lanes {
-      (a, b) = (welford * (first_wiggles[k] - share * sums[k]), welford * deviations[k])
-      some_first[k] = narrowed(a)
-      some_last[k] = narrowed(b)
+      some_first[k] = narrowed(welford * (first_wiggles[k] - share * sums[k]))
+      some_last[k] = narrowed(welford * deviations[k])
       some_spreads[k] = narrowed(squares[k].sqrt())
-
-      // A step rounds two covariances, and both factors of two products.
-      all_weights[k] = 2.0 * (squares[k] + a * a + b * b)
     }
-
-    for k in 0..lanes {
-      heaviest = if all_weights[k] > heaviest { all_weights[k] } else { heaviest }
-    }
-
-    weights[at / lanes] = heaviest
   }
+}
+
+// The finest outlines, whose means and spreads are already known.
+simd fn copy_windows(
+  measured: Windows,
+  unit: F64,
+  start: Size,
+  edit first: [F32],
+  edit last: [F32],
+  edit spreads: [F32],
+) {
+  count = min(piece_size, measured.count() - start)
+  (firsts, lasts) =
+    (measured.readings[start..][..count], measured.readings[start + measured.size - 1..][..count])
+  (means, whole) = (measured.means[start..][..count], measured.spreads[start..][..count])
+  weight = unit * (F64(measured.size) / F64(measured.size - 1)).sqrt()
+  for k, edit x in first[..count] { x = narrowed(-means[k] * weight) }
+  for k, edit x in last[..count] { x = narrowed((lasts[k] - firsts[k] - means[k]) * weight) }
+  for k, edit x in spreads[..count] { x = narrowed(whole[k] * unit) }
 }
 
 inline fn narrowed(x: F64) -> F32 {
   F32(if x.abs() < least { 0.0 } else { x })
 }
 
-// Adds to the weights what depends on the whole windows, and marks the groups that are all flat.
-fn Piece.allow_for_windows(self, measured: Windows, edit spreads: [F32], edit weights: [F64]) {
+simd fn weigh(
+  measured: Windows,
+  unit: F64,
+  start: Size,
+  first: [F32],
+  last: [F32],
+  spreads: [F32],
+  edit weights: [F64],
+) {
   // The sums in double precision, here and where a tile starts, are off by under
   // 2^-39 + m^1.5 * 2^-50 times the windows' spreads. The floor is for numbers under `least`.
   share = 1.0.ldexp(-14) + F64(measured.size).pow(1.5) * 1.0.ldexp(-25)
   floor = 1.0.ldexp(-56)
-  unit = @scale * F64(@grain.block).sqrt()
-  for at in 0..@count by lanes {
-    var widest = 0.0, is_in_range = true
-    for k, spread in measured.spreads[@start + at..].first_items(lanes) {
-      widest = if spread > widest { spread } else { widest }
-      is_in_range &= spread * unit < most
-      if spread == 0.0
-          and measured.spreads[@start + at + k..].first_items(@grain.stride).all(s => s == 0.0) {
-        spreads[at + k] = out_of_reach
-      }
+  whole = measured.spreads[start..].first_items(piece_size)
+  (a, b, c) = (first[..whole.size], last[..whole.size], spreads[..whole.size])
+  var all_weights = List.filled(whole.size, 0.0)
+  for k, edit weight in all_weights {
+    // A step rounds two covariances, and both factors of two products.
+    own = 2.0 * (F64(a[k]).powi(2) + F64(b[k]).powi(2) + F64(c[k]).powi(2))
+    spread = whole[k] * unit
+    weight = if spread < most { own + share * spread * spread + floor } else { F64.infinity() }
+  }
+
+  for at in 0..all_weights.size by lanes {
+    var heaviest = 0.0
+    for weight in all_weights[at..].first_items(lanes) {
+      heaviest = if weight > heaviest { weight } else { heaviest }
     }
 
-    weights[at / lanes] += if is_in_range {
-      share * (widest * unit).powi(2) + floor
-    } else {
-      F64.infinity()
+    weights[at / lanes] = heaviest
+  }
+}
+
+// Puts each group out of reach if its windows are all flat, or past the last one.
+fn mark_flat_groups(measured: Windows, stride: Size, start: Size, edit spreads: [F32]) {
+  whole = measured.spreads[start..]
+  for k, spread in whole.first_items(spreads.size) {
+    if spread == 0.0 and whole[k..].first_items(stride).all(other => other == 0.0) {
+      spreads[k] = out_of_reach
     }
   }
 
-  spreads[@count..@count.round_up(lanes)].fill(out_of_reach)
+  spreads[min(whole.size, spreads.size)..].fill(out_of_reach)
 }
 
 // For `count` groups from `start` on, the square of the longest remainder that would matter.

@@ -12,7 +12,8 @@ import parallel
 import ./band { Screen }
 import ./guesses { Guesses }
 import ./minima { Minima }
-import ./outlines { Grain, Outlines }
+import ./outlines { Outlines }
+import ./plan { Plan, Strip }
 import ./walk { Stretch, Table }
 import ./windows { Windows }
 
@@ -27,11 +28,8 @@ pub fn find_minima(series: [F64], window: Size, threads: Int) -> Minima {
   readings = if rescaled is some(moved) { moved[..] } else { series }
   var sweep = Sweep.new(Table.new(series, Windows.new(series, readings, window)), threads)
   sweep.follow(Guesses.new(sweep.table.windows))
-  sweep.cover_table()
-
-  var merged = sweep.parts.pop() else panic("there are no threads")
-  for part in sweep.parts { merged.merge(part) }
-  merged
+  sweep.carry_out(plan.choose(sweep.table))
+  sweep.merged()
 }
 
 // What all the threads read, and each one's minima.
@@ -41,6 +39,12 @@ fn Sweep.new(take table: Table, threads: Int) -> Sweep {
   (count, window) = (table.windows.count(), table.windows.size)
   shares = min(threads, (count - window).ceil_div(band.width))  // More would have no band.
   Sweep { table, parts: parallel.filled_by(shares, _ => Minima.new(count, window)) }
+}
+
+fn Sweep.merged(take self) -> Minima {
+  var all = @parts.pop() else panic("there are no threads")
+  for part in @parts { all.merge(part) }
+  all
 }
 
 // Walks the stretch around each guess. Those overlap, so a few go first, to narrow the gaps.
@@ -64,10 +68,22 @@ fn Sweep.follow(edit self, guessed: Guesses) {
   }
 }
 
-fn Sweep.cover_table(edit self) {
-  (count, window) = (@table.windows.count(), @table.windows.size)
-  bands = (count - window).ceil_div(band.width)
-  var sketches = Outlines.new(@table.windows, grain_for(window)), done = 0
+fn Sweep.carry_out(edit self, take chosen: Plan) {
+  Plan { sketches, strips } = take chosen
+
+  // With no gap, a window in a strip hardly flags anything in the bands.
+  for strip in strips { @table.set_gaps(strip.start, strip.end, 0.0) }
+  @cover_table(sketches)
+  if strips.is_empty() { return }
+
+  for strip in strips { @table.set_gaps(strip.start, strip.end, walk.widest_gap) }
+  @table.narrow_gaps(@parts)
+  @cover_strips(strips)
+}
+
+fn Sweep.cover_table(edit self, take sketches: Outlines) {
+  bands = (@table.windows.count() - @table.windows.size).ceil_div(band.width)
+  var done = 0
   while done < bands {
     if done > 0 { @table.narrow_gaps(@parts) }
     sketches.set_bars(@table)
@@ -75,11 +91,6 @@ fn Sweep.cover_table(edit self) {
     @cover_bands(sketches, done, end)
     done = end
   }
-}
-
-fn grain_for(window: Size) -> Grain {
-  stride = if window < 8 { 1 } else if window < 16 { 2 } else if window < 48 { 4 } else { 8 }
-  Grain { stride, block: if window < 64 { 1 } else if window < 256 { 2 } else { 4 } }
 }
 
 // The bands are dealt out in sheaves, whose tiles share most of what they read. The deal goes back
@@ -110,10 +121,35 @@ fn cover_sheaf(
 
   (count, window) = (table.windows.count(), table.windows.size)
   for row in 0..count - window - start * band.width by band.tile_height(sketches) {
-    screen.move_to(table.windows, sketches, row)
+    screen.move_to(table.windows, sketches, row, band.tile_height(sketches))
     for index in start..end {
       screen.scan(table.windows, sketches, window + index * band.width)
       table.walk(screen.stretches, edit minima)
     }
   }
+}
+
+// Pairs each window in the strips with all the others, earlier and later.
+fn Sweep.cover_strips(edit self, strips: [Strip]) {
+  var sketches = Outlines.new(@table.windows, outlines.finest)
+  sketches.set_bars(@table)
+  (count, window, shares) = (@table.windows.count(), @table.windows.size, @parts.size)
+  bands = count.ceil_div(band.width)
+  @parts.parallel_each((share, edit part) => {
+    var screen = Screen.new()
+    for index, strip in strips {
+      row = strip.start - band.skew
+      screen.move_to(@table.windows, sketches, row, strip.end - row)
+      for k in share * bands / shares..(share + 1) * bands / shares {
+        screen.scan(@table.windows, sketches, k * band.width - strip.start)
+        @table.walk(screen.stretches, edit part)
+      }
+
+      // These diagonals only come into the table partway down the strip.
+      if index % shares != share { continue }
+      for diagonal in max(strip.start + 1, window)..strip.end {
+        @table.walk([Stretch { diagonal, start: 0, end: strip.end - diagonal }], edit part)
+      }
+    }
+  })
 }

@@ -1,3 +1,4 @@
+import ./outlines { Grain }
 import ../tests/plain
 import ../tests/samples { Kind, Sample }
 
@@ -21,4 +22,30 @@ test "a series may have several bands, tiles and rounds" {
   series = samples.stretch(:walk, 500, 1) + samples.stretch(each(Kind.noise, :glitches), 400, 2)
   expected = plain.minima_of(series, 8)
   for threads in [1, 2, 3] { expect find_minima(series, 8, threads) == expected }
+}
+
+// These series are too short to be planned for, so this imposes a plan.
+fn minima_by(series: [F64], window: Size, grain: Grain, take strips: List<Strip>) -> Minima {
+  readings = windows.rescaled(series) else copy series
+  var sweep = Sweep.new(Table.new(series, Windows.new(series, readings, window)), threads: 2)
+  sweep.follow(Guesses.new(sweep.table.windows))
+  sweep.carry_out(Plan { sketches: Outlines.new(sweep.table.windows, grain), strips })
+  sweep.merged()
+}
+
+test "no plan changes the answer" (kind: Kind, next: Kind, start: u8, size: u8, seed: u8) {
+  series = samples.stretch(kind, 90, seed) + samples.stretch(next, 81, Int(seed) + 1)
+  strip = Strip { start: 48 + Int(start) % 112, end: min(49 + Int(start) % 112 + size, 160) }
+  grain = Grain { stride: 4, block: 1 << (seed % 3) }
+  expect minima_by(series, 12, grain, [strip]) == plain.minima_of(series, 12)
+}
+
+test "a strip is paired with the windows in every band, on both sides of it" {
+  series = samples.stretch(:noise, 620, 1)
+  strips = [
+    Strip { start: 48, end: 70 },
+    Strip { start: 280, end: 400 },
+    Strip { start: 600, end: 613 },
+  ]
+  expect minima_by(series, 8, Grain { stride: 2, block: 1 }, strips) == plain.minima_of(series, 8)
 }

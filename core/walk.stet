@@ -12,6 +12,9 @@ import ./minima { Minima }
 import ./shapes { Shape }
 import ./windows { Windows }
 
+// Every pair is within this.
+pub const widest_gap = F32(3)
+
 const lanes = 8
 
 // Covariances are rolled at a sixteenth of their size, so that their error bounds overflow first.
@@ -28,9 +31,8 @@ pub data Stretch { diagonal: Size, start: Size, end: Size }
 pub type Table { series: [F64], pub readonly windows: Windows, pub readonly gaps: List<F32> }
   where gaps.size == windows.spreads.size
 
-// Starts with gaps that every pair is within.
 pub fn Table.new(series: [F64], take measured: Windows) -> Table {
-  gaps = measured.spreads.map(spread => if spread == 0.0 { F32(-1) } else { F32(3) })
+  gaps = measured.spreads.map(spread => if spread == 0.0 { F32(-1) } else { widest_gap })
   Table { series, windows: measured, gaps }
 }
 
@@ -40,6 +42,13 @@ pub fn Table.narrow_gaps(edit self, parts: [Minima]) {
   @gaps.parallel_chunks(4096, (start, edit gaps) => {
     for part in parts { part.narrow(start, doubt, edit gaps) }
   })
+}
+
+// Sets the gaps of the windows in start..end, apart from flat ones.
+pub fn Table.set_gaps(edit self, start: Size, end: Size, gap: F32) {
+  for edit each_gap in @gaps[start..end] {
+    if each_gap >= 0.0 { each_gap = gap }
+  }
 }
 
 // Records at least every pair in the stretches that's within the gap of one of its windows.

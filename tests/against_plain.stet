@@ -14,7 +14,7 @@ type Case { name: Text, series: List<F64>, window: Size }
 fn main() {
   [argument] = Env.args() else panic("give the number of series to try")
   tries = argument.to_int() else panic("that isn't a number")
-  tilt = tiltmeter.axis(years: 1, seed: 1)
+  tilt = copy tiltmeter.axis(years: 2, seed: 1)[..9000]
   compare([24, 72, 720].map(window => Case { name: "the tiltmeter", series: tilt, window }))
   for seed in 0..tries by 16 { compare(List.filled_by(16, k => generated(seed + k))) }
 }
@@ -33,8 +33,11 @@ fn compare(all: [Case]) {
 // Stretches of any kind, with more of the ordinary ones, and a few spikes and steps.
 fn generated(seed: Int) -> Case {
   var rng = random.new(seed), series = List<F64>()
-  window = 2 + rng.below(4 << rng.below(8))
-  size = 2 * window + rng.below(3000)
+
+  // One in eight is long enough for the sweep to plan for.
+  is_long = seed % 8 == 0
+  window = 2 + rng.below(if is_long { 100 } else { 4 << rng.below(8) })
+  size = 2 * window + if is_long { 8200 } else { rng.below(3000) }
   usual = Kind.all[rng.below(Kind.all.size)]
   while series.size < size {
     kind = match rng.below(8) {

@@ -1,0 +1,156 @@
+// Chooses how coarsely to screen the table, by trying a few bands. A bad plan costs time, but can't
+// change an answer.
+//
+// Coarser outlines are quicker to roll, but flag more stretches to walk. Most of those come from a
+// few awkward windows: one that's like no other, or whose shape is nearly all at one end, as when
+// an event has just begun. So the bands disregard them, and their rows are screened afterwards in
+// strips, at the finest grain.
+//
+// Costs are in vector instructions, roughly.
+
+import parallel
+import ./band { Screen }
+import ./outlines { Grain, Outlines }
+import ./walk { Stretch, Table }
+
+// From finest to coarsest. Each is quicker to roll than the one before.
+const grains: List<Grain> = [
+  outlines.finest,
+  Grain { stride: 2, block: 1 },
+  Grain { stride: 4, block: 1 },
+  Grain { stride: 4, block: 2 },
+  Grain { stride: 8, block: 2 },
+  Grain { stride: 8, block: 4 },
+  Grain { stride: 16, block: 4 },
+  Grain { stride: 16, block: 8 },
+  Grain { stride: 32, block: 8 },
+  Grain { stride: 32, block: 16 },
+  Grain { stride: 64, block: 32 },
+]
+
+const sampled_bands = 4
+const least_bands = 8 * sampled_bands  // A smaller table is quicker to screen than to plan for.
+const max_strip = 1024                 // A taller strip would have too much rounding error.
+const unit = 16                        // Costs are added up for this many windows at a time.
+
+// The windows in start..end.
+pub data Strip { start: Size, end: Size }
+
+pub data Plan { sketches: Outlines, strips: List<Strip> }
+
+pub fn choose(table: Table) -> Plan {
+  (count, window) = (table.windows.count(), table.windows.size)
+  if count - window < least_bands * band.width {
+    return Plan { sketches: Outlines.new(table.windows, outlines.finest), strips: [] }
+  }
+
+  // An outline should have most of its window, and at first a few dozen blocks.
+  usable = max(grains.count(grain => 6 * grain.stride <= window), 1)
+  var rung =
+    max(grains[..usable].count(grain => 20 * grain.block * grain.block <= window + 20), 1) - 1
+  var best = Trial.of(table, grains[rung])
+
+  // One rung changes the cost of walking by about three times.
+  rolling = rolling_cost(table, grains[rung])
+  walking = best.cost - rolling
+  step = if rung > 0 and 0.7 * walking > rolling_cost(table, grains[rung - 1]) - rolling {
+    -1
+  } else {
+    1
+  }
+
+  while 0 <= rung + step < usable {
+    (here, there) = (rolling_cost(table, grains[rung]), rolling_cost(table, grains[rung + step]))
+    if there + (best.cost - here) * (if step > 0 { 3.0 } else { 0.3 }) >= best.cost { break }
+
+    next = Trial.of(table, grains[rung + step])
+    if next.cost >= best.cost { break }
+    (best, rung) = (next, rung + step)
+  }
+
+  take best.plan
+}
+
+type Trial { plan: Plan, cost: F64 }
+
+fn Trial.of(table: Table, grain: Grain) -> Trial {
+  var sketches = Outlines.new(table.windows, grain)
+  sketches.set_bars(table)
+  costs = walking_costs(table, sketches)
+  var cost = rolling_cost(table, grain) + costs.sum(), strips = List<Strip>()
+  if grain != outlines.finest {
+    for (strip, saving) in worthwhile_strips(table, costs, grain.stride) {
+      strips.push(strip)
+      cost -= saving
+    }
+  }
+
+  Trial { plan: Plan { sketches, strips }, cost }
+}
+
+// A vector takes two instructions to roll on by a block, and four to test.
+fn rolling_cost(table: Table, grain: Grain) -> F64 {
+  pairs = F64(table.windows.count() - table.windows.size).powi(2) / 2.0
+  pairs / 16.0 * (2.0 / F64(grain.block) + 4.0 / F64(grain.stride))
+}
+
+// Estimates what the whole table's stretches would cost, for each `unit` of windows that's to
+// blame.
+fn walking_costs(table: Table, sketches: Outlines) -> List<F64> {
+  (count, window) = (table.windows.count(), table.windows.size)
+  samples = parallel.filled_by(sampled_bands, k => {
+    diagonal = window + (2 * k + 1) * (count - window) / least_bands
+    var screen = Screen.new(), costs = List.filled(count.ceil_div(unit), F32(0))
+    for row in 0..count - diagonal by band.tile_height(sketches) {
+      screen.move_to(table.windows, sketches, row, band.tile_height(sketches))
+      screen.scan(table.windows, sketches, diagonal)
+      for stretch in screen.stretches { charge(edit costs, sketches, stretch, count, window) }
+    }
+
+    costs
+  })
+
+  // On average, those bands are 7/8 as long as the longest, and all of them half as long.
+  scale = F64(count - window) / F64(sampled_bands * band.width) * 4.0 / 7.0
+  List.filled_by(count.ceil_div(unit), at => scale * samples.sum(costs => F64(costs[at])))
+}
+
+// Charges each part of a stretch to the side whose bar is lower.
+fn charge(edit costs: [F32], sketches: Outlines, stretch: Stretch, count: Size, window: Size) {
+  end = min(stretch.end, count - stretch.diagonal)
+  var start_cost = F32(150 + window)
+  for i in stretch.start..end by unit {
+    j = i + stretch.diagonal
+    is_row = sketches.bars[i] * sketches.spreads[j] < sketches.spreads[i] * sketches.bars[j]
+    costs[(if is_row { i } else { j }) / unit] += start_cost + F32(10 * min(end - i, unit))
+    start_cost = 0.0
+  }
+}
+
+// Returns each strip that's quicker to screen by itself, and how much that saves.
+fn worthwhile_strips(table: Table, costs: [F64], stride: Size) -> List<(Strip, F64)> {
+  (count, window) = (table.windows.count(), table.windows.size)
+  unit_cost = F64(count) / 16.0 * 6.0 * F64(unit)
+  start_cost = F64(count) / F64(band.width) * F64(96 * (band.skew + stride) + 40 * window + 1000)
+
+  // Each run starts at a unit that's worth it, and ends where it had saved the most.
+  var strips = List<(Strip, F64)>(), start = band.skew / unit
+  while start < costs.size {
+    var end = start + 1, saving = costs[start] - unit_cost, most = saving
+    for at in start + 1..min(start + max_strip / unit, costs.size) {
+      if saving <= 0.0 or saving < most - start_cost { break }
+      saving += costs[at] - unit_cost
+      if saving > most { (end, most) = (at + 1, saving) }
+    }
+
+    if most > start_cost {
+      strips.push(
+        (Strip { start: unit * start, end: min(unit * end + stride - 1, count) }, most - start_cost)
+      )
+    }
+
+    start = end
+  }
+
+  strips
+}
