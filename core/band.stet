@@ -35,7 +35,7 @@ pub type Screen {
   row_weight: F64 = 0.0,
   column_sums: List<F64> = [],
   covariances: List<F32> = List.filled(width, F32(0)),
-  // For each group of rows, a bit for each diagonal.
+  // For each group of rows, a bit for each diagonal. There are clear flags before and after them.
   flags: List<u16> = [],
   // For each diagonal, the index of its latest stretch and the last row that can be joined to that.
   latest: List<(Size, Int)> = List.filled(width, (0, -1)),
@@ -63,7 +63,9 @@ pub simd fn Screen.move_to(
     shared = measured.readings[row + skew - 16 * r + sketches.grain.stride - 1..]
     var total = 0.0
     for t, edit sums in @row_outlines {
-      for x in shared[t * block..(t + 1) * block] { sums[r] += (x - shared[0]) * sketches.scale }
+      var sum = 0.0
+      for x in shared[t * block..(t + 1) * block] { sum += x - shared[0] }
+      sums[r] = sum * sketches.scale
       total += sums[r]
     }
 
@@ -94,11 +96,12 @@ pub simd fn Screen.scan(edit self, measured: Windows, sketches: Outlines, diagon
 
   height = min(@height, measured.count() - column)
   used = 16 * height.ceil_div(sketches.grain.stride)
-  @flags.grow_to(used.round_up(64), 0)
-  @flags[used..used.round_up(64)].fill(0)
+  padded = 16 + (used + 16).round_up(64)
+  @flags.grow_to(padded, 0)
+  @flags[16 + used..padded].fill(0)
   @start(measured, sketches, column, height)
-  roll(sketches, @covariances, @row, column, edit @flags[..used])
-  @collect(used.round_up(64), diagonal, sketches.grain.stride, measured.size)
+  roll(sketches, @covariances, @row, column, edit @flags[16..16 + used])
+  @collect(padded - 16, diagonal, sketches.grain.stride, measured.size)
 }
 
 // Works out the covariances at the top of a tile, and adds the bound on its errors.
@@ -183,36 +186,37 @@ simd fn roll(sketches: Outlines, start: [F32], row: Size, column: Size, edit fla
   }
 }
 
-// Turns the first `count` flags into stretches, leaving out those of windows that overlap.
+// Turns `count` flags into stretches, leaving out those of windows that overlap. It only visits the
+// bits that differ from the group before, so a long run costs no more than a short one.
 simd fn Screen.collect(edit self, count: Size, lowest: Int, stride: Size, window: Size) {
   // Rolling across a short gap is quicker than a fresh start after it.
   bridge = 8 + window / 8
   edit latest = @latest[..width]
   latest.fill((0, -1))
   for at in 0..count by 64 {
-    batch = @flags[at..at + 64]
-    var flagged = masks.bitmask_x64(k => batch[k] != 0)
-    while flagged != 0 {
-      k = masks.first_set_bit(flagged)
-      flagged = masks.clear_first_set_bit(flagged)
+    (before, after) = (@flags[at..at + 64], @flags[at + 16..at + 80])
+    var changed = masks.bitmask_x64(k => before[k] != after[k])
+    while changed != 0 {
+      k = masks.first_set_bit(changed)
+      changed = masks.clear_first_set_bit(changed)
       row = @row + (at + k) / 16 * stride + skew - k % 4 * 16
-      var bits = u64(batch[k])
+      var bits = u64(before[k] ^ after[k])
       while bits != 0 {
-        lane = k % 16 * 16 + masks.first_set_bit(bits)
+        bit = masks.first_set_bit(bits)
         bits = masks.clear_first_set_bit(bits)
+        lane = k % 16 * 16 + bit
         diagonal = lowest + lane
         if diagonal.abs() < window { continue }
 
-        start = row + min(diagonal, 0)
-        end = start + stride
-        if start <= latest[lane].1 {
-          @stretches[latest[lane].0].end = end
-        } else {
+        here = row + min(diagonal, 0)
+        begins = ((after[k] >> bit) & 1) == 1
+        if begins & (here > latest[lane].1) {
           latest[lane].0 = @stretches.size
-          @stretches.push(Stretch { diagonal: diagonal.abs(), start, end })
+          @stretches.push(Stretch { diagonal: diagonal.abs(), start: here, end: here })
         }
 
-        latest[lane].1 = end + bridge
+        @stretches[latest[lane].0].end = here
+        latest[lane].1 = here + bridge
       }
     }
   }
