@@ -10,8 +10,7 @@ fn screen_and_check(series: [F64], window: Size, grain: Grain) -> F64 {
   var table = Table.new(series, Windows.new(series, readings, window))
   expected = plain.minima_of(series, window)
   table.narrow_gaps([expected])
-  var sketches = Outlines.new(table.windows, grain)
-  sketches.set_bars(table)
+  sketches = Outlines.new(table, grain)
 
   count = table.windows.count()
   var screen = Screen.new(), flagged = Set<(Size, Size)>(), pairs = 0

@@ -57,15 +57,38 @@ pub type Outlines {
   weights: List<F64>,
 } where last.size == first.size and spreads.size == first.size and bars.size == first.size
 
-// The bars have to be set before the outlines are used.
-pub fn Outlines.new(measured: Windows, grain: Grain) -> Outlines {
-  require grain.blocks(measured.size) >= 2
+pub fn Outlines.new(table: Table, grain: Grain) -> Outlines {
+  require grain.blocks(table.windows.size) >= 2
 
-  size = (measured.count() + padding).round_up(lanes)
-  unit = 1.0 / typical_spread(measured)
+  size = (table.windows.count() + padding).round_up(lanes)
+  var sketches = Outlines {
+    grain,
+    blocks: 0,
+    unit: 1.0 / typical_spread(table.windows),
+    scale: 0.0,
+    first: List.filled(size, F32(0)),
+    last: List.filled(size, F32(0)),
+    spreads: List.filled(size, out_of_reach),
+    bars: List.filled(size, out_of_reach),
+    weights: List.filled(size / lanes, 0.0),
+  }
+
+  sketches.redraw(table, grain)
+  sketches
+}
+
+// Changes the grain, without taking more memory.
+pub fn Outlines.redraw(edit self, table: Table, grain: Grain) {
+  require grain.blocks(table.windows.size) >= 2
+
+  measured = table.windows
+  unit = @unit
   scale = unit / F64(grain.block).sqrt()
-  var first = List.filled(size, F32(0)), last = List.filled(size, F32(0))
-  var spreads = List.filled(size, out_of_reach), weights = List.filled(size / lanes, 0.0)
+  (@grain, @blocks, @scale) = (grain, grain.blocks(measured.size), scale)
+  edit first = @first[..]
+  edit last = @last[..]
+  edit spreads = @spreads[..]
+  edit weights = @weights[..]
   parallel.each_index(measured.count().ceil_div(piece_size), index => {
     start = index * piece_size
     edit some_first = first.chunk_up_to(index, piece_size)
@@ -75,26 +98,15 @@ pub fn Outlines.new(measured: Windows, grain: Grain) -> Outlines {
     if grain == finest {
       copy_windows(measured, unit, start, edit some_first, edit some_last, edit some_spreads)
     } else {
-      Piece.new(measured, grain, scale, start)
-        .sketch(edit some_first, edit some_last, edit some_spreads)
+      piece = Piece.new(measured, grain, scale, start)
+      piece.sketch(edit some_first, edit some_last, edit some_spreads)
     }
 
     weigh(measured, unit, start, some_first, some_last, some_spreads, edit some_weights)
     mark_flat_groups(measured, grain.stride, start, edit some_spreads)
   })
 
-  bars = List.filled(size, out_of_reach)
-  Outlines {
-    grain,
-    blocks: grain.blocks(measured.size),
-    unit,
-    scale,
-    first,
-    last,
-    spreads,
-    bars,
-    weights,
-  }
+  @set_bars(table)
 }
 
 // The error of rolling over the outlines in start..end on each side of a diagonal is under the

@@ -41,51 +41,50 @@ pub data Plan { sketches: Outlines, strips: List<Strip> }
 pub fn choose(table: Table) -> Plan {
   (count, window) = (table.windows.count(), table.windows.size)
   if count - window < least_bands * band.width {
-    return Plan { sketches: Outlines.new(table.windows, outlines.finest), strips: [] }
+    return Plan { sketches: Outlines.new(table, outlines.finest), strips: [] }
   }
 
-  // An outline should have most of its window, and at first a few dozen blocks.
-  usable = max(grains.count(grain => 6 * grain.stride <= window), 1)
-  var rung =
-    max(grains[..usable].count(grain => 20 * grain.block * grain.block <= window + 20), 1) - 1
-  var best = Trial.of(table, grains[rung])
-
-  // One rung changes the cost of walking by about three times.
-  rolling = rolling_cost(table, grains[rung])
-  walking = best.cost - rolling
-  step = if rung > 0 and 0.7 * walking > rolling_cost(table, grains[rung - 1]) - rolling {
-    -1
-  } else {
-    1
-  }
-
-  while 0 <= rung + step < usable {
-    (here, there) = (rolling_cost(table, grains[rung]), rolling_cost(table, grains[rung + step]))
-    if there + (best.cost - here) * (if step > 0 { 3.0 } else { 0.3 }) >= best.cost { break }
-
-    next = Trial.of(table, grains[rung + step])
-    if next.cost >= best.cost { break }
+  // An outline has to have most of its window. The first try is one that suits smooth readings.
+  usable = grains.filter(grain => grain == outlines.finest or 6 * grain.stride <= window)
+  var rung = usable[1..].count(grain => 4 * grain.stride * grain.block * grain.block <= window)
+  var sketches = Outlines.new(table, usable[rung])
+  var best = Trial.of(table, sketches)
+  step = if rung > 0 and best.may_be_beaten_by(table, usable[rung - 1]) { -1 } else { 1 }
+  while usable.get(rung + step) is some(grain) and best.may_be_beaten_by(table, grain) {
+    sketches.redraw(table, grain)
+    next = Trial.of(table, sketches)
+    if next.cost() >= best.cost() { break }
     (best, rung) = (next, rung + step)
   }
 
-  take best.plan
+  // If nearly everything is flagged, as in pure noise, one rung makes no difference.
+  if best.cost() > 1.5 * rolling_cost(table, outlines.finest) { (best.strips, rung) = ([], 0) }
+  if sketches.grain != usable[rung] { sketches.redraw(table, usable[rung]) }
+  Plan { sketches, strips: best.strips }
 }
 
-type Trial { plan: Plan, cost: F64 }
+// What a grain would cost: for rolling the bands, and for the rest.
+type Trial { rolling: F64, rest: F64, strips: List<Strip> }
 
-fn Trial.of(table: Table, grain: Grain) -> Trial {
-  var sketches = Outlines.new(table.windows, grain)
-  sketches.set_bars(table)
+fn Trial.of(table: Table, sketches: Outlines) -> Trial {
   costs = walking_costs(table, sketches)
-  var cost = rolling_cost(table, grain) + costs.sum(), strips = List<Strip>()
-  if grain != outlines.finest {
-    for (strip, saving) in worthwhile_strips(table, costs, grain.stride) {
+  var rest = costs.sum(), strips = List<Strip>()
+  if sketches.grain != outlines.finest {
+    for (strip, saving) in worthwhile_strips(table, costs, sketches.grain.stride) {
       strips.push(strip)
-      cost -= saving
+      rest -= saving
     }
   }
 
-  Trial { plan: Plan { sketches, strips }, cost }
+  Trial { rolling: rolling_cost(table, sketches.grain), rest, strips }
+}
+
+fn Trial.cost(self) -> F64 { @rolling + @rest }
+
+// Whether a neighbouring grain is worth a trial, going by what one usually does to the rest.
+fn Trial.may_be_beaten_by(self, table: Table, grain: Grain) -> Bool {
+  rolling = rolling_cost(table, grain)
+  rolling + @rest * (if rolling < @rolling { 3.0 } else { 0.55 }) < @cost()
 }
 
 // A vector takes two instructions to roll on by a block, and four to test.

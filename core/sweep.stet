@@ -69,19 +69,21 @@ fn Sweep.follow(edit self, guessed: Guesses) {
 }
 
 fn Sweep.carry_out(edit self, take chosen: Plan) {
-  Plan { sketches, strips } = take chosen
+  var sketches = take chosen.sketches
+  strips = chosen.strips
 
   // With no gap, a window in a strip hardly flags anything in the bands.
   for strip in strips { @table.set_gaps(strip.start, strip.end, 0.0) }
-  @cover_table(sketches)
+  @cover_table(edit sketches)
   if strips.is_empty() { return }
 
   for strip in strips { @table.set_gaps(strip.start, strip.end, walk.widest_gap) }
   @table.narrow_gaps(@parts)
-  @cover_strips(strips)
+  sketches.redraw(@table, outlines.finest)
+  @cover_strips(sketches, strips)
 }
 
-fn Sweep.cover_table(edit self, take sketches: Outlines) {
+fn Sweep.cover_table(edit self, edit sketches: Outlines) {
   bands = (@table.windows.count() - @table.windows.size).ceil_div(band.width)
   var done = 0
   while done < bands {
@@ -130,9 +132,7 @@ fn cover_sheaf(
 }
 
 // Pairs each window in the strips with all the others, earlier and later.
-fn Sweep.cover_strips(edit self, strips: [Strip]) {
-  var sketches = Outlines.new(@table.windows, outlines.finest)
-  sketches.set_bars(@table)
+fn Sweep.cover_strips(edit self, sketches: Outlines, strips: [Strip]) {
   (count, window, shares) = (@table.windows.count(), @table.windows.size, @parts.size)
   bands = count.ceil_div(band.width)
   @parts.parallel_each((share, edit part) => {

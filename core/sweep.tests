@@ -29,7 +29,7 @@ fn minima_by(series: [F64], window: Size, grain: Grain, take strips: List<Strip>
   readings = windows.rescaled(series) else copy series
   var sweep = Sweep.new(Table.new(series, Windows.new(series, readings, window)), threads: 2)
   sweep.follow(Guesses.new(sweep.table.windows))
-  sweep.carry_out(Plan { sketches: Outlines.new(sweep.table.windows, grain), strips })
+  sweep.carry_out(Plan { sketches: Outlines.new(sweep.table, grain), strips })
   sweep.merged()
 }
 
