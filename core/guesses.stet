@@ -8,6 +8,7 @@
 
 import random
 import sorted/numbers
+import ./shares
 import ./walk { Stretch }
 import ./windows { Windows }
 
@@ -16,7 +17,7 @@ const planes = 24
 const lanes = 16
 const vectors = 8
 const batch_size = lanes * vectors
-const piece_size = 16 * batch_size  // A thread takes this many probes at a time.
+const least_share = 16 * batch_size  // Fewer probes aren't worth a thread.
 
 pub type Guesses { probes: Probes, partners: List<Size> }
 
@@ -26,18 +27,20 @@ pub fn Guesses.new(measured: Windows) -> Guesses {
   var normals = List<F32>()
   for _ in 0..probes.offsets.size * planes { normals.push(F32(rng.float() - 0.5)) }
 
+  share = shares.size(probes.count, measured.threads, least_share)
+
   // Each key has a hash above a probe's number. Once they're sorted, only the numbers are kept.
   var order = List.filled_by(probes.count, probe => probe)
   hash_unit = 1 << max(u64(probes.count).bit_width(), 32)
   order.parallel_chunks(
-    piece_size,
+    share,
     (_, edit keys) => probes.hash(measured, normals, hash_unit, edit keys),
   )
   numbers.sort_ints(edit order)
   for edit key in order { key &= hash_unit - 1 }
 
   var found = copy order
-  found.parallel_chunks(piece_size, (_, edit batches) => probes.pair_up(measured, edit batches))
+  found.parallel_chunks(share, (_, edit batches) => probes.pair_up(measured, edit batches))
   var partners = List.filled(probes.count, Size(0))
   for k, probe in order { partners[probe] = found[k] }
   Guesses { probes, partners }

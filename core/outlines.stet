@@ -11,6 +11,7 @@
 
 import math
 import parallel
+import ./shares
 import ./walk { Table }
 import ./windows { Windows }
 
@@ -89,21 +90,28 @@ pub fn Outlines.redraw(edit self, table: Table, grain: Grain) {
   edit last = @last[..]
   edit spreads = @spreads[..]
   edit weights = @weights[..]
-  parallel.each_index(measured.count().ceil_div(piece_size), index => {
-    start = index * piece_size
-    edit some_first = first.chunk_up_to(index, piece_size)
-    edit some_last = last.chunk_up_to(index, piece_size)
-    edit some_spreads = spreads.chunk_up_to(index, piece_size)
-    edit some_weights = weights.chunk_up_to(index, piece_size / lanes)
-    if grain == finest {
-      copy_windows(measured, unit, start, edit some_first, edit some_last, edit some_spreads)
-    } else {
-      piece = Piece.new(measured, grain, scale, start)
-      piece.sketch(edit some_first, edit some_last, edit some_spreads)
-    }
+  share = shares.size(measured.count(), measured.threads, piece_size)
+  parallel.each_index(measured.count().ceil_div(share), index => {
+    edit own_first = first.chunk_up_to(index, share)
+    edit own_last = last.chunk_up_to(index, share)
+    edit own_spreads = spreads.chunk_up_to(index, share)
+    edit own_weights = weights.chunk_up_to(index, share / lanes)
+    for at in 0..min(share, measured.count() - index * share) by piece_size {
+      (start, end) = (index * share + at, min(at + piece_size, own_first.size))
+      edit some_first = own_first[at..end]
+      edit some_last = own_last[at..end]
+      edit some_spreads = own_spreads[at..end]
+      if grain == finest {
+        copy_windows(measured, unit, start, edit some_first, edit some_last, edit some_spreads)
+      } else {
+        piece = Piece.new(measured, grain, scale, start)
+        piece.sketch(edit some_first, edit some_last, edit some_spreads)
+      }
 
-    weigh(measured, unit, start, some_first, some_last, some_spreads, edit some_weights)
-    mark_flat_groups(measured, grain.stride, start, edit some_spreads)
+      edit some_weights = own_weights[at / lanes..]
+      weigh(measured, unit, start, some_first, some_last, some_spreads, edit some_weights)
+      mark_flat_groups(measured, grain.stride, start, edit some_spreads)
+    }
   })
 
   @set_bars(table)
@@ -123,10 +131,17 @@ pub inline fn Outlines.error_weight(self, start: Size, end: Size) -> F64 {
 // Sets each outline's bar from the gaps of the windows in its group.
 pub fn Outlines.set_bars(edit self, table: Table) {
   (spreads, stride, unit) = (@spreads[..], @grain.stride, @unit)
-  @bars[..table.windows.count()].parallel_chunks(piece_size, (start, edit bars) => {
-    remainders = longest_remainders(table, start, bars.size, stride, unit)
-    subtract_remainders(spreads[start..start + bars.size], remainders, edit bars)
-  })
+  count = table.windows.count()
+  @bars[..count].parallel_chunks(
+    shares.size(count, table.windows.threads, piece_size),
+    (start, edit bars) => {
+      for at in 0..bars.size by piece_size {
+        size = min(piece_size, bars.size - at)
+        remainders = longest_remainders(table, start + at, size, stride, unit)
+        subtract_remainders(spreads[start + at..][..size], remainders, edit bars[at..at + size])
+      }
+    },
+  )
 }
 
 fn typical_spread(measured: Windows) -> F64 {

@@ -97,13 +97,16 @@ fn rolling_cost(table: Table, grain: Grain) -> F64 {
 // blame.
 fn walking_costs(table: Table, sketches: Outlines) -> List<F64> {
   (count, window) = (table.windows.count(), table.windows.size)
-  samples = parallel.filled_by(sampled_bands, k => {
-    diagonal = window + (2 * k + 1) * (count - window) / least_bands
+  threads = min(table.windows.threads, sampled_bands)
+  samples = parallel.filled_by(threads, thread => {
     var screen = Screen.new(), costs = List.filled(count.ceil_div(unit), F32(0))
-    for row in 0..count - diagonal by band.tile_height(sketches) {
-      screen.move_to(table.windows, sketches, row, band.tile_height(sketches))
-      screen.scan(table.windows, sketches, diagonal)
-      for stretch in screen.stretches { charge(edit costs, sketches, stretch, count, window) }
+    for k in thread..sampled_bands by threads {
+      diagonal = window + (2 * k + 1) * (count - window) / least_bands
+      for row in 0..count - diagonal by band.tile_height(sketches) {
+        screen.move_to(table.windows, sketches, row, band.tile_height(sketches))
+        screen.scan(table.windows, sketches, diagonal)
+        for stretch in screen.stretches { charge(edit costs, sketches, stretch, count, window) }
+      }
     }
 
     costs

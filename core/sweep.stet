@@ -26,7 +26,7 @@ pub fn find_minima(series: [F64], window: Size, threads: Int) -> Minima {
 
   rescaled = windows.rescaled(series)
   readings = if rescaled is some(moved) { moved[..] } else { series }
-  var sweep = Sweep.new(Table.new(series, Windows.new(series, readings, window)), threads)
+  var sweep = Sweep.new(Table.new(series, Windows.new(series, readings, window, threads)))
   sweep.follow(Guesses.new(sweep.table.windows))
   sweep.carry_out(plan.choose(sweep.table))
   sweep.merged()
@@ -35,9 +35,11 @@ pub fn find_minima(series: [F64], window: Size, threads: Int) -> Minima {
 // What all the threads read, and each one's minima.
 type Sweep { table: Table, parts: List<Minima> }
 
-fn Sweep.new(take table: Table, threads: Int) -> Sweep {
+fn Sweep.new(take table: Table) -> Sweep {
   (count, window) = (table.windows.count(), table.windows.size)
-  shares = min(threads, (count - window).ceil_div(band.width))  // More would have no band.
+
+  // More would have no band.
+  shares = min(table.windows.threads, (count - window).ceil_div(band.width))
   Sweep { table, parts: parallel.filled_by(shares, _ => Minima.new(count, window)) }
 }
 

@@ -10,6 +10,7 @@ import masks
 import ./grades { Grade }
 import ./minima { Minima }
 import ./shapes { Shape }
+import ./shares
 import ./windows { Windows }
 
 // Every pair is within this.
@@ -39,7 +40,7 @@ pub fn Table.new(series: [F64], take measured: Windows) -> Table {
 // Narrows each window's gap to the closest match that any thread has.
 pub fn Table.narrow_gaps(edit self, parts: [Minima]) {
   doubt = @windows.doubt
-  @gaps.parallel_chunks(4096, (start, edit gaps) => {
+  @gaps.parallel_chunks(shares.size(@gaps.size, @windows.threads, 4096), (start, edit gaps) => {
     for part in parts { part.narrow(start, doubt, edit gaps) }
   })
 }

@@ -8,8 +8,9 @@
 import math
 import parallel
 import ./shapes
+import ./shares
 
-const piece_size = 2048  // A thread measures this many windows at a time.
+const least_share = 2048  // Fewer windows aren't worth a thread.
 
 // Underflow could spoil the estimates for a window whose spread is less.
 const least_spread = 1.0.ldexp(-900)
@@ -25,7 +26,13 @@ pub type Windows {
   pub readonly spreads: List<F64>,
   // A bound on how far `correlation` can be from shapes.correlation.
   pub readonly doubt: F64,
-} where size >= 2 and means.size == readings.size - size + 1 and spreads.size == means.size
+  // The most threads that any work on these windows may use.
+  pub readonly threads: Int,
+}
+  where size >= 2
+    and threads > 0
+    and means.size == readings.size - size + 1
+    and spreads.size == means.size
 
 // If some reading is near either end of the range of floats, returns a copy of the series that's
 // scaled to avoid overflow, and as far as it can be to avoid underflow.
@@ -45,15 +52,16 @@ pub simd fn rescaled(series: [F64]) -> List<F64>? {
 }
 
 // `readings` is what `rescaled` returned, or else the series.
-pub fn Windows.new(series: [F64], readings: [F64], size: Size) -> Windows {
-  require 2 <= size <= series.size, readings.size == series.size
+pub fn Windows.new(series: [F64], readings: [F64], size: Size, threads: Int = 1) -> Windows {
+  require 2 <= size <= series.size, readings.size == series.size, threads > 0
 
   count = series.size - size + 1
   var means = List.filled(count, 0.0), spreads = List.filled(count, 0.0)
-  parallel.each_index(count.ceil_div(piece_size), piece => {
-    start = piece * piece_size
-    edit some_means = means.chunk_up_to(piece, piece_size)
-    edit some_spreads = spreads.chunk_up_to(piece, piece_size)
+  share = shares.size(count, threads, least_share)
+  parallel.each_index(count.ceil_div(share), index => {
+    start = index * share
+    edit some_means = means.chunk_up_to(index, share)
+    edit some_spreads = spreads.chunk_up_to(index, share)
     measure(series[start..], readings[start..], size, edit some_means, edit some_spreads)
   })
 
@@ -61,7 +69,7 @@ pub fn Windows.new(series: [F64], readings: [F64], size: Size) -> Windows {
   // in ./shapes cost (m / 32 + 2 * sqrt(m) + 16)u. This is twice their total.
   m = F64(size)
   doubt = shapes.correlation_error(size) + (m / 6.0 + 6.0 * m.sqrt() + 48.0) * F64.epsilon()
-  Windows { size, readings, means, spreads, doubt }
+  Windows { size, readings, means, spreads, doubt, threads }
 }
 
 pub fn Windows.count(self) -> Size { @means.size }

@@ -1,0 +1,14 @@
+// A parallel loop takes a thread for each chunk, if there's a core for it. So the loops in this
+// package keep to the caller's limit by having no more chunks than that.
+
+// The size of chunk that divides `count` items among at most `threads`, in multiples of `unit`.
+pub fn size(count: Size, threads: Int, unit: Size) -> Size {
+  require threads > 0, unit > 0
+
+  max(count.ceil_div(threads), 1).round_up(unit)
+}
+
+test "the chunks cover the items, with no more of them than threads" (count: u16, threads: u8) {
+  chunk = size(count, Int(threads) + 1, 16)
+  expect chunk % 16 == 0 and Int(count).ceil_div(chunk) <= Int(threads) + 1
+}
