@@ -79,6 +79,7 @@ pub simd fn Screen.move_to(
 // covers its rows from `skew` on. A negative diagonal pairs each window with an earlier one.
 pub simd fn Screen.scan(edit self, measured: Windows, sketches: Outlines, diagonal: Int) {
   require @row + skew + diagonal >= 0
+  claim every stretch in @stretches { stretch.diagonal >= measured.size }
 
   @stretches.clear()
   if @row == 0 and diagonal >= measured.size {
@@ -189,6 +190,9 @@ simd fn roll(sketches: Outlines, start: [F32], row: Size, column: Size, edit fla
 // Turns `count` flags into stretches, leaving out those of windows that overlap. It only visits the
 // bits that differ from the group before, so a long run costs no more than a short one.
 simd fn Screen.collect(edit self, count: Size, lowest: Int, stride: Size, window: Size) {
+  proved require every stretch in @stretches { stretch.diagonal >= window }
+  claim every stretch in @stretches { stretch.diagonal >= window }
+
   // Rolling across a short gap is quicker than a fresh start after it.
   bridge = 8 + window / 8
   edit latest = @latest[..width]

@@ -22,6 +22,8 @@ const least_share = 16 * batch_size  // Fewer probes aren't worth a thread.
 pub type Guesses { probes: Probes, partners: List<Size> }
 
 pub fn Guesses.new(measured: Windows) -> Guesses {
+  claim result.window() == measured.size
+
   var rng = random.new(1)
   probes = Probes.new(measured, edit rng)
   var normals = List<F32>()
@@ -46,11 +48,13 @@ pub fn Guesses.new(measured: Windows) -> Guesses {
   Guesses { probes, partners }
 }
 
+pub fn Guesses.window(self) -> Size { @probes.window }
+
 pub fn Guesses.count(self) -> Size { @partners.size }
 
 // The stretch around a probe and its partner, unless they overlap.
 pub fn Guesses.stretch(self, probe: Size) -> Stretch? {
-  tested claim if result is some(found) { found.diagonal >= @probes.window }
+  claim if result is some(found) { found.diagonal >= @window() }
 
   (a, b) = (@probes.position(probe), @probes.position(@partners[probe]))
   if (a - b).abs() < @probes.window { return none }

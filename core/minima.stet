@@ -15,9 +15,9 @@ type Key = Int where 0 <= it <= no_match
 // `far` has each match's position / span. It's empty if those are all 0, as they are for any series
 // of under 500 million readings.
 pub type Minima { pub readonly window: Size, keys: List<Key>, far: List<u32> }
-  where far.size == keys.size or (far.size == 0 and keys.size <= span)
+  where window > 0 and (far.size == keys.size or (far.size == 0 and keys.size <= span))
   // Every match is a real window, and shares no reading with the one that it's matched with.
-  tested claim every at in 0..@keys.size {
+  claim every at in 0..@keys.size {
     if decode(@keys, @far, at) is some(found) {
       found.position < @keys.size
         and (found.position + @window <= at or at + @window <= found.position)
@@ -27,8 +27,9 @@ pub type Minima { pub readonly window: Size, keys: List<Key>, far: List<u32> }
 pub Minima is Equal
 
 pub fn Minima.new(count: Size, window: Size) -> Minima {
-  tested claim result.window == window and result.size() == count
-  tested claim every at in 0..count { result.nearest(at) is none }
+  require window > 0
+  claim result.window == window and result.size() == count
+  claim every at in 0..count { result.nearest(at) is none }
 
   far = List.filled(if count <= span { 0 } else { count }, u32(0))
   Minima { window, keys: List<Key>.filled(count, no_match), far }
@@ -56,9 +57,10 @@ pub simd fn Minima.narrow(self, start: Size, doubt: F64, edit gaps: [F32]) {
 
 // Offers two windows to each other as a match.
 pub inline fn Minima.record(edit self, first: Size, second: Size, grade: Grade) {
-  require first + @window <= second, first < second < @size()
-  tested claim @window == old @window and @size() == old @size()
-  tested claim every at in 0..@size() {
+  require first < second < @size()
+  proved require first + @window <= second
+  claim @window == old @window and @size() == old @size()
+  claim every at in 0..@size() {
     @nearest(at)
       == if at == first {
         better((old self).nearest(at), Nearest { grade, position: second })
@@ -76,8 +78,8 @@ pub inline fn Minima.record(edit self, first: Size, second: Size, grade: Grade) 
 // Keeps the better of the two matches for each window.
 pub fn Minima.merge(edit self, other: Minima) {
   require other.window == @window, other.size() == @size()
-  tested claim @window == old @window and @size() == old @size()
-  tested claim every at in 0..@size() {
+  claim @window == old @window and @size() == old @size()
+  claim every at in 0..@size() {
     @nearest(at) == better((old self).nearest(at), other.nearest(at))
   }
 
@@ -87,6 +89,8 @@ pub fn Minima.merge(edit self, other: Minima) {
 }
 
 inline fn decode(keys: [Key], far: [u32], at: Size) -> Nearest? {
+  require at < keys.size, far.is_empty() or far.size == keys.size
+
   if keys[at] == no_match { return none }
 
   high = if far.is_empty() { 0 } else { Int(far[at]) }

@@ -17,9 +17,9 @@ pub data Link { position: Size, neighbour: Size, grade: Grade }
 type Order = closest_pairs | loneliest_windows
 
 pub fn closest(minima: Minima, count: Size) -> List<Link> {
-  tested claim result.size <= count
-  tested claim every link in result { is_in(minima, link) }
-  tested claim every i, link in result {
+  claim result.size <= count
+  claim every link in result { is_in(minima, link) }
+  claim every i, link in result {
     every earlier in result[..i] { not pairs_overlap(earlier, link, minima.window) }
   }
 
@@ -27,9 +27,9 @@ pub fn closest(minima: Minima, count: Size) -> List<Link> {
 }
 
 pub fn loneliest(minima: Minima, count: Size) -> List<Link> {
-  tested claim result.size <= count
-  tested claim every link in result { is_in(minima, link) }
-  tested claim every i, link in result {
+  claim result.size <= count
+  claim every link in result { is_in(minima, link) }
+  claim every i, link in result {
     every earlier in result[..i] { not overlap(earlier.position, link.position, minima.window) }
   }
 
@@ -40,11 +40,23 @@ pub fn loneliest(minima: Minima, count: Size) -> List<Link> {
 inline fn pick(minima: Minima, count: Size, order: Order) -> List<Link> {
   var picked = List<Link>(), covered = List.filled(minima.size(), false), heap = Heap<Link>()
   for start in 0..minima.size() by block_size {
+    invariant every link in heap.items() { is_in(minima, link) }
+
     best = best_in_block(minima, covered, start, order) else continue
     heap.push(best, (a, b) => order.is_before(a, b))
   }
 
   while picked.size < count {
+    invariant covered.size == minima.size()
+    invariant every link in heap.items() { is_in(minima, link) }
+    invariant every link in picked {
+      is_in(minima, link) and is_covered(covered, link, order, minima.window)
+    }
+
+    invariant every i, link in picked {
+      every earlier in picked[..i] { not clash(earlier, link, order, minima.window) }
+    }
+
     link = heap.pop((a, b) => order.is_before(a, b)) else break
     if order.is_free(link, covered) {
       picked.push(link)
@@ -61,8 +73,13 @@ inline fn pick(minima: Minima, count: Size, order: Order) -> List<Link> {
 }
 
 inline fn best_in_block(minima: Minima, covered: [Bool], start: Size, order: Order) -> Link? {
+  require covered.size == minima.size()
+  claim if result is some(link) { is_in(minima, link) }
+
   var best: Link? = none
   for position in start..min(start + block_size, minima.size()) {
+    invariant if best is some(link) { is_in(minima, link) }
+
     found = minima.nearest(position) else continue
     link = Link { position, neighbour: found.position, grade: found.grade }
     if best is some(leader) and not order.is_before(link, leader) { continue }
@@ -97,8 +114,24 @@ inline fn Order.is_free(self, link: Link, covered: [Bool]) -> Bool {
 // Marks every window that overlaps this one.
 fn cover(edit covered: [Bool], position: Size, window: Size) {
   require position < covered.size, window > 0
+  claim every at, was in old covered { covered[at] == (was or overlap(position, at, window)) }
 
   covered[max(position - window + 1, 0)..min(position + window, covered.size)].fill(true)
+}
+
+spec fn is_covered(covered: [Bool], link: Link, order: Order, window: Size) -> Bool {
+  every at, is_marked in covered {
+    is_marked
+      or not (overlap(link.position, at, window)
+        or (order is :closest_pairs and overlap(link.neighbour, at, window)))
+  }
+}
+
+spec fn clash(a: Link, b: Link, order: Order, window: Size) -> Bool {
+  match order {
+    :closest_pairs => pairs_overlap(a, b, window)
+    :loneliest_windows => overlap(a.position, b.position, window)
+  }
 }
 
 spec fn overlap(a: Size, b: Size, window: Size) -> Bool { a < b + window and b < a + window }

@@ -22,7 +22,7 @@ const max_sheaf = 8
 
 pub fn find_minima(series: [F64], window: Size, threads: Int) -> Minima {
   require 2 <= window <= series.size / 2, threads > 0
-  tested claim result.window == window and result.size() == series.size - window + 1
+  claim result.window == window and result.size() == series.size - window + 1
 
   rescaled = windows.rescaled(series)
   readings = if rescaled is some(moved) { moved[..] } else { series }
@@ -34,6 +34,9 @@ pub fn find_minima(series: [F64], window: Size, threads: Int) -> Minima {
 
 // What all the threads read, and each one's minima.
 type Sweep { table: Table, parts: List<Minima> }
+  claim every part in @parts {
+    part.window == @table.windows.size and part.size() == @table.windows.count()
+  }
 
 fn Sweep.new(take table: Table) -> Sweep {
   (count, window) = (table.windows.count(), table.windows.size)
@@ -51,6 +54,8 @@ fn Sweep.merged(take self) -> Minima {
 
 // Walks the stretch around each guess. Those overlap, so a few go first, to narrow the gaps.
 fn Sweep.follow(edit self, guessed: Guesses) {
+  proved require guessed.window() == @table.windows.size
+
   shares = @parts.size
   for (spacing, done) in [(16, 0), (4, 16), (1, 4)] {
     @parts.parallel_each((share, edit part) => {
@@ -121,6 +126,9 @@ fn cover_sheaf(
   edit screen: Screen,
   edit minima: Minima,
 ) {
+  proved require minima.window == table.windows.size
+  claim minima.window == old minima.window and minima.size() == old minima.size()
+
   if start >= end { return }
 
   (count, window) = (table.windows.count(), table.windows.size)

@@ -54,6 +54,9 @@ pub fn Table.set_gaps(edit self, start: Size, end: Size, gap: F32) {
 
 // Records at least every pair in the stretches that's within the gap of one of its windows.
 pub simd fn Table.walk(self, stretches: [Stretch], edit minima: Minima) {
+  proved require every stretch in stretches { stretch.diagonal >= minima.window }
+  claim minima.window == old minima.window and minima.size() == old minima.size()
+
   for stretch in stretches {
     end = min(stretch.end, @windows.count() - stretch.diagonal)
     var row = stretch.start
@@ -143,6 +146,9 @@ fn Table.record(
   estimates: [F64; lanes],
   edit minima: Minima,
 ) -> Bool {
+  proved require i + minima.window <= j
+  claim minima.window == old minima.window and minima.size() == old minima.size()
+
   hint.no_inline()
   var left = reached, is_sure = true
   while left != 0 {
@@ -163,6 +169,9 @@ fn Table.record(
 
 // Records one pair, without rolling.
 simd fn Table.compare(self, i: Size, j: Size, edit minima: Minima) {
+  proved require i + minima.window <= j
+  claim minima.window == old minima.window and minima.size() == old minima.size()
+
   hint.no_inline()
   if @windows.is_flat(i) or @windows.is_flat(j) { return }
 
