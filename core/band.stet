@@ -8,7 +8,6 @@
 // A band is rolled a tile at a time. Each starts afresh, with a bound on all of its rounding errors
 // added in, so the rolled covariance is never below the true one.
 
-import hint
 import masks
 import ./outlines { Outlines }
 import ./walk { Stretch }
@@ -141,7 +140,6 @@ simd fn Screen.start(edit self, measured: Windows, sketches: Outlines, column: S
 simd fn roll(sketches: Outlines, start: [F32], row: Size, column: Size, edit flags: [u16]) {
   require start.size == width
 
-  hint.no_inline()
   block = sketches.grain.block
   steps = sketches.grain.stride / block
   (first, last) = (sketches.first[..], sketches.last[..])

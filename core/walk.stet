@@ -5,7 +5,6 @@
 // are worked out side by side, and then summed. Each also adds a bound on its own rounding error,
 // so the rolled covariance is never below the true one.
 
-import hint
 import masks
 import ./grades { Grade }
 import ./minima { Minima }
@@ -149,7 +148,6 @@ fn Table.record(
   proved require i + minima.window <= j
   claim minima.window == old minima.window and minima.size() == old minima.size()
 
-  hint.no_inline()
   var left = reached, is_sure = true
   while left != 0 {
     k = masks.first_set_bit(left)
@@ -172,7 +170,6 @@ simd fn Table.compare(self, i: Size, j: Size, edit minima: Minima) {
   proved require i + minima.window <= j
   claim minima.window == old minima.window and minima.size() == old minima.size()
 
-  hint.no_inline()
   if @windows.is_flat(i) or @windows.is_flat(j) { return }
 
   estimate = grades.estimate(@windows.correlation(i, j), @windows.doubt)
