@@ -5,6 +5,11 @@
 // covariances only save that work: nearly always, they show that the pair is too far apart to
 // matter, or leave just one grade possible. So their rounding errors never reach the result.
 //
+// The sweep starts from guessed matches (./guesses), so that nearly every pair is already beaten.
+// Each thread then takes whole diagonals, a band at a time. It screens those in single precision
+// (./band), and walks the stretches that are left in double precision (./walk). ./plan says how
+// coarse the screen is, and which windows are left for strips of their own.
+//
 // The diagonals are swept in rounds. Between those, the threads tell each other how close a match
 // they have for each window, so that none of them looks at pairs that another has beaten.
 
@@ -17,8 +22,9 @@ import ./plan { Plan, Strip }
 import ./walk { Stretch, Table }
 import ./windows { Windows }
 
-const growth = 3  // Each round has this many times as many bands as all those before it.
-const max_sheaf = 8
+const growth = 3        // Each round has this many times as many bands as all those before it.
+const max_sheaf = 8     // The most bands that are dealt to a thread at a time.
+const batch_size = 256  // The same for guesses.
 
 pub fn find_minima(series: [F64], window: Size, threads: Int) -> Minima {
   require 2 <= window <= series.size / 2, threads > 0
@@ -52,7 +58,8 @@ fn Sweep.merged(take self) -> Minima {
   all
 }
 
-// Walks the stretch around each guess. Those overlap, so a few go first, to narrow the gaps.
+// Walks the stretch around each guess. Those overlap, so one in 16 goes first, to narrow the gaps,
+// and then one in 4. Each pass skips the multiples of `done`.
 fn Sweep.follow(edit self, guessed: Guesses) {
   proved require guessed.window() == @table.windows.size
 
@@ -60,9 +67,9 @@ fn Sweep.follow(edit self, guessed: Guesses) {
   for (spacing, done) in [(16, 0), (4, 16), (1, 4)] {
     @parts.parallel_each((share, edit part) => {
       var stretches = List<Stretch>()
-      for start in 256 * share..guessed.count() by 256 * shares {
+      for start in batch_size * share..guessed.count() by batch_size * shares {
         stretches.clear()
-        for probe in start..min(start + 256, guessed.count()) by spacing {
+        for probe in start..min(start + batch_size, guessed.count()) by spacing {
           if done > 0 and probe % done == 0 { continue }
           if guessed.stretch(probe) is some(stretch) { stretches.push(stretch) }
         }

@@ -49,3 +49,17 @@ test "a strip is paired with the windows in every band, on both sides of it" {
   ]
   expect minima_by(series, 8, Grain { stride: 2, block: 1 }, strips) == plain.minima_of(series, 8)
 }
+
+// In the tests above, a guess or a band may find a pair that the strip misses.
+test "a strip alone finds its windows' matches, down to its last row" {
+  series = samples.stretch(:noise, 400, 1)
+  expected = plain.minima_of(series, 8)
+  for k in 0..20 {
+    strip = Strip { start: 48 + 17 * k, end: 49 + 17 * k + k % 3 }
+    var sweep = Sweep.new(Table.new(series, Windows.new(series, series, 8, threads: 2)))
+    sweep.table.narrow_gaps([expected])
+    sweep.cover_strips(Outlines.new(sweep.table, outlines.finest), [strip])
+    found = sweep.merged()
+    for at in strip.start..strip.end { expect found.nearest(at) == expected.nearest(at) }
+  }
+}
