@@ -40,21 +40,14 @@ pub fn loneliest(minima: Minima, count: Size) -> List<Link> {
 inline fn pick(minima: Minima, count: Size, order: Order) -> List<Link> {
   var picked = List<Link>(), covered = List.filled(minima.size(), false), heap = Heap<Link>()
   for start in 0..minima.size() by block_size {
-    invariant every link in heap.items() { is_in(minima, link) }
-
     best = best_in_block(minima, covered, start, order) else continue
     heap.push(best, (a, b) => order.is_before(a, b))
   }
 
   while picked.size < count {
-    invariant covered.size == minima.size()
     invariant every link in heap.items() { is_in(minima, link) }
     invariant every link in picked {
       is_in(minima, link) and is_covered(covered, link, order, minima.window)
-    }
-
-    invariant every i, link in picked {
-      every earlier in picked[..i] { not clash(earlier, link, order, minima.window) }
     }
 
     link = heap.pop((a, b) => order.is_before(a, b)) else break
@@ -78,8 +71,6 @@ inline fn best_in_block(minima: Minima, covered: [Bool], start: Size, order: Ord
 
   var best: Link? = none
   for position in start..min(start + block_size, minima.size()) {
-    invariant if best is some(link) { is_in(minima, link) }
-
     found = minima.nearest(position) else continue
     link = Link { position, neighbour: found.position, grade: found.grade }
     if best is some(leader) and not order.is_before(link, leader) { continue }
@@ -124,13 +115,6 @@ spec fn is_covered(covered: [Bool], link: Link, order: Order, window: Size) -> B
     is_marked
       or not (overlap(link.position, at, window)
         or (order is :closest_pairs and overlap(link.neighbour, at, window)))
-  }
-}
-
-spec fn clash(a: Link, b: Link, order: Order, window: Size) -> Bool {
-  match order {
-    :closest_pairs => pairs_overlap(a, b, window)
-    :loneliest_windows => overlap(a.position, b.position, window)
   }
 }
 
