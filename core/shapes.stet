@@ -1,6 +1,7 @@
-// Normalises a window for level and scale, and compares two windows directly.
+// Normalises a window for level and scale, and compares two windows directly. This defines a pair's
+// grade, though the sweep only needs it where ./windows leaves that in doubt.
 //
-// The comments here and in ./band bound rounding errors in terms of u, which is 2^-53, the largest
+// The comments here and in ./walk bound rounding errors in terms of u, which is 2^-53, the largest
 // relative error of one operation. m is the number of readings in a window.
 
 import math
@@ -33,7 +34,7 @@ pub simd fn Shape.of(window: [F64]) -> Shape {
   scale = 1.0.ldexp(shift)
   anchor = window[0] * scale
 
-  // An ordinary sum's error would grow with the window, and ./band counts on one that doesn't.
+  // An ordinary sum's error would grow with the window, and the bounds count on one that doesn't.
   mean = math.exact_sum(window.map(reading => reading * scale - anchor)) / F64(window.size)
   centred = Shape { shift, scale, anchor, mean, gain: 1.0 }
   squares = math.sum_of(window, reading => centred.normalise(reading).powi(2))
@@ -46,12 +47,6 @@ pub fn Shape.is_flat(self) -> Bool { @gain == 0.0 }
 // Normalises one of the window's readings. Taking `gain` as exact, the error is under 7u.
 pub inline fn Shape.normalise(self, reading: F64) -> F64 {
   (reading * @scale - @anchor - @mean) * @gain
-}
-
-// How many times more normalising magnifies `next` than this window, or 0 if either is flat. It can
-// overflow to infinity.
-pub fn Shape.magnification_of(self, next: Shape) -> F64 {
-  if @is_flat() { 0.0 } else { (next.gain / @gain).ldexp(next.shift - @shift) }
 }
 
 // The covariance of two normalised windows, which is their correlation. It depends only on their

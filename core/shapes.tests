@@ -38,10 +38,3 @@ test "the order of two windows doesn't change a bit" (pairs: List<(i16, i16)>) {
   b = pairs.map(pair => F64(pair.1) / 3.0)
   expect compare(a, b) == compare(b, a)
 }
-
-test "magnification is the ratio of two windows' spreads" {
-  flat = Shape.of([5.0, 5.0])
-  expect Shape.of([0.0, 12.0]).magnification_of(Shape.of([100.0, 103.0])).is_near(4.0, 1e-14)
-  expect flat.magnification_of(Shape.of(ramp)) == 0.0
-  expect Shape.of(ramp).magnification_of(flat) == 0.0
-}
