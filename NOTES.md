@@ -7,6 +7,11 @@
   2^-32 before it's compared, and "equal" means equal as reported. Is that fine enough?
 - **Gaps.** SPEC.md doesn't mention missing readings. A series with a NaN or an infinity is refused.
   Should the windows that touch a gap be left out instead, as flat ones are?
+- **How closely must the sweep follow the spec's method?** Each thread takes whole diagonals, rolls a
+  covariance down them and keeps its own minima. But for speed, what's rolled down the whole diagonal
+  is a coarser covariance, which bounds several pairs at a step, and the windows' own is only rolled
+  where that leaves a pair in play. The guesses, and the strips for a few awkward windows, take parts
+  of diagonals. The answers are the same. Is that within what SPEC.md asks for?
 
 ## Rules that must always hold
 1. I get the same answer, to the last bit, however many threads I use.
@@ -28,4 +33,5 @@
   isn't counted as lonely.
 - Only exactly equal readings make a window flat. One that differs in its last bit has a shape, as
   does one that's partly in a flat stretch.
-- `threads` is an upper limit. No more are used than there are cores, or bands of 16 diagonals.
+- `threads` is an upper limit. No more are used than there are cores, and the sweep uses no
+  more than there are bands of 256 diagonals.

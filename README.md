@@ -66,23 +66,39 @@ package isn't told which. Here's part of what it prints:
 
 ## How it works
 
-Bands of 16 whole diagonals are dealt out to the threads in turn (core/sweep.stet). A thread rolls
-the covariance down a band in vector lanes, along with a bound on its rounding error
-(core/band.stet). It keeps its own minima, and those are merged at the end (core/minima.stet).
+Pairs are ranked by their correlation, rounded to a multiple of 2⁻³² (core/grades.stet), as comparing
+the two windows directly gives it (core/shapes.stet). So exact copies of a window really do tie. The
+rest of the package avoids that comparison, by estimates that carry bounds on their rounding errors.
 
-Pairs are ranked by their correlation, rounded to a multiple of 2⁻³² (core/grades.stet). If a pair
-might matter and the error bound leaves that multiple in doubt, its windows are compared directly
-(core/shapes.stet), which also restarts the roll. So exact copies of a window really do tie, and a
-huge glitch doesn't spoil the readings after it.
+1. **Guess.** A hash finds a close match for most windows (core/guesses.stet). From then on, a pair
+   only matters if it might beat or tie the best match so far of one of its windows.
+2. **Screen.** Bands of 256 whole diagonals are dealt out to the threads (core/sweep.stet). A thread
+   rolls the covariance down a band in single precision (core/band.stet). What it rolls are
+   *outlines*, each of which stands for several neighbouring windows (core/outlines.stet). That
+   rules out over 99% of a tiltmeter's pairs. A short trial chooses how coarse the outlines are, and
+   which few windows are better screened afterwards, in strips of their own (core/plan.stet).
+3. **Walk.** Along the stretches that are left, it rolls the windows' own covariance in double
+   precision (core/walk.stet). If the error bound leaves a pair's rank in doubt, its windows are
+   compared directly, and the roll starts afresh. So a glitch doesn't spoil the readings after it.
+4. **Merge.** Each thread keeps its own minima, and those are merged at the end (core/minima.stet).
+   Between rounds, the threads share only how close their matches are.
 
-| Hourly readings, on a Xeon with AVX-512 | 1 thread | 4 threads | Peak memory, with 4 |
-|-|-|-|-|
-| 5 years | 0.4 s | 0.15 s | 14 MB |
-| 20 years | 5.4 s | 2 s | 36 MB |
-| 5 years of a perfect ramp, where every pair ties | 14 s | 4 s | |
+| Hourly readings, on a Xeon with AVX-512 | Window | 1 thread | 4 threads | Peak memory, with 4 |
+|-|-|-|-|-|
+| 5 years | 72 | 0.06 s | 0.025 s | 6 MB |
+| 20 years | 24 | 0.9 s | 0.3 s | 16 MB |
+| 20 years | 72 | 0.7 s | 0.22 s | 17 MB |
+| 20 years | 720 | 0.45 s | 0.17 s | 16 MB |
+| 5 years of a perfect ramp, where every pair ties | 72 | 8 s | 2.6 s | |
 
-Time grows with the square of the length. Each thread needs about 32 bytes for each reading. Time an
-optimized build, since a development build is many times slower.
+Time grows with the square of the length. Memory is about 36 bytes for each reading, and 8 more for
+each thread. Time an optimized build, since a development build is many times slower, as in
+`stet build bench/main.stet -o tmp/bench && tmp/bench`. With only AVX2, it takes about twice as long.
+
+The screen can't rule out ties, or pairs that single precision can't tell apart: those of a smooth
+curve with no noise, or near a glitch that's thousands of times the usual swing. Nor does it help
+much with a window of many thousands of readings. Five years of such readings take from a quarter of
+a second to about 3 s on four threads, as does a window of 2.
 
 ## What's proved, and what's tested
 
@@ -93,11 +109,15 @@ Proved, for every call that returns:
 - `profile` refuses just the input that's listed above, and has an entry for every window.
 
 Only tested:
-- That every pair which matters is recorded, with the right distance. The tolerance, and getting
-  identical results from any number of threads, both depend on that. The error bounds are worked
-  out by hand. Tests compare the results exactly with a sweep that doesn't roll, and within the
-  tolerance with an independent model, on ties, glitches, high levels and extreme scales.
+- That every pair which matters gets through the screen and is recorded, with the right distance.
+  The tolerance, and getting identical results from any number of threads, both depend on that. The
+  outlines' bound and the error bounds are worked out by hand. Tests compare the results exactly
+  with a sweep that neither rolls nor screens (tests/plain.stet), and within the tolerance with an
+  independent model, on ties, glitches, high levels and extreme scales.
 - That the two lists have the best entries, in order, and that flat windows are left out.
-- Speed, and real threads: test/five_years.sh runs the volcano with the work divided 1 to 64 ways.
+- Speed, and real threads: test/five_years.sh runs the volcano with the work divided 1 to 64 ways,
+  test/against_plain.sh compares long generated series with the plain sweep, and
+  test/twenty_years.sh checks the benchmark's answers.
 
-Memory was measured by hand. Some indexes and sums in the sweep are checked at run time.
+Memory, and keeping to the limit on threads, were measured by hand. Some indexes and sums in the
+sweep are checked at run time.
