@@ -88,7 +88,7 @@ inline fn Probes.sample(self, measured: Windows, batch: [Int], edit samples: [[F
 
   for b, probe in batch {
     at = @position(probe)
-    window = measured.readings[at..at + @window]
+    window = measured.readings()[at..at + @window]
     (first, mean, gain) = (window[0], measured.means[at], 1.0 / measured.spreads[at])
     for t, offset in @offsets { samples[t][b] = F32((window[offset] - first - mean) * gain) }
   }

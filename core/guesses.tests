@@ -2,7 +2,7 @@ import ../tests/samples { Sample }
 
 test "a guess is a stretch of the table" (sample: Sample) {
   series = sample.series()
-  measured = Windows.new(series, series, sample.window)
+  measured = Windows.new(series, sample.window)
   guessed = Guesses.new(measured)
   for probe in 0..guessed.count() {
     stretch = guessed.stretch(probe) else continue
@@ -13,7 +13,7 @@ test "a guess is a stretch of the table" (sample: Sample) {
 test "a repeat in noise is guessed, from among several batches" {
   var series = samples.stretch(:noise, 900, 1)
   for k in 0..100 { series[650 + k] = 3.0 * series[100 + k] + 1.0 }
-  guessed = Guesses.new(Windows.new(series, series, 24))
+  guessed = Guesses.new(Windows.new(series, 24))
   right = List.filled_by(guessed.count(), probe => guessed.stretch(probe)?.diagonal == 550)
   expect right.count(is_right => is_right) >= 20
 }

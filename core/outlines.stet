@@ -168,7 +168,7 @@ type Piece {
 simd fn Piece.new(measured: Windows, grain: Grain, scale: F64, start: Size) -> Piece {
   (count, blocks) = (min(piece_size, measured.count() - start), grain.blocks(measured.size))
   size = count.round_up(lanes) + (blocks - 1) * grain.block
-  var levels = copy measured.readings[start + grain.stride - 1..].first_items(size + grain.block)
+  var levels = copy measured.readings()[start + grain.stride - 1..].first_items(size + grain.block)
   levels.grow_to(size + grain.block, levels[levels.size - 1])
   var wiggles = List.filled(size, 0.0)
   for k in 1..grain.block {
@@ -221,8 +221,10 @@ simd fn copy_windows(
   edit spreads: [F32],
 ) {
   count = min(piece_size, measured.count() - start)
-  (firsts, lasts) =
-    (measured.readings[start..][..count], measured.readings[start + measured.size - 1..][..count])
+  (firsts, lasts) = (
+    measured.readings()[start..][..count],
+    measured.readings()[start + measured.size - 1..][..count],
+  )
   (means, whole) = (measured.means[start..][..count], measured.spreads[start..][..count])
   weight = unit * (F64(measured.size) / F64(measured.size - 1)).sqrt()
   for k, edit x in first[..count] { x = narrowed(-means[k] * weight) }

@@ -30,9 +30,7 @@ pub fn find_minima(series: [F64], window: Size, threads: Int) -> Minima {
   require 2 <= window <= series.size / 2, threads > 0
   claim result.window == window and result.size() == series.size - window + 1
 
-  rescaled = windows.rescaled(series)
-  readings = if rescaled is some(moved) { moved[..] } else { series }
-  var sweep = Sweep.new(Table.new(series, Windows.new(series, readings, window, threads)))
+  var sweep = Sweep.new(Table.new(Windows.new(series, window, threads)))
   sweep.follow(Guesses.new(sweep.table.windows))
   sweep.carry_out(plan.choose(sweep.table))
   sweep.merged()

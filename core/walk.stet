@@ -28,12 +28,12 @@ pub data Stretch { diagonal: Size, start: Size, end: Size }
 
 // A pair can't beat or tie a window's match if its correlation is more than that window's gap below
 // 1. The gap of a flat window is negative, and no other is.
-pub type Table { series: [F64], pub readonly windows: Windows, pub readonly gaps: List<F32> }
+pub type Table { pub readonly windows: Windows, pub readonly gaps: List<F32> }
   where gaps.size == windows.spreads.size
 
-pub fn Table.new(series: [F64], take measured: Windows) -> Table {
+pub fn Table.new(take measured: Windows) -> Table {
   gaps = measured.spreads.map(spread => if spread == 0.0 { F32(-1) } else { widest_gap })
-  Table { series, windows: measured, gaps }
+  Table { windows: measured, gaps }
 }
 
 // Narrows each window's gap to the closest match that any thread has.
@@ -75,7 +75,8 @@ pub simd fn Table.walk(self, stretches: [Stretch], edit minima: Minima) {
 // Starts afresh at row `start`, and rolls until `end`, the table's edge, or a pair whose grade the
 // rounding errors leave in doubt. Returns the first row that's still to do.
 inline fn Table.roll(self, diagonal: Size, start: Size, end: Int, edit minima: Minima) -> Size {
-  (firsts, lasts) = (@windows.readings[..@windows.count()], @windows.readings[@windows.size - 1..])
+  (firsts, lasts) =
+    (@windows.readings()[..@windows.count()], @windows.readings()[@windows.size - 1..])
   (means, spreads, gaps) = (@windows.means[..], @windows.spreads[..], @gaps[..])
   var i = start, j = start + diagonal
 
@@ -177,7 +178,7 @@ simd fn Table.compare(self, i: Size, j: Size, edit minima: Minima) {
 }
 
 fn Table.exact_grade(self, i: Size, j: Size) -> Grade {
-  (a, b) = (@series[i..i + @windows.size], @series[j..j + @windows.size])
+  (a, b) = (@windows.series[i..i + @windows.size], @windows.series[j..j + @windows.size])
   grades.of(shapes.correlation(a, Shape.of(a), b, Shape.of(b)))
 }
 

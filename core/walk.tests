@@ -1,15 +1,12 @@
 import ../tests/samples { Kind }
 
-fn table_of(series: [F64], window: Size) -> Table {
-  Table.new(series, Windows.new(series, series, window))
-}
+fn table_of(series: [F64], window: Size) -> Table { Table.new(Windows.new(series, window)) }
 
 // On one diagonal, nearly every pair is some window's closest, so nearly every grade is checked.
 test "a walk gives each pair its exact grade" (kind: Kind, next: Kind, seed: u8) {
   series = samples.stretch(kind, 70, seed) + samples.stretch(next, 50, Int(seed) + 1)
-  readings = windows.rescaled(series) else copy series
   window = each(2, 3, 20)
-  table = Table.new(series, Windows.new(series, readings, window))
+  table = Table.new(Windows.new(series, window))
   count = table.windows.count()
   var walked = Minima.new(count, window), compared = Minima.new(count, window)
   table.walk([Stretch { diagonal: 33, start: 5, end: count }], edit walked)

@@ -17,7 +17,9 @@ const least_spread = 1.0.ldexp(-900)
 
 pub type Windows {
   pub readonly size: Size,
-  pub readonly readings: [F64],
+  pub readonly series: [F64],
+  // A copy of the series at another scale, if the estimates are made from one.
+  scaled: List<F64>?,
   // A mean is kept as its distance from the window's first reading, since their sum would round
   // away a small wiggle on a high level.
   pub readonly means: List<F64>,
@@ -31,12 +33,15 @@ pub type Windows {
 }
   where size >= 2
     and threads > 0
-    and means.size == readings.size - size + 1
+    and (if scaled is some(readings) { readings.size == series.size })
+    and means.size == series.size - size + 1
     and spreads.size == means.size
 
 // If some reading is near either end of the range of floats, returns a copy of the series that's
 // scaled to avoid overflow, and as far as it can be to avoid underflow.
-pub simd fn rescaled(series: [F64]) -> List<F64>? {
+simd fn rescaled(series: [F64]) -> List<F64>? {
+  claim if result is some(scaled) { scaled.size == series.size }
+
   var extremes = 0
   for reading in series {
     size = reading.abs()
@@ -51,10 +56,17 @@ pub simd fn rescaled(series: [F64]) -> List<F64>? {
   series.map(reading => reading * scale)
 }
 
-// `readings` is what `rescaled` returned, or else the series.
-pub fn Windows.new(series: [F64], readings: [F64], size: Size, threads: Int = 1) -> Windows {
-  require 2 <= size <= series.size, readings.size == series.size, threads > 0
+pub fn Windows.new(series: [F64], size: Size, threads: Int = 1) -> Windows {
+  require 2 <= size <= series.size, threads > 0
 
+  Windows.of(series, rescaled(series), size, threads)
+}
+
+fn Windows.of(series: [F64], take scaled: List<F64>?, size: Size, threads: Int) -> Windows {
+  require 2 <= size <= series.size, threads > 0
+  require if scaled is some(moved) { moved.size == series.size }
+
+  readings = if scaled is some(moved) { moved[..] } else { series }
   count = series.size - size + 1
   var means = List.filled(count, 0.0), spreads = List.filled(count, 0.0)
   share = shares.size(count, threads, least_share)
@@ -69,10 +81,17 @@ pub fn Windows.new(series: [F64], readings: [F64], size: Size, threads: Int = 1)
   // in ./shapes cost (m / 32 + 2 * sqrt(m) + 16)u. This is twice their total.
   m = F64(size)
   doubt = shapes.correlation_error(size) + (m / 6.0 + 6.0 * m.sqrt() + 48.0) * F64.epsilon()
-  Windows { size, readings, means, spreads, doubt, threads }
+  Windows { size, series, scaled, means, spreads, doubt, threads }
 }
 
 pub fn Windows.count(self) -> Size { @means.size }
+
+// The readings that the means and spreads are of.
+pub inline fn Windows.readings(self) -> [F64] {
+  claim result.size == @series.size
+
+  if @scaled is some(moved) { moved[..] } else { @series }
+}
 
 // Whether all of the window's readings are equal.
 pub inline fn Windows.is_flat(self, at: Size) -> Bool { @spreads[at] == 0.0 }
@@ -80,7 +99,7 @@ pub inline fn Windows.is_flat(self, at: Size) -> Bool { @spreads[at] == 0.0 }
 // The sum of the products of two windows' deviations, with window i's multiplied by `gain`. One
 // over its spread keeps the products in range.
 pub inline fn Windows.covariance(self, i: Size, j: Size, gain: F64) -> F64 {
-  (a, b) = (@readings[i..i + @size], @readings[j..j + @size])
+  (a, b) = (@readings()[i..i + @size], @readings()[j..j + @size])
   (a_first, a_shift, b_first, b_mean) = (a[0], -@means[i] * gain, b[0], @means[j])
   sum_of_pairs(a, b, (x, y) => (x - a_first).mul_add(gain, a_shift) * (y - b_first - b_mean))
 }

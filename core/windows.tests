@@ -3,8 +3,7 @@ import ../tests/samples { Kind }
 
 // Checks the first window against each of the others.
 fn expect_within_doubt(series: [F64], size: Size) {
-  readings = rescaled(series) else copy series
-  measured = Windows.new(series, readings, size)
+  measured = Windows.new(series, size)
   a = series[..size]
   for at in 0..measured.count() {
     b = series[at..at + size]
@@ -27,14 +26,13 @@ test "so is that of long windows" {
 
 test "a mean and a spread that can be worked out by hand" {
   series = [1.0, 3.0, 5.0, 7.0].map(x => x + 9e15)
-  measured = Windows.new(series, series, 4)
+  measured = Windows.new(series, 4)
   expect measured.means == [3.0] and measured.spreads == [20.0.sqrt()]
 }
 
 test "only a window that's faint beside the rest of the series has no spread" {
   series = [0.0, 1e-320, 0.0, each(1e-300, 1.0, F64.max_value())]
-  readings = rescaled(series) else series.map(x => x)
-  spreads = Windows.new(series, readings, 2).spreads
+  spreads = Windows.new(series, 2).spreads
   expect spreads[0].is_nan() == (series[3] > 1.0)
   expect spreads[2] > 0.0 and spreads[2].is_finite()
 }
