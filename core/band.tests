@@ -6,7 +6,7 @@ import ../tests/samples { Kind }
 // Screens the first band, with the gaps as narrow as they can be. That's the hardest case, since
 // each window's best pair is then right at its bar. Returns the share of pairs that were flagged.
 fn screen_and_check(series: [F64], window: Size, grain: Grain) -> F64 {
-  var table = Table.new(Windows.new(series, window))
+  var table = Table.new(series, window)
   expected = plain.minima_of(series, window)
   table.narrow_gaps([expected])
   sketches = Outlines.new(table, grain)

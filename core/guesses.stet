@@ -9,7 +9,7 @@
 import random
 import sorted/numbers
 import ./shares
-import ./walk { Stretch }
+import ./walk { Stretch, Table }
 import ./windows { Windows }
 
 const max_samples = 32
@@ -21,28 +21,25 @@ const least_share = 16 * batch_size  // Fewer probes aren't worth a thread.
 
 pub type Guesses { probes: Probes, partners: List<Size> }
 
-pub fn Guesses.new(measured: Windows) -> Guesses {
-  claim result.window() == measured.size
+pub fn Guesses.new(table: Table) -> Guesses {
+  claim result.window() == table.windows.size
 
   var rng = random.new(1)
-  probes = Probes.new(measured, edit rng)
+  probes = Probes.new(table.windows, edit rng)
   var normals = List<F32>()
   for _ in 0..probes.offsets.size * planes { normals.push(F32(rng.float() - 0.5)) }
 
-  share = shares.size(probes.count, measured.threads, least_share)
+  share = shares.size(probes.count, table.windows.threads, least_share)
 
   // Each key has a hash above a probe's number. Once they're sorted, only the numbers are kept.
   var order = List.filled_by(probes.count, probe => probe)
   hash_unit = 1 << max(u64(probes.count).bit_width(), 32)
-  order.parallel_chunks(
-    share,
-    (_, edit keys) => probes.hash(measured, normals, hash_unit, edit keys),
-  )
+  order.parallel_chunks(share, (_, edit keys) => probes.hash(table, normals, hash_unit, edit keys))
   numbers.sort_ints(edit order)
   for edit key in order { key &= hash_unit - 1 }
 
   var found = copy order
-  found.parallel_chunks(share, (_, edit batches) => probes.pair_up(measured, edit batches))
+  found.parallel_chunks(share, (_, edit batches) => probes.pair_up(table, edit batches))
   var partners = List.filled(probes.count, Size(0))
   for k, probe in order { partners[probe] = found[k] }
   Guesses { probes, partners }
@@ -83,11 +80,12 @@ inline fn Probes.position(self, probe: Size) -> Size {
 }
 
 // Fills a row of `samples` for each offset, with a normalised reading from each probe in the batch.
-inline fn Probes.sample(self, measured: Windows, batch: [Int], edit samples: [[F32; batch_size]]) {
+inline fn Probes.sample(self, table: Table, batch: [Int], edit samples: [[F32; batch_size]]) {
   require batch.size <= batch_size, samples.size == @offsets.size
 
   for b, probe in batch {
     at = @position(probe)
+    measured = table.suited_to(at)
     window = measured.readings()[at..at + @window]
     (first, mean, gain) = (window[0], measured.means[at], 1.0 / measured.spreads[at])
     for t, offset in @offsets { samples[t][b] = F32((window[offset] - first - mean) * gain) }
@@ -95,12 +93,12 @@ inline fn Probes.sample(self, measured: Windows, batch: [Int], edit samples: [[F
 }
 
 // Adds to each probe's number its hash, times `hash_unit`.
-simd fn Probes.hash(self, measured: Windows, normals: [F32], hash_unit: Int, edit keys: [Int]) {
+simd fn Probes.hash(self, table: Table, normals: [F32], hash_unit: Int, edit keys: [Int]) {
   var samples = List.filled(@offsets.size, [F32(0); batch_size])
   var hashes = List.filled(batch_size, u32(0))
   for start in 0..keys.size by batch_size {
     edit batch = keys[start..min(start + batch_size, keys.size)]
-    @sample(measured, batch, edit samples)
+    @sample(table, batch, edit samples)
     for v in 0..batch.size.ceil_div(lanes) {
       var sides = [[F32(0); lanes]; planes], bits = [u32(0); lanes]
       for t in 0..samples.size {
@@ -127,12 +125,12 @@ simd fn Probes.hash(self, measured: Windows, normals: [F32], hash_unit: Int, edi
 }
 
 // Replaces each probe with the one in its batch that's most like it.
-simd fn Probes.pair_up(self, measured: Windows, edit probes: [Int]) {
+simd fn Probes.pair_up(self, table: Table, edit probes: [Int]) {
   var samples = List.filled(@offsets.size, [F32(0); batch_size])
   var handicaps = List.filled(batch_size, F32(0)), places = List.filled(batch_size, F32(0))
   for start in 0..probes.size by batch_size {
     batch = copy probes[start..].first_items(batch_size)
-    @sample(measured, batch, edit samples)
+    @sample(table, batch, edit samples)
 
     // The nearest b to a is the one with the highest a·b - b·b / 2.
     handicaps.fill(-F32.infinity())

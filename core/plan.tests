@@ -1,9 +1,8 @@
-import ./windows { Windows }
 import ../tests/samples
 
 test "a strip takes in the costly windows that are near each other, and no others" {
   series = samples.stretch(:noise, 1000, 1)
-  table = Table.new(Windows.new(series, 24))
+  table = Table.new(series, 24)
   var costs = List.filled(table.windows.count().ceil_div(unit), 100.0)
   for at in [1, 10, 12, 40, costs.size - 1] { costs[at] = 1e6 }
   costs[25] = 1e4
@@ -15,7 +14,7 @@ test "a strip takes in the costly windows that are near each other, and no other
 
 test "each grain is quicker to roll than the one before" {
   series = samples.stretch(:noise, 100, 1)
-  table = Table.new(Windows.new(series, 8))
+  table = Table.new(series, 8)
   rung = each(1..grains.size)
   expect rolling_cost(table, grains[rung]) < rolling_cost(table, grains[rung - 1])
 }

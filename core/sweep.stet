@@ -20,7 +20,6 @@ import ./minima { Minima }
 import ./outlines { Outlines }
 import ./plan { Plan, Strip }
 import ./walk { Stretch, Table }
-import ./windows { Windows }
 
 const growth = 3        // Each round has this many times as many bands as all those before it.
 const max_sheaf = 8     // The most bands that are dealt to a thread at a time.
@@ -30,8 +29,8 @@ pub fn find_minima(series: [F64], window: Size, threads: Int) -> Minima {
   require 2 <= window <= series.size / 2, threads > 0
   claim result.window == window and result.size() == series.size - window + 1
 
-  var sweep = Sweep.new(Table.new(Windows.new(series, window, threads)))
-  sweep.follow(Guesses.new(sweep.table.windows))
+  var sweep = Sweep.new(Table.new(series, window, threads))
+  sweep.follow(Guesses.new(sweep.table))
   sweep.carry_out(plan.choose(sweep.table))
   sweep.merged()
 }

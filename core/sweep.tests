@@ -26,8 +26,8 @@ test "a series may have several bands, tiles and rounds" {
 
 // These series are too short to be planned for, so this imposes a plan.
 fn minima_by(series: [F64], window: Size, grain: Grain, take strips: List<Strip>) -> Minima {
-  var sweep = Sweep.new(Table.new(Windows.new(series, window, threads: 2)))
-  sweep.follow(Guesses.new(sweep.table.windows))
+  var sweep = Sweep.new(Table.new(series, window, threads: 2))
+  sweep.follow(Guesses.new(sweep.table))
   sweep.carry_out(Plan { sketches: Outlines.new(sweep.table, grain), strips })
   sweep.merged()
 }
@@ -55,7 +55,7 @@ test "a strip alone finds its windows' matches, down to its last row" {
   expected = plain.minima_of(series, 8)
   for k in 0..20 {
     strip = Strip { start: 48 + 17 * k, end: 49 + 17 * k + k % 3 }
-    var sweep = Sweep.new(Table.new(Windows.new(series, 8, threads: 2)))
+    var sweep = Sweep.new(Table.new(series, 8, threads: 2))
     sweep.table.narrow_gaps([expected])
     sweep.cover_strips(Outlines.new(sweep.table, outlines.finest), [strip])
     found = sweep.merged()

@@ -28,12 +28,24 @@ pub data Stretch { diagonal: Size, start: Size, end: Size }
 
 // A pair can't beat or tie a window's match if its correlation is more than that window's gap below
 // 1. The gap of a flat window is negative, and no other is.
-pub type Table { pub readonly windows: Windows, pub readonly gaps: List<F32> }
+pub type Table { pub readonly windows: Windows, magnified: Windows?, pub readonly gaps: List<F32> }
   where gaps.size == windows.spreads.size
+    and if magnified is some(faint) {
+      faint.size == windows.size and faint.spreads.size == gaps.size
+    }
 
-pub fn Table.new(take measured: Windows) -> Table {
+pub fn Table.new(series: [F64], window: Size, threads: Int = 1) -> Table {
+  require 2 <= window <= series.size, threads > 0
+
+  measured = Windows.new(series, window, threads)
   gaps = measured.spreads.map(spread => if spread == 0.0 { F32(-1) } else { widest_gap })
-  Table { windows: measured, gaps }
+  magnified = if measured.has_faint() { Windows.magnified(series, window, threads) } else { none }
+  Table { windows: measured, magnified, gaps }
+}
+
+// The windows, at a scale that suits this one.
+pub inline fn Table.suited_to(self, at: Size) -> read Windows {
+  if @magnified is some(faint) and @windows.spreads[at].is_nan() { faint } else { @windows }
 }
 
 // Narrows each window's gap to the closest match that any thread has.
@@ -75,28 +87,31 @@ pub simd fn Table.walk(self, stretches: [Stretch], edit minima: Minima) {
 // Starts afresh at row `start`, and rolls until `end`, the table's edge, or a pair whose grade the
 // rounding errors leave in doubt. Returns the first row that's still to do.
 inline fn Table.roll(self, diagonal: Size, start: Size, end: Int, edit minima: Minima) -> Size {
-  (firsts, lasts) =
-    (@windows.readings()[..@windows.count()], @windows.readings()[@windows.size - 1..])
-  (means, spreads, gaps) = (@windows.means[..], @windows.spreads[..], @gaps[..])
   var i = start, j = start + diagonal
+  rows = @suited_to(i)
+  columns = @suited_to(j)
+  (row_readings, column_readings, last) = (rows.readings(), columns.readings(), @windows.size - 1)
+  gaps = @gaps[..]
 
   // Twice what a step can add to the error, as a share of the product of the two spreads. The four
   // deviations cost (sqrt(m) / 2 + 92)u, and the arithmetic under 36u.
   m = F64(@windows.size)
   step_error = (m.sqrt() / 2.0 + 128.0) * F64.epsilon() / headroom
-  gain = 1.0 / spreads[i]
+  gain = 1.0 / rows.spreads[i]
   weight = gain * (m / (m - 1.0) / headroom)
 
   // `shared` is the covariance of the readings that the next pair shares with the one before it.
-  start_error = (@windows.doubt / headroom + step_error) * spreads[j]
-  last_product = (lasts[i] - firsts[i] - means[i]) * weight * (lasts[j] - firsts[j] - means[j])
-  var shared = @windows.covariance(i, j, gain) / headroom - last_product + start_error
+  start_error = (@windows.doubt / headroom + step_error) * columns.spreads[j]
+  last_product = (row_readings[i + last] - row_readings[i] - rows.means[i]) * weight
+    * (column_readings[j + last] - column_readings[j] - columns.means[j])
+  var shared = rows.covariance(i, columns, j, gain) / headroom - last_product + start_error
   var all_sizes = [0.0; lanes]
   loop {
-    (first_i, last_i, mean_i) = (firsts[i..i + lanes], lasts[i..i + lanes], means[i..i + lanes])
-    (first_j, last_j, mean_j) = (firsts[j..j + lanes], lasts[j..j + lanes], means[j..j + lanes])
-    (spread_i, gap_i) = (spreads[i..i + lanes], gaps[i..i + lanes])
-    (spread_j, gap_j) = (spreads[j..j + lanes], gaps[j..j + lanes])
+    (first_i, last_i) = (row_readings[i..][..lanes], row_readings[i + last..][..lanes])
+    (first_j, last_j) = (column_readings[j..][..lanes], column_readings[j + last..][..lanes])
+    (mean_i, spread_i) = (rows.means[i..][..lanes], rows.spreads[i..][..lanes])
+    (mean_j, spread_j) = (columns.means[j..][..lanes], columns.spreads[j..][..lanes])
+    (gap_i, gap_j) = (gaps[i..][..lanes], gaps[j..][..lanes])
     var leaving = [0.0; lanes], steps = [0.0; lanes], norms = [0.0; lanes], bars = [0.0; lanes]
     for k in 0..lanes {
       leaving[k] = mean_i[k] * weight * mean_j[k]
@@ -173,7 +188,7 @@ simd fn Table.compare(self, i: Size, j: Size, edit minima: Minima) {
 
   if @windows.is_flat(i) or @windows.is_flat(j) { return }
 
-  estimate = grades.estimate(@windows.correlation(i, j), @windows.doubt)
+  estimate = grades.estimate(@suited_to(i).correlation(i, @suited_to(j), j), @windows.doubt)
   minima.record(i, j, grades.if_sure(estimate) else @exact_grade(i, j))
 }
 

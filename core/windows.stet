@@ -15,6 +15,10 @@ const least_share = 2048  // Fewer windows aren't worth a thread.
 // Underflow could spoil the estimates for a window whose spread is less.
 const least_spread = 1.0.ldexp(-900)
 
+// A faint window's readings are all far under `most_magnified`, and its spread is over 2^-1075.
+const most_magnified = 1.0.ldexp(-500)
+const magnification = 1.0.ldexp(900)
+
 pub type Windows {
   pub readonly size: Size,
   pub readonly series: [F64],
@@ -62,9 +66,20 @@ pub fn Windows.new(series: [F64], size: Size, threads: Int = 1) -> Windows {
   Windows.of(series, rescaled(series), size, threads)
 }
 
+// No one scale suits both the largest floats and the smallest. This measures the series at the
+// scale of the windows that are too faint for `new`. Here it's the loud ones that have no spread.
+pub fn Windows.magnified(series: [F64], size: Size, threads: Int) -> Windows {
+  require 2 <= size <= series.size, threads > 0
+  claim result.size == size and result.count() == series.size - size + 1
+
+  scaled = series.map(x => if x.abs() < most_magnified { x * magnification } else { F64.nan() })
+  Windows.of(series, scaled, size, threads)
+}
+
 fn Windows.of(series: [F64], take scaled: List<F64>?, size: Size, threads: Int) -> Windows {
   require 2 <= size <= series.size, threads > 0
   require if scaled is some(moved) { moved.size == series.size }
+  claim result.size == size and result.count() == series.size - size + 1
 
   readings = if scaled is some(moved) { moved[..] } else { series }
   count = series.size - size + 1
@@ -96,17 +111,21 @@ pub inline fn Windows.readings(self) -> [F64] {
 // Whether all of the window's readings are equal.
 pub inline fn Windows.is_flat(self, at: Size) -> Bool { @spreads[at] == 0.0 }
 
-// The sum of the products of two windows' deviations, with window i's multiplied by `gain`. One
-// over its spread keeps the products in range.
-pub inline fn Windows.covariance(self, i: Size, j: Size, gain: F64) -> F64 {
-  (a, b) = (@readings()[i..i + @size], @readings()[j..j + @size])
-  (a_first, a_shift, b_first, b_mean) = (a[0], -@means[i] * gain, b[0], @means[j])
+pub fn Windows.has_faint(self) -> Bool {
+  @scaled is not none and @spreads.any(spread => spread.is_nan())
+}
+
+// The sum of the products of the deviations of window i, multiplied by `gain`, and of window j of
+// `others`. One over window i's spread keeps the products in range.
+pub inline fn Windows.covariance(self, i: Size, others: Windows, j: Size, gain: F64) -> F64 {
+  (a, b) = (@readings()[i..i + @size], others.readings()[j..j + @size])
+  (a_first, a_shift, b_first, b_mean) = (a[0], -@means[i] * gain, b[0], others.means[j])
   sum_of_pairs(a, b, (x, y) => (x - a_first).mul_add(gain, a_shift) * (y - b_first - b_mean))
 }
 
-// It's NaN if either window is flat or too faint.
-pub inline fn Windows.correlation(self, i: Size, j: Size) -> F64 {
-  @covariance(i, j, 1.0 / @spreads[i]) / @spreads[j]
+// It's NaN if either window is flat or has no spread. The two may be at different scales.
+pub inline fn Windows.correlation(self, i: Size, others: Windows, j: Size) -> F64 {
+  @covariance(i, others, j, 1.0 / @spreads[i]) / others.spreads[j]
 }
 
 simd fn measure(

@@ -10,7 +10,7 @@ fn expect_within_doubt(series: [F64], size: Size) {
     expect measured.is_flat(at) == Shape.of(b).is_flat()
     if measured.spreads[0] > 0.0 and measured.spreads[at] > 0.0 {
       direct = shapes.correlation(a, Shape.of(a), b, Shape.of(b))
-      expect measured.correlation(0, at).is_near(direct, measured.doubt / 2.0)
+      expect measured.correlation(0, measured, at).is_near(direct, measured.doubt / 2.0)
     }
   }
 }
@@ -22,6 +22,19 @@ test "an estimate is within its doubt of direct comparison" (kind: Kind, next: K
 
 test "so is that of long windows" {
   expect_within_doubt(samples.stretch(each(Kind.all), 730, 1), 720)
+}
+
+test "so is that of a magnified window, with one at either scale" (kind: Kind, seed: u8) {
+  size = each(2, 3, 16)
+  series = samples.stretch(:tiny, 20, seed) + samples.stretch(kind, 20, Int(seed) + 1) + [1e300]
+  (usual, faint) = (Windows.new(series, size), Windows.magnified(series, size, threads: 1))
+  a = series[..size]
+  for at in 0..usual.count() {
+    b = series[at..at + size]
+    if Shape.of(a).is_flat() or Shape.of(b).is_flat() { continue }
+    estimate = faint.correlation(0, if usual.spreads[at].is_nan() { faint } else { usual }, at)
+    expect estimate.is_near(shapes.correlation(a, Shape.of(a), b, Shape.of(b)), usual.doubt / 2.0)
+  }
 }
 
 test "a mean and a spread that can be worked out by hand" {

@@ -15,7 +15,12 @@ fn main() {
   [argument] = Env.args() else panic("give the number of series to try")
   tries = argument.to_int() else panic("that isn't a number")
   tilt = copy tiltmeter.axis(years: 2, seed: 1)[..9000]
-  compare([24, 72, 720].map(window => Case { name: "the tiltmeter", series: tilt, window }))
+  ordinary = [720, 72, 24].map(window => Case { name: "the tiltmeter", series: tilt, window })
+  extreme = [false, true].map(is_decay => {
+    Case { name: "both extremes", series: samples.with_extremes(tilt, 2000, is_decay), window: 48 }
+  })
+
+  compare(ordinary + extreme)
   for seed in 0..tries by 16 { compare(List.filled_by(16, k => generated(seed + k))) }
 }
 

@@ -56,3 +56,14 @@ pub fn Sample.series(self) -> List<F64> {
   for i, (kind, size) in @rest { readings.append(stretch(kind, size, Int(@seed) + i + 1)) }
   readings
 }
+
+// Puts `size` of the smallest readings a quarter of the way along, and one of the largest later.
+pub fn with_extremes(ordinary: [F64], size: Size, is_decay: Bool) -> List<F64> {
+  var series = copy ordinary
+  for k, noise in stretch(:noise, size, 1) {
+    series[ordinary.size / 4 + k] = if is_decay { (-F64(k) / 2.0).exp() } else { noise * 1e-318 }
+  }
+
+  series[ordinary.size * 7 / 8] = if is_decay { F64.max_value() } else { 1e300 }
+  series
+}
