@@ -33,5 +33,6 @@
   isn't counted as lonely.
 - Only exactly equal readings make a window flat. One that differs in its last bit has a shape, as
   does one that's partly in a flat stretch.
-- `threads` is an upper limit. No more are used than there are cores, and the sweep uses no
-  more than there are bands of 256 diagonals.
+- `threads` is an upper limit. No more are used than there are cores, and never more than 256. The
+  sweep uses no more than there are bands of 256 diagonals. Memory goes by the limit and not by the
+  cores, since the package can't ask how many there are.

@@ -6,6 +6,7 @@ pub module
 import ./core/grades
 import ./core/minima { Minima }
 import ./core/ranking
+import ./core/shares
 import ./core/sweep
 
 pub type Problem =
@@ -38,7 +39,8 @@ pub type Profile { minima: Minima }
 Profile is Equal
 
 // Compares every run of `window` readings with every other that it doesn't overlap. The work is
-// divided among up to `threads` threads, and the result is the same to the last bit for any number.
+// divided among up to `threads` threads, or 256 if that's fewer, and the result is the same to the
+// last bit for any number.
 pub fn profile(series: [F64], window: Int, threads: Int) -> Profile fails Problem {
   claim succeeds
     == (threads >= 1
@@ -54,7 +56,7 @@ pub fn profile(series: [F64], window: Int, threads: Int) -> Profile fails Proble
   if window > series.size / 2 { fail :series_too_short }
   if series.find_where(reading => not reading.is_finite()) is some(at) { fail :not_finite(at) }
 
-  Profile { minima: sweep.find_minima(series, window, threads) }
+  Profile { minima: sweep.find_minima(series, window, min(threads, shares.most_threads)) }
 }
 
 // The number of readings in a window.

@@ -1,9 +1,15 @@
 // A parallel loop takes a thread for each chunk, if there's a core for it. So the loops in this
 // package keep to the caller's limit by having no more chunks than that.
 
+// Each share of the sweep has minima of its own, even if it has to wait for a core. Without this
+// limit, a huge number of threads would make the memory grow with the square of the length.
+pub const most_threads = 256
+
+pub type Threads = Int where 1 <= it <= most_threads
+
 // The size of chunk that divides `count` items among at most `threads`, in multiples of `unit`.
-pub fn size(count: Size, threads: Int, unit: Size) -> Size {
-  require threads > 0, unit > 0
+pub fn size(count: Size, threads: Threads, unit: Size) -> Size {
+  require unit > 0
 
   max(count.ceil_div(threads), 1).round_up(unit)
 }

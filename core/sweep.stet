@@ -19,14 +19,15 @@ import ./guesses { Guesses }
 import ./minima { Minima }
 import ./outlines { Outlines }
 import ./plan { Plan, Strip }
+import ./shares { Threads }
 import ./walk { Stretch, Table }
 
 const growth = 3        // Each round has this many times as many bands as all those before it.
 const max_sheaf = 8     // The most bands that are dealt to a thread at a time.
 const batch_size = 256  // The same for guesses.
 
-pub fn find_minima(series: [F64], window: Size, threads: Int) -> Minima {
-  require 2 <= window <= series.size / 2, threads > 0
+pub fn find_minima(series: [F64], window: Size, threads: Threads) -> Minima {
+  require 2 <= window <= series.size / 2
   claim result.window == window and result.size() == series.size - window + 1
 
   var sweep = Sweep.new(Table.new(series, window, threads))

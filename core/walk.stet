@@ -9,7 +9,7 @@ import masks
 import ./grades { Grade }
 import ./minima { Minima }
 import ./shapes { Shape }
-import ./shares
+import ./shares { Threads }
 import ./windows { Windows }
 
 // Every pair is within this.
@@ -34,8 +34,8 @@ pub type Table { pub readonly windows: Windows, magnified: Windows?, pub readonl
       faint.size == windows.size and faint.spreads.size == gaps.size
     }
 
-pub fn Table.new(series: [F64], window: Size, threads: Int = 1) -> Table {
-  require 2 <= window <= series.size, threads > 0
+pub fn Table.new(series: [F64], window: Size, threads: Threads = 1) -> Table {
+  require 2 <= window <= series.size
 
   measured = Windows.new(series, window, threads)
   gaps = measured.spreads.map(spread => if spread == 0.0 { F32(-1) } else { widest_gap })

@@ -8,7 +8,7 @@
 import math
 import parallel
 import ./shapes
-import ./shares
+import ./shares { Threads }
 
 const least_share = 2048  // Fewer windows aren't worth a thread.
 
@@ -33,10 +33,9 @@ pub type Windows {
   // A bound on how far `correlation` can be from shapes.correlation.
   pub readonly doubt: F64,
   // The most threads that any work on these windows may use.
-  pub readonly threads: Int,
+  pub readonly threads: Threads,
 }
   where size >= 2
-    and threads > 0
     and (if scaled is some(readings) { readings.size == series.size })
     and means.size == series.size - size + 1
     and spreads.size == means.size
@@ -60,24 +59,24 @@ simd fn rescaled(series: [F64]) -> List<F64>? {
   series.map(reading => reading * scale)
 }
 
-pub fn Windows.new(series: [F64], size: Size, threads: Int = 1) -> Windows {
-  require 2 <= size <= series.size, threads > 0
+pub fn Windows.new(series: [F64], size: Size, threads: Threads = 1) -> Windows {
+  require 2 <= size <= series.size
 
   Windows.of(series, rescaled(series), size, threads)
 }
 
 // No one scale suits both the largest floats and the smallest. This measures the series at the
 // scale of the windows that are too faint for `new`. Here it's the loud ones that have no spread.
-pub fn Windows.magnified(series: [F64], size: Size, threads: Int) -> Windows {
-  require 2 <= size <= series.size, threads > 0
+pub fn Windows.magnified(series: [F64], size: Size, threads: Threads) -> Windows {
+  require 2 <= size <= series.size
   claim result.size == size and result.count() == series.size - size + 1
 
   scaled = series.map(x => if x.abs() < most_magnified { x * magnification } else { F64.nan() })
   Windows.of(series, scaled, size, threads)
 }
 
-fn Windows.of(series: [F64], take scaled: List<F64>?, size: Size, threads: Int) -> Windows {
-  require 2 <= size <= series.size, threads > 0
+fn Windows.of(series: [F64], take scaled: List<F64>?, size: Size, threads: Threads) -> Windows {
+  require 2 <= size <= series.size
   require if scaled is some(moved) { moved.size == series.size }
   claim result.size == size and result.count() == series.size - size + 1
 
