@@ -10,6 +10,7 @@
 
 import masks
 import ./outlines { Outlines }
+import ./shares
 import ./walk { Stretch }
 import ./windows { Windows }
 
@@ -21,14 +22,17 @@ const span = 3 * 64 + lanes  // The number of columns from the first lane's to t
 
 // The number of rows in a tile. A taller one needs fewer fresh starts, but has more error.
 pub fn tile_height(sketches: Outlines) -> Size {
-  steps = max(512, min(8 * sketches.blocks, 4096 + 2 * sketches.blocks))
-  (steps * sketches.grain.block).round_up(sketches.grain.stride)
+  claim result > 0
+
+  block = sketches.grain.block
+  length = sketches.grain.length(sketches.window)
+  max(512 * block, min(8 * length, 4096 * block + 2 * length)).round_up(sketches.grain.stride)
 }
 
 // One thread's workspace, for the tiles that start at one row.
 pub type Screen {
-  row: Size = 0,
-  height: Size = 0,
+  pub readonly row: Size = 0,
+  pub readonly height: Size = 0,
   // The outlines at the four staggered rows, interleaved, and the rows' share of a tile's error.
   row_outlines: List<[F64; 4]> = [],
   row_weight: F64 = 0.0,
@@ -39,7 +43,7 @@ pub type Screen {
   // For each diagonal, the index of its latest stretch and the last row that can be joined to that.
   latest: List<(Size, Int)> = List.filled(width, (0, -1)),
   pub readonly stretches: List<Stretch> = [],
-}
+} where covariances.size == width and latest.size == width
 
 pub fn Screen.new() -> Screen { Screen {} }
 
@@ -50,13 +54,16 @@ pub simd fn Screen.move_to(
   row: Size,
   height: Size,
 ) {
+  require sketches.fit(measured)
+  claim @row == row and @height == height
+
   (@row, @height) = (row, height)
   @row_outlines.clear()
   if row + skew >= measured.count() { return }
 
   end = min(row + skew + height, measured.count())
   @row_weight = sketches.error_weight(row, end)
-  (block, blocks) = (sketches.grain.block, sketches.blocks)
+  (block, blocks) = (sketches.grain.block, sketches.grain.blocks(measured.size))
   @row_outlines.grow_to(blocks, [0.0; 4])
   for r in 0..4 {
     shared = measured.readings()[row + skew - 16 * r + sketches.grain.stride - 1..]
@@ -77,7 +84,8 @@ pub simd fn Screen.move_to(
 // windows. Tiles that follow each other from row 0 cover the band between them. Any other tile
 // covers its rows from `skew` on. A negative diagonal pairs each window with an earlier one.
 pub simd fn Screen.scan(edit self, measured: Windows, sketches: Outlines, diagonal: Int) {
-  require @row + skew + diagonal >= 0
+  require sketches.fit(measured), -(@row + skew) <= diagonal <= measured.count() + width
+  require diagonal >= 0 or @row + @height <= measured.count()
   claim every stretch in @stretches { stretch.diagonal >= measured.size }
 
   @stretches.clear()
@@ -106,6 +114,8 @@ pub simd fn Screen.scan(edit self, measured: Windows, sketches: Outlines, diagon
 
 // Works out the covariances at the top of a tile, and adds the bound on its errors.
 simd fn Screen.start(edit self, measured: Windows, sketches: Outlines, column: Size, height: Size) {
+  require sketches.fit(measured), column < measured.count(), column + height <= measured.count()
+
   block = sketches.grain.block
   error = @row_weight * sketches.error_weight(column, column + span + height)
 
@@ -113,7 +123,7 @@ simd fn Screen.start(edit self, measured: Windows, sketches: Outlines, column: S
   readings = measured.readings()[column + sketches.grain.stride - 1..]
   (anchor, scale) = (readings[0], sketches.scale)
   @column_sums.clear()
-  @column_sums.grow_to(span + (sketches.blocks - 1) * block, 0.0)
+  @column_sums.grow_to(span + (@row_outlines.size - 1) * block, 0.0)
   for k in 0..block {
     later = readings[k..].first_items(@column_sums.size)
     for at, edit sum in @column_sums[..later.size] { sum += (later[at] - anchor) * scale }
@@ -138,7 +148,9 @@ simd fn Screen.start(edit self, measured: Windows, sketches: Outlines, column: S
 }
 
 simd fn roll(sketches: Outlines, start: [F32], row: Size, column: Size, edit flags: [u16]) {
-  require start.size == width
+  require start.size == width, flags.size % 16 == 0
+  require row + flags.size / 16 * sketches.grain.stride + skew < sketches.first.size
+  require column + flags.size / 16 * sketches.grain.stride + span <= sketches.first.size
 
   block = sketches.grain.block
   steps = sketches.grain.stride / block
@@ -150,6 +162,9 @@ simd fn roll(sketches: Outlines, start: [F32], row: Size, column: Size, edit fla
   }
 
   for at in 0..flags.size by 16 {
+    invariant at % 16 == 0
+    invariant i == row + at / 16 * sketches.grain.stride and j == i + column - row
+
     (spread_i, bar_i) = (spreads[i..i + skew + 1], bars[i..i + skew + 1])
     (spread_j, bar_j) = (spreads[j..j + span], bars[j..j + span])
     edit out = flags[at..at + 16]
@@ -167,7 +182,9 @@ simd fn roll(sketches: Outlines, start: [F32], row: Size, column: Size, edit fla
       }
     }
 
-    for _ in 0..steps {
+    for step in 0..steps {
+      invariant i == row + at / 16 * sketches.grain.stride + step * block and j == i + column - row
+
       (first_i, first_j) = (first[i..i + skew + 1], first[j..j + span])
       i += block
       j += block
@@ -188,6 +205,10 @@ simd fn roll(sketches: Outlines, start: [F32], row: Size, column: Size, edit fla
 // Turns `count` flags into stretches, leaving out those of windows that overlap. It only visits the
 // bits that differ from the group before, so a long run costs no more than a short one.
 simd fn Screen.collect(edit self, count: Size, lowest: Int, stride: Size, window: Size) {
+  require count % 64 == 0, count + 16 <= @flags.size
+  require stride <= outlines.max_stride,
+    @row <= shares.most_items,
+    -(@row + skew) <= lowest <= 2 * shares.most_items
   proved require every stretch in @stretches { stretch.diagonal >= window }
   claim every stretch in @stretches { stretch.diagonal >= window }
 
@@ -217,7 +238,8 @@ simd fn Screen.collect(edit self, count: Size, lowest: Int, stride: Size, window
           @stretches.push(Stretch { diagonal: diagonal.abs(), start: here, end: here })
         }
 
-        @stretches[latest[lane].0].end = here
+        edit run = @stretches.get(latest[lane].0) else panic("a run ends that never began")
+        run.end = here
         latest[lane].1 = here + bridge
       }
     }

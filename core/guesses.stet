@@ -19,7 +19,8 @@ const vectors = 8
 const batch_size = lanes * vectors
 const least_share = 16 * batch_size  // Fewer probes aren't worth a thread.
 
-pub type Guesses { probes: Probes, partners: List<Size> }
+// For each probe, the position of the window that's guessed to be like it.
+pub type Guesses { probes: Probes, partners: List<Size> } where partners.size == probes.count
 
 pub fn Guesses.new(table: Table) -> Guesses {
   claim result.window() == table.windows.size
@@ -31,17 +32,17 @@ pub fn Guesses.new(table: Table) -> Guesses {
 
   share = shares.size(probes.count, table.windows.threads, least_share)
 
-  // Each key has a hash above a probe's number. Once they're sorted, only the numbers are kept.
-  var order = List.filled_by(probes.count, probe => probe)
-  hash_unit = 1 << max(u64(probes.count).bit_width(), 32)
-  order.parallel_chunks(share, (_, edit keys) => probes.hash(table, normals, hash_unit, edit keys))
-  numbers.sort_ints(edit order)
-  for edit key in order { key &= hash_unit - 1 }
+  var keys = List.filled(probes.count, 0)
+  keys.parallel_chunks(share, (first, edit chunk) => probes.hash(table, normals, first, edit chunk))
+  numbers.sort_ints(edit keys)
 
-  var found = copy order
-  found.parallel_chunks(share, (_, edit batches) => probes.pair_up(table, edit batches))
+  var found = List.filled(probes.count, Size(0))
+  found.parallel_chunks(share, (first, edit chunk) => {
+    probes.pair_up(table, keys[first..][..chunk.size], edit chunk)
+  })
+
   var partners = List.filled(probes.count, Size(0))
-  for k, probe in order { partners[probe] = found[k] }
+  for k, key in keys { partners[probes.named_by(key)] = found[k] }
   Guesses { probes, partners }
 }
 
@@ -51,20 +52,33 @@ pub fn Guesses.count(self) -> Size { @partners.size }
 
 // The stretch around a probe and its partner, unless they overlap.
 pub fn Guesses.stretch(self, probe: Size) -> Stretch? {
+  require probe < @count()
   claim if result is some(found) { found.diagonal >= @window() }
 
-  (a, b) = (@probes.position(probe), @probes.position(@partners[probe]))
+  (a, b) = (@probes.position(probe), @partners[probe])
   if (a - b).abs() < @probes.window { return none }
 
   reach = 8 + @probes.window / 6
   Stretch { diagonal: (a - b).abs(), start: max(min(a, b) - reach, 0), end: min(a, b) + reach }
 }
 
-// `offsets` says which of a window's readings are sampled.
-type Probes { window: Size, spacing: Size, count: Size, offsets: List<Size> }
+// `positions` is the number of windows, and `offsets` says which of a window's readings are
+// sampled.
+type Probes { window: Size, positions: Size, spacing: Size, count: Size, offsets: List<Size> }
+  where 0 < spacing <= shares.most_items
+    and window <= shares.most_items
+    and count * spacing <= positions <= shares.most_items
+    and offsets.all(offset => offset < window)
+
+// Whether these are the probes of that table.
+fn Probes.fit(self, table: Table) -> Bool {
+  @window == table.windows.size and @positions == table.windows.count()
+}
 
 // The probes and their samples are spaced unevenly, or they could all be at one point of a cycle.
 fn Probes.new(measured: Windows, edit rng: random.Rng) -> Probes {
+  claim result.window == measured.size and result.positions == measured.count()
+
   window = measured.size
   (spacing, samples) = (2 + window / 48, min(window, max_samples))
   var offsets = List<Size>()
@@ -72,33 +86,57 @@ fn Probes.new(measured: Windows, edit rng: random.Rng) -> Probes {
     offsets.push(rng.between(k * window / samples, (k + 1) * window / samples - 1))
   }
 
-  Probes { window, spacing, count: measured.count() / spacing, offsets }
-}
-
-inline fn Probes.position(self, probe: Size) -> Size {
-  probe * @spacing + Int((u64(probe) *% 0x9e37_79b9_7f4a_7c15).mul_high(u64(@spacing)))
-}
-
-// Fills a row of `samples` for each offset, with a normalised reading from each probe in the batch.
-inline fn Probes.sample(self, table: Table, batch: [Int], edit samples: [[F32; batch_size]]) {
-  require batch.size <= batch_size, samples.size == @offsets.size
-
-  for b, probe in batch {
-    at = @position(probe)
-    measured = table.suited_to(at)
-    window = measured.readings()[at..at + @window]
-    (first, mean, gain) = (window[0], measured.means[at], 1.0 / measured.spreads[at])
-    for t, offset in @offsets { samples[t][b] = F32((window[offset] - first - mean) * gain) }
+  Probes {
+    window,
+    positions: measured.count(),
+    spacing,
+    count: measured.count() / spacing,
+    offsets,
   }
 }
 
-// Adds to each probe's number its hash, times `hash_unit`.
-simd fn Probes.hash(self, table: Table, normals: [F32], hash_unit: Int, edit keys: [Int]) {
+inline fn Probes.position(self, probe: Size) -> Size {
+  require probe < @count
+  claim result < @positions
+
+  probe * @spacing + Int((u64(probe) *% 0x9e37_79b9_7f4a_7c15).mul_high(u64(@spacing)))
+}
+
+// A probe's key is its hash times the number of probes, plus its own number.
+inline fn Probes.named_by(self, key: Int) -> Size { key.floor_mod(@count) }
+
+// Fills one column of `samples` with normalised readings from the window at this position.
+inline fn Probes.sample(
+  self,
+  table: Table,
+  at: Size,
+  column: Size,
+  edit samples: [[F32; batch_size]],
+) {
+  require @fit(table), at < table.windows.count()
+  require column < batch_size, samples.size == @offsets.size
+
+  measured = table.suited_to(at)
+  window = measured.readings()[at..at + @window]
+  (first, mean, gain) = (window[0], measured.means[at], 1.0 / measured.spreads[at])
+  for t, offset in @offsets {
+    samples[t][column] = F32((window[offset] - first - mean) * gain)
+  }
+}
+
+// Works out the keys of the probes from `first` on.
+simd fn Probes.hash(self, table: Table, normals: [F32], first: Size, edit keys: [Int]) {
+  require @fit(table), normals.size == planes * @offsets.size, first + keys.size <= @count
+
   var samples = List.filled(@offsets.size, [F32(0); batch_size])
   var hashes = List.filled(batch_size, u32(0))
   for start in 0..keys.size by batch_size {
     edit batch = keys[start..min(start + batch_size, keys.size)]
-    @sample(table, batch, edit samples)
+    for b in 0..batch.size {
+      at = @position(first + start + b)
+      @sample(table, at, b, edit samples)
+    }
+
     for v in 0..batch.size.ceil_div(lanes) {
       var sides = [[F32(0); lanes]; planes], bits = [u32(0); lanes]
       for t in 0..samples.size {
@@ -120,17 +158,24 @@ simd fn Probes.hash(self, table: Table, normals: [F32], hash_unit: Int, edit key
       for k in 0..lanes { out[k] = bits[k] }
     }
 
-    for b, edit key in batch { key |= Int(hashes[b]) *% hash_unit }
+    for b, edit key in batch { key = Int(hashes[b]) *% @count +% (first + start + b) }
   }
 }
 
-// Replaces each probe with the one in its batch that's most like it.
-simd fn Probes.pair_up(self, table: Table, edit probes: [Int]) {
+// For each key's probe, finds the position of the one in its batch that's most like it.
+simd fn Probes.pair_up(self, table: Table, keys: [Int], edit partners: [Size]) {
+  require @fit(table), partners.size == keys.size, keys.size <= @count
+
   var samples = List.filled(@offsets.size, [F32(0); batch_size])
   var handicaps = List.filled(batch_size, F32(0)), places = List.filled(batch_size, F32(0))
-  for start in 0..probes.size by batch_size {
-    batch = copy probes[start..].first_items(batch_size)
-    @sample(table, batch, edit samples)
+  var positions = List.filled(batch_size, Size(0))
+  for start in 0..keys.size by batch_size {
+    batch = keys[start..].first_items(batch_size)
+    for b, key in batch {
+      positions[b] = @position(@named_by(key))
+      places[b] = F32(positions[b]) / F32(@window)
+      @sample(table, positions[b], b, edit samples)
+    }
 
     // The nearest b to a is the one with the highest a·b - b·b / 2.
     handicaps.fill(-F32.infinity())
@@ -140,9 +185,8 @@ simd fn Probes.pair_up(self, table: Table, edit probes: [Int]) {
       for b in 0..batch_size { all_handicaps[b] -= 0.5 * samples[t][b] * samples[t][b] }
     }
 
-    for b, probe in batch { places[b] = F32(@position(probe)) / F32(@window) }
     for b in 0..batch.size {
-      probes[start + b] = batch[nearest(samples, handicaps, places, b)]
+      partners[start + b] = positions[nearest(samples, handicaps, places, b)]
     }
   }
 }
@@ -155,6 +199,7 @@ inline fn nearest(
   own: Size,
 ) -> Size {
   require handicaps.size == batch_size, places.size == batch_size, own < batch_size
+  claim result < batch_size
 
   var scores = [[F32(0); lanes]; vectors]
   for v in 0..vectors {

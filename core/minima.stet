@@ -11,10 +11,11 @@ const span = 1 << 29
 const no_match = (grades.worst + 1) * span
 
 type Key = Int where 0 <= it <= no_match
+type High = u32 where it < 1 << 27
 
 // `far` has each match's position / span. It's empty if those are all 0, as they are for any series
 // of under 500 million readings.
-pub type Minima { pub readonly window: Size, keys: List<Key>, far: List<u32> }
+pub type Minima { pub readonly window: Size, keys: List<Key>, far: List<High> }
   where window > 0 and (far.size == keys.size or (far.size == 0 and keys.size <= span))
   // Every match is a real window, and shares no reading with the one that it's matched with.
   claim every at in 0..@keys.size {
@@ -31,7 +32,7 @@ pub fn Minima.new(count: Size, window: Size) -> Minima {
   claim result.window == window and result.size() == count
   claim every at in 0..count { result.nearest(at) is none }
 
-  far = List.filled(if count <= span { 0 } else { count }, u32(0))
+  far = List<High>.filled(if count <= span { 0 } else { count }, 0)
   Minima { window, keys: List<Key>.filled(count, no_match), far }
 }
 
@@ -88,7 +89,7 @@ pub fn Minima.merge(edit self, other: Minima) {
   }
 }
 
-inline fn decode(keys: [Key], far: [u32], at: Size) -> Nearest? {
+inline fn decode(keys: [Key], far: [High], at: Size) -> Nearest? {
   require at < keys.size, far.is_empty() or far.size == keys.size
 
   if keys[at] == no_match { return none }
@@ -97,7 +98,7 @@ inline fn decode(keys: [Key], far: [u32], at: Size) -> Nearest? {
   Nearest { grade: keys[at] / span, position: high * span + keys[at] % span }
 }
 
-inline fn offer(edit keys: [Key], edit far: [u32], at: Size, offered: Nearest) {
+inline fn offer(edit keys: [Key], edit far: [High], at: Size, offered: Nearest) {
   key = offered.grade * span + offered.position % span
   if far.is_empty() {
     keys[at] = min(keys[at], key)

@@ -33,7 +33,7 @@ test "two threads' minima merge into what one thread would have" (sightings: Lis
 
 // A series that needs `far` would take months, so this gives it to a short one.
 test "positions that don't fit in a key are kept too, and the earliest still wins" {
-  var keys = List<Key>.filled(1, no_match), far = List.filled(1, u32(0))
+  var keys = List<Key>.filled(1, no_match), far = List<High>.filled(1, 0)
   expect decode(keys, far, 0) is none
   for position in each([5 * span + 1, 2 * span + 9], [2 * span + 9, 5 * span + 1]) {
     offer(edit keys, edit far, 0, Nearest { grade: grades.worst, position })

@@ -41,9 +41,19 @@ pub const finest = Grain { stride: 1, block: 1 }
 // The number of blocks in an outline.
 pub fn Grain.blocks(self, window: Size) -> Int { (window - @stride + 1) / @block }
 
+// The number of readings in those blocks.
+pub fn Grain.length(self, window: Size) -> Int {
+  shared = window - @stride + 1
+  shared - shared % @block
+}
+
+// Whether the outlines of such windows would have two blocks, which it takes to make a shape.
+pub fn Grain.suits(self, window: Size) -> Bool { @stride - 1 + 2 * @block <= window }
+
 pub type Outlines {
+  pub readonly window: Size,
+  pub readonly count: Size,
   pub readonly grain: Grain,
-  pub readonly blocks: Size,
   // What a window's spread is multiplied by, and what a block's sum is.
   unit: F64,
   pub readonly scale: F64,
@@ -56,15 +66,29 @@ pub type Outlines {
   // The error of a step is under 2^-24 times the root of the product of its outlines' weights. This
   // has the largest of each 16.
   weights: List<F64>,
-} where last.size == first.size and spreads.size == first.size and bars.size == first.size
+}
+  where grain.suits(window)
+    and window <= shares.most_items
+    and count + padding <= first.size
+    and last.size == first.size
+    and spreads.size == first.size
+    and bars.size == first.size
+    and lanes * weights.size == first.size
+
+// Whether these are the outlines of that many windows of that size.
+pub fn Outlines.fit(self, measured: Windows) -> Bool {
+  @window == measured.size and @count == measured.count()
+}
 
 pub fn Outlines.new(table: Table, grain: Grain) -> Outlines {
-  require grain.blocks(table.windows.size) >= 2
+  require grain.suits(table.windows.size)
+  claim result.fit(table.windows) and result.grain == grain
 
   size = (table.windows.count() + padding).round_up(lanes)
   var sketches = Outlines {
+    window: table.windows.size,
+    count: table.windows.count(),
     grain,
-    blocks: 0,
     unit: 1.0 / typical_spread(table.windows),
     scale: 0.0,
     first: List.filled(size, F32(0)),
@@ -80,46 +104,81 @@ pub fn Outlines.new(table: Table, grain: Grain) -> Outlines {
 
 // Changes the grain, without taking more memory.
 pub fn Outlines.redraw(edit self, table: Table, grain: Grain) {
-  require grain.blocks(table.windows.size) >= 2
+  require grain.suits(table.windows.size)
+  require @fit(table.windows)
+  claim @grain == grain
 
   measured = table.windows
   unit = @unit
-  scale = unit / F64(grain.block).sqrt()
-  (@grain, @blocks, @scale) = (grain, grain.blocks(measured.size), scale)
+  (@grain, @scale) = (grain, scale_of(unit, grain))
   edit first = @first[..]
   edit last = @last[..]
   edit spreads = @spreads[..]
   edit weights = @weights[..]
-  share = shares.size(measured.count(), measured.threads, piece_size)
-  parallel.each_index(measured.count().ceil_div(share), index => {
-    edit own_first = first.chunk_up_to(index, share)
-    edit own_last = last.chunk_up_to(index, share)
-    edit own_spreads = spreads.chunk_up_to(index, share)
-    edit own_weights = weights.chunk_up_to(index, share / lanes)
-    for at in 0..min(share, measured.count() - index * share) by piece_size {
-      (start, end) = (index * share + at, min(at + piece_size, own_first.size))
-      edit some_first = own_first[at..end]
-      edit some_last = own_last[at..end]
-      edit some_spreads = own_spreads[at..end]
-      if grain == finest {
-        copy_windows(measured, unit, start, edit some_first, edit some_last, edit some_spreads)
-      } else {
-        piece = Piece.new(measured, grain, scale, start)
-        piece.sketch(edit some_first, edit some_last, edit some_spreads)
-      }
-
-      edit some_weights = own_weights[at / lanes..]
-      weigh(measured, unit, start, some_first, some_last, some_spreads, edit some_weights)
-      mark_flat_groups(measured, grain.stride, start, edit some_spreads)
-    }
+  share = shares.size(measured.count().ceil_div(lanes), measured.threads, piece_size / lanes)
+  parallel.each_index(measured.count().ceil_div(lanes).ceil_div(share), index => {
+    edit own_first = first.chunk_up_to(index, lanes * share)
+    edit own_last = last.chunk_up_to(index, lanes * share)
+    edit own_spreads = spreads.chunk_up_to(index, lanes * share)
+    edit own_weights = weights.chunk_up_to(index, share)
+    start = lanes * index * share
+    draw(
+      measured,
+      grain,
+      unit,
+      start,
+      edit own_first,
+      edit own_last,
+      edit own_spreads,
+      edit own_weights,
+    )
   })
 
   @set_bars(table)
 }
 
+fn scale_of(unit: F64, grain: Grain) -> F64 { unit / F64(grain.block).sqrt() }
+
+// Draws the outlines from `start` on, as far as there's room for them.
+fn draw(
+  measured: Windows,
+  grain: Grain,
+  unit: F64,
+  start: Size,
+  edit first: [F32],
+  edit last: [F32],
+  edit spreads: [F32],
+  edit weights: [F64],
+) {
+  require grain.suits(measured.size)
+  require last.size == first.size, spreads.size == first.size, lanes * weights.size == first.size
+
+  for at in 0..min(first.size, measured.count() - start) by piece_size {
+    invariant at % lanes == 0
+
+    (here, end) = (start + at, min(at + piece_size, first.size))
+    edit some_first = first[at..end]
+    edit some_last = last[at..end]
+    edit some_spreads = spreads[at..end]
+    count = min(end - at, measured.count() - here)
+    if grain == finest {
+      copy_windows(measured, unit, here, count, edit some_first, edit some_last, edit some_spreads)
+    } else {
+      piece = Piece.new(measured, grain, scale_of(unit, grain), here, count)
+      piece.sketch(edit some_first, edit some_last, edit some_spreads)
+    }
+
+    edit some_weights = weights[at / lanes..]
+    weigh(measured, unit, here, some_first[..count], some_last, some_spreads, edit some_weights)
+    mark_flat_groups(measured, grain.stride, here, edit some_spreads)
+  }
+}
+
 // The error of rolling over the outlines in start..end on each side of a diagonal is under the
 // product of the two sides' error weights, by the Cauchy-Schwarz inequality.
 pub inline fn Outlines.error_weight(self, start: Size, end: Size) -> F64 {
+  require start <= end <= @first.size
+
   steps_per_weight = F64(lanes.ceil_div(@grain.block))
   total = steps_per_weight * math.sum(@weights[start / lanes..end.ceil_div(lanes)])
 
@@ -130,6 +189,8 @@ pub inline fn Outlines.error_weight(self, start: Size, end: Size) -> F64 {
 
 // Sets each outline's bar from the gaps of the windows in its group.
 pub fn Outlines.set_bars(edit self, table: Table) {
+  require @fit(table.windows)
+
   (spreads, stride, unit) = (@spreads[..], @grain.stride, @unit)
   count = table.windows.count()
   @bars[..count].parallel_chunks(
@@ -164,9 +225,15 @@ type Piece {
   levels: List<F64>,
   wiggles: List<F64>,
 }
+  where 2 <= blocks <= shares.most_items
+    and wiggles.size == count.round_up(lanes) + (blocks - 1) * grain.block
+    and levels.size >= wiggles.size
 
-simd fn Piece.new(measured: Windows, grain: Grain, scale: F64, start: Size) -> Piece {
-  (count, blocks) = (min(piece_size, measured.count() - start), grain.blocks(measured.size))
+simd fn Piece.new(measured: Windows, grain: Grain, scale: F64, start: Size, count: Size) -> Piece {
+  require grain.suits(measured.size), count > 0, start + count <= measured.count()
+  claim result.count == count
+
+  blocks = grain.blocks(measured.size)
   size = count.round_up(lanes) + (blocks - 1) * grain.block
   var levels = copy measured.readings()[start + grain.stride - 1..].first_items(size + grain.block)
   levels.grow_to(size + grain.block, levels[levels.size - 1])
@@ -180,9 +247,16 @@ simd fn Piece.new(measured: Windows, grain: Grain, scale: F64, start: Size) -> P
 }
 
 simd fn Piece.sketch(self, edit first: [F32], edit last: [F32], edit spreads: [F32]) {
+  require @count <= first.size,
+    first.size % lanes == 0,
+    last.size == first.size,
+    spreads.size == first.size
+
   (block, level_scale) = (@grain.block, @scale * F64(@grain.block))
   (share, welford) = (1.0 / F64(@blocks), (F64(@blocks) / F64(@blocks - 1)).sqrt())
   for at in 0..@count by lanes {
+    invariant at % lanes == 0
+
     (anchors, first_wiggles) = (@levels[at..at + lanes], @wiggles[at..at + lanes])
     var sums = [0.0; lanes], squares = [0.0; lanes], deviations = [0.0; lanes]
     for t in 0..@blocks {
@@ -216,11 +290,14 @@ simd fn copy_windows(
   measured: Windows,
   unit: F64,
   start: Size,
+  count: Size,
   edit first: [F32],
   edit last: [F32],
   edit spreads: [F32],
 ) {
-  count = min(piece_size, measured.count() - start)
+  require start + count <= measured.count()
+  require count <= first.size, count <= last.size, count <= spreads.size
+
   (firsts, lasts) = (
     measured.readings()[start..][..count],
     measured.readings()[start + measured.size - 1..][..count],
@@ -245,11 +322,14 @@ simd fn weigh(
   spreads: [F32],
   edit weights: [F64],
 ) {
+  require start + first.size <= measured.count()
+  require first.size <= last.size, first.size <= spreads.size, first.size <= lanes * weights.size
+
   // The sums in double precision, here and where a tile starts, are off by under
   // 2^-39 + m^1.5 * 2^-50 times the windows' spreads. The floor is for numbers under `least`.
   share = 1.0.ldexp(-14) + F64(measured.size).pow(1.5) * 1.0.ldexp(-25)
   floor = 1.0.ldexp(-56)
-  whole = measured.spreads[start..].first_items(piece_size)
+  whole = measured.spreads[start..][..first.size]
   (a, b, c) = (first[..whole.size], last[..whole.size], spreads[..whole.size])
   var all_weights = List.filled(whole.size, 0.0)
   for k, edit weight in all_weights {
@@ -271,6 +351,8 @@ simd fn weigh(
 
 // Puts each group out of reach if its windows are all flat, or past the last one.
 fn mark_flat_groups(measured: Windows, stride: Size, start: Size, edit spreads: [F32]) {
+  require start <= measured.count()
+
   whole = measured.spreads[start..]
   for k, spread in whole.first_items(spreads.size) {
     if spread == 0.0 and whole[k..].first_items(stride).all(other => other == 0.0) {
@@ -289,6 +371,9 @@ simd fn longest_remainders(
   stride: Size,
   unit: F64,
 ) -> List<F64> {
+  require start + count <= table.windows.count(), stride <= max_stride
+  claim result.size == count
+
   // The margin covers rounding the spreads and the bars, and their products.
   margin = 1.0.ldexp(-20) + F64(table.windows.size) * 1.0.ldexp(-48)
   gaps = table.gaps[start..].first_items(count + stride)

@@ -33,24 +33,31 @@ const least_bands = 8 * sampled_bands  // A smaller table is quicker to screen t
 const max_strip = 1024                 // A taller strip would have too much rounding error.
 const unit = 16                        // Costs are added up for this many windows at a time.
 
-// The windows in start..end.
-pub data Strip { start: Size, end: Size }
+// The windows in start..end. A strip's tile begins a little above it.
+pub data Strip { start: Size, end: Size } where band.skew <= start < end
 
 pub data Plan { sketches: Outlines, strips: List<Strip> }
+  where strips.all(strip => strip.end <= sketches.count)
 
 pub fn choose(table: Table) -> Plan {
+  claim result.sketches.fit(table.windows)
+
   (count, window) = (table.windows.count(), table.windows.size)
   if count - window < least_bands * band.width {
     return Plan { sketches: Outlines.new(table, outlines.finest), strips: [] }
   }
 
-  // An outline has to have most of its window. The first try is one that suits smooth readings.
-  usable = grains.filter(grain => grain == outlines.finest or 6 * grain.stride <= window)
+  // The first try is one that suits smooth readings.
+  usable = usable_grains(window)
   var rung = usable[1..].count(grain => 4 * grain.stride * grain.block * grain.block <= window)
   var sketches = Outlines.new(table, usable[rung])
   var best = Trial.of(table, sketches)
   step = if rung > 0 and best.may_be_beaten_by(table, usable[rung - 1]) { -1 } else { 1 }
   while usable.get(rung + step) is some(grain) and best.may_be_beaten_by(table, grain) {
+    invariant 0 <= rung < usable.size and sketches.fit(table.windows)
+    invariant best.strips.all(strip => strip.end <= count)
+    decreases if step > 0 { usable.size - rung } else { rung }
+
     sketches.redraw(table, grain)
     next = Trial.of(table, sketches)
     if next.cost() >= best.cost() { break }
@@ -63,10 +70,26 @@ pub fn choose(table: Table) -> Plan {
   Plan { sketches, strips: best.strips }
 }
 
+// An outline has to have most of its window.
+fn usable_grains(window: Size) -> List<Grain> {
+  require window >= 2
+  claim result.size > 0 and result.all(grain => grain.suits(window))
+
+  var usable: List<Grain> = [outlines.finest]
+  for grain in grains[1..] {
+    if 6 * grain.stride <= window { usable.push(grain) }
+  }
+
+  usable
+}
+
 // What a grain would cost: for rolling the bands, and for the rest.
 type Trial { rolling: F64, rest: F64, strips: List<Strip> }
 
 fn Trial.of(table: Table, sketches: Outlines) -> Trial {
+  require sketches.fit(table.windows), table.windows.size < table.windows.count()
+  claim result.strips.all(strip => strip.end <= table.windows.count())
+
   costs = walking_costs(table, sketches)
   var rest = costs.sum(), strips = List<Strip>()
   if sketches.grain != outlines.finest {
@@ -96,31 +119,42 @@ fn rolling_cost(table: Table, grain: Grain) -> F64 {
 // Estimates what the whole table's stretches would cost, for each `unit` of windows that's to
 // blame.
 fn walking_costs(table: Table, sketches: Outlines) -> List<F64> {
+  require sketches.fit(table.windows), table.windows.size < table.windows.count()
+  claim result.size == table.windows.count().ceil_div(unit)
+
   (count, window) = (table.windows.count(), table.windows.size)
   threads = min(table.windows.threads, sampled_bands)
-  samples = parallel.filled_by(threads, thread => {
-    var screen = Screen.new(), costs = List.filled(count.ceil_div(unit), F32(0))
+  units = count.ceil_div(unit)
+  var samples = List.filled(threads * units, F32(0))
+  parallel.each_index(threads, thread => {
+    var screen = Screen.new()
+    edit own = samples.chunk(thread, units)
     for k in thread..sampled_bands by threads {
-      diagonal = window + (2 * k + 1) * (count - window) / least_bands
+      diagonal: Size = window + (2 * k + 1) * (count - window) / least_bands
       for row in 0..count - diagonal by band.tile_height(sketches) {
         screen.move_to(table.windows, sketches, row, band.tile_height(sketches))
         screen.scan(table.windows, sketches, diagonal)
-        for stretch in screen.stretches { charge(edit costs, sketches, stretch, count, window) }
+        for stretch in screen.stretches { charge(edit own, sketches, stretch) }
       }
     }
-
-    costs
   })
 
   // On average, those bands are 7/8 as long as the longest, and all of them half as long.
   scale = F64(count - window) / F64(sampled_bands * band.width) * 4.0 / 7.0
-  List.filled_by(count.ceil_div(unit), at => scale * samples.sum(costs => F64(costs[at])))
+  var costs = List.filled(units, 0.0)
+  for thread in 0..threads {
+    for at, cost in samples.chunk(thread, units) { costs[at] += scale * F64(cost) }
+  }
+
+  costs
 }
 
 // Charges each part of a stretch to the side whose bar is lower.
-fn charge(edit costs: [F32], sketches: Outlines, stretch: Stretch, count: Size, window: Size) {
-  end = min(stretch.end, count - stretch.diagonal)
-  var start_cost = F32(150 + window)
+fn charge(edit costs: [F32], sketches: Outlines, stretch: Stretch) {
+  require sketches.count <= unit * costs.size
+
+  end = min(stretch.end, sketches.count - stretch.diagonal)
+  var start_cost = F32(150 + sketches.window)
   for i in stretch.start..end by unit {
     j = i + stretch.diagonal
     is_row = sketches.bars[i] * sketches.spreads[j] < sketches.spreads[i] * sketches.bars[j]
@@ -131,6 +165,9 @@ fn charge(edit costs: [F32], sketches: Outlines, stretch: Stretch, count: Size, 
 
 // Returns each strip that's quicker to screen by itself, and how much that saves.
 fn worthwhile_strips(table: Table, costs: [F64], stride: Size) -> List<(Strip, F64)> {
+  require costs.size == table.windows.count().ceil_div(unit), 0 < stride <= outlines.max_stride
+  claim result.all(found => found.0.end <= table.windows.count())
+
   (count, window) = (table.windows.count(), table.windows.size)
   unit_cost = F64(count) / 16.0 * 6.0 * F64(unit)
   start_cost = F64(count) / F64(band.width) * F64(96 * (band.skew + stride) + 40 * window + 1000)

@@ -5,11 +5,14 @@
 // limit, a huge number of threads would make the memory grow with the square of the length.
 pub const most_threads = 256
 
+pub const most_items = 1 << 48  // No list has more.
+
 pub type Threads = Int where 1 <= it <= most_threads
 
 // The size of chunk that divides `count` items among at most `threads`, in multiples of `unit`.
 pub fn size(count: Size, threads: Threads, unit: Size) -> Size {
-  require unit > 0
+  require count <= most_items, 0 < unit <= most_items
+  claim 0 < result <= 2 * most_items
 
   max(count.ceil_div(threads), 1).round_up(unit)
 }

@@ -45,11 +45,16 @@ pub fn Table.new(series: [F64], window: Size, threads: Threads = 1) -> Table {
 
 // The windows, at a scale that suits this one.
 pub inline fn Table.suited_to(self, at: Size) -> read Windows {
+  require at < @windows.count()
+  claim result.size == @windows.size and result.count() == @windows.count()
+
   if @magnified is some(faint) and @windows.spreads[at].is_nan() { faint } else { @windows }
 }
 
 // Narrows each window's gap to the closest match that any thread has.
 pub fn Table.narrow_gaps(edit self, parts: [Minima]) {
+  require parts.all(part => part.size() == @windows.count())
+
   doubt = @windows.doubt
   @gaps.parallel_chunks(shares.size(@gaps.size, @windows.threads, 4096), (start, edit gaps) => {
     for part in parts { part.narrow(start, doubt, edit gaps) }
@@ -58,6 +63,8 @@ pub fn Table.narrow_gaps(edit self, parts: [Minima]) {
 
 // Sets the gaps of the windows in start..end, apart from flat ones.
 pub fn Table.set_gaps(edit self, start: Size, end: Size, gap: F32) {
+  require start <= end <= @windows.count()
+
   for edit each_gap in @gaps[start..end] {
     if each_gap >= 0.0 { each_gap = gap }
   }
@@ -65,13 +72,16 @@ pub fn Table.set_gaps(edit self, start: Size, end: Size, gap: F32) {
 
 // Records at least every pair in the stretches that's within the gap of one of its windows.
 pub simd fn Table.walk(self, stretches: [Stretch], edit minima: Minima) {
-  proved require every stretch in stretches { stretch.diagonal >= minima.window }
+  require minima.size() == @windows.count()
+  require stretches.all(stretch => stretch.diagonal >= minima.window)
   claim minima.window == old minima.window and minima.size() == old minima.size()
 
   for stretch in stretches {
     end = min(stretch.end, @windows.count() - stretch.diagonal)
     var row = stretch.start
     while row < end {
+      decreases end - row
+
       if @windows.is_flat(row) {
         row += 1
       } else if row + stretch.diagonal + lanes <= @windows.count() {
@@ -87,6 +97,8 @@ pub simd fn Table.walk(self, stretches: [Stretch], edit minima: Minima) {
 // Starts afresh at row `start`, and rolls until `end`, the table's edge, or a pair whose grade the
 // rounding errors leave in doubt. Returns the first row that's still to do.
 inline fn Table.roll(self, diagonal: Size, start: Size, end: Int, edit minima: Minima) -> Size {
+  require minima.size() == @windows.count(), start + diagonal + lanes <= @windows.count()
+
   var i = start, j = start + diagonal
   rows = @suited_to(i)
   columns = @suited_to(j)
@@ -161,11 +173,14 @@ fn Table.record(
   estimates: [F64; lanes],
   edit minima: Minima,
 ) -> Bool {
-  proved require i + minima.window <= j
+  require minima.size() == @windows.count(), i + minima.window <= j, j + lanes <= @windows.count()
+  require reached < 1 << lanes
   claim minima.window == old minima.window and minima.size() == old minima.size()
 
   var left = reached, is_sure = true
   while left != 0 {
+    invariant left <= reached
+
     k = masks.first_set_bit(left)
     left = masks.clear_first_set_bit(left)
     if @gaps[i + k] < 0.0 or @gaps[j + k] < 0.0 { continue }
@@ -183,7 +198,7 @@ fn Table.record(
 
 // Records one pair, without rolling.
 simd fn Table.compare(self, i: Size, j: Size, edit minima: Minima) {
-  proved require i + minima.window <= j
+  require minima.size() == @windows.count(), i + minima.window <= j, j < @windows.count()
   claim minima.window == old minima.window and minima.size() == old minima.size()
 
   if @windows.is_flat(i) or @windows.is_flat(j) { return }
@@ -193,6 +208,8 @@ simd fn Table.compare(self, i: Size, j: Size, edit minima: Minima) {
 }
 
 fn Table.exact_grade(self, i: Size, j: Size) -> Grade {
+  require i < @windows.count(), j < @windows.count()
+
   (a, b) = (@windows.series[i..i + @windows.size], @windows.series[j..j + @windows.size])
   grades.of(shapes.correlation(a, Shape.of(a), b, Shape.of(b)))
 }

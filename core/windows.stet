@@ -35,7 +35,7 @@ pub type Windows {
   // The most threads that any work on these windows may use.
   pub readonly threads: Threads,
 }
-  where size >= 2
+  where 2 <= size <= series.size
     and (if scaled is some(readings) { readings.size == series.size })
     and means.size == series.size - size + 1
     and spreads.size == means.size
@@ -61,6 +61,7 @@ simd fn rescaled(series: [F64]) -> List<F64>? {
 
 pub fn Windows.new(series: [F64], size: Size, threads: Threads = 1) -> Windows {
   require 2 <= size <= series.size
+  claim result.size == size and result.count() == series.size - size + 1
 
   Windows.of(series, rescaled(series), size, threads)
 }
@@ -108,7 +109,11 @@ pub inline fn Windows.readings(self) -> [F64] {
 }
 
 // Whether all of the window's readings are equal.
-pub inline fn Windows.is_flat(self, at: Size) -> Bool { @spreads[at] == 0.0 }
+pub inline fn Windows.is_flat(self, at: Size) -> Bool {
+  require at < @count()
+
+  @spreads[at] == 0.0
+}
 
 pub fn Windows.has_faint(self) -> Bool {
   @scaled is not none and @spreads.any(spread => spread.is_nan())
@@ -117,6 +122,8 @@ pub fn Windows.has_faint(self) -> Bool {
 // The sum of the products of the deviations of window i, multiplied by `gain`, and of window j of
 // `others`. One over window i's spread keeps the products in range.
 pub inline fn Windows.covariance(self, i: Size, others: Windows, j: Size, gain: F64) -> F64 {
+  require others.size == @size, i < @count(), j < others.count()
+
   (a, b) = (@readings()[i..i + @size], others.readings()[j..j + @size])
   (a_first, a_shift, b_first, b_mean) = (a[0], -@means[i] * gain, b[0], others.means[j])
   sum_of_pairs(a, b, (x, y) => (x - a_first).mul_add(gain, a_shift) * (y - b_first - b_mean))
@@ -124,6 +131,8 @@ pub inline fn Windows.covariance(self, i: Size, others: Windows, j: Size, gain: 
 
 // It's NaN if either window is flat or has no spread. The two may be at different scales.
 pub inline fn Windows.correlation(self, i: Size, others: Windows, j: Size) -> F64 {
+  require others.size == @size, i < @count(), j < others.count()
+
   @covariance(i, others, j, 1.0 / @spreads[i]) / others.spreads[j]
 }
 
@@ -135,6 +144,7 @@ simd fn measure(
   edit spreads: [F64],
 ) {
   require size > 0, spreads.size == means.size
+  require readings.size == series.size, means.size + size - 1 <= series.size
 
   share = 1.0 / F64(size)
   for at in 0..means.size {
@@ -158,7 +168,10 @@ simd fn measure(
 
 // Finds a spread whose square is out of range, unless it's multiplied by `scale`.
 fn extreme_spread(window: [F64], mean: F64, scale: F64) -> F64 {
-  spread = math.sum_of(window, x => ((x - window[0] - mean) * scale).powi(2)).sqrt() / scale
+  require window.size > 0
+
+  first = window[0]
+  spread = math.sum_of(window, x => ((x - first - mean) * scale).powi(2)).sqrt() / scale
   if spread < least_spread { F64.nan() } else { spread }
 }
 
