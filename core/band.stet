@@ -86,7 +86,7 @@ pub simd fn Screen.move_to(
 pub simd fn Screen.scan(edit self, measured: Windows, sketches: Outlines, diagonal: Int) {
   require sketches.fit(measured), -(@row + skew) <= diagonal <= measured.count() + width
   require diagonal >= 0 or @row + @height <= measured.count()
-  claim every stretch in @stretches { stretch.diagonal >= measured.size }
+  claim @stretches.all(stretch => stretch.diagonal >= measured.size)
 
   @stretches.clear()
   if @row == 0 and diagonal >= measured.size {
@@ -209,8 +209,8 @@ simd fn Screen.collect(edit self, count: Size, lowest: Int, stride: Size, window
   require stride <= outlines.max_stride,
     @row <= shares.most_items,
     -(@row + skew) <= lowest <= 2 * shares.most_items
-  proved require every stretch in @stretches { stretch.diagonal >= window }
-  claim every stretch in @stretches { stretch.diagonal >= window }
+  require @stretches.all(stretch => stretch.diagonal >= window)
+  claim @stretches.all(stretch => stretch.diagonal >= window)
 
   // Rolling across a short gap is quicker than a fresh start after it.
   bridge = 8 + window / 8

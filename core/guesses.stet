@@ -95,7 +95,7 @@ fn Probes.new(measured: Windows, edit rng: random.Rng) -> Probes {
   }
 }
 
-inline fn Probes.position(self, probe: Size) -> Size {
+fn Probes.position(self, probe: Size) -> Size {
   require probe < @count
   claim result < @positions
 

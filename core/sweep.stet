@@ -15,6 +15,7 @@
 
 import parallel
 import ./band { Screen }
+import ./deal { Deal }
 import ./guesses { Guesses }
 import ./minima { Minima }
 import ./outlines { Outlines }
@@ -23,8 +24,7 @@ import ./shares { Threads }
 import ./walk { Stretch, Table }
 
 const growth = 3        // Each round has this many times as many bands as all those before it.
-const max_sheaf = 8     // The most bands that are dealt to a thread at a time.
-const batch_size = 256  // The same for guesses.
+const batch_size = 256  // The most guesses that are dealt to a thread at a time.
 
 pub fn find_minima(series: [F64], window: Size, threads: Threads) -> Minima {
   require 2 <= window <= series.size / 2
@@ -38,41 +38,48 @@ pub fn find_minima(series: [F64], window: Size, threads: Threads) -> Minima {
 
 // What all the threads read, and each one's minima.
 type Sweep { table: Table, parts: List<Minima> }
-  claim every part in @parts {
-    part.window == @table.windows.size and part.size() == @table.windows.count()
-  }
+  where table.windows.size < table.windows.spreads.size
+    and 1 <= parts.size <= shares.most_threads
+    and parts.all(part => table.fits(part))
 
 fn Sweep.new(take table: Table) -> Sweep {
+  require table.windows.size < table.windows.count()
+
   (count, window) = (table.windows.count(), table.windows.size)
 
   // More would have no band.
-  shares = min(table.windows.threads, (count - window).ceil_div(band.width))
-  Sweep { table, parts: parallel.filled_by(shares, _ => Minima.new(count, window)) }
+  var parts = List<Minima>()
+  for _ in 0..min(table.windows.threads, band_count(table)) {
+    parts.push(Minima.new(count, window))
+  }
+
+  Sweep { table, parts }
+}
+
+fn band_count(table: Table) -> Size {
+  max(table.windows.count() - table.windows.size, 0).ceil_div(band.width)
 }
 
 fn Sweep.merged(take self) -> Minima {
-  var all = @parts.pop() else panic("there are no threads")
-  for part in @parts { all.merge(part) }
+  Sweep { parts: taken, .. } = take self
+  var parts = taken
+  var all = parts.pop() else never
+  for part in parts { all.merge(part) }
   all
 }
 
 // Walks the stretch around each guess. Those overlap, so one in 16 goes first, to narrow the gaps,
-// and then one in 4. Each pass skips the multiples of `done`.
+// and then one in 4.
 fn Sweep.follow(edit self, guessed: Guesses) {
-  proved require guessed.window() == @table.windows.size
+  require guessed.window() == @table.windows.size
 
-  shares = @parts.size
-  for (spacing, done) in [(16, 0), (4, 16), (1, 4)] {
-    @parts.parallel_each((share, edit part) => {
-      var stretches = List<Stretch>()
-      for start in batch_size * share..guessed.count() by batch_size * shares {
-        stretches.clear()
-        for probe in start..min(start + batch_size, guessed.count()) by spacing {
-          if done > 0 and probe % done == 0 { continue }
-          if guessed.stretch(probe) is some(stretch) { stretches.push(stretch) }
-        }
-
-        @table.walk(stretches, edit part)
+  threads = @parts.size
+  for spacing in [16, 4, 1] {
+    edit parts = @parts[..]
+    parallel.each_index(parts.size, thread => {
+      edit part = parts[thread]
+      for start in batch_size * thread..guessed.count() by batch_size * threads {
+        follow_batch(@table, guessed, start, spacing, edit part)
       }
     })
 
@@ -80,9 +87,23 @@ fn Sweep.follow(edit self, guessed: Guesses) {
   }
 }
 
+fn follow_batch(table: Table, guessed: Guesses, start: Size, spacing: Size, edit minima: Minima) {
+  require table.fits(minima), guessed.window() == table.windows.size, 0 < spacing <= 16
+
+  var stretches = List<Stretch>()
+  for probe in start..min(start + batch_size, guessed.count()) by spacing {
+    if spacing < 16 and probe % (4 * spacing) == 0 { continue }  // An earlier pass took it.
+    if guessed.stretch(probe) is some(stretch) { stretches.push(stretch) }
+  }
+
+  table.walk(stretches, edit minima)
+}
+
 fn Sweep.carry_out(edit self, take chosen: Plan) {
-  var sketches = take chosen.sketches
-  strips = chosen.strips
+  require chosen.sketches.fit(@table.windows)
+
+  Plan { sketches: drawn, strips } = take chosen
+  var sketches = drawn
 
   // With no gap, a window in a strip hardly flags anything in the bands.
   for strip in strips { @table.set_gaps(strip.start, strip.end, 0.0) }
@@ -96,9 +117,13 @@ fn Sweep.carry_out(edit self, take chosen: Plan) {
 }
 
 fn Sweep.cover_table(edit self, edit sketches: Outlines) {
-  bands = (@table.windows.count() - @table.windows.size).ceil_div(band.width)
-  var done = 0
+  require sketches.fit(@table.windows)
+
+  bands = band_count(@table)
+  var done: Size = 0
   while done < bands {
+    decreases bands - done
+
     if done > 0 { @table.narrow_gaps(@parts) }
     sketches.set_bars(@table)
     end = min(done + max(@parts.size, growth * done), bands)
@@ -107,19 +132,28 @@ fn Sweep.cover_table(edit self, edit sketches: Outlines) {
   }
 }
 
-// The bands are dealt out in sheaves, whose tiles share most of what they read. The deal goes back
-// and forth, so that each thread gets as many long diagonals as short ones.
 fn Sweep.cover_bands(edit self, sketches: Outlines, start: Size, end: Size) {
-  shares = @parts.size
-  sheaf = ((end - start) / (4 * shares)).clamp(1, max_sheaf)
-  @parts.parallel_each((share, edit part) => {
-    var screen = Screen.new()
-    for turn in 0..(end - start).ceil_div(sheaf * shares) {
-      first =
-        start + sheaf * (turn * shares + if turn % 2 == 0 { share } else { shares - 1 - share })
-      cover_sheaf(@table, sketches, first, min(first + sheaf, end), edit screen, edit part)
-    }
+  require sketches.fit(@table.windows), start < end <= band_count(@table)
+
+  deal = Deal.new(start, end, @parts.size)
+  edit parts = @parts[..]
+  parallel.each_index(parts.size, thread => {
+    edit part = parts[thread]
+    cover_hand(@table, sketches, deal, thread, edit part)
   })
+}
+
+// Covers the bands that are dealt to one thread.
+fn cover_hand(table: Table, sketches: Outlines, deal: Deal, thread: Size, edit minima: Minima) {
+  require table.fits(minima), sketches.fit(table.windows)
+  require thread < deal.threads, deal.end <= band_count(table)
+
+  var screen = Screen.new()
+  for turn in 0..deal.turns() {
+    first = deal.sheaf_start(thread, turn)
+    if first >= deal.end { continue }
+    cover_sheaf(table, sketches, first, min(first + deal.sheaf, deal.end), edit screen, edit minima)
+  }
 }
 
 // Covers the whole of each diagonal in these bands.
@@ -131,14 +165,11 @@ fn cover_sheaf(
   edit screen: Screen,
   edit minima: Minima,
 ) {
-  proved require minima.window == table.windows.size
-  claim minima.window == old minima.window and minima.size() == old minima.size()
+  require table.fits(minima), sketches.fit(table.windows), start < end <= band_count(table)
 
-  if start >= end { return }
-
-  (count, window) = (table.windows.count(), table.windows.size)
-  for row in 0..count - window - start * band.width by band.tile_height(sketches) {
-    screen.move_to(table.windows, sketches, row, band.tile_height(sketches))
+  (count, window, height) = (table.windows.count(), table.windows.size, band.tile_height(sketches))
+  for row in 0..count - window - start * band.width by height {
+    screen.move_to(table.windows, sketches, row, height)
     for index in start..end {
       screen.scan(table.windows, sketches, window + index * band.width)
       table.walk(screen.stretches, edit minima)
@@ -148,23 +179,48 @@ fn cover_sheaf(
 
 // Pairs each window in the strips with all the others, earlier and later.
 fn Sweep.cover_strips(edit self, sketches: Outlines, strips: [Strip]) {
-  (count, window, shares) = (@table.windows.count(), @table.windows.size, @parts.size)
-  bands = count.ceil_div(band.width)
-  @parts.parallel_each((share, edit part) => {
-    var screen = Screen.new()
-    for index, strip in strips {
-      row = strip.start - band.skew
-      screen.move_to(@table.windows, sketches, row, strip.end - row)
-      for k in share * bands / shares..(share + 1) * bands / shares {
-        screen.scan(@table.windows, sketches, k * band.width - strip.start)
-        @table.walk(screen.stretches, edit part)
-      }
+  require sketches.fit(@table.windows), strips.all(strip => strip.end <= sketches.count)
 
-      // These diagonals only come into the table partway down the strip.
-      if index % shares != share { continue }
-      for diagonal in max(strip.start + 1, window)..strip.end {
-        @table.walk([Stretch { diagonal, start: 0, end: strip.end - diagonal }], edit part)
-      }
+  (bands, threads) = (@table.windows.count().ceil_div(band.width), @parts.size)
+  edit parts = @parts[..]
+  parallel.each_index(parts.size, thread => {
+    edit part = parts[thread]
+    var screen = Screen.new()
+    (start, end) = (thread * bands / threads, (thread + 1) * bands / threads)
+    for index, strip in strips {
+      cover_strip(@table, sketches, strip, start, end, edit screen, edit part)
+      if index % threads == thread { cover_corner(@table, strip, edit part) }
     }
   })
+}
+
+// Covers these bands of a strip. Its band 0 begins with the diagonal that pairs its first window
+// with window 0.
+fn cover_strip(
+  table: Table,
+  sketches: Outlines,
+  strip: Strip,
+  start: Size,
+  end: Size,
+  edit screen: Screen,
+  edit minima: Minima,
+) {
+  require table.fits(minima), sketches.fit(table.windows), strip.end <= sketches.count
+  require end <= sketches.count.ceil_div(band.width)
+
+  row = strip.start - band.skew
+  screen.move_to(table.windows, sketches, row, strip.end - row)
+  for index in start..end {
+    screen.scan(table.windows, sketches, index * band.width - strip.start)
+    table.walk(screen.stretches, edit minima)
+  }
+}
+
+// Covers the diagonals that only come into the table partway down a strip.
+fn cover_corner(table: Table, strip: Strip, edit minima: Minima) {
+  require table.fits(minima)
+
+  for diagonal in max(strip.start + 1, table.windows.size)..strip.end {
+    table.walk([Stretch { diagonal, start: 0, end: strip.end - diagonal }], edit minima)
+  }
 }

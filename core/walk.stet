@@ -36,6 +36,7 @@ pub type Table { pub readonly windows: Windows, magnified: Windows?, pub readonl
 
 pub fn Table.new(series: [F64], window: Size, threads: Threads = 1) -> Table {
   require 2 <= window <= series.size
+  claim result.windows.size == window and result.windows.count() == series.size - window + 1
 
   measured = Windows.new(series, window, threads)
   gaps = measured.spreads.map(spread => if spread == 0.0 { F32(-1) } else { widest_gap })
@@ -51,9 +52,14 @@ pub inline fn Table.suited_to(self, at: Size) -> read Windows {
   if @magnified is some(faint) and @windows.spreads[at].is_nan() { faint } else { @windows }
 }
 
+// Whether these are minima for the table's windows.
+pub fn Table.fits(self, minima: Minima) -> Bool {
+  minima.window == @windows.size and minima.size() == @windows.count()
+}
+
 // Narrows each window's gap to the closest match that any thread has.
 pub fn Table.narrow_gaps(edit self, parts: [Minima]) {
-  require parts.all(part => part.size() == @windows.count())
+  require parts.all(part => @fits(part))
 
   doubt = @windows.doubt
   @gaps.parallel_chunks(shares.size(@gaps.size, @windows.threads, 4096), (start, edit gaps) => {
@@ -72,7 +78,7 @@ pub fn Table.set_gaps(edit self, start: Size, end: Size, gap: F32) {
 
 // Records at least every pair in the stretches that's within the gap of one of its windows.
 pub simd fn Table.walk(self, stretches: [Stretch], edit minima: Minima) {
-  require minima.size() == @windows.count()
+  require @fits(minima)
   require stretches.all(stretch => stretch.diagonal >= minima.window)
   claim minima.window == old minima.window and minima.size() == old minima.size()
 
@@ -97,7 +103,7 @@ pub simd fn Table.walk(self, stretches: [Stretch], edit minima: Minima) {
 // Starts afresh at row `start`, and rolls until `end`, the table's edge, or a pair whose grade the
 // rounding errors leave in doubt. Returns the first row that's still to do.
 inline fn Table.roll(self, diagonal: Size, start: Size, end: Int, edit minima: Minima) -> Size {
-  require minima.size() == @windows.count(), start + diagonal + lanes <= @windows.count()
+  require @fits(minima), start + diagonal + lanes <= @windows.count()
 
   var i = start, j = start + diagonal
   rows = @suited_to(i)
@@ -173,7 +179,7 @@ fn Table.record(
   estimates: [F64; lanes],
   edit minima: Minima,
 ) -> Bool {
-  require minima.size() == @windows.count(), i + minima.window <= j, j + lanes <= @windows.count()
+  require @fits(minima), i + minima.window <= j, j + lanes <= @windows.count()
   require reached < 1 << lanes
   claim minima.window == old minima.window and minima.size() == old minima.size()
 
@@ -198,7 +204,7 @@ fn Table.record(
 
 // Records one pair, without rolling.
 simd fn Table.compare(self, i: Size, j: Size, edit minima: Minima) {
-  require minima.size() == @windows.count(), i + minima.window <= j, j < @windows.count()
+  require @fits(minima), i + minima.window <= j, j < @windows.count()
   claim minima.window == old minima.window and minima.size() == old minima.size()
 
   if @windows.is_flat(i) or @windows.is_flat(j) { return }
