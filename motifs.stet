@@ -3,6 +3,8 @@
 
 pub module
 
+must only panic explicitly
+
 import ./core/grades
 import ./core/minima { Minima }
 import ./core/ranking
@@ -85,15 +87,26 @@ pub fn Profile.nearest(self, position: Int) -> Match? {
 pub fn Profile.closest_pairs(self, count: Size) -> List<Pair> {
   claim result.size <= count
   claim every pair in result { pair.first + @window() <= pair.second < @size() }
+  claim every pair in result {
+    @pair_at(pair.first) == pair or @pair_at(pair.second) == pair
+  }
+
   claim every i, pair in result {
     every other in result[..i] {
-      are_apart(pair.first, other.first, @window())
-        and are_apart(pair.first, other.second, @window())
-        and are_apart(pair.second, other.first, @window())
-        and are_apart(pair.second, other.second, @window())
+      are_separate(pair, other, @window()) and is_closer(other, pair)
     }
   }
 
+  // A pair is only left out for one that overlaps it and is no worse, or if the list is full.
+  claim every at in 0..@size() {
+    if @pair_at(at) is some(pair) {
+      (any other in result {
+        not are_separate(pair, other, @window()) and not is_closer(pair, other)
+      }) or (result.size == count and every other in result { not is_closer(pair, other) })
+    }
+  }
+
+  proof grades.distances_keep_order(@window())
   ranking.closest(@minima, count).map(link => Pair {
     first: min(link.position, link.neighbour),
     second: max(link.position, link.neighbour),
@@ -106,10 +119,24 @@ pub fn Profile.closest_pairs(self, count: Size) -> List<Pair> {
 pub fn Profile.loneliest(self, count: Size) -> List<Match> {
   claim result.size <= count
   claim every found in result { are_apart(found.position, found.neighbour, @window()) }
+  claim every found in result { @nearest(found.position) == found }
   claim every i, found in result {
-    every other in result[..i] { are_apart(found.position, other.position, @window()) }
+    every other in result[..i] {
+      are_apart(found.position, other.position, @window()) and is_lonelier(other, found)
+    }
   }
 
+  // A window is only left out for one that overlaps it and is no less lonely, or if the list is
+  // full.
+  claim every at in 0..@size() {
+    if @nearest(at) is some(found) {
+      (any other in result {
+        not are_apart(at, other.position, @window()) and not is_lonelier(found, other)
+      }) or (result.size == count and every other in result { not is_lonelier(found, other) })
+    }
+  }
+
+  proof grades.distances_keep_order(@window())
   ranking.loneliest(@minima, count).map(link => Match {
     position: link.position,
     neighbour: link.neighbour,
@@ -127,3 +154,32 @@ pub fn tolerance(window: Size) -> F64 {
 
 // Whether the windows at these two positions share no reading.
 pub spec fn are_apart(a: Int, b: Int, window: Int) -> Bool { a + window <= b or b + window <= a }
+
+// Whether neither window of one pair overlaps either window of the other.
+pub spec fn are_separate(a: Pair, b: Pair, window: Int) -> Bool {
+  are_apart(a.first, b.first, window)
+    and are_apart(a.first, b.second, window)
+    and are_apart(a.second, b.first, window)
+    and are_apart(a.second, b.second, window)
+}
+
+// The order of the closest pairs.
+pub spec fn is_closer(a: Pair, b: Pair) -> Bool {
+  a.distance < b.distance
+    or (a.distance == b.distance and (a.first, a.second) < (b.first, b.second))
+}
+
+// The order of the loneliest windows.
+pub spec fn is_lonelier(a: Match, b: Match) -> Bool {
+  a.distance > b.distance or (a.distance == b.distance and a.position < b.position)
+}
+
+// A window and its closest match.
+pub spec fn Profile.pair_at(self, position: Size) -> Pair? {
+  found = try @nearest(position)
+  Pair {
+    first: min(position, found.neighbour),
+    second: max(position, found.neighbour),
+    distance: found.distance,
+  }
+}

@@ -32,6 +32,17 @@ pub inline fn gap(grade: Size, doubt: F64) -> F32 {
 
 // The Euclidean distance between two windows, once each has a mean of 0 and a standard deviation
 // of 1. Two distances are equal only if their grades are.
-pub fn distance(grade: Grade, window: Int) -> F64 {
+pub fn distance(grade: Grade, window: Size) -> F64 {
+  claim result >= 0.0
+
   (2.0 * F64(window) * F64(grade) / F64(grades_per_unit)).sqrt()
+}
+
+pub proof fn distances_keep_order(window: Size) {
+  require window > 0
+  claim every a: Grade {
+    every b: Grade {
+      if a < b { distance(a, window) < distance(b, window) }
+    }
+  }
 }
