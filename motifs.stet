@@ -5,6 +5,7 @@ pub module
 
 must only panic explicitly
 
+import ./core/definition
 import ./core/grades
 import ./core/minima { Minima }
 import ./core/ranking
@@ -51,6 +52,15 @@ pub fn profile(series: [F64], window: Int, threads: Int) -> Profile fails Proble
       and series.all(x => x.is_finite()))
   claim if succeeds {
     result.window() == window and result.size() == series.size - window + 1
+  }
+
+  // A flat window has no match, and is nobody's match.
+  claim if succeeds {
+    every at in 0..result.size() {
+      if result.nearest(at) is some(found) {
+        definition.may_match(series, window, at, found.neighbour)
+      }
+    }
   }
 
   if threads < 1 { fail :no_threads }

@@ -16,10 +16,12 @@
 import parallel
 import ./band { Screen }
 import ./deal { Deal }
+import ./definition
 import ./guesses { Guesses }
 import ./minima { Minima }
 import ./outlines { Outlines }
 import ./plan { Plan, Strip }
+import ./progress { builds_on }
 import ./shares { Threads }
 import ./walk { Stretch, Table }
 
@@ -29,6 +31,11 @@ const batch_size = 256  // The most guesses that are dealt to a thread at a time
 pub fn find_minima(series: [F64], window: Size, threads: Threads) -> Minima {
   require 2 <= window <= series.size / 2
   claim result.window == window and result.size() == series.size - window + 1
+  claim every at in 0..result.size() {
+    if result.nearest(at) is some(found) {
+      definition.may_match(series, window, at, found.position)
+    }
+  }
 
   var sweep = Sweep.new(Table.new(series, window, threads))
   sweep.follow(Guesses.new(sweep.table))
@@ -41,6 +48,7 @@ type Sweep { table: Table, parts: List<Minima> }
   where table.windows.size < table.windows.spreads.size
     and 1 <= parts.size <= shares.most_threads
     and parts.all(part => table.fits(part))
+  claim every part in @parts { progress.is_sound(@table.windows, part) }
 
 fn Sweep.new(take table: Table) -> Sweep {
   require table.windows.size < table.windows.count()
@@ -89,6 +97,7 @@ fn Sweep.follow(edit self, guessed: Guesses) {
 
 fn follow_batch(table: Table, guessed: Guesses, start: Size, spacing: Size, edit minima: Minima) {
   require table.fits(minima), guessed.window() == table.windows.size, 0 < spacing <= 16
+  claim builds_on(table.windows, minima, old minima)
 
   var stretches = List<Stretch>()
   for probe in start..min(start + batch_size, guessed.count()) by spacing {
@@ -147,6 +156,7 @@ fn Sweep.cover_bands(edit self, sketches: Outlines, start: Size, end: Size) {
 fn cover_hand(table: Table, sketches: Outlines, deal: Deal, thread: Size, edit minima: Minima) {
   require table.fits(minima), sketches.fit(table.windows)
   require thread < deal.threads, deal.end <= band_count(table)
+  claim builds_on(table.windows, minima, old minima)
 
   var screen = Screen.new()
   for turn in 0..deal.turns() {
@@ -166,6 +176,7 @@ fn cover_sheaf(
   edit minima: Minima,
 ) {
   require table.fits(minima), sketches.fit(table.windows), start < end <= band_count(table)
+  claim builds_on(table.windows, minima, old minima)
 
   (count, window, height) = (table.windows.count(), table.windows.size, band.tile_height(sketches))
   for row in 0..count - window - start * band.width by height {
@@ -207,6 +218,7 @@ fn cover_strip(
 ) {
   require table.fits(minima), sketches.fit(table.windows), strip.end <= sketches.count
   require end <= sketches.count.ceil_div(band.width)
+  claim builds_on(table.windows, minima, old minima)
 
   row = strip.start - band.skew
   screen.move_to(table.windows, sketches, row, strip.end - row)
@@ -219,6 +231,7 @@ fn cover_strip(
 // Covers the diagonals that only come into the table partway down a strip.
 fn cover_corner(table: Table, strip: Strip, edit minima: Minima) {
   require table.fits(minima)
+  claim builds_on(table.windows, minima, old minima)
 
   for diagonal in max(strip.start + 1, table.windows.size)..strip.end {
     table.walk([Stretch { diagonal, start: 0, end: strip.end - diagonal }], edit minima)

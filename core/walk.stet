@@ -8,6 +8,7 @@
 import masks
 import ./grades { Grade }
 import ./minima { Minima }
+import ./progress { builds_on }
 import ./shapes { Shape }
 import ./shares { Threads }
 import ./windows { Windows }
@@ -37,6 +38,7 @@ pub type Table { pub readonly windows: Windows, magnified: Windows?, pub readonl
 pub fn Table.new(series: [F64], window: Size, threads: Threads = 1) -> Table {
   require 2 <= window <= series.size
   claim result.windows.size == window and result.windows.count() == series.size - window + 1
+  claim identical(result.windows.series, series)
 
   measured = Windows.new(series, window, threads)
   gaps = measured.spreads.map(spread => if spread == 0.0 { F32(-1) } else { widest_gap })
@@ -80,7 +82,7 @@ pub fn Table.set_gaps(edit self, start: Size, end: Size, gap: F32) {
 pub simd fn Table.walk(self, stretches: [Stretch], edit minima: Minima) {
   require @fits(minima)
   require stretches.all(stretch => stretch.diagonal >= minima.window)
-  claim minima.window == old minima.window and minima.size() == old minima.size()
+  claim builds_on(@windows, minima, old minima)
 
   for stretch in stretches {
     end = min(stretch.end, @windows.count() - stretch.diagonal)
@@ -181,7 +183,7 @@ fn Table.record(
 ) -> Bool {
   require @fits(minima), i + minima.window <= j, j + lanes <= @windows.count()
   require reached < 1 << lanes
-  claim minima.window == old minima.window and minima.size() == old minima.size()
+  claim builds_on(@windows, minima, old minima)
 
   var left = reached, is_sure = true
   while left != 0 {
@@ -189,7 +191,7 @@ fn Table.record(
 
     k = masks.first_set_bit(left)
     left = masks.clear_first_set_bit(left)
-    if @gaps[i + k] < 0.0 or @gaps[j + k] < 0.0 { continue }
+    if @windows.is_flat(i + k) or @windows.is_flat(j + k) { continue }
 
     if grades.if_sure(estimates[k]) is some(grade) {
       minima.record(i + k, j + k, grade)
@@ -205,7 +207,7 @@ fn Table.record(
 // Records one pair, without rolling.
 simd fn Table.compare(self, i: Size, j: Size, edit minima: Minima) {
   require @fits(minima), i + minima.window <= j, j < @windows.count()
-  claim minima.window == old minima.window and minima.size() == old minima.size()
+  claim builds_on(@windows, minima, old minima)
 
   if @windows.is_flat(i) or @windows.is_flat(j) { return }
 

@@ -7,6 +7,7 @@
 
 import math
 import parallel
+import ./definition
 import ./shapes
 import ./shares { Threads }
 
@@ -39,6 +40,7 @@ pub type Windows {
     and (if scaled is some(readings) { readings.size == series.size })
     and means.size == series.size - size + 1
     and spreads.size == means.size
+  claim every at, spread in @spreads { (spread == 0.0) == definition.is_flat(@series, @size, at) }
 
 // If some reading is near either end of the range of floats, returns a copy of the series that's
 // scaled to avoid overflow, and as far as it can be to avoid underflow.
@@ -62,6 +64,7 @@ simd fn rescaled(series: [F64]) -> List<F64>? {
 pub fn Windows.new(series: [F64], size: Size, threads: Threads = 1) -> Windows {
   require 2 <= size <= series.size
   claim result.size == size and result.count() == series.size - size + 1
+  claim identical(result.series, series)
 
   Windows.of(series, rescaled(series), size, threads)
 }
@@ -71,6 +74,7 @@ pub fn Windows.new(series: [F64], size: Size, threads: Threads = 1) -> Windows {
 pub fn Windows.magnified(series: [F64], size: Size, threads: Threads) -> Windows {
   require 2 <= size <= series.size
   claim result.size == size and result.count() == series.size - size + 1
+  claim identical(result.series, series)
 
   scaled = series.map(x => if x.abs() < most_magnified { x * magnification } else { F64.nan() })
   Windows.of(series, scaled, size, threads)
@@ -80,6 +84,7 @@ fn Windows.of(series: [F64], take scaled: List<F64>?, size: Size, threads: Threa
   require 2 <= size <= series.size
   require if scaled is some(moved) { moved.size == series.size }
   claim result.size == size and result.count() == series.size - size + 1
+  claim identical(result.series, series)
 
   readings = if scaled is some(moved) { moved[..] } else { series }
   count = series.size - size + 1
@@ -145,6 +150,7 @@ simd fn measure(
 ) {
   require size > 0, spreads.size == means.size
   require readings.size == series.size, means.size + size - 1 <= series.size
+  claim every at, spread in spreads { (spread == 0.0) == definition.is_flat(series, size, at) }
 
   share = 1.0 / F64(size)
   for at in 0..means.size {
@@ -156,10 +162,10 @@ simd fn measure(
     means[at] = rough + share * sum_of(window, x => x - first - rough)
     mean = means[at]
     squares = sum_of(window, x => (x - first - mean) * (x - first - mean))
-    spreads[at] = if 1.0.ldexp(-800) < squares < 1.0.ldexp(800) {
-      squares.sqrt()
-    } else if series[at..at + size].all(x => x == series[at]) {
+    spreads[at] = if series[at..at + size].all(x => x == series[at]) {
       0.0
+    } else if 1.0.ldexp(-800) < squares < 1.0.ldexp(800) {
+      squares.sqrt()
     } else {
       extreme_spread(window, mean, scale: 1.0.ldexp(if squares < 1.0 { 600 } else { -600 }))
     }
@@ -169,6 +175,7 @@ simd fn measure(
 // Finds a spread whose square is out of range, unless it's multiplied by `scale`.
 fn extreme_spread(window: [F64], mean: F64, scale: F64) -> F64 {
   require window.size > 0
+  claim result != 0.0
 
   first = window[0]
   spread = math.sum_of(window, x => ((x - first - mean) * scale).powi(2)).sqrt() / scale
