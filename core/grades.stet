@@ -30,6 +30,13 @@ pub inline fn gap(grade: Size, doubt: F64) -> F32 {
   F32((F64(grade + 1) / F64(grades_per_unit) + 2.0 * doubt) * (1.0 + 1.0.ldexp(-23)))
 }
 
+// Whether a gap is wide enough to let a pair of this grade through.
+pub spec fn admits(width: F32, grade: Grade, doubt: F64) -> Bool {
+  opaque
+
+  F64(width) >= F64(grade + 1) / F64(grades_per_unit) + 2.0 * doubt
+}
+
 // The Euclidean distance between two windows, once each has a mean of 0 and a standard deviation
 // of 1. Two distances are equal only if their grades are.
 pub fn distance(grade: Grade, window: Size) -> F64 {

@@ -15,8 +15,13 @@ type High = u32 where it < 1 << 27
 
 // `far` has each match's position / span. It's empty if those are all 0, as they are for any series
 // of under 500 million readings.
-pub type Minima { pub readonly window: Size, keys: List<Key>, far: List<High> }
-  where window > 0 and (far.size == keys.size or (far.size == 0 and keys.size <= span))
+pub type Minima {
+  pub readonly window: Size,
+  keys: List<Key>,
+  far: List<High>,
+  // Whether every estimate that these relied on was right. Only claims can read it.
+  pub readonly estimates_held: ProofOnly<Bool>,
+} where window > 0 and (far.size == keys.size or (far.size == 0 and keys.size <= span))
   // Every match is a real window, and shares no reading with the one that it's matched with.
   claim every at in 0..@keys.size {
     if decode(@keys, @far, at) is some(found) {
@@ -25,15 +30,19 @@ pub type Minima { pub readonly window: Size, keys: List<Key>, far: List<High> }
     }
   }
 
-pub Minima is Equal
+pub Minima is Equal {
+  fn equals(self, other: Minima) -> Bool {
+    @window == other.window and @keys == other.keys and @far == other.far
+  }
+}
 
 pub fn Minima.new(count: Size, window: Size) -> Minima {
   require window > 0
-  claim result.window == window and result.size() == count
+  claim result.window == window and result.size() == count and result.estimates_held
   claim every at in 0..count { result.nearest(at) is none }
 
   far = List<High>.filled(if count <= span { 0 } else { count }, 0)
-  Minima { window, keys: List<Key>.filled(count, no_match), far }
+  Minima { window, keys: List<Key>.filled(count, no_match), far, estimates_held: proof_only(true) }
 }
 
 // The number of windows.
@@ -56,10 +65,19 @@ pub simd fn Minima.narrow(self, start: Size, doubt: F64, edit gaps: [F32]) {
   }
 }
 
+// Notes something that's taken on trust, since it rests on error bounds that aren't proved.
+pub inline fn Minima.rely_on(edit self, estimate_is_right: ProofOnly<Bool>) {
+  claim identical(self, Minima { ..old self, estimates_held: @estimates_held })
+  claim @estimates_held == (old @estimates_held and estimate_is_right)
+
+  @estimates_held = proof_only(@estimates_held and estimate_is_right)
+}
+
 // Offers two windows to each other as a match.
 pub inline fn Minima.record(edit self, first: Size, second: Size, grade: Grade) {
   require first < second < @size()
   proved require first + @window <= second
+  claim @estimates_held == old @estimates_held
   claim @window == old @window and @size() == old @size()
   claim every at in 0..@size() {
     @nearest(at)
@@ -79,11 +97,13 @@ pub inline fn Minima.record(edit self, first: Size, second: Size, grade: Grade) 
 // Keeps the better of the two matches for each window.
 pub fn Minima.merge(edit self, other: Minima) {
   require other.window == @window, other.size() == @size()
+  claim @estimates_held == (old @estimates_held and other.estimates_held)
   claim @window == old @window and @size() == old @size()
   claim every at in 0..@size() {
     @nearest(at) == better((old self).nearest(at), other.nearest(at))
   }
 
+  @rely_on(other.estimates_held)
   for at in 0..@size() {
     if other.nearest(at) is some(found) { offer(edit @keys, edit @far, at, found) }
   }
@@ -123,7 +143,7 @@ spec fn better(a: Nearest?, b: Nearest?) -> Nearest? {
   if y.grade < x.grade or (y.grade == x.grade and y.position < x.position) { y } else { x }
 }
 
-spec fn is_no_worse(kept: Nearest?, offered: Nearest?) -> Bool {
+pub spec fn is_no_worse(kept: Nearest?, offered: Nearest?) -> Bool {
   other = offered else return true
   kept is some(found)
     and found.grade <= other.grade

@@ -5,6 +5,7 @@
 // relative error of one operation. m is the number of readings in a window.
 
 import math
+import ./grades { Grade }
 
 // Scaling by 2^1000 at most keeps the factor itself an ordinary float, and is enough to bring the
 // square of any difference between readings into range.
@@ -55,6 +56,12 @@ pub simd fn correlation(a: [F64], a_shape: Shape, b: [F64], b_shape: Shape) -> F
   require a.size == b.size
 
   math.sum_of_pairs(a, b, (x, y) => a_shape.normalise(x) * b_shape.normalise(y))
+}
+
+pub fn grade(a: [F64], b: [F64]) -> Grade {
+  require a.size > 0, a.size == b.size
+
+  grades.of(correlation(a, Shape.of(a), b, Shape.of(b)))
 }
 
 // A bound on the error of `correlation`, taking the gains as exact. Subtracting the anchors costs

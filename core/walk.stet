@@ -6,10 +6,11 @@
 // so the rolled covariance is never below the true one.
 
 import masks
+import ./definition
 import ./grades { Grade }
 import ./minima { Minima }
-import ./progress { builds_on }
-import ./shapes { Shape }
+import ./progress { builds_on, is_settled }
+import ./shapes
 import ./shares { Threads }
 import ./windows { Windows }
 
@@ -59,6 +60,24 @@ pub fn Table.fits(self, minima: Minima) -> Bool {
   minima.window == @windows.size and minima.size() == @windows.count()
 }
 
+// Whether `other` is the closest match of the window at `at`, and within that window's gap.
+pub spec fn Table.wants(self, at: Int, other: Int) -> Bool {
+  0 <= at < @gaps.size
+    and definition.closest(@windows.series, @windows.size, at) is some(best)
+    and best.position == other
+    and grades.admits(@gaps[at], best.grade, @windows.doubt)
+}
+
+// Whether neither window has anything more to gain from this pair.
+pub spec fn Table.is_done(self, minima: Minima, i: Int, j: Int) -> Bool {
+  (if @wants(i, j) { is_settled(@windows, minima, i) })
+    and if @wants(j, i) { is_settled(@windows, minima, j) }
+}
+
+pub spec fn Table.is_walked(self, minima: Minima, diagonal: Int, start: Int, end: Int) -> Bool {
+  every row in start..end { @is_done(minima, row, row + diagonal) }
+}
+
 // Narrows each window's gap to the closest match that any thread has.
 pub fn Table.narrow_gaps(edit self, parts: [Minima]) {
   require parts.all(part => @fits(part))
@@ -83,11 +102,22 @@ pub simd fn Table.walk(self, stretches: [Stretch], edit minima: Minima) {
   require @fits(minima)
   require stretches.all(stretch => stretch.diagonal >= minima.window)
   claim builds_on(@windows, minima, old minima)
+  claim every stretch in stretches {
+    @is_walked(minima, stretch.diagonal, stretch.start, stretch.end)
+  }
 
-  for stretch in stretches {
+  for index, stretch in stretches {
+    invariant builds_on(@windows, minima, old minima)
+    invariant every done in stretches[..index] {
+      @is_walked(minima, done.diagonal, done.start, done.end)
+    }
+
+    spec before = minima
     end = min(stretch.end, @windows.count() - stretch.diagonal)
     var row = stretch.start
     while row < end {
+      invariant builds_on(@windows, minima, before)
+      invariant @is_walked(minima, stretch.diagonal, stretch.start, row)
       decreases end - row
 
       if @windows.is_flat(row) {
@@ -106,6 +136,9 @@ pub simd fn Table.walk(self, stretches: [Stretch], edit minima: Minima) {
 // rounding errors leave in doubt. Returns the first row that's still to do.
 inline fn Table.roll(self, diagonal: Size, start: Size, end: Int, edit minima: Minima) -> Size {
   require @fits(minima), start + diagonal + lanes <= @windows.count()
+  proved require diagonal >= minima.window
+  claim builds_on(@windows, minima, old minima)
+  claim result > start and @is_walked(minima, diagonal, start, result)
 
   var i = start, j = start + diagonal
   rows = @suited_to(i)
@@ -127,6 +160,9 @@ inline fn Table.roll(self, diagonal: Size, start: Size, end: Int, edit minima: M
   var shared = rows.covariance(i, columns, j, gain) / headroom - last_product + start_error
   var all_sizes = [0.0; lanes]
   loop {
+    invariant builds_on(@windows, minima, old minima)
+    invariant start <= i and j == i + diagonal and @is_walked(minima, diagonal, start, i)
+
     (first_i, last_i) = (row_readings[i..][..lanes], row_readings[i + last..][..lanes])
     (first_j, last_j) = (column_readings[j..][..lanes], column_readings[j + last..][..lanes])
     (mean_i, spread_i) = (rows.means[i..][..lanes], rows.spreads[i..][..lanes])
@@ -153,6 +189,7 @@ inline fn Table.roll(self, diagonal: Size, start: Size, end: Int, edit minima: M
       reached |= if highs[k] < bars[k] { 0 } else { u64(1) << k }
     }
 
+    @pass_over(i, j, reached, edit minima)
     if reached != 0 {
       error = (start_error + step_error * windows.total(all_sizes)) * headroom
       var estimates = [0.0; lanes]
@@ -171,6 +208,20 @@ inline fn Table.roll(self, diagonal: Size, start: Size, end: Int, edit minima: M
   }
 }
 
+// Takes it on trust that the pairs (i + k, j + k) don't matter, unless bit k of `reached` is set.
+inline fn Table.pass_over(self, i: Size, j: Size, reached: u64, edit minima: Minima) {
+  claim builds_on(@windows, minima, old minima)
+  claim every k in 0..lanes { has_bit(reached, k) or @is_done(minima, i + k, j + k) }
+
+  minima.rely_on(
+    proof_only(
+      every k in 0..lanes {
+        has_bit(reached, k) or not (@wants(i + k, j + k) or @wants(j + k, i + k))
+      }
+    )
+  )
+}
+
 // Records the pairs (i + k, j + k) for each bit k of `reached`. Returns false if the estimate of
 // any of their grades was in doubt.
 fn Table.record(
@@ -184,17 +235,24 @@ fn Table.record(
   require @fits(minima), i + minima.window <= j, j + lanes <= @windows.count()
   require reached < 1 << lanes
   claim builds_on(@windows, minima, old minima)
+  claim every k in 0..lanes {
+    if has_bit(reached, k) { @is_done(minima, i + k, j + k) }
+  }
 
   var left = reached, is_sure = true
   while left != 0 {
     invariant left <= reached
+    invariant builds_on(@windows, minima, old minima)
+    invariant every k in 0..lanes {
+      if has_bit(reached, k) { has_bit(left, k) or @is_done(minima, i + k, j + k) }
+    }
 
     k = masks.first_set_bit(left)
     left = masks.clear_first_set_bit(left)
     if @windows.is_flat(i + k) or @windows.is_flat(j + k) { continue }
 
     if grades.if_sure(estimates[k]) is some(grade) {
-      minima.record(i + k, j + k, grade)
+      @accept(i + k, j + k, grade, edit minima)
     } else {
       @compare(i + k, j + k, edit minima)
       is_sure = false
@@ -207,19 +265,33 @@ fn Table.record(
 // Records one pair, without rolling.
 simd fn Table.compare(self, i: Size, j: Size, edit minima: Minima) {
   require @fits(minima), i + minima.window <= j, j < @windows.count()
-  claim builds_on(@windows, minima, old minima)
+  claim builds_on(@windows, minima, old minima) and @is_done(minima, i, j)
 
   if @windows.is_flat(i) or @windows.is_flat(j) { return }
 
   estimate = grades.estimate(@suited_to(i).correlation(i, @suited_to(j), j), @windows.doubt)
-  minima.record(i, j, grades.if_sure(estimate) else @exact_grade(i, j))
+  if grades.if_sure(estimate) is some(grade) {
+    @accept(i, j, grade, edit minima)
+  } else {
+    minima.record(i, j, @exact_grade(i, j))
+  }
+}
+
+// Records a pair, taking its grade on trust.
+inline fn Table.accept(self, i: Size, j: Size, grade: Grade, edit minima: Minima) {
+  proved require @fits(minima)
+    and definition.may_match(@windows.series, @windows.size, i, j)
+    and i < j
+  claim builds_on(@windows, minima, old minima) and @is_done(minima, i, j)
+
+  minima.rely_on(proof_only(grade == definition.grade(@windows.series, @windows.size, i, j)))
+  minima.record(i, j, grade)
 }
 
 fn Table.exact_grade(self, i: Size, j: Size) -> Grade {
   require i < @windows.count(), j < @windows.count()
 
-  (a, b) = (@windows.series[i..i + @windows.size], @windows.series[j..j + @windows.size])
-  grades.of(shapes.correlation(a, Shape.of(a), b, Shape.of(b)))
+  shapes.grade(@windows.series[i..i + @windows.size], @windows.series[j..j + @windows.size])
 }
 
 inline fn running_sums(steps: [F64; lanes]) -> [F64; lanes] {
