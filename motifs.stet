@@ -63,6 +63,18 @@ pub fn profile(series: [F64], window: Int, threads: Int) -> Profile fails Proble
     }
   }
 
+  // Each window gets its closest match, and the earliest of those that tie. That doesn't depend on
+  // `threads`. It's only proved of runs in which the error bounds hold, and those are only tested.
+  claim if succeeds and result.estimates_held() {
+    every at in 0..result.size() {
+      result.nearest(at) == definition.closest(series, window, at).map(best => Match {
+        position: at,
+        neighbour: best.position,
+        distance: grades.distance(best.grade, window),
+      })
+    }
+  }
+
   if threads < 1 { fail :no_threads }
   if window < 2 { fail :window_too_small }
   if window > series.size / 2 { fail :series_too_short }
@@ -161,6 +173,9 @@ pub fn tolerance(window: Size) -> F64 {
   size = F64(window)
   (size * (1.0.ldexp(-32) + (size + 8.0).ldexp(-49))).sqrt()
 }
+
+// Whether every estimate that the sweep relied on was right.
+pub spec fn Profile.estimates_held(self) -> Bool { @minima.estimates_held }
 
 // Whether the windows at these two positions share no reading.
 pub spec fn are_apart(a: Int, b: Int, window: Int) -> Bool { a + window <= b or b + window <= a }

@@ -80,9 +80,20 @@ pub simd fn Screen.move_to(
   }
 }
 
+// The row at which a lane comes into the tile that starts at `row`.
+pub spec fn top(row: Int, lane: Int) -> Int { row + skew - lane / 16 % 4 * 16 }
+
+// Whether the pair of windows (i, j) is in a tile. Tiles that follow each other from row 0 cover a
+// band between them. Any other tile has all its rows from `skew` on.
+pub spec fn is_in_tile(row: Int, height: Int, diagonal: Int, window: Int, i: Int, j: Int) -> Bool {
+  lane = j - i - diagonal
+  0 <= lane < width
+    and i < top(row + height, lane)
+    and (i >= top(row, lane) or (row == 0 and diagonal >= window))
+}
+
 // Sets `stretches` to cover every pair in one tile of the band that's within the gap of one of its
-// windows. Tiles that follow each other from row 0 cover the band between them. Any other tile
-// covers its rows from `skew` on. A negative diagonal pairs each window with an earlier one.
+// windows. A negative diagonal pairs each window with an earlier one.
 pub simd fn Screen.scan(edit self, measured: Windows, sketches: Outlines, diagonal: Int) {
   require sketches.fit(measured), -(@row + skew) <= diagonal <= measured.count() + width
   require diagonal >= 0 or @row + @height <= measured.count()

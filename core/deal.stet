@@ -31,6 +31,27 @@ pub fn Deal.sheaf_start(self, thread: Size, turn: Size) -> Size {
   @start + @sheaf * (turn * @threads + place)
 }
 
+// The turn in which a band is dealt.
+pub spec fn Deal.turn_of(self, band: Int) -> Int {
+  opaque
+
+  claim if @start <= band < @end { 0 <= result < @turns() }
+
+  (band - @start) / @sheaf / @threads
+}
+
+// The thread that it's dealt to. That there is one is what shows that no band is left out.
+pub spec fn Deal.holder(self, band: Int) -> Int {
+  opaque
+
+  claim if @start <= band < @end {
+    0 <= result < @threads and 0 <= band - @sheaf_start(result, @turn_of(band)) < @sheaf
+  }
+
+  place = (band - @start) / @sheaf % @threads
+  if @turn_of(band) % 2 == 0 { place } else { @threads - 1 - place }
+}
+
 test "each band is dealt once" (start: u8, size: u8, others: u8) {
   deal = Deal.new(start, Int(start) + size + 1, Int(others) % 20 + 1)
   var dealt = List<Int>()

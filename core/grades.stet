@@ -27,6 +27,11 @@ pub inline fn if_sure(estimated: F64) -> Grade? { estimated.to_int(0, worst) }
 // How far below 1 an estimate can be, if it's within `doubt` of a correlation of this grade or a
 // lower one. There's half a grade to spare, and the margin makes up for rounding to an F32.
 pub inline fn gap(grade: Size, doubt: F64) -> F32 {
+  require grade <= worst + 1
+  claim every lower: Grade {
+    if lower <= grade and 0.0 <= doubt <= 0.25 { admits(result, lower, doubt) }
+  }
+
   F32((F64(grade + 1) / F64(grades_per_unit) + 2.0 * doubt) * (1.0 + 1.0.ldexp(-23)))
 }
 

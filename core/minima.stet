@@ -57,11 +57,23 @@ pub inline fn Minima.nearest(self, at: Size) -> Nearest? {
 // Lowers the gap of each window from `start` on to that of its match.
 pub simd fn Minima.narrow(self, start: Size, doubt: F64, edit gaps: [F32]) {
   require start + gaps.size <= @size()
+  proved require 0.0 <= doubt <= 0.25
+  claim every k, gap in gaps { @is_narrowed(start + k, doubt, gap, (old gaps)[k]) }
 
   keys = @keys[start..start + gaps.size]
   for k, edit gap in gaps {
     own = grades.gap(keys[k] / span, doubt)
     gap = if own < gap { own } else { gap }
+  }
+}
+
+// Whether a window's gap still admits every grade that it did, apart from those that are beaten.
+pub spec fn Minima.is_narrowed(self, at: Size, doubt: F64, gap: F32, before: F32) -> Bool {
+  every grade: Grade {
+    if grades.admits(before, grade, doubt) {
+      grades.admits(gap, grade, doubt)
+        or (at < @size() and @nearest(at) is some(found) and found.grade < grade)
+    }
   }
 }
 
@@ -107,6 +119,32 @@ pub fn Minima.merge(edit self, other: Minima) {
   for at in 0..@size() {
     if other.nearest(at) is some(found) { offer(edit @keys, edit @far, at, found) }
   }
+}
+
+// Gives each window the best match that any of the parts has for it.
+pub fn merge_all(take parts: List<Minima>) -> Minima {
+  require parts.size > 0
+  require parts.all(part => part.window == parts[0].window and part.size() == parts[0].size())
+  claim result.window == parts[0].window and result.size() == parts[0].size()
+  claim result.estimates_held == every part in parts { part.estimates_held }
+  claim every at in 0..result.size() { is_best_of(parts, at, result.nearest(at)) }
+
+  spec given = parts
+  var rest = parts
+  var all = rest.pop() else never
+  for done in reverse 0..rest.size {
+    invariant all.estimates_held == every part in given[done..] { part.estimates_held }
+    invariant every at in 0..all.size() { is_best_of(given[done..], at, all.nearest(at)) }
+
+    all.merge(rest[done])
+  }
+
+  all
+}
+
+pub spec fn is_best_of(parts: [Minima], at: Size, best: Nearest?) -> Bool {
+  (every part in parts { at < part.size() and is_no_worse(best, part.nearest(at)) })
+    and any part in parts { at < part.size() and part.nearest(at) == best }
 }
 
 inline fn decode(keys: [Key], far: [High], at: Size) -> Nearest? {

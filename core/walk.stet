@@ -28,6 +28,13 @@ const underflow = 1.0.ldexp(-900)
 // The pairs of windows (row, row + diagonal), for each row in start..end that's in the table.
 pub data Stretch { diagonal: Size, start: Size, end: Size }
 
+// Whether one of the stretches has this pair of windows, in either order.
+pub spec fn have(stretches: [Stretch], a: Int, b: Int) -> Bool {
+  any stretch in stretches {
+    stretch.diagonal == max(a, b) - min(a, b) and stretch.start <= min(a, b) < stretch.end
+  }
+}
+
 // A pair can't beat or tie a window's match if its correlation is more than that window's gap below
 // 1. The gap of a flat window is negative, and no other is.
 pub type Table { pub readonly windows: Windows, magnified: Windows?, pub readonly gaps: List<F32> }
@@ -40,6 +47,7 @@ pub fn Table.new(series: [F64], window: Size, threads: Threads = 1) -> Table {
   require 2 <= window <= series.size
   claim result.windows.size == window and result.windows.count() == series.size - window + 1
   claim identical(result.windows.series, series)
+  claim every at in 0..result.gaps.size { result.admits(at) }
 
   measured = Windows.new(series, window, threads)
   gaps = measured.spreads.map(spread => if spread == 0.0 { F32(-1) } else { widest_gap })
@@ -60,12 +68,17 @@ pub fn Table.fits(self, minima: Minima) -> Bool {
   minima.window == @windows.size and minima.size() == @windows.count()
 }
 
+// Whether the window's closest match, if it has one, is within its gap.
+pub spec fn Table.admits(self, at: Int) -> Bool {
+  0 <= at < @gaps.size
+    and if definition.closest(@windows.series, @windows.size, at) is some(best) {
+      grades.admits(@gaps[at], best.grade, @windows.doubt)
+    }
+}
+
 // Whether `other` is the closest match of the window at `at`, and within that window's gap.
 pub spec fn Table.wants(self, at: Int, other: Int) -> Bool {
-  0 <= at < @gaps.size
-    and definition.closest(@windows.series, @windows.size, at) is some(best)
-    and best.position == other
-    and grades.admits(@gaps[at], best.grade, @windows.doubt)
+  @admits(at) and definition.closest(@windows.series, @windows.size, at)?.position == other
 }
 
 // Whether neither window has anything more to gain from this pair.
@@ -81,6 +94,13 @@ pub spec fn Table.is_walked(self, minima: Minima, diagonal: Int, start: Int, end
 // Narrows each window's gap to the closest match that any thread has.
 pub fn Table.narrow_gaps(edit self, parts: [Minima]) {
   require parts.all(part => @fits(part))
+  proved require every part in parts { progress.is_sound(@windows, part) }
+  claim identical(@windows, old @windows)
+  claim if every part in parts { part.estimates_held } {
+    every at in 0..@gaps.size {
+      if (old self).admits(at) { @admits(at) }
+    }
+  }
 
   doubt = @windows.doubt
   @gaps.parallel_chunks(shares.size(@gaps.size, @windows.threads, 4096), (start, edit gaps) => {
@@ -91,9 +111,17 @@ pub fn Table.narrow_gaps(edit self, parts: [Minima]) {
 // Sets the gaps of the windows in start..end, apart from flat ones.
 pub fn Table.set_gaps(edit self, start: Size, end: Size, gap: F32) {
   require start <= end <= @windows.count()
+  claim identical(@windows, old @windows)
+  claim every at in 0..@gaps.size {
+    if start <= at < end {
+      gap != widest_gap or @admits(at)
+    } else {
+      @admits(at) == (old self).admits(at)
+    }
+  }
 
-  for edit each_gap in @gaps[start..end] {
-    if each_gap >= 0.0 { each_gap = gap }
+  for at in start..end {
+    if not @windows.is_flat(at) { @gaps[at] = gap }
   }
 }
 

@@ -40,6 +40,7 @@ pub type Windows {
     and (if scaled is some(readings) { readings.size == series.size })
     and means.size == series.size - size + 1
     and spreads.size == means.size
+  claim 0.0 <= @doubt <= 0.25
   claim every at, spread in @spreads { (spread == 0.0) == definition.is_flat(@series, @size, at) }
 
 // If some reading is near either end of the range of floats, returns a copy of the series that's
