@@ -10,12 +10,12 @@
 
 import masks
 import ./outlines { Outlines }
-import ./shares
+import ./runs { Run, Tile }
 import ./walk { Stretch }
 import ./windows { Windows }
 
-pub const width = 256
-pub const skew = 48
+pub const width = runs.width
+pub const skew = runs.skew
 
 const lanes = 16
 const span = 3 * 64 + lanes  // The number of columns from the first lane's to the last one's.
@@ -40,8 +40,7 @@ pub type Screen {
   covariances: List<F32> = List.filled(width, F32(0)),
   // For each group of rows, a bit for each diagonal. There are clear flags before and after them.
   flags: List<u16> = [],
-  // For each diagonal, the index of its latest stretch and the last row that can be joined to that.
-  latest: List<(Size, Int)> = List.filled(width, (0, -1)),
+  latest: List<Run> = List.filled(width, runs.no_run),
   pub readonly stretches: List<Stretch> = [],
 } where covariances.size == width and latest.size == width
 
@@ -92,17 +91,41 @@ pub spec fn is_in_tile(row: Int, height: Int, diagonal: Int, window: Int, i: Int
     and (i >= top(row, lane) or (row == 0 and diagonal >= window))
 }
 
-// Sets `stretches` to cover every pair in one tile of the band that's within the gap of one of its
-// windows. A negative diagonal pairs each window with an earlier one.
+// Whether the latest scan flagged this pair of its tile, or couldn't screen it.
+pub spec fn Screen.lets_through(self, sketches: Outlines, diagonal: Int, i: Int, j: Int) -> Bool {
+  lane = j - i - diagonal
+  group = (i - top(@row, lane)) / sketches.grain.stride
+  i < top(@row, lane) or runs.is_set(@flags, width * (group + 1) + lane)
+}
+
+spec fn has_top(stretches: [Stretch], diagonal: Int, lane: Int) -> Bool {
+  top(0, lane) == 0 or any stretch in stretches {
+    stretch.diagonal == diagonal + lane and stretch.start == 0 and stretch.end == top(0, lane)
+  }
+}
+
+// Flags the pairs in one tile of the band that may be within the gap of one of their windows, and
+// sets `stretches` to cover them. A negative diagonal pairs each window with an earlier one.
 pub simd fn Screen.scan(edit self, measured: Windows, sketches: Outlines, diagonal: Int) {
   require sketches.fit(measured), -(@row + skew) <= diagonal <= measured.count() + width
   require diagonal >= 0 or @row + @height <= measured.count()
   claim @stretches.all(stretch => stretch.diagonal >= measured.size)
+  claim every i in 0..measured.count() {
+    every j in 0..measured.count() {
+      if is_in_tile(@row, @height, diagonal, measured.size, i, j)
+          and (j - i).abs() >= measured.size
+          and @lets_through(sketches, diagonal, i, j) {
+        walk.have(@stretches, i, j)
+      }
+    }
+  }
 
   @stretches.clear()
   if @row == 0 and diagonal >= measured.size {
     // The stagger leaves out the top of three diagonals in four.
     for lane in 0..min(width, measured.count() - diagonal) {
+      invariant every done in 0..lane { has_top(@stretches, diagonal, done) }
+
       end = skew - lane / 16 % 4 * 16
       if end > 0 {
         @stretches.push(Stretch { diagonal: diagonal + lane, start: 0, end })
@@ -120,7 +143,28 @@ pub simd fn Screen.scan(edit self, measured: Windows, sketches: Outlines, diagon
   @flags[16 + used..padded].fill(0)
   @start(measured, sketches, column, height)
   roll(sketches, @covariances, @row, column, edit @flags[16..16 + used])
-  @collect(padded - 16, diagonal, sketches.grain.stride, measured.size)
+  tile = Tile { row: @row, lowest: diagonal, stride: sketches.grain.stride, window: measured.size }
+  runs.collect(tile, @flags[..padded], edit @latest, edit @stretches)
+
+  prove every i in 0..measured.count() {
+    every j in 0..measured.count() {
+      if is_in_tile(@row, @height, diagonal, measured.size, i, j)
+          and (j - i).abs() >= measured.size
+          and i >= top(@row, j - i - diagonal)
+          and @lets_through(sketches, diagonal, i, j) {
+        walk.have(@stretches, i, j)
+      }
+    }
+  } by {
+    spec lane = j - i - diagonal
+    spec group = (i - top(@row, lane)) / tile.stride
+    prove 0 <= group < height.ceil_div(tile.stride)
+    prove runs.matters(tile, @flags[..padded], width * group + lane)
+    prove runs.first_row(tile, width * group + lane)
+      <= min(i, j)
+      < runs.first_row(tile, width * group + lane) + tile.stride
+    prove runs.is_listed(tile, @stretches, width * group + lane)
+  }
 }
 
 // Works out the covariances at the top of a tile, and adds the bound on its errors.
@@ -208,50 +252,6 @@ simd fn roll(sketches: Outlines, start: [F32], row: Size, column: Size, edit fla
             covariances[4 * c + r][k] = last_i[skew - 16 * r].mul_add(last_j[64 * c + k], shared)
           }
         }
-      }
-    }
-  }
-}
-
-// Turns `count` flags into stretches, leaving out those of windows that overlap. It only visits the
-// bits that differ from the group before, so a long run costs no more than a short one.
-simd fn Screen.collect(edit self, count: Size, lowest: Int, stride: Size, window: Size) {
-  require count % 64 == 0, count + 16 <= @flags.size
-  require stride <= outlines.max_stride,
-    @row <= shares.most_items,
-    -(@row + skew) <= lowest <= 2 * shares.most_items
-  require @stretches.all(stretch => stretch.diagonal >= window)
-  claim @stretches.all(stretch => stretch.diagonal >= window)
-
-  // Rolling across a short gap is quicker than a fresh start after it.
-  bridge = 8 + window / 8
-  edit latest = @latest[..width]
-  latest.fill((0, -1))
-  for at in 0..count by 64 {
-    (before, after) = (@flags[at..at + 64], @flags[at + 16..at + 80])
-    var changed = masks.bitmask_x64(k => before[k] != after[k])
-    while changed != 0 {
-      k = masks.first_set_bit(changed)
-      changed = masks.clear_first_set_bit(changed)
-      row = @row + (at + k) / 16 * stride + skew - k % 4 * 16
-      var bits = u64(before[k] ^ after[k])
-      while bits != 0 {
-        bit = masks.first_set_bit(bits)
-        bits = masks.clear_first_set_bit(bits)
-        lane = k % 16 * 16 + bit
-        diagonal = lowest + lane
-        if diagonal.abs() < window { continue }
-
-        here = row + min(diagonal, 0)
-        begins = ((after[k] >> bit) & 1) == 1
-        if begins & (here > latest[lane].1) {
-          latest[lane].0 = @stretches.size
-          @stretches.push(Stretch { diagonal: diagonal.abs(), start: here, end: here })
-        }
-
-        edit run = @stretches.get(latest[lane].0) else panic("a run ends that never began")
-        run.end = here
-        latest[lane].1 = here + bridge
       }
     }
   }

@@ -116,3 +116,15 @@ spec fn has_shared(
 spec fn column(measured: Windows, strip: Strip, at: Int) -> Int {
   partner(measured, at) - (at - strip.start)
 }
+
+// What's taken on trust of a scan: that it flagged each pair of its tile that a window wants.
+spec fn has_flagged(table: Table, sketches: Outlines, screen: Screen, diagonal: Int) -> Bool {
+  every i in 0..table.windows.count() {
+    every j in 0..table.windows.count() {
+      if band.is_in_tile(screen.row, screen.height, diagonal, table.windows.size, i, j)
+          and (table.wants(i, j) or table.wants(j, i)) {
+        screen.lets_through(sketches, diagonal, i, j)
+      }
+    }
+  }
+}

@@ -66,6 +66,8 @@ pub type Outlines {
   // The error of a step is under 2^-24 times the root of the product of its outlines' weights. This
   // has the largest of each 16.
   weights: List<F64>,
+  // The gaps that the bars were set from.
+  pub readonly gaps: ProofOnly<List<F32>>,
 }
   where grain.suits(window)
     and window <= shares.most_items
@@ -96,6 +98,7 @@ pub fn Outlines.new(table: Table, grain: Grain) -> Outlines {
     spreads: List.filled(size, out_of_reach),
     bars: List.filled(size, out_of_reach),
     weights: List.filled(size / lanes, 0.0),
+    gaps: proof_only([]),
   }
 
   sketches.redraw(table, grain)
@@ -106,7 +109,7 @@ pub fn Outlines.new(table: Table, grain: Grain) -> Outlines {
 pub fn Outlines.redraw(edit self, table: Table, grain: Grain) {
   require grain.suits(table.windows.size)
   require @fit(table.windows)
-  claim @grain == grain
+  claim @grain == grain and identical(@gaps, table.gaps)
 
   measured = table.windows
   unit = @unit
@@ -190,7 +193,9 @@ pub inline fn Outlines.error_weight(self, start: Size, end: Size) -> F64 {
 // Sets each outline's bar from the gaps of the windows in its group.
 pub fn Outlines.set_bars(edit self, table: Table) {
   require @fit(table.windows)
+  claim identical(@gaps, table.gaps)
 
+  @gaps = proof_only(table.gaps)
   (spreads, stride, unit) = (@spreads[..], @grain.stride, @unit)
   count = table.windows.count()
   @bars[..count].parallel_chunks(

@@ -187,6 +187,7 @@ fn Sweep.cover_table(edit self, edit sketches: Outlines) {
 
 fn Sweep.cover_bands(edit self, sketches: Outlines, start: Size, end: Size) {
   require sketches.fit(@table.windows), start < end <= band_count(@table)
+  proved require identical(sketches.gaps, @table.gaps)
   claim @builds_on(old self) and identical(@table, old @table)
   claim every at in 0..@table.windows.count() {
     if @table.admits(at) and is_in_bands(@table.windows, at, start, end) { @is_settled(at) }
@@ -215,9 +216,9 @@ fn Sweep.cover_bands(edit self, sketches: Outlines, start: Size, end: Size) {
 fn cover_hand(table: Table, sketches: Outlines, deal: Deal, thread: Size, edit minima: Minima) {
   require table.fits(minima), sketches.fit(table.windows)
   require thread < deal.threads, deal.end <= band_count(table)
-  claim has_played(table, minima, deal, thread)
-
+  proved require identical(sketches.gaps, table.gaps)
   claim builds_on(table.windows, minima, old minima)
+  claim has_played(table, minima, deal, thread)
 
   var screen = Screen.new()
   for turn in 0..deal.turns() {
@@ -248,6 +249,7 @@ fn cover_sheaf(
   edit minima: Minima,
 ) {
   require table.fits(minima), sketches.fit(table.windows), start < end <= band_count(table)
+  proved require identical(sketches.gaps, table.gaps)
   claim has_covered(table, minima, start, end)
   claim builds_on(table.windows, minima, old minima)
 
@@ -277,6 +279,7 @@ fn cover_tile(
   require table.fits(minima), sketches.fit(table.windows)
   require -(screen.row + band.skew) <= diagonal <= table.windows.count() + band.width
   require diagonal >= 0 or screen.row + screen.height <= table.windows.count()
+  proved require identical(sketches.gaps, table.gaps)
   claim builds_on(table.windows, minima, old minima)
   claim screen.row == old screen.row and screen.height == old screen.height
   claim every at in 0..table.windows.count() {
@@ -286,22 +289,14 @@ fn cover_tile(
   }
 
   screen.scan(table.windows, sketches, diagonal)
-  minima.rely_on(
-    proof_only(
-      every at in 0..table.windows.count() {
-        if table.admits(at) and is_in_tile(table.windows, screen.row, screen.height, diagonal, at) {
-          walk.have(screen.stretches, at, partner(table.windows, at))
-        }
-      }
-    )
-  )
-
+  minima.rely_on(proof_only(has_flagged(table, sketches, screen, diagonal)))
   table.walk(screen.stretches, edit minima)
 }
 
 // Pairs each window in the strips with all the others, earlier and later.
 fn Sweep.cover_strips(edit self, sketches: Outlines, strips: [Strip]) {
   require sketches.fit(@table.windows), strips.all(strip => strip.end <= sketches.count)
+  proved require identical(sketches.gaps, @table.gaps)
   claim @builds_on(old self)
   claim every at in 0..@table.windows.count() {
     if @table.admits(at) and is_in_strips(strips, at) { @is_settled(at) }
@@ -343,6 +338,7 @@ fn cover_share(
 ) {
   require table.fits(minima), sketches.fit(table.windows), thread < threads
   require strips.all(strip => strip.end <= sketches.count)
+  proved require identical(sketches.gaps, table.gaps)
   claim builds_on(table.windows, minima, old minima)
   claim has_shared(table, minima, strips, thread, threads)
 
@@ -372,6 +368,7 @@ fn cover_strip(
 ) {
   require table.fits(minima), sketches.fit(table.windows), strip.end <= sketches.count
   require end <= sketches.count.ceil_div(band.width)
+  proved require identical(sketches.gaps, table.gaps)
   claim builds_on(table.windows, minima, old minima)
   claim every at in strip.start..strip.end {
     if table.admits(at)
