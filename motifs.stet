@@ -3,7 +3,7 @@
 
 pub module
 
-must only panic explicitly
+must not panic
 
 import ./core/definition
 import ./core/grades
@@ -53,6 +53,8 @@ pub fn profile(series: [F64], window: Int, threads: Int) -> Profile fails Proble
   claim if succeeds {
     result.window() == window and result.size() == series.size - window + 1
   }
+
+  claim terminates
 
   // A flat window has no match, and is nobody's match.
   claim if succeeds {

@@ -230,12 +230,13 @@ type Piece {
   levels: List<F64>,
   wiggles: List<F64>,
 }
-  where 2 <= blocks <= shares.most_items
-    and wiggles.size == count.round_up(lanes) + (blocks - 1) * grain.block
+  where count <= piece_size
+    and 2 <= blocks <= shares.most_items
+    and wiggles.size == (count + lanes - 1) / lanes * lanes + (blocks - 1) * grain.block
     and levels.size >= wiggles.size
 
 simd fn Piece.new(measured: Windows, grain: Grain, scale: F64, start: Size, count: Size) -> Piece {
-  require grain.suits(measured.size), count > 0, start + count <= measured.count()
+  require grain.suits(measured.size), 0 < count <= piece_size, start + count <= measured.count()
   claim result.count == count
 
   blocks = grain.blocks(measured.size)

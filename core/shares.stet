@@ -13,6 +13,7 @@ pub type Threads = Int where 1 <= it <= most_threads
 pub fn size(count: Size, threads: Threads, unit: Size) -> Size {
   require count <= most_items, 0 < unit <= most_items
   claim 0 < result <= 2 * most_items
+  claim count.ceil_div(result) <= threads
 
   max(count.ceil_div(threads), 1).round_up(unit)
 }

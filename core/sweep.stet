@@ -55,6 +55,7 @@ type Sweep { table: Table, parts: List<Minima> }
   where table.windows.size < table.windows.spreads.size
     and 1 <= parts.size <= shares.most_threads
     and parts.all(part => table.fits(part))
+  claim @parts.size <= @table.windows.threads
   claim every part in @parts { progress.is_sound(@table.windows, part) }
 
 fn Sweep.new(take table: Table) -> Sweep {

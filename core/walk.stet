@@ -46,7 +46,7 @@ pub type Table { pub readonly windows: Windows, magnified: Windows?, pub readonl
 pub fn Table.new(series: [F64], window: Size, threads: Threads = 1) -> Table {
   require 2 <= window <= series.size
   claim result.windows.size == window and result.windows.count() == series.size - window + 1
-  claim identical(result.windows.series, series)
+  claim identical(result.windows.series, series) and result.windows.threads == threads
   claim every at in 0..result.gaps.size { result.admits(at) }
 
   measured = Windows.new(series, window, threads)

@@ -65,7 +65,7 @@ simd fn rescaled(series: [F64]) -> List<F64>? {
 pub fn Windows.new(series: [F64], size: Size, threads: Threads = 1) -> Windows {
   require 2 <= size <= series.size
   claim result.size == size and result.count() == series.size - size + 1
-  claim identical(result.series, series)
+  claim identical(result.series, series) and result.threads == threads
 
   Windows.of(series, rescaled(series), size, threads)
 }
@@ -75,7 +75,7 @@ pub fn Windows.new(series: [F64], size: Size, threads: Threads = 1) -> Windows {
 pub fn Windows.magnified(series: [F64], size: Size, threads: Threads) -> Windows {
   require 2 <= size <= series.size
   claim result.size == size and result.count() == series.size - size + 1
-  claim identical(result.series, series)
+  claim identical(result.series, series) and result.threads == threads
 
   scaled = series.map(x => if x.abs() < most_magnified { x * magnification } else { F64.nan() })
   Windows.of(series, scaled, size, threads)
@@ -85,7 +85,7 @@ fn Windows.of(series: [F64], take scaled: List<F64>?, size: Size, threads: Threa
   require 2 <= size <= series.size
   require if scaled is some(moved) { moved.size == series.size }
   claim result.size == size and result.count() == series.size - size + 1
-  claim identical(result.series, series)
+  claim identical(result.series, series) and result.threads == threads
 
   readings = if scaled is some(moved) { moved[..] } else { series }
   count = series.size - size + 1
