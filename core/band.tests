@@ -2,6 +2,7 @@ import ./outlines { Grain }
 import ./walk { Table }
 import ../tests/plain
 import ../tests/samples { Kind }
+import ./minima { Minima }
 
 // Screens the first band, with the gaps as narrow as they can be. That's the hardest case, since
 // each window's best pair is then right at its bar. Returns the share of pairs that were flagged.
@@ -61,4 +62,55 @@ test "most pairs are screened out" {
 test "so are those of flat windows" {
   series = samples.stretch(:walk, 100, 1) + samples.stretch(:flat, 500, 1)
   expect screen_and_check(series, 16, grains[1]) < 0.15
+}
+
+// Gives each window the gap of its better pair on one diagonal, so that those pairs are right at
+// their bars, and screens them with only a share of the bound on the tile's rounding errors.
+// Returns how many weren't flagged. It reads the flags, since a stretch may bridge one that's
+// missing.
+fn missed(series: [F64], window: Size, grain: Grain, lane: Size, share: F64) -> Int {
+  var table = Table.new(series, window)
+  (count, diagonal) = (table.windows.count(), window + lane)
+  var known = Minima.new(count, window)
+  table.walk([Stretch { diagonal, start: 0, end: count }], edit known)
+  table.narrow_gaps([known])
+  sketches = Outlines.new(table, grain)
+
+  var screen = Screen.new(), total = 0
+  screen.move_to(table.windows, sketches, 0, tile_height(sketches))
+  screen.row_weight *= share
+  screen.scan(table.windows, sketches, window)
+  first = skew - lane / 16 % 4 * 16
+  for i in first..min(first + tile_height(sketches), count - diagonal) {
+    j = i + diagonal
+    if known.nearest(i)?.position != j and known.nearest(j)?.position != i { continue }
+    flags = screen.flags[16 + (i - first) / grain.stride * 16 + lane / 16]
+    if (flags >> (lane % 16)) & 1 == 0 { total += 1 }
+  }
+
+  total
+}
+
+test "a pair at its bar is flagged in any lane, with a quarter of the bound" (
+  kind: Kind,
+  next: Kind,
+  lane: u8,
+  seed: u8,
+) {
+  series = samples.stretch(kind, 80, seed) + samples.stretch(next, 80 + Int(lane), Int(seed) + 1)
+  expect missed(series, 16, grains[seed % 4], lane, share: 0.25) == 0
+}
+
+// Each cycle is a fainter copy of the one before, so the pairs tie while the errors grow beside
+// them.
+test "so it is all down a tile that fades, where no bound at all would lose it" {
+  grain = grains[each(0..4)]
+  (window, size) = each((16, 700), (200, 2000))
+  all_series = [1, 2, 3, 4].map(seed => {
+    cycle = samples.stretch(:walk, window + 50, seed)
+    List.filled_by(size, at => cycle[at % cycle.size] * 1e-3.pow(F64(at) / F64(size)))
+  })
+
+  expect all_series.all(series => missed(series, window, grain, 50, share: 0.25) == 0)
+  expect all_series.any(series => missed(series, window, grain, 50, share: 0.0) > 0)
 }

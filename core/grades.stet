@@ -58,3 +58,35 @@ pub proof fn distances_keep_order(window: Size) {
     }
   }
 }
+
+// A grade is the nearest multiple of 2^-32, which is the first term of the tolerance.
+pub proof fn is_nearest(correlation: F64) {
+  require -1.0 <= correlation <= 1.0
+  claim (F64(of(correlation)) - (1.0 - correlation) * F64(grades_per_unit)).abs() <= 0.50001
+}
+
+// A gap never shuts out a pair that beats or ties the grade that it was made for.
+pub proof fn is_within_gap(correlation: F64, estimated: F64, doubt: F64, width: F32) {
+  require -1.0 <= correlation <= 2.0, 0.0 <= doubt <= 0.25, width <= 4.0
+  require correlation - doubt <= estimated <= 3.0, admits(width, of(correlation), doubt)
+  claim estimated > 1.0 - F64(width)
+}
+
+// If an estimate gives a grade, it's that of any correlation within its doubt.
+pub proof fn is_sure(correlation: F64, estimated: F64, doubt: F64) {
+  require estimated - doubt <= correlation <= estimated + doubt
+  claim if if_sure(estimate(estimated, doubt)) is some(grade) { of(correlation) == grade }
+
+  keeps_order(estimated - doubt, correlation)
+  keeps_order(correlation, estimated + doubt)
+  same_if_no_difference(unclamped(estimated - doubt), unclamped(estimated + doubt))
+}
+
+proof fn keeps_order(lower: F64, higher: F64) {
+  require lower <= higher
+  claim unclamped(higher) <= unclamped(lower)
+}
+
+proof fn same_if_no_difference(a: F64, b: F64) {
+  claim if a - b == 0.0 { a == b }
+}

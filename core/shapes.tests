@@ -1,3 +1,6 @@
+import ../tests/exact
+import ../tests/samples { Kind }
+
 fn compare(a: [F64], b: [F64]) -> F64 { correlation(a, Shape.of(a), b, Shape.of(b)) }
 
 const swell = [1.0, 2.0, 4.0, 3.0]
@@ -37,4 +40,27 @@ test "the order of two windows doesn't change a bit" (pairs: List<(i16, i16)>) {
   a = pairs.map(pair => F64(pair.0) / 7.0)
   b = pairs.map(pair => F64(pair.1) / 3.0)
   expect compare(a, b) == compare(b, a)
+}
+
+// What's left of the tolerance after rounding to a grade, as an error in the correlation.
+fn allowed_error(window: Size) -> F64 { (F64(window) + 8.0).ldexp(-50) }
+
+fn expect_near_exact(series: [F64], window: Size) {
+  (a, b) = (series[..window], series[series.size - window..])
+  if Shape.of(a).is_flat() or Shape.of(b).is_flat() { return }
+  expect compare(a, b).is_near(exact.correlation(a, b), allowed_error(window) / 8.0)
+}
+
+test "direct comparison has an eighth of the error that it may have" (
+  kind: Kind,
+  next: Kind,
+  seed: u8,
+) {
+  series = samples.stretch(kind, 40, seed) + samples.stretch(next, 40, Int(seed) + 1)
+  expect_near_exact(series, each(2, 3, 5, 16, 37, 60))
+}
+
+test "so it does for long windows that are alike, where the errors don't cancel" {
+  series = samples.stretch(each(Kind.all), 3007, 1)
+  expect_near_exact(series, 3000)
 }

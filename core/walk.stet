@@ -37,7 +37,13 @@ pub spec fn have(stretches: [Stretch], a: Int, b: Int) -> Bool {
 
 // A pair can't beat or tie a window's match if its correlation is more than that window's gap below
 // 1. The gap of a flat window is negative, and no other is.
-pub type Table { pub readonly windows: Windows, magnified: Windows?, pub readonly gaps: List<F32> }
+pub type Table {
+  pub readonly windows: Windows,
+  magnified: Windows?,
+  pub readonly gaps: List<F32>,
+  // Twice what a step of a roll can add to the error, as a share of the product of the two spreads.
+  step_error: F64,
+}
   where gaps.size == windows.spreads.size
     and if magnified is some(faint) {
       faint.size == windows.size and faint.spreads.size == gaps.size
@@ -52,7 +58,10 @@ pub fn Table.new(series: [F64], window: Size, threads: Threads = 1) -> Table {
   measured = Windows.new(series, window, threads)
   gaps = measured.spreads.map(spread => if spread == 0.0 { F32(-1) } else { widest_gap })
   magnified = if measured.has_faint() { Windows.magnified(series, window, threads) } else { none }
-  Table { windows: measured, magnified, gaps }
+
+  // The four deviations cost (sqrt(m) / 2 + 92)u, and the arithmetic under 36u.
+  step_error = (F64(window).sqrt() / 2.0 + 128.0) * F64.epsilon()
+  Table { windows: measured, magnified, gaps, step_error }
 }
 
 // The windows, at a scale that suits this one.
@@ -174,10 +183,8 @@ inline fn Table.roll(self, diagonal: Size, start: Size, end: Int, edit minima: M
   (row_readings, column_readings, last) = (rows.readings(), columns.readings(), @windows.size - 1)
   gaps = @gaps[..]
 
-  // Twice what a step can add to the error, as a share of the product of the two spreads. The four
-  // deviations cost (sqrt(m) / 2 + 92)u, and the arithmetic under 36u.
   m = F64(@windows.size)
-  step_error = (m.sqrt() / 2.0 + 128.0) * F64.epsilon() / headroom
+  step_error = @step_error / headroom
   gain = 1.0 / rows.spreads[i]
   weight = gain * (m / (m - 1.0) / headroom)
 

@@ -78,3 +78,72 @@ test "a roll gets as far through faint windows as it does through loud ones" {
   expect expected.size <= 5
   expect fresh_starts(each(a + loud_b, loud_a + b, a + b) + [1e300]) == expected
 }
+
+// Returns two series that differ only in the last bits of the last reading, and in the grade of the
+// last pair on the diagonal. An error that's over its bound, however slightly, misgrades one of
+// them.
+fn astride_a_grade(series: [F64], window: Size, diagonal: Size) -> List<List<F64>> {
+  last = series.size - window
+  var moved = copy series[last..]
+  (a, reading) = (series[last - diagonal..][..window], moved[window - 1])
+  grade = shapes.grade(a, moved)
+  var near = reading, far = reading / 2.0 + moved[0] / 2.0
+  moved[window - 1] = far
+  if shapes.grade(a, moved) == grade { return [] }
+
+  for _ in 0..60 {
+    moved[window - 1] = near / 2.0 + far / 2.0
+    if shapes.grade(a, moved) == grade { near = moved[window - 1] } else { far = moved[window - 1] }
+  }
+
+  [near, far].map(end => series[..series.size - 1] + [end])
+}
+
+// Rolls to the last pair of a diagonal, with only a share of the bound on each step's error.
+// Returns whether both of the series that are astride a grade get theirs.
+fn is_graded_exactly(series: [F64], window: Size, diagonal: Size, share: F64) -> Bool {
+  astride_a_grade(series, window, diagonal).all(moved => {
+    // The readings after the pair keep it away from the table's edge, where nothing is rolled.
+    var table = Table.new(moved + List.filled(lanes, moved[0]), window)
+    table.step_error *= share
+    row = moved.size - window - diagonal
+
+    // No other pair is within its gap, so none starts the roll afresh unless the errors make it.
+    table.set_gaps(0, table.windows.count(), 0.0)
+    table.set_gaps(row, row + 1, widest_gap)
+    var minima = Minima.new(table.windows.count(), window)
+    table.walk([Stretch { diagonal, start: 0, end: row + 1 }], edit minima)
+    table.windows.is_flat(row)
+      or table.windows.is_flat(row + diagonal)
+      or minima.nearest(row)?.grade == table.exact_grade(row, row + diagonal)
+  })
+}
+
+test "a pair on the edge of a grade is graded exactly, with an eighth of the bound" (
+  kind: Kind,
+  next: Kind,
+  seed: u8,
+) {
+  series = samples.stretch(kind, 60, seed) + samples.stretch(next, 140, Int(seed) + 1)
+  expect is_graded_exactly(series, each(3, 8, 20), 150, share: 0.125)
+}
+
+// A roll's errors are those of the loudest readings that it has passed. The first windows are
+// quiet, or the bound on the start's error would cover those too.
+fn after_a_swell(size: Size, seed: Int) -> List<F64> {
+  var series = samples.stretch(:noise, 2 * size, seed)
+  for at in size / 4..size / 2 {
+    (series[at], series[size + at]) = (300.0 * series[at], 300.0 * series[size + at])
+  }
+
+  series
+}
+
+test "so it is after a swell, where no bound at all would misgrade it" {
+  window = each(3, 24, 100)
+  all_series = List.filled_by(6, seed => after_a_swell(4 * window + 40, seed))
+  expect all_series.all(series => is_graded_exactly(series, window, series.size / 2, share: 0.125))
+  expect not all_series.all(
+    series => is_graded_exactly(series, window, series.size / 2, share: 0.0)
+  )
+}

@@ -1,4 +1,5 @@
 import ./shapes { Shape }
+import ../tests/exact
 import ../tests/samples { Kind }
 
 // Checks the first window against each of the others.
@@ -35,6 +36,32 @@ test "so is that of a magnified window, with one at either scale" (kind: Kind, s
     estimate = faint.correlation(0, if usual.spreads[at].is_nan() { faint } else { usual }, at)
     expect estimate.is_near(shapes.correlation(a, Shape.of(a), b, Shape.of(b)), usual.doubt / 2.0)
   }
+}
+
+// The other bounds are built on these two, which are from the top of windows.stet.
+fn expect_near_exact(series: [F64], size: Size) {
+  measured = Windows.new(series, size)
+  (m, u) = (F64(size), F64.epsilon() / 2.0)
+  for at in 0..measured.count() {
+    if measured.is_flat(at) or measured.spreads[at].is_nan() { continue }
+    window = measured.readings()[at..at + size]
+    spread = exact.spread(window)
+    expect measured.means[at].is_near(
+      exact.mean(window),
+      (m.sqrt() / 16.0 + 12.0) * u * spread / 2.0,
+    )
+    expect measured.spreads[at].is_near(spread, (m / 32.0 + m.sqrt() + 6.0) * u * spread / 2.0)
+  }
+}
+
+test "means and spreads have half the error that they may have" (kind: Kind, next: Kind, seed: u8) {
+  series = samples.stretch(kind, 25, seed) + samples.stretch(next, 25, Int(seed) + 1)
+  expect_near_exact(series, each(2, 3, 16, 37))
+}
+
+// Every reading is taken from the first, so it's worst if that's far from the rest.
+test "so do those of long windows, even after a glitch" {
+  expect_near_exact([each(0.0, 1e6)] + samples.stretch(each(Kind.all), 2001, 1), 2000)
 }
 
 test "a mean and a spread that can be worked out by hand" {
