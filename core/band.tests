@@ -68,9 +68,9 @@ test "so are those of flat windows" {
 // their bars, and screens them with only a share of the bound on the tile's rounding errors.
 // Returns how many weren't flagged. It reads the flags, since a stretch may bridge one that's
 // missing.
-fn missed(series: [F64], window: Size, grain: Grain, lane: Size, share: F64) -> Int {
+fn missed(series: [F64], window: Size, grain: Grain, offset: Size, share: F64) -> Int {
   var table = Table.new(series, window)
-  (count, diagonal) = (table.windows.count(), window + lane)
+  (count, diagonal, lane) = (table.windows.count(), window + offset, offset % width)
   var known = Minima.new(count, window)
   table.walk([Stretch { diagonal, start: 0, end: count }], edit known)
   table.narrow_gaps([known])
@@ -79,7 +79,7 @@ fn missed(series: [F64], window: Size, grain: Grain, lane: Size, share: F64) -> 
   var screen = Screen.new(), total = 0
   screen.move_to(table.windows, sketches, 0, tile_height(sketches))
   screen.row_weight *= share
-  screen.scan(table.windows, sketches, window)
+  screen.scan(table.windows, sketches, diagonal - lane)
   first = skew - lane / 16 % 4 * 16
   for i in first..min(first + tile_height(sketches), count - diagonal) {
     j = i + diagonal
@@ -113,4 +113,31 @@ test "so it is all down a tile that fades, where no bound at all would lose it" 
 
   expect all_series.all(series => missed(series, window, grain, 50, share: 0.25) == 0)
   expect all_series.any(series => missed(series, window, grain, 50, share: 0.0) > 0)
+}
+
+// The stagger and the band's width take the lanes past the tile's own rows and columns.
+test "the bound takes in a glitch in a tile's last rows or columns" {
+  (offset, at) = each((3 * width, 535), (207, 700), (255, 740))
+  for seed in 0..4 {
+    var series = samples.stretch(:tides, 1400, seed)
+    series[at] = 1e7
+    expect missed(series, 16, grains[0], offset, share: 0.25) == 0
+  }
+}
+
+test "it takes in the numbers that are too small for single precision" {
+  shift = each(-66..-56)
+  cycle = samples.stretch(:noise, 20, 1)
+  faint = List.filled_by(900, at => cycle[at % 20].ldexp(shift))
+  series = faint + samples.stretch(:noise, 1000, 2)
+  expect missed(series, 16, grains[each(0, 2)], 4, share: 0.25) == 0
+}
+
+// The blocks' sums cancel, so these outlines are hardly more than rounding errors.
+test "and the errors of drawing the outlines" {
+  level = each(0.0, 0.3, 1000.0)
+  blur = samples.stretch(:noise, 300, 1)
+  series =
+    List.filled_by(300, at => level + (if at % 2 == 0 { 0.7 } else { -0.1 }) + 2e-16 * blur[at])
+  expect missed(series, 16, grains[each(2, 3)], each(0, 1), share: 0.25) == 0
 }

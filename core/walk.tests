@@ -147,3 +147,19 @@ test "so it is after a swell, where no bound at all would misgrade it" {
     series => is_graded_exactly(series, window, series.size / 2, share: 0.0)
   )
 }
+
+// A roll is scaled to its first window, so a far louder one can overflow it.
+test "a pair isn't lost where a roll only just overflows" (seed: u8) {
+  shift = each(1018..1027)
+  quiet = samples.stretch(:noise, 12, seed).map(x => x.ldexp(-500))
+  series = quiet
+    + samples.stretch(:noise, 28, seed).map(x => x.ldexp(shift - 500))
+    + samples.stretch(:noise, 60, Int(seed) + 1)
+  var table = Table.new(series, 8), minima = Minima.new(93, 8)
+  table.set_gaps(0, 93, 1.0)  // With the widest gap, the bar would overflow first.
+  table.walk([Stretch { diagonal: 45, start: 0, end: 32 }], edit minima)
+  for row in 0..32 {
+    grade = table.exact_grade(row, row + 45)
+    if grade < grades.of(0.001) { expect minima.nearest(row)?.grade == grade }
+  }
+}
