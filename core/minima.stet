@@ -1,7 +1,5 @@
 // The closest match that has been seen so far for each window. Each thread keeps its own.
 
-must only panic explicitly
-
 import ./grades { Grade }
 
 pub data Nearest { grade: Grade, position: Size }

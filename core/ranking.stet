@@ -4,8 +4,6 @@
 // Sorting every window would cost far more than a short list needs. So the windows are divided into
 // blocks, and a heap holds the best candidate from each.
 
-must only panic explicitly
-
 import ./grades { Grade }
 import ./minima { Minima }
 
