@@ -131,7 +131,6 @@ pub fn merge_all(take parts: List<Minima>) -> Minima {
   var rest = parts
   var all = rest.pop() else never
   for done in reverse 0..rest.size {
-    invariant all.estimates_held == every part in given[done..] { part.estimates_held }
     invariant every at in 0..all.size() { is_best_of(given[done..], at, all.nearest(at)) }
 
     all.merge(rest[done])

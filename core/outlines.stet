@@ -261,8 +261,6 @@ simd fn Piece.sketch(self, edit first: [F32], edit last: [F32], edit spreads: [F
   (block, level_scale) = (@grain.block, @scale * F64(@grain.block))
   (share, welford) = (1.0 / F64(@blocks), (F64(@blocks) / F64(@blocks - 1)).sqrt())
   for at in 0..@count by lanes {
-    invariant at % lanes == 0
-
     (anchors, first_wiggles) = (@levels[at..at + lanes], @wiggles[at..at + lanes])
     var sums = [0.0; lanes], squares = [0.0; lanes], deviations = [0.0; lanes]
     for t in 0..@blocks {

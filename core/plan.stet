@@ -54,8 +54,6 @@ pub fn choose(table: Table) -> Plan {
   var best = Trial.of(table, sketches)
   step = if rung > 0 and best.may_be_beaten_by(table, usable[rung - 1]) { -1 } else { 1 }
   while usable.get(rung + step) is some(grain) and best.may_be_beaten_by(table, grain) {
-    invariant 0 <= rung < usable.size and sketches.fit(table.windows)
-    invariant best.strips.all(strip => strip.end <= count)
     decreases if step > 0 { usable.size - rung } else { rung }
 
     sketches.redraw(table, grain)

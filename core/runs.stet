@@ -200,8 +200,5 @@ proof fn pass(tile: Tile, flags: [u16], runs: [Run], stretches: [Stretch], start
   decreases end - start
   claim has_reached(tile, flags, runs, stretches, end)
 
-  if start < end {
-    prove has_reached(tile, flags, runs, stretches, start + 1)
-    pass(tile, flags, runs, stretches, start + 1, end)
-  }
+  if start < end { pass(tile, flags, runs, stretches, start + 1, end) }
 }

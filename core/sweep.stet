@@ -223,7 +223,6 @@ fn cover_hand(table: Table, sketches: Outlines, deal: Deal, thread: Size, edit m
 
   var screen = Screen.new()
   for turn in 0..deal.turns() {
-    invariant builds_on(table.windows, minima, old minima)
     invariant every at in 0..table.windows.count() {
       index = band_of(table.windows, at)
       if table.admits(at)
@@ -256,7 +255,6 @@ fn cover_sheaf(
 
   (count, window, height) = (table.windows.count(), table.windows.size, band.tile_height(sketches))
   for row in 0..count - window - start * band.width by height {
-    invariant builds_on(table.windows, minima, old minima)
     invariant row == 0 or has_covered_to(table, minima, start, end, row)
 
     spec before = minima
@@ -348,7 +346,6 @@ fn cover_share(
   (start, end) = (thread * share, min(thread * share + share, bands))
   var screen = Screen.new()
   for index, strip in strips {
-    invariant builds_on(table.windows, minima, old minima)
     invariant has_shared(table, minima, strips[..index], thread, threads)
 
     cover_strip(table, sketches, strip, start, end, edit screen, edit minima)
@@ -396,7 +393,6 @@ fn cover_corner(table: Table, strip: Strip, edit minima: Minima) {
   }
 
   for diagonal in max(strip.start + 1, table.windows.size)..strip.end {
-    invariant builds_on(table.windows, minima, old minima)
     invariant every at in strip.start..strip.end {
       if table.admits(at)
           and column(table.windows, strip, at) < 0

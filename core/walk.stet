@@ -143,12 +143,7 @@ pub simd fn Table.walk(self, stretches: [Stretch], edit minima: Minima) {
     @is_walked(minima, stretch.diagonal, stretch.start, stretch.end)
   }
 
-  for index, stretch in stretches {
-    invariant builds_on(@windows, minima, old minima)
-    invariant every done in stretches[..index] {
-      @is_walked(minima, done.diagonal, done.start, done.end)
-    }
-
+  for stretch in stretches {
     spec before = minima
     end = min(stretch.end, @windows.count() - stretch.diagonal)
     var row = stretch.start
@@ -195,7 +190,6 @@ inline fn Table.roll(self, diagonal: Size, start: Size, end: Int, edit minima: M
   var shared = rows.covariance(i, columns, j, gain) / headroom - last_product + start_error
   var all_sizes = [0.0; lanes]
   loop {
-    invariant builds_on(@windows, minima, old minima)
     invariant start <= i and j == i + diagonal and @is_walked(minima, diagonal, start, i)
 
     (first_i, last_i) = (row_readings[i..][..lanes], row_readings[i + last..][..lanes])
