@@ -23,6 +23,7 @@
    loneliest windows, overlap.
 6. Five years of hourly readings take seconds, and each thread's memory is proportional to the
    length of the series.
+7. The package keeps to the limit on threads that I give it.
 
 ## Other rules
 - A closest pair is always a window and its own closest match. If that match overlaps a pair that's

@@ -92,32 +92,58 @@ rest of the package avoids that comparison, by estimates that carry bounds on th
 | 5 years of a perfect ramp, where every pair ties | 72 | 8 s | 2.6 s | |
 
 Time grows with the square of the length. Memory is about 36 bytes for each reading, and 8 more for
-each thread. Time an optimized build, since a development build is many times slower, as in
-`stet build bench/main.stet -o tmp/bench && tmp/bench`. With only AVX2, it takes about twice as long.
+each thread that you allow, up to 256. Readings near the ends of the range of floats take up to 32
+more, since they're rescaled, and the faintest are measured again at a scale of their own. Time an
+optimized build, since a development build is many times slower, as in `stet build bench/main.stet
+-o tmp/bench && tmp/bench`. With only AVX2, it takes about twice as long.
 
 The screen can't rule out ties, or pairs that single precision can't tell apart: those of a smooth
 curve with no noise, or near a glitch that's thousands of times the usual swing. Nor does it help
 much with a window of many thousands of readings. Five years of such readings take from a quarter of
-a second to about 3 s on four threads, as does a window of 2.
+a second to about 3 s on four threads, as does a window of 2. The slowest that we've found take 5 to
+12 s, and are made up: the same steep decay over and over, readings of every magnitude at a window
+of 2, and years of readings near 1e-318 beside one of 1e300, at a window of over a year.
 
 ## What's proved, and what's tested
 
-Proved, for every call that returns:
-- No window is matched with one that overlaps it, and no two windows in a list overlap.
-- Of the matches that a thread records for a window, it keeps the closest, and the earliest of those
-  that tie. Merging does the same, and the order of recording and merging makes no difference.
+Proved, for any input and any number of threads:
 - `profile` refuses just the input that's listed above, and has an entry for every window.
+- No window is matched with one that overlaps it. A flat window has no match, and is nobody's match.
+- Each entry of a list is a window and its match. The entries are in order, earliest first if they
+  tie, and no two of their windows overlap. A window or a pair is only left out if it overlaps an
+  entry that ranks no lower, or if the list is full and all its entries rank no lower.
+- No call panics or runs forever, though one may run out of memory. `stet add` still mentions one
+  loop, the one that picks a list, since it takes the claims to show that it ends.
+
+Proved, **provided that the estimates hold:**
+- Each window gets the closest match that direct comparison would give it, and the earliest of those
+  that tie (core/definition.stet). So the answer doesn't depend on the number of threads, the
+  guesses or the plan. The proof follows each window's closest match through the rounds, bands,
+  tiles, strips and stretches, and through the merge of the threads' minima.
+
+That proof takes three things on trust, each at a call of `Minima.rely_on`. They rest on the
+outlines' bound and the error bounds, which are worked out by hand. Nothing checks them as the code
+runs.
+
+| Taken on trust | How it's tested |
+|-|-|
+| The screen flags a window's closest match, if that's within its gap | Bars are compared with outlines that lose nothing, where the bound is tightest (core/outlines.tests). Pairs right at their bars are screened with a quarter of the error bound (core/band.tests). |
+| A roll doesn't pass over such a pair | Walks are compared with direct comparison, on ties, glitches and overflow (core/walk.tests). |
+| A grade that's estimated is the one that direct comparison gives | Pairs on the very edge of a grade are rolled with an eighth of each step's bound (core/walk.tests). Means and spreads have at most half of their bounds (core/windows.tests). |
+
+The last steps of that reasoning are proved: a grade is the nearest multiple of 2⁻³², a gap is wide
+enough for a tie, and an estimate only gives a grade if everything within its bound has that grade
+(core/grades.stet).
 
 Only tested:
-- That every pair which matters gets through the screen and is recorded, with the right distance.
-  The tolerance, and getting identical results from any number of threads, both depend on that. The
-  outlines' bound and the error bounds are worked out by hand. Tests compare the results exactly
-  with a sweep that neither rolls nor screens (tests/plain.stet), and within the tolerance with an
-  independent model, on ties, glitches, high levels and extreme scales.
-- That the two lists have the best entries, in order, and that flat windows are left out.
-- Speed, and real threads: test/five_years.sh runs the volcano with the work divided 1 to 64 ways,
-  test/against_plain.sh compares long generated series with the plain sweep, and
-  test/twenty_years.sh checks the benchmark's answers.
-
-Memory, and keeping to the limit on threads, were measured by hand. Some indexes and sums in the
-sweep are checked at run time.
+- The tolerance. The proofs take direct comparison and the formula for a distance as they are. Tests
+  measure direct comparison against exact sums (core/shapes.tests), and the distances against an
+  independent model (tests/model.stet).
+- The whole, as optimized code on real threads. test/against_plain.sh compares long generated series
+  exactly with a sweep that neither rolls nor screens, test/five_years.sh divides the volcano 1 to 64
+  ways, and test/twenty_years.sh checks the benchmark's answers.
+- Speed. test/speed.sh limits the processor time for five years of many kinds of readings, extreme
+  scales among them.
+- Memory, and the limit on threads, which test/resources.sh measures on Linux. It's proved that the
+  sweep has no more sets of minima than `threads`, but not that every parallel loop keeps to the
+  limit. With 2 threads or more, Stet's runtime sometimes starts a spare one of its own.

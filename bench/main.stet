@@ -1,5 +1,5 @@
-// Runs the load in TICKET.md. It prints a digest of every answer, so that two builds can be
-// compared, and logs how long each profile took.
+// Profiles twenty years of two axes, at three sizes of window. It prints a digest of every answer,
+// so that two builds can be compared, and logs how long each profile took.
 
 import cores
 import motifs { Profile }

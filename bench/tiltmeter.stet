@@ -1,4 +1,4 @@
-// The readings that TICKET.md describes: the demo's volcano, as a real instrument would record it.
+// The benchmark's readings: the demo's volcano, as a real instrument would record it.
 
 import random
 import ../demo/volcano

@@ -1,5 +1,5 @@
 #!/bin/sh
-# Runs the load in TICKET.md. These digests of all its answers are from before the sweep was tuned.
+# Runs the benchmark. These digests of all its answers are from before the sweep was tuned.
 set -e
 work=$(mktemp -d)
 trap 'rm -rf "$work"' EXIT
