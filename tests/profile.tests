@@ -81,6 +81,12 @@ test "of two copies that are equally far from a window, the earlier wins" (seed:
   expect motifs.profile(series, 16, threads: 3).nearest(76)?.neighbour == 9
 }
 
+test "faint readings keep their matches after a glitch and a flat stretch" {
+  faint = List.filled_by(60, at => F64([2, 7, 1, 8, 2, 8, 1][at % 7]) * 1e-159)
+  series = [0.0, 0.0, 0.0, 1.0] + faint[..30] + List.filled(300, 0.0) + faint
+  expect_agreement(series, 6)
+}
+
 test "a flat window has no match, and is nobody's match" {
   profile = motifs.profile([4.0, 4.0, 4.0, 4.0, 4.0, 5.0, 4.0, 3.0], 2, threads: 3)
   expect profile.nearest(each(0..4)) is none
