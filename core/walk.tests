@@ -163,3 +163,42 @@ test "a pair isn't lost where a roll only just overflows" (seed: u8) {
     if grade < grades.of(0.001) { expect minima.nearest(row)?.grade == grade }
   }
 }
+
+// Gives each window the gap of its better pair on the diagonal, so that those pairs are right at
+// their bars, and checks that a walk finds them all.
+fn expect_none_lost(series: [F64], window: Size, diagonal: Size) {
+  var table = Table.new(series, window)
+  count = table.windows.count()
+  var walked = Minima.new(count, window), compared = Minima.new(count, window)
+  for i in 0..count - diagonal {
+    if table.windows.is_flat(i) or table.windows.is_flat(i + diagonal) { continue }
+    compared.record(i, i + diagonal, table.exact_grade(i, i + diagonal))
+  }
+
+  table.narrow_gaps([compared])
+
+  // Until both sides have changed, no pair is within its gap, so none starts the roll afresh.
+  table.set_gaps(0, diagonal / 2, 0.0)
+  table.set_gaps(diagonal, diagonal + diagonal / 2, 0.0)
+  table.walk([Stretch { diagonal, start: 0, end: count }], edit walked)
+  for at in diagonal / 2..count - diagonal { expect walked.nearest(at) == compared.nearest(at) }
+}
+
+test "no pair is lost, whatever scales a roll starts at and comes to" (
+  seed: u8,
+  is_row_first: Bool,
+) {
+  // Readings with the first of these shifts are all 0, and so flat.
+  (row_start, column_start) = (each(-2000, -300, 0, 800), each(-2000, -1060, 0, 800))
+  (row_change, column_change) = if is_row_first { (8, 16) } else { (16, 8) }
+  noise = samples.stretch(:noise, 64, seed)
+  for column_shift in -1070..1020 by 32 {
+    shifts = List.filled_by(32, at => if at < row_change {
+      row_start
+    } else {
+      8 * Int(seed) - 1070
+    }) + List.filled_by(32, at => if at < column_change { column_start } else { column_shift })
+
+    expect_none_lost(List.filled_by(64, at => noise[at].ldexp(shifts[at])), 4, 32)
+  }
+}
