@@ -25,6 +25,9 @@ const headroom = 16.0
 // This much of a spread covers what underflow can do to the numbers that it's multiplied by.
 const underflow = 1.0.ldexp(-900)
 
+// This covers what it can do to the products themselves, and to their bounds, over a whole roll.
+const least_error = 1.0.ldexp(-1000)
+
 // The pairs of windows (row, row + diagonal), for each row in start..end that's in the table.
 pub data Stretch { diagonal: Size, start: Size, end: Size }
 
@@ -184,7 +187,7 @@ inline fn Table.roll(self, diagonal: Size, start: Size, end: Int, edit minima: M
   weight = gain * (m / (m - 1.0) / headroom)
 
   // `shared` is the covariance of the readings that the next pair shares with the one before it.
-  start_error = (@windows.doubt / headroom + step_error) * columns.spreads[j]
+  start_error = (@windows.doubt / headroom + step_error) * columns.spreads[j] + least_error
   last_product = (row_readings[i + last] - row_readings[i] - rows.means[i]) * weight
     * (column_readings[j + last] - column_readings[j] - columns.means[j])
   var shared = rows.covariance(i, columns, j, gain) / headroom - last_product + start_error
