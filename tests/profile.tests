@@ -81,6 +81,17 @@ test "of two copies that are equally far from a window, the earlier wins" (seed:
   expect motifs.profile(series, 16, threads: 3).nearest(76)?.neighbour == 9
 }
 
+// Each swell's correlation with its lookalike is within a rounding error of the edge of a grade.
+test "it wins even if the last bit of a sum could change the distance" {
+  (swell, scale, lookalike) = each(
+    ([0, 9, 82, 26], 3, [0, 11, 83, 22]),
+    ([0, 66, 65, 51], 10, [0, 63, 64, 50]),
+    ([0, 104, 36, 14], 7, [0, 97, 27, 13]),
+  )
+  series = (swell[..] + swell.map(x => scale * x) + lookalike[..]).map(x => F64(x))
+  expect motifs.profile(series, 4, threads: 3).nearest(8)?.neighbour == 0
+}
+
 test "faint readings keep their matches after a glitch and a flat stretch" {
   faint = List.filled_by(60, at => F64([2, 7, 1, 8, 2, 8, 1][at % 7]) * 1e-159)
   series = [0.0, 0.0, 0.0, 1.0] + faint[..30] + List.filled(300, 0.0) + faint
