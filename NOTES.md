@@ -3,8 +3,9 @@
 ## Open questions
 - **When are two distances equal?** SPEC.md settles equal distances in favour of the earlier
   position, but a rolled covariance gives two exact copies of a window slightly different values,
-  and rounding noise would then pick the winner. So every correlation is rounded to a multiple of
-  2^-32 before it's compared, and "equal" means equal as reported. Is that fine enough?
+  and rounding noise would then pick the winner. So pairs are ranked by their exact correlation,
+  rounded to a multiple of 2^-32. Equal distances always tie, and so do any that are reported as
+  equal, though one may be very slightly less. Is that fine enough?
 - **Gaps.** SPEC.md doesn't mention missing readings. A series with a NaN or an infinity is refused.
   Should the windows that touch a gap be left out instead, as flat ones are?
 - **How closely must the sweep follow the spec's method?** Each thread takes whole diagonals, rolls a

@@ -67,8 +67,9 @@ package isn't told which. Here's part of what it prints:
 ## How it works
 
 Pairs are ranked by their correlation, rounded to a multiple of 2⁻³² (core/grades.stet), as comparing
-the two windows directly gives it (core/shapes.stet). So exact copies of a window really do tie. The
-rest of the package avoids that comparison, by estimates that carry bounds on their rounding errors.
+the two windows directly gives it, in exact arithmetic (core/direct.stet). So pairs that are equally
+close always tie. The rest of the package avoids that comparison, by estimates that carry bounds on
+their rounding errors.
 
 1. **Guess.** A hash finds a close match for most windows (core/guesses.stet). From then on, a pair
    only matters if it might beat or tie the best match so far of one of its windows.
@@ -137,7 +138,7 @@ enough for a tie, and an estimate only gives a grade if everything within its bo
 
 Only tested:
 - The tolerance. The proofs take direct comparison and the formula for a distance as they are. Tests
-  measure direct comparison against exact sums (core/shapes.tests), and the distances against an
+  measure direct comparison against exact sums (core/direct.tests), and the distances against an
   independent model (tests/model.stet).
 - The whole, as optimized code on real threads. test/against_plain.sh compares long generated series
   exactly with a sweep that neither rolls nor screens, test/five_years.sh divides the volcano 1 to 64

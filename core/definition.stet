@@ -1,8 +1,8 @@
 // What the profile has to be, for claims to use. It knows nothing of rolling, screens or threads.
 
+import ./direct
 import ./grades { Grade }
 import ./minima { Nearest, is_no_worse }
-import ./shapes
 
 pub spec fn is_flat(series: [F64], window: Int, at: Int) -> Bool {
   0 <= at and at + window <= series.size and every k in at..at + window { series[k] == series[at] }
@@ -22,7 +22,14 @@ pub spec fn grade(series: [F64], window: Int, a: Int, b: Int) -> Grade {
 
   if not may_match(series, window, a, b) or window < 1 { return grades.worst }
   (first, second) = (min(a, b), max(a, b))
-  shapes.grade(series[first..first + window], series[second..second + window])
+  compared(series[first..first + window], series[second..second + window]) else grades.worst
+}
+
+// To a proof, this is none if the comparison would run out of memory.
+fn compared(a: [F64], b: [F64]) -> Grade? {
+  require a.size == b.size
+
+  direct.grade(a, b)
 }
 
 // The window's closest match, or the earliest of several that are equally close.

@@ -1,5 +1,5 @@
+import ./direct
 import ./minima { Minima }
-import ./shapes
 import ../tests/samples { Kind }
 
 const grains = [
@@ -30,7 +30,7 @@ fn clearance(series: [F64], window: Size, grain: Grain, i: Size, j: Size) -> F64
   if table.windows.is_flat(i) or table.windows.is_flat(j) { return none }
 
   var minima = Minima.new(count, window)
-  minima.record(i, j, shapes.grade(series[i..i + window], series[j..j + window]))
+  minima.record(i, j, direct.grade(series[i..i + window], series[j..j + window]))
   table.narrow_gaps([minima])
   for (start, end) in [(0, i), (i + 1, j), (j + 1, count)] { table.set_gaps(start, end, 0.0) }
   sketches = Outlines.new(table, grain)

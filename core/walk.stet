@@ -7,10 +7,10 @@
 
 import masks
 import ./definition
+import ./direct
 import ./grades { Grade }
 import ./minima { Minima }
 import ./progress { builds_on, is_settled }
-import ./shapes
 import ./shares { Threads }
 import ./windows { Windows }
 
@@ -323,7 +323,7 @@ inline fn Table.accept(self, i: Size, j: Size, grade: Grade, edit minima: Minima
 fn Table.exact_grade(self, i: Size, j: Size) -> Grade {
   require i < @windows.count(), j < @windows.count()
 
-  shapes.grade(@windows.series[i..i + @windows.size], @windows.series[j..j + @windows.size])
+  direct.grade(@windows.series[i..i + @windows.size], @windows.series[j..j + @windows.size])
 }
 
 inline fn running_sums(steps: [F64; lanes]) -> [F64; lanes] {

@@ -1,4 +1,6 @@
+import ../tests/plain
 import ../tests/samples { Kind }
+import ../tests/shapes { Shape }
 
 // On one diagonal, nearly every pair is some window's closest, so nearly every grade is checked.
 test "a walk gives each pair its exact grade" (kind: Kind, next: Kind, seed: u8) {
@@ -86,14 +88,14 @@ fn astride_a_grade(series: [F64], window: Size, diagonal: Size) -> List<List<F64
   last = series.size - window
   var moved = copy series[last..]
   (a, reading) = (series[last - diagonal..][..window], moved[window - 1])
-  grade = shapes.grade(a, moved)
+  grade = direct.grade(a, moved)
   var near = reading, far = reading / 2.0 + moved[0] / 2.0
   moved[window - 1] = far
-  if shapes.grade(a, moved) == grade { return [] }
+  if direct.grade(a, moved) == grade { return [] }
 
   for _ in 0..60 {
     moved[window - 1] = near / 2.0 + far / 2.0
-    if shapes.grade(a, moved) == grade { near = moved[window - 1] } else { far = moved[window - 1] }
+    if direct.grade(a, moved) == grade { near = moved[window - 1] } else { far = moved[window - 1] }
   }
 
   [near, far].map(end => series[..series.size - 1] + [end])
@@ -172,7 +174,8 @@ fn expect_none_lost(series: [F64], window: Size, diagonal: Size) {
   var walked = Minima.new(count, window), compared = Minima.new(count, window)
   for i in 0..count - diagonal {
     if table.windows.is_flat(i) or table.windows.is_flat(i + diagonal) { continue }
-    compared.record(i, i + diagonal, table.exact_grade(i, i + diagonal))
+    (a, b) = (series[i..][..window], series[i + diagonal..][..window])
+    compared.record(i, i + diagonal, plain.grade(a, Shape.of(a), b, Shape.of(b)))
   }
 
   table.narrow_gaps([compared])

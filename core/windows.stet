@@ -1,14 +1,14 @@
 // Each window's mean and spread, and a quick way to compare two windows. These are only estimates,
-// with bounds on their errors. ./shapes has the comparison that defines a pair's grade.
+// with bounds on their errors. ./direct has the comparison that defines a pair's grade.
 //
-// As there, u is 2^-53 and m is the number of readings in a window. The error of a mean is under
-// (sqrt(m) / 16 + 12)u times the spread, and that of a spread under (m / 32 + sqrt(m) + 6)u times
-// it.
+// The comments here and in ./walk bound rounding errors in terms of u, which is 2^-53, the largest
+// relative error of one operation. m is the number of readings in a window. The error of a mean is
+// under (sqrt(m) / 16 + 12)u times the spread, and that of a spread under (m / 32 + sqrt(m) + 6)u
+// times it.
 
 import math
 import parallel
 import ./definition
-import ./shapes
 import ./shares { Threads }
 
 const least_share = 2048  // Fewer windows aren't worth a thread.
@@ -31,7 +31,7 @@ pub type Windows {
   // A spread is the root of the sum of squared deviations. It's 0 for a flat window, and NaN for
   // one that's too faint to estimate.
   pub readonly spreads: List<F64>,
-  // A bound on how far `correlation` can be from shapes.correlation.
+  // A bound on how far `correlation` can be from the exact one.
   pub readonly doubt: F64,
   // The most threads that any work on these windows may use.
   pub readonly threads: Threads,
@@ -98,10 +98,9 @@ fn Windows.of(series: [F64], take scaled: List<F64>?, size: Size, threads: Threa
     measure(series[start..], readings[start..], size, edit some_means, edit some_spreads)
   })
 
-  // Beyond shapes.correlation_error, the estimate costs (m / 8 + 4 * sqrt(m) + 25)u, and the gains
-  // in ./shapes cost (m / 32 + 2 * sqrt(m) + 16)u. This is twice their total.
+  // The estimate costs (m / 8 + 4 * sqrt(m) + 25)u. This is over three times as much.
   m = F64(size)
-  doubt = shapes.correlation_error(size) + (m / 6.0 + 6.0 * m.sqrt() + 48.0) * F64.epsilon()
+  doubt = (m / 5.0 + 9.0 * m.sqrt() + 68.0) * F64.epsilon()
   Windows { size, series, scaled, means, spreads, doubt, threads }
 }
 

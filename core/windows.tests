@@ -1,6 +1,6 @@
-import ./shapes { Shape }
 import ../tests/exact
 import ../tests/samples { Kind }
+import ../tests/shapes { Shape }
 
 // Checks the first window against each of the others.
 fn expect_within_doubt(series: [F64], size: Size) {
@@ -10,7 +10,7 @@ fn expect_within_doubt(series: [F64], size: Size) {
     b = series[at..at + size]
     expect measured.is_flat(at) == Shape.of(b).is_flat()
     if measured.spreads[0] > 0.0 and measured.spreads[at] > 0.0 {
-      direct = shapes.correlation(a, Shape.of(a), b, Shape.of(b))
+      direct = exact.correlation(a, b)
       expect measured.correlation(0, measured, at).is_near(direct, measured.doubt / 2.0)
     }
   }
@@ -34,7 +34,7 @@ test "so is that of a magnified window, with one at either scale" (kind: Kind, s
     b = series[at..at + size]
     if Shape.of(a).is_flat() or Shape.of(b).is_flat() { continue }
     estimate = faint.correlation(0, if usual.spreads[at].is_nan() { faint } else { usual }, at)
-    expect estimate.is_near(shapes.correlation(a, Shape.of(a), b, Shape.of(b)), usual.doubt / 2.0)
+    expect estimate.is_near(exact.correlation(a, b), usual.doubt / 2.0)
   }
 }
 

@@ -1,8 +1,9 @@
 // The plain version of core/sweep, which compares every pair directly. The two must agree exactly.
 
-import ../core/grades
+import ../core/direct
+import ../core/grades { Grade }
 import ../core/minima { Minima }
-import ../core/shapes { Shape }
+import ./shapes { Shape }
 
 pub fn minima_of(series: [F64], window: Size) -> Minima {
   count = series.size - window + 1
@@ -12,10 +13,17 @@ pub fn minima_of(series: [F64], window: Size) -> Minima {
     for j in i + window..count {
       (a, b) = (all_shapes[i], all_shapes[j])
       if a.is_flat() or b.is_flat() { continue }
-      correlation = shapes.correlation(series[i..i + window], a, series[j..j + window], b)
-      found.record(i, j, grades.of(correlation))
+      found.record(i, j, grade(series[i..i + window], a, series[j..j + window], b))
     }
   }
 
   found
+}
+
+// What direct.grade gives, but only as slowly at the edge of a grade.
+pub inline fn grade(a: [F64], a_shape: Shape, b: [F64], b_shape: Shape) -> Grade {
+  correlation = shapes.correlation(a, a_shape, b, b_shape)
+  error = shapes.correlation_error(a.size)
+  best = grades.of(correlation + error)
+  if best == grades.of(correlation - error) { best } else { direct.grade(a, b) }
 }

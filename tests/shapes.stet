@@ -1,11 +1,9 @@
-// Normalises a window for level and scale, and compares two windows directly. This defines a pair's
-// grade, though the sweep only needs it where ./windows leaves that in doubt.
+// Normalises a window for level and scale, and compares two windows in double precision. That's
+// quick enough for ./plain to do for every pair, which core/direct isn't.
 //
-// The comments here and in ./walk bound rounding errors in terms of u, which is 2^-53, the largest
-// relative error of one operation. m is the number of readings in a window.
+// As in core/windows, u is 2^-53 and m is the number of readings in a window.
 
 import math
-import ./grades { Grade }
 
 // Scaling by 2^1000 at most keeps the factor itself an ordinary float, and is enough to bring the
 // square of any difference between readings into range.
@@ -58,14 +56,9 @@ pub simd fn correlation(a: [F64], a_shape: Shape, b: [F64], b_shape: Shape) -> F
   math.sum_of_pairs(a, b, (x, y) => a_shape.normalise(x) * b_shape.normalise(y))
 }
 
-pub fn grade(a: [F64], b: [F64]) -> Grade {
-  require a.size > 0, a.size == b.size
-
-  grades.of(correlation(a, Shape.of(a), b, Shape.of(b)))
-}
-
-// A bound on the error of `correlation`, taking the gains as exact. Subtracting the anchors costs
-// under 3u * sqrt(m), the sum about mu / 32, and the rest under 20u. This is twice their total.
+// A bound on the error of `correlation`. Subtracting the anchors costs under 3u * sqrt(m), the sum
+// about mu / 32, the gains (m / 32 + 2 * sqrt(m) + 16)u, and the rest under 20u. This is twice
+// their total.
 pub fn correlation_error(window: Size) -> F64 {
-  (3.0 * F64(window).sqrt() + F64(window) / 32.0 + 20.0) * F64.epsilon()
+  (5.0 * F64(window).sqrt() + F64(window) / 16.0 + 36.0) * F64.epsilon()
 }
