@@ -16,6 +16,9 @@ fn main() {
   check("years of faint noise", samples.with_extremes(tilt, 25_000, is_decay: false), 168, 10s)
   check("faint tilt", tilt.map(reading => reading * 1e-318) + [1e300], 4000, 15s)
 
+  drift = List.filled_by(tilt.size, hour => (12.34567 * F64(hour)).round() / 100.0)
+  check("a drift, read to two places", drift, volcano.hours_per_year, 60s)
+
   // Nothing can be screened out of a ramp, where every pair ties.
   for kind in Kind.all {
     check(
