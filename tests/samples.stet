@@ -67,3 +67,10 @@ pub fn with_extremes(ordinary: [F64], size: Size, is_decay: Bool) -> List<F64> {
   series[ordinary.size * 7 / 8] = if is_decay { F64.max_value() } else { 1e300 }
   series
 }
+
+// A ramp with just enough noise to put every pair near the edge between the two closest grades. So
+// none can be screened out, and an estimate is as likely as it can be to leave a grade in doubt.
+pub fn at_an_edge(size: Size, window: Size, seed: Int) -> List<F64> {
+  (noise, scale) = (stretch(:noise, size, seed), F64(window) * (1.0.ldexp(-33) / 12.0).sqrt())
+  List.filled_by(size, at => F64(at) + scale * noise[at])
+}

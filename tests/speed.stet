@@ -19,6 +19,10 @@ fn main() {
   drift = List.filled_by(tilt.size, hour => (12.34567 * F64(hour)).round() / 100.0)
   check("a drift, read to two places", drift, volcano.hours_per_year, 60s)
 
+  for window in [24, 720, volcano.hours_per_year] {
+    check("pairs at the edge of a grade", samples.at_an_edge(tilt.size, window, 1), window, 60s)
+  }
+
   // Nothing can be screened out of a ramp, where every pair ties.
   for kind in Kind.all {
     check(
