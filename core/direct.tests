@@ -1,3 +1,4 @@
+import ../tests/edges
 import ../tests/exact
 import ../tests/samples { Kind }
 
@@ -21,24 +22,10 @@ fn whole_readings(kind: Kind, size: Size, seed: Int) -> List<F64> {
   samples.stretch(kind, size, seed).map(x => x.ldexp(44).round())
 }
 
-// Two windows that differ from `b` only in their last readings, which are neighbouring floats, and
-// which have different grades against `a`.
-fn astride_a_grade(a: [F64], b: [F64]) -> List<List<F64>> {
-  rest = b[..b.size - 1]
-  var near = b[b.size - 1], far = near / 2.0 + b[0] / 2.0
-  wanted = grade(a, b)
-  for _ in 0..60 {
-    middle = near / 2.0 + far / 2.0
-    if grade(a, rest + [middle]) == wanted { near = middle } else { far = middle }
-  }
-
-  [near, far].map(last => rest + [last])
-}
-
 test "pairs that are equally close have one grade, even on its very edge" (seed: u8) {
   (kind, size) = (each(Kind.noise, :walk), each(3, 8, 20))
   a = whole_readings(kind, size, seed)
-  for b in astride_a_grade(a, samples.stretch(kind, size, Int(seed) + 1)) {
+  for b in edges.astride(a, samples.stretch(kind, size, Int(seed) + 1)) {
     expect grade(a.map(x => 3.0 * x + 7.0), b) == grade(a, b)
     expect grade(a.reversed(), b.reversed()) == grade(a, b)
     expect grade(b.map(x => -x), a.map(x => -x.ldexp(-1074))) == grade(a, b)

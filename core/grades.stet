@@ -22,6 +22,18 @@ pub inline fn estimate(correlation: F64, doubt: F64) -> F64 {
   if unclamped(correlation - doubt) - best == 0.0 { best } else { F64.nan() }
 }
 
+// The same for a correlation of high + low, which is too precise for one float.
+pub inline fn estimate_of_sum(high: F64, low: F64, doubt: F64) -> F64 {
+  unit = F64(grades_per_unit)
+  whole = (high * unit).floor()
+
+  // The margin is for rounding `rest`, which is from about 0 to 1.
+  rest = (high * unit - whole) + low * unit
+  margin = doubt * unit + 1.0.ldexp(-48)
+  best = (0.5 - rest - margin).floor()
+  if (0.5 - rest + margin).floor() - best == 0.0 { unit - whole + best } else { F64.nan() }
+}
+
 pub inline fn if_sure(estimated: F64) -> Grade? { estimated.to_int(0, worst) }
 
 // How far below 1 an estimate can be, if it's within `doubt` of a correlation of this grade or a

@@ -12,12 +12,11 @@ import ./grades { Grade }
 import ./minima { Minima }
 import ./progress { builds_on, is_settled }
 import ./shares { Threads }
+import ./wide { lanes }
 import ./windows { Windows }
 
 // Every pair is within this.
 pub const widest_gap = F32(3)
-
-const lanes = 8
 
 // Covariances are rolled at a sixteenth of their size, so that their error bounds overflow first.
 const headroom = 16.0
@@ -212,7 +211,7 @@ inline fn Table.roll(self, diagonal: Size, start: Size, end: Int, edit minima: M
       bars[k] = (-gap).mul_add(norms[k], norms[k])
     }
 
-    sums = running_sums(steps)
+    sums = wide.running_sums(steps)
     var highs = [0.0; lanes], reached: u64 = 0
     for k in 0..lanes { highs[k] = (shared + sums[k] + leaving[k]) * headroom }
 
@@ -324,18 +323,4 @@ fn Table.exact_grade(self, i: Size, j: Size) -> Grade {
   require i < @windows.count(), j < @windows.count()
 
   direct.grade(@windows.series[i..i + @windows.size], @windows.series[j..j + @windows.size])
-}
-
-inline fn running_sums(steps: [F64; lanes]) -> [F64; lanes] {
-  add_shifted(add_shifted(add_shifted(steps, 1), 2), 4)
-}
-
-inline fn add_shifted(xs: [F64; lanes], shift: Size) -> [F64; lanes] {
-  var shifted = [0.0; lanes], sums = [0.0; lanes]
-  for k in 0..lanes {
-    shifted[k] = if k >= shift { xs[k - shift] } else { 0.0 }
-  }
-
-  for k in 0..lanes { sums[k] = xs[k] + shifted[k] }
-  sums
 }

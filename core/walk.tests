@@ -1,3 +1,4 @@
+import ../tests/edges
 import ../tests/plain
 import ../tests/samples { Kind }
 import ../tests/shapes { Shape }
@@ -86,19 +87,7 @@ test "a roll gets as far through faint windows as it does through loud ones" {
 // them.
 fn astride_a_grade(series: [F64], window: Size, diagonal: Size) -> List<List<F64>> {
   last = series.size - window
-  var moved = copy series[last..]
-  (a, reading) = (series[last - diagonal..][..window], moved[window - 1])
-  grade = direct.grade(a, moved)
-  var near = reading, far = reading / 2.0 + moved[0] / 2.0
-  moved[window - 1] = far
-  if direct.grade(a, moved) == grade { return [] }
-
-  for _ in 0..60 {
-    moved[window - 1] = near / 2.0 + far / 2.0
-    if direct.grade(a, moved) == grade { near = moved[window - 1] } else { far = moved[window - 1] }
-  }
-
-  [near, far].map(end => series[..series.size - 1] + [end])
+  edges.astride(series[last - diagonal..][..window], series[last..]).map(b => series[..last] + b)
 }
 
 // Rolls to the last pair of a diagonal, with only a share of the bound on each step's error.
