@@ -74,7 +74,7 @@ pub type Roll {
 } where 0 < window <= shares.most_items
 
 // Starts at the windows with which `a` and `b` begin. Neither may be flat.
-pub inline fn Roll.new(a: [F64], b: [F64], window: Size) -> Roll {
+pub simd fn Roll.new(a: [F64], b: [F64], window: Size) -> Roll {
   require 0 < window <= min(a.size, b.size)
 
   (x, y) = (Side.new(a, window), Side.new(b, window))
@@ -90,7 +90,7 @@ pub inline fn Roll.new(a: [F64], b: [F64], window: Size) -> Roll {
 
 // Estimates the grades of the next eight pairs, after the `done` that it has estimated. As with
 // grades.estimate, any that's in doubt is NaN.
-pub inline fn Roll.next(edit self, done: Size) -> Row {
+pub simd fn Roll.next(edit self, done: Size) -> Row {
   require done <= shares.most_items
 
   (first, last, end) = (done - 1, done + @window - 1, done + @window + lanes)

@@ -10,6 +10,7 @@ import ./definition
 import ./direct
 import ./grades { Grade }
 import ./minima { Minima }
+import ./precise
 import ./progress { builds_on, is_settled }
 import ./shares { Threads }
 import ./wide { lanes }
@@ -26,6 +27,10 @@ const underflow = 1.0.ldexp(-900)
 
 // This covers what it can do to the products themselves, and to their bounds, over a whole roll.
 const least_error = 1.0.ldexp(-1000)
+
+// A pair within this many doubts of another grade is at the edge of its own. A roll of such pairs
+// would be in doubt again before it had paid for its start.
+const edge_width = 16.0
 
 // The pairs of windows (row, row + diagonal), for each row in start..end that's in the table.
 pub data Stretch { diagonal: Size, start: Size, end: Size }
@@ -159,8 +164,7 @@ pub simd fn Table.walk(self, stretches: [Stretch], edit minima: Minima) {
       } else if row + stretch.diagonal + lanes <= @windows.count() {
         row = @roll(stretch.diagonal, row, end, edit minima)
       } else {
-        @compare(row, row + stretch.diagonal, edit minima)
-        row += 1
+        row = @compare(stretch.diagonal, row, end, edit minima)
       }
     }
   }
@@ -229,7 +233,15 @@ inline fn Table.roll(self, diagonal: Size, start: Size, end: Int, edit minima: M
         estimates[k] = grades.estimate((highs[k] - error) * scale, error * scale + @windows.doubt)
       }
 
-      if not @record(i, j, reached, estimates, edit minima) { return i + lanes }
+      var doubted: u64 = 0
+      for k in 0..lanes {
+        doubted |= if estimates[k].is_nan() { u64(1) << k } else { 0 }
+      }
+
+      // One fresh start is quicker than comparing each pair that the roll's errors have put in
+      // doubt.
+      if i > start and (reached & doubted) != 0 { return @compare(diagonal, i, end, edit minima) }
+      if @record(diagonal, i, end, reached, estimates, edit minima) is some(next) { return next }
     }
 
     shared += sums[lanes - 1]
@@ -253,23 +265,29 @@ inline fn Table.pass_over(self, i: Size, j: Size, reached: u64, edit minima: Min
   )
 }
 
-// Records the pairs (i + k, j + k) for each bit k of `reached`. Returns false if the estimate of
-// any of their grades was in doubt.
+// Records the pair at row i + k, for each bit k of `reached`. If the estimate of any of their
+// grades was in doubt, returns the row at which to start afresh.
 fn Table.record(
   self,
+  diagonal: Size,
   i: Size,
-  j: Size,
+  end: Int,
   reached: u64,
   estimates: [F64; lanes],
   edit minima: Minima,
-) -> Bool {
-  require @fits(minima), i + minima.window <= j, j + lanes <= @windows.count()
+) -> Size? {
+  require @fits(minima), diagonal >= minima.window, i + diagonal + lanes <= @windows.count()
   require reached < 1 << lanes
   claim builds_on(@windows, minima, old minima)
   claim every k in 0..lanes {
-    if has_bit(reached, k) { @is_done(minima, i + k, j + k) }
+    if has_bit(reached, k) { @is_done(minima, i + k, i + diagonal + k) }
   }
 
+  claim if result is some(next) {
+    next >= i + lanes and @is_walked(minima, diagonal, i + lanes, next)
+  }
+
+  j = i + diagonal
   var left = reached, is_sure = true
   while left != 0 {
     invariant left <= reached
@@ -280,43 +298,83 @@ fn Table.record(
 
     k = masks.first_set_bit(left)
     left = masks.clear_first_set_bit(left)
-    if @windows.is_flat(i + k) or @windows.is_flat(j + k) { continue }
+    if @try_estimate(i + k, j + k, estimates[k], edit minima) { continue }
 
-    if grades.if_sure(estimates[k]) is some(grade) {
-      @accept(i + k, j + k, grade, edit minima)
-    } else {
-      @compare(i + k, j + k, edit minima)
-      is_sure = false
-    }
+    next = @compare(diagonal, i + k, end, edit minima)
+    if next >= i + lanes { return next }
+    is_sure = false
   }
 
-  is_sure
+  if is_sure { none } else { i + lanes }
 }
 
-// Records one pair, without rolling.
-simd fn Table.compare(self, i: Size, j: Size, edit minima: Minima) {
+// Records the pair at row i, without rolling. If it's at the edge of a grade, the pairs after it
+// are likely to be too, so this goes on towards `end`. Returns the first row that's still to do.
+simd fn Table.compare(self, diagonal: Size, i: Size, end: Int, edit minima: Minima) -> Size {
+  require @fits(minima), diagonal >= minima.window, i + diagonal < @windows.count()
+  claim builds_on(@windows, minima, old minima)
+  claim result > i and @is_walked(minima, diagonal, i, result)
+
+  j = i + diagonal
+  if @windows.is_flat(i) or @windows.is_flat(j) { return i + 1 }
+
+  correlation = @suited_to(i).correlation(i, @suited_to(j), j)
+  estimate = grades.estimate(correlation, edge_width * @windows.doubt)
+  if @try_estimate(i, j, estimate, edit minima) { return i + 1 }
+  @roll_precisely(diagonal, i, end, edit minima)
+}
+
+// Records every pair from row `start` until `end`, the table's edge, or one whose grade is in doubt
+// even at twice the precision. Returns the first row that's still to do.
+simd fn Table.roll_precisely(
+  self,
+  diagonal: Size,
+  start: Size,
+  end: Int,
+  edit minima: Minima,
+) -> Size {
+  require @fits(minima), diagonal >= minima.window, start + diagonal < @windows.count()
+  claim builds_on(@windows, minima, old minima)
+  claim result > start and @is_walked(minima, diagonal, start, result)
+
+  series = @windows.series
+  stop = end.clamp(start + 1, @windows.count() - diagonal)
+  var rolled = precise.Roll.new(series[start..], series[start + diagonal..], @windows.size)
+  var estimates = [0.0; lanes]
+  for i in start..stop {
+    invariant builds_on(@windows, minima, old minima)
+    invariant @is_walked(minima, diagonal, start, i)
+
+    (j, lane) = (i + diagonal, (i - start) % lanes)
+    if lane == 0 { estimates = rolled.next(i - start) }
+    if @try_estimate(i, j, estimates[lane], edit minima) { continue }
+    if i > start { return i }
+    @compare_exactly(i, j, edit minima)
+  }
+
+  stop
+}
+
+// Records a pair, taking its estimated grade on trust. Returns false if it needs a better estimate.
+inline fn Table.try_estimate(self, i: Size, j: Size, estimate: F64, edit minima: Minima) -> Bool {
+  require @fits(minima), i + minima.window <= j, j < @windows.count()
+  claim builds_on(@windows, minima, old minima)
+  claim if result { @is_done(minima, i, j) }
+
+  if @windows.is_flat(i) or @windows.is_flat(j) { return true }
+
+  grade = grades.if_sure(estimate) else return false
+  minima.rely_on(proof_only(grade == definition.grade(@windows.series, @windows.size, i, j)))
+  minima.record(i, j, grade)
+  true
+}
+
+fn Table.compare_exactly(self, i: Size, j: Size, edit minima: Minima) {
   require @fits(minima), i + minima.window <= j, j < @windows.count()
   claim builds_on(@windows, minima, old minima) and @is_done(minima, i, j)
 
   if @windows.is_flat(i) or @windows.is_flat(j) { return }
-
-  estimate = grades.estimate(@suited_to(i).correlation(i, @suited_to(j), j), @windows.doubt)
-  if grades.if_sure(estimate) is some(grade) {
-    @accept(i, j, grade, edit minima)
-  } else {
-    minima.record(i, j, @exact_grade(i, j))
-  }
-}
-
-// Records a pair, taking its grade on trust.
-inline fn Table.accept(self, i: Size, j: Size, grade: Grade, edit minima: Minima) {
-  proved require @fits(minima)
-    and definition.may_match(@windows.series, @windows.size, i, j)
-    and i < j
-  claim builds_on(@windows, minima, old minima) and @is_done(minima, i, j)
-
-  minima.rely_on(proof_only(grade == definition.grade(@windows.series, @windows.size, i, j)))
-  minima.record(i, j, grade)
+  minima.record(i, j, @exact_grade(i, j))
 }
 
 fn Table.exact_grade(self, i: Size, j: Size) -> Grade {

@@ -20,7 +20,11 @@ fn main() {
     Case { name: "both extremes", series: samples.with_extremes(tilt, 2000, is_decay), window: 48 }
   })
 
-  compare(ordinary + extreme)
+  near_ties = [5, 100, 700].map(window => {
+    Case { name: "a grade's edge", series: samples.at_an_edge(3000, window, 1), window }
+  })
+
+  compare(ordinary + extreme + near_ties)
   for seed in 0..tries by 16 { compare(List.filled_by(16, k => generated(seed + k))) }
 }
 

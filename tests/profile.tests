@@ -92,6 +92,15 @@ test "it wins even if the last bit of a sum could change the distance" {
   expect motifs.profile(series, 4, threads: 3).nearest(8)?.neighbour == 0
 }
 
+// The squares of each half add up to 2^33, so the correlation is 1 - 2^-33. No estimate can tell
+// which way that rounds.
+test "a pair exactly between two grades gets the farther one" {
+  rest: List<F64> = [92681.0, 408.0, 19.0, 2.0, 1.0]
+  (a, b) = (rest + [0.0, 1.0], rest + [1.0, 0.0])
+  profile = motifs.profile(a + a.map(x => -x) + b + b.map(x => -x), 14, threads: 3)
+  expect profile.nearest(0)?.distance == 28.0.ldexp(-32).sqrt()
+}
+
 test "faint readings keep their matches after a glitch and a flat stretch" {
   faint = List.filled_by(60, at => F64([2, 7, 1, 8, 2, 8, 1][at % 7]) * 1e-159)
   series = [0.0, 0.0, 0.0, 1.0] + faint[..30] + List.filled(300, 0.0) + faint

@@ -19,6 +19,9 @@ fn main() {
   drift = List.filled_by(tilt.size, hour => (12.34567 * F64(hour)).round() / 100.0)
   check("a drift, read to two places", drift, volcano.hours_per_year, 60s)
 
+  decay = List.filled_by(tilt.size, hour => (690.0 - F64(hour) / 32.0).exp())
+  check("one long decay", decay, volcano.hours_per_year, 80s)
+
   for window in [24, 720, volcano.hours_per_year] {
     check("pairs at the edge of a grade", samples.at_an_edge(tilt.size, window, 1), window, 60s)
   }
