@@ -8,9 +8,11 @@ import ./grades { Grade }
 // The readings must be finite, and neither window may be flat.
 pub fn grade(a: [F64], b: [F64]) -> Grade {
   require a.size == b.size
+  claim never panics
+  claim terminates
 
   (x, y) = (whole_numbers(a), whole_numbers(b))
-  (shared, variances) = (covariance(x, y), covariance(x, x).mul(covariance(y, y)))
+  (shared, variances) = (covariance(x, y), times(covariance(x, x), covariance(y, y)))
 
   // The correlation is shared / sqrt(variances). It has grade g or a lower one if it's above
   // (worst - 2g - 1) / worst. Squaring both sides, with their signs, does away with the root.
@@ -18,7 +20,7 @@ pub fn grade(a: [F64], b: [F64]) -> Grade {
   var low: Grade = 0, high: Grade = grades.worst
   while low < high {
     middle = (low + high) / 2
-    edge = signed_square(Integer.from_int(grades.worst - 2 * middle - 1)).mul(variances)
+    edge = times(variances, signed_square(Integer.from_int(grades.worst - 2 * middle - 1)))
     if scaled.compare(edge) > 0 { high = middle } else { low = middle + 1 }
   }
 
@@ -44,10 +46,22 @@ fn covariance(x: [Integer], y: [Integer]) -> Integer {
   for k in 0..x.size {
     x_sum = x_sum.add(x[k])
     y_sum = y_sum.add(y[k])
-    products = products.add(x[k].mul(y[k]))
+    products = products.add(times(x[k], y[k]))
   }
 
-  products.mul_int(x.size).sub(x_sum.mul(y_sum))
+  products.mul_int(x.size).sub(times(x_sum, y_sum))
 }
 
-fn signed_square(n: Integer) -> Integer { n.mul(n.abs()) }
+fn signed_square(n: Integer) -> Integer { times(n, n.abs()) }
+
+// Long multiplication. Integer.mul is recursive, so it can't be proved not to run out of stack.
+fn times(a: Integer, b: Integer) -> Integer {
+  var product = Integer.from_int(0)
+  for limb in reverse b.magnitude.limbs {
+    for digit in [u32(limb >> 32), u32.wrap(limb)] {
+      product = product.shl(32).add(a.mul_int(digit))
+    }
+  }
+
+  if b.negative { product.neg() } else { product }
+}
