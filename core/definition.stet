@@ -22,14 +22,7 @@ pub spec fn grade(series: [F64], window: Int, a: Int, b: Int) -> Grade {
 
   if not may_match(series, window, a, b) or window < 1 { return grades.worst }
   (first, second) = (min(a, b), max(a, b))
-  compared(series[first..first + window], series[second..second + window]) else grades.worst
-}
-
-// To a proof, this is none if the comparison would run out of memory.
-fn compared(a: [F64], b: [F64]) -> Grade? {
-  require a.size == b.size
-
-  direct.grade(a, b)
+  direct.grade(series[first..first + window], series[second..second + window])
 }
 
 // The window's closest match, or the earliest of several that are equally close.
