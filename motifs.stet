@@ -56,6 +56,12 @@ pub fn profile(series: [F64], window: Int, threads: Int) -> Profile fails Proble
 
   claim terminates
 
+  // A refusal gives a reason that's true.
+  claim if fails :no_threads { threads < 1 }
+  claim if fails :window_too_small { window < 2 }
+  claim if fails :series_too_short { series.size < 2 * window }
+  claim if fails :not_finite(at) { 0 <= at < series.size and not series[at].is_finite() }
+
   // A flat window has no match, and is nobody's match.
   claim if succeeds {
     every at in 0..result.size() {
