@@ -13,6 +13,12 @@
   is a coarser covariance, which bounds several pairs at a step, and the windows' own is only rolled
   where that leaves a pair in play. The guesses, and the strips for a few awkward windows, take parts
   of diagonals. The answers are the same. Is that within what SPEC.md asks for?
+- **How many seconds are "seconds"?** Five years of a tiltmeter take well under one. But the slowest
+  series that README.md lists take 10 to 15 s on four threads, which is up to a minute on one. Is
+  that acceptable? Making them quicker would take more code, or coarser distances.
+- **Should a pattern that recurs many times be listed for each pair of its occurrences?** Exact
+  copies all have the earliest as their closest match, so ten of them make one closest pair, and not
+  five (see "Other rules"). The alternative is to search again after each pick, which is slower.
 
 ## Rules that must always hold
 1. I get the same answer, to the last bit, however many threads I use.

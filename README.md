@@ -79,8 +79,10 @@ their rounding errors.
    rules out over 99% of a tiltmeter's pairs. A short trial chooses how coarse the outlines are, and
    which few windows are better screened afterwards, in strips of their own (core/plan.stet).
 3. **Walk.** Along the stretches that are left, it rolls the windows' own covariance in double
-   precision (core/walk.stet). If the error bound leaves a pair's rank in doubt, its windows are
-   compared directly, and the roll starts afresh. So a glitch doesn't spoil the readings after it.
+   precision (core/walk.stet). If the error bound leaves a pair's rank in doubt, it's estimated
+   from scratch, and the roll starts afresh. So a glitch doesn't spoil the readings after it.
+   If the pair is at the very edge of its rank, the rest of the stretch is rolled at twice the
+   precision (core/precise.stet). Exact arithmetic is only for what that leaves in doubt.
 4. **Merge.** Each thread keeps its own minima, and those are merged at the end (core/minima.stet).
    Between rounds, the threads share only how close their matches are.
 
@@ -101,14 +103,16 @@ optimized build, since a development build is many times slower, as in `stet bui
 The screen can't rule out ties, or pairs that single precision can't tell apart: those of a smooth
 curve with no noise, or near a glitch that's thousands of times the usual swing. Nor does it help
 much with a window of many thousands of readings. Five years of such readings take from a quarter of
-a second to about 3 s on four threads, as does a window of 2. The slowest that we've found take 5 to
-12 s, and are made up: the same steep decay over and over, readings of every magnitude at a window
-of 2, and years of readings near 1e-318 beside one of 1e300, at a window of over a year.
+a second to about 3 s on four threads, as does a window of 2. A drift with so little noise that its
+pairs all but tie takes up to about 10 s. The slowest that we've found take 5 to 15 s, and are made
+up: decays through hundreds of powers of ten, readings of every magnitude at a window of 2, and
+years of readings near 1e-318 beside one of 1e300, at a window of over a year.
 
 ## What's proved, and what's tested
 
 Proved, for any input and any number of threads:
-- `profile` refuses just the input that's listed above, and has an entry for every window.
+- `profile` refuses just the input that's listed above, for a reason that's true. Otherwise it has
+  an entry for every window.
 - No window is matched with one that overlaps it. A flat window has no match, and is nobody's match.
 - Each entry of a list is a window and its match. The entries are in order, earliest first if they
   tie, and no two of their windows overlap. A window or a pair is only left out if it overlaps an
@@ -129,22 +133,23 @@ runs.
 | Taken on trust | How it's tested |
 |-|-|
 | The screen flags a window's closest match, if that's within its gap | Bars are compared with outlines that lose nothing, where the bound is tightest (core/outlines.tests). Pairs right at their bars are screened with a quarter of the error bound (core/band.tests). |
-| A roll doesn't pass over such a pair | Walks are compared with direct comparison, on ties, glitches and overflow (core/walk.tests). |
-| A grade that's estimated is the one that direct comparison gives | Pairs on the very edge of a grade are rolled with an eighth of each step's bound (core/walk.tests). Means and spreads have at most half of their bounds (core/windows.tests). |
+| A roll doesn't pass over such a pair | Walks are compared with direct comparison, on ties, glitches, overflow and changes of scale across the range of floats (core/walk.tests). |
+| A grade that's estimated is the one that direct comparison gives | Pairs on the very edge of a grade are rolled with an eighth of each step's bound, at both precisions (core/walk.tests, core/precise.tests). Means and spreads have at most half of their bounds (core/windows.tests). |
 
-The last steps of that reasoning are proved: a grade is the nearest multiple of 2⁻³², a gap is wide
-enough for a tie, and an estimate only gives a grade if everything within its bound has that grade
-(core/grades.stet).
+For a correlation that's held in one float, the last steps of that reasoning are proved: its grade
+is the nearest multiple of 2⁻³², a gap is wide enough for a tie, and an estimate only gives a grade
+if every float within its bound has that grade (core/grades.stet). At twice the precision, they're
+only tested.
 
 Only tested:
-- The tolerance. The proofs take direct comparison and the formula for a distance as they are. Tests
-  measure direct comparison against exact sums (core/direct.tests), and the distances against an
-  independent model (tests/model.stet).
+- The tolerance, and that equal distances tie. The proofs take direct comparison and the formula for
+  a distance as they are. Tests try direct comparison against exact sums, and on ties at the edge of
+  a grade (core/direct.tests), and the distances against an independent model (tests/model.stet).
 - The whole, as optimized code on real threads. test/against_plain.sh compares long generated series
   exactly with a sweep that neither rolls nor screens, test/five_years.sh divides the volcano 1 to 64
   ways, and test/twenty_years.sh checks the benchmark's answers.
 - Speed. test/speed.sh limits the processor time for five years of many kinds of readings, extreme
-  scales among them.
+  scales and near ties among them.
 - Memory, and the limit on threads, which test/resources.sh measures on Linux. It's proved that the
   sweep has no more sets of minima than `threads`, but not that every parallel loop keeps to the
   limit. With 2 threads or more, Stet's runtime sometimes starts a spare one of its own.
