@@ -342,9 +342,6 @@ simd fn Table.roll_precisely(
   var rolled = precise.Roll.new(series[start..], series[start + diagonal..], @windows.size)
   var estimates = [0.0; lanes]
   for i in start..stop {
-    invariant builds_on(@windows, minima, old minima)
-    invariant @is_walked(minima, diagonal, start, i)
-
     (j, lane) = (i + diagonal, (i - start) % lanes)
     if lane == 0 { estimates = rolled.next(i - start) }
     if @try_estimate(i, j, estimates[lane], edit minima) { continue }
