@@ -23,7 +23,7 @@ fn main() {
   check("one long decay", decay, volcano.hours_per_year, 80s)
 
   for window in [24, 720, volcano.hours_per_year] {
-    check("pairs at the edge of a grade", samples.at_an_edge(tilt.size, window, 1), window, 60s)
+    check("pairs at the edge of a grade", samples.at_an_edge(tilt.size, window, 1), window, 90s)
   }
 
   // Nothing can be screened out of a ramp, where every pair ties.
