@@ -1,0 +1,41 @@
+// Compares one window's worth of readings, from anywhere, with a window of the series.
+//
+// The pairs of one pattern aren't on a diagonal, so there's nothing to roll. But they're graded as
+// ./walk's are: by an estimate if that leaves no doubt, and otherwise by direct comparison.
+
+import ./direct
+import ./grades { Grade }
+import ./precise
+import ./walk { Table }
+import ./windows { Windows }
+
+// It's measured as a series of just one window, which gives it a scale of its own.
+pub type Pattern { measured: Windows } where measured.series.size == measured.size
+
+// The readings must be finite.
+pub fn Pattern.new(readings: [F64]) -> Pattern {
+  require readings.size >= 2
+  claim result.size() == readings.size
+
+  Pattern { measured: Windows.new(readings, readings.size) }
+}
+
+pub fn Pattern.size(self) -> Size { @measured.size }
+
+// It's none if the pattern or the window is flat.
+pub inline fn Pattern.grade(self, table: Table, at: Size) -> Grade? {
+  require table.windows.size == @size(), at < table.windows.count()
+
+  if @measured.is_flat(0) or table.windows.is_flat(at) { return none }
+
+  correlation = @measured.correlation(0, table.suited_to(at), at)
+  grades.if_sure(grades.estimate(correlation, @measured.doubt))
+    else grade_at_an_edge(@measured.series, table.windows.series[at..at + @size()])
+}
+
+fn grade_at_an_edge(a: [F64], b: [F64]) -> Grade {
+  require a.size == b.size, a.size > 0
+
+  var roll = precise.Roll.new(a, b, a.size)
+  grades.if_sure(roll.next(0)[0]) else direct.grade(a, b)
+}
