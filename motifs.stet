@@ -1,5 +1,6 @@
 // Computes the matrix profile of a series: for every window, the most similar window elsewhere,
-// after normalising for level and scale.
+// after normalising for level and scale. A profile can then be searched for a pattern's
+// occurrences.
 
 pub module
 
@@ -9,6 +10,7 @@ import ./core/definition
 import ./core/grades
 import ./core/minima { Minima }
 import ./core/ranking
+import ./core/search { Search }
 import ./core/shares
 import ./core/sweep
 
@@ -29,6 +31,26 @@ Problem is Shown {
   }
 }
 
+// Why a search of a profile was refused.
+pub type SearchProblem =
+  | negative_radius
+  | radius_not_a_number
+  | spacing_too_small  // It's less than the window, so the windows in a list could overlap.
+  | wrong_pattern_length
+  | pattern_not_finite(Int)  // The pattern's reading at this position is a NaN or an infinity.
+
+SearchProblem is Shown {
+  fn text(self) -> Text {
+    match self {
+      :negative_radius => "the radius is negative"
+      :radius_not_a_number => "the radius isn't a number"
+      :spacing_too_small => "the spacing is smaller than the window"
+      :wrong_pattern_length => "the pattern needs to be just as long as the window"
+      :pattern_not_finite(at) => "reading {at} of the pattern isn't a finite number"
+    }
+  }
+}
+
 // The window at `position`, and the one most like it. A window's position is that of its first
 // reading. The distance is Euclidean, once each window has a mean of 0 and a standard deviation of
 // 1, so it runs from 0 for the same shape to 2 * sqrt(window) for the opposite one.
@@ -37,9 +59,17 @@ pub data Match { position: Size, neighbour: Size, distance: F64 }
 // Two windows that are alike, of which `first` is the earlier.
 pub data Pair { first: Size, second: Size, distance: F64 }
 
-pub type Profile { minima: Minima }
+// A window's `position`, and its `distance` from what was searched for.
+pub type Occurrence = search.Occurrence
 
-Profile is Equal
+// It keeps its own copy of the readings, to search.
+pub type Profile { series: List<F64>, minima: Minima }
+  where 2 <= minima.window <= series.size and minima.size() == series.size - minima.window + 1
+
+// Profiles are equal if they have the same matches, whatever readings those came from.
+pub Profile is Equal {
+  fn equals(self, other: Profile) -> Bool { @minima == other.minima }
+}
 
 // Compares every run of `window` readings with every other that it doesn't overlap. The work is
 // divided among up to `threads` threads, or 256 if that's fewer, and the result is the same to the
@@ -88,7 +118,9 @@ pub fn profile(series: [F64], window: Int, threads: Int) -> Profile fails Proble
   if window > series.size / 2 { fail :series_too_short }
   if series.find_where(reading => not reading.is_finite()) is some(at) { fail :not_finite(at) }
 
-  Profile { minima: sweep.find_minima(series, window, min(threads, shares.most_threads)) }
+  // The readings are copied once the sweep has freed its memory.
+  closest = sweep.find_minima(series, window, min(threads, shares.most_threads))
+  Profile { series, minima: closest }
 }
 
 // The number of readings in a window.
@@ -172,6 +204,30 @@ pub fn Profile.loneliest(self, count: Size) -> List<Match> {
     neighbour: link.neighbour,
     distance: grades.distance(link.grade, @window()),
   })
+}
+
+// Lists the windows that are within `radius` of the pattern, which is one window's worth of
+// readings at any level and scale. They're closest first, and earliest first if they tie. One
+// that's less than `spacing` from a window that's already listed is passed over. A flat pattern has
+// none.
+pub fn Profile.pattern_occurrences(
+  self,
+  pattern: [F64],
+  radius: F64,
+  spacing: Int,
+) -> List<Occurrence> fails SearchProblem {
+  @check_search(radius, spacing)
+  if pattern.size != @window() { fail :wrong_pattern_length }
+  if pattern.find_where(x => not x.is_finite()) is some(at) { fail :pattern_not_finite(at) }
+
+  var searched = Search.new(@series, @window(), radius, spacing)
+  searched.gather(pattern)
+}
+
+fn Profile.check_search(self, radius: F64, spacing: Int) fails SearchProblem {
+  if radius < 0.0 { fail :negative_radius }
+  if radius.is_nan() { fail :radius_not_a_number }
+  if spacing < @window() { fail :spacing_too_small }
 }
 
 // How far rounding can move a distance. If d is reported and D is exact, then d² is within

@@ -147,7 +147,7 @@ inline fn Order.is_free(self, link: Link, covered: [Bool]) -> Bool {
 }
 
 // Marks every window that overlaps this one.
-fn cover(edit covered: [Bool], position: Size, window: Size) {
+pub fn cover(edit covered: [Bool], position: Size, window: Size) {
   require position < covered.size, window > 0
   claim every at, was in old covered { covered[at] == (was or overlap(position, at, window)) }
 

@@ -1,0 +1,68 @@
+// Lists the windows that are like a pattern. It all runs on the caller's thread.
+
+import ./grades
+import ./pattern { Pattern }
+import ./ranking
+import ./walk { Table }
+
+pub data Occurrence { position: Size, distance: F64 }
+
+pub type Search {
+  table: Table,
+  radius: F64,
+  spacing: Int,
+  // Whether each window is less than the spacing from one that's been listed.
+  covered: List<Bool>,
+} where spacing > 0 and covered.size == table.gaps.size
+
+pub fn Search.new(series: [F64], window: Size, radius: F64, spacing: Int) -> Search {
+  require 2 <= window <= series.size, spacing > 0
+
+  table = Table.new(series, window)
+  covered = List.filled(table.windows.count(), false)
+  Search { table, radius, spacing, covered }
+}
+
+// Lists the free windows that are within the radius of these readings, closest first, passing over
+// each that isn't spaced from one that's been listed.
+pub fn Search.gather(edit self, readings: [F64]) -> List<Occurrence> {
+  require readings.size == @table.windows.size
+
+  var listed = List<Occurrence>()
+  for found in @candidates(Pattern.new(readings)) {
+    if @covered[found.position] { continue }
+    listed.push(found)
+    @cover(found.position)
+  }
+
+  listed
+}
+
+// All the free windows that are within the radius, in order.
+simd fn Search.candidates(self, sought: Pattern) -> List<Occurrence> {
+  require sought.size() == @table.windows.size
+  claim every found in result { found.position < @covered.size }
+
+  var near = List<Occurrence>()
+  for position in 0..@covered.size {
+    if @covered[position] { continue }
+    grade = sought.grade(@table, position) else continue
+    distance = grades.distance(grade, sought.size())
+    if distance <= @radius { near.push(Occurrence { position, distance }) }
+  }
+
+  near.sort_with((a, b) => is_before(a, b))
+  near
+}
+
+fn Search.cover(edit self, position: Size) {
+  require position < @covered.size
+
+  // A spacing of the series' length already covers every window.
+  ranking.cover(edit @covered, position, min(@spacing, @covered.size))
+}
+
+// Closest first, and earliest first if they tie.
+pub inline fn is_before(a: Occurrence, b: Occurrence) -> Bool {
+  a.distance < b.distance or (a.distance == b.distance and a.position < b.position)
+}

@@ -1,0 +1,42 @@
+// The searches of a profile, written the slow and obvious way. Each pick looks at every window.
+
+import motifs { Occurrence }
+import ../core/grades
+import ./plain
+import ./shapes { Shape }
+
+pub data PlainSearch { series: [F64], window: Size, radius: F64, spacing: Int }
+
+pub fn PlainSearch.pattern_occurrences(self, pattern: [F64]) -> List<Occurrence> {
+  @spaced_from([], pattern)
+}
+
+// The pattern's occurrences among the windows that are spaced from all of `earlier`.
+fn PlainSearch.spaced_from(self, earlier: [Occurrence], pattern: [F64]) -> List<Occurrence> {
+  var left = @distances(pattern), listed = List<Occurrence>()
+  left.retain(found => found.distance <= @radius and @is_spaced(found.position, earlier))
+  loop {
+    closest = copy (left.min_by(found => (found.distance, found.position)) else return listed)
+    listed.push(closest)
+    left.retain(found => @is_spaced(found.position, [closest]))
+  }
+}
+
+fn PlainSearch.is_spaced(self, position: Size, others: [Occurrence]) -> Bool {
+  others.all(other => (other.position - position).abs() >= @spacing)
+}
+
+// Every window that has a distance from the pattern.
+fn PlainSearch.distances(self, pattern: [F64]) -> List<Occurrence> {
+  sought = Shape.of(pattern)
+  var all = List<Occurrence>()
+  for position in 0..=@series.size - @window {
+    readings = @series[position..][..@window]
+    shape = Shape.of(readings)
+    if sought.is_flat() or shape.is_flat() { continue }
+    distance = grades.distance(plain.grade(pattern, sought, readings, shape), @window)
+    all.push(Occurrence { position, distance })
+  }
+
+  all
+}

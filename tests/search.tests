@@ -1,0 +1,117 @@
+import motifs { Occurrence, Profile, SearchProblem }
+import ./plain_search { PlainSearch }
+import ./samples { Kind, Sample }
+
+const infinite = F64.infinity()
+
+fn profile_of(readings: [Int]) -> Profile {
+  motifs.profile(readings.map(x => F64(x)), window: 4, threads: 2) catch e { panic("{e}") }
+}
+
+fn ten_copies() -> Profile { profile_of(List.filled_by(40, at => [0, 1, 3, 2][at % 4])) }
+
+fn lookalikes() -> Profile {
+  profile_of([0, 2, 9, 6, 9, 0, 8, 1, 0, 3, 9, 4, 9, 0, 9, 0, 1, 7, 19, 9, 0, 1, 9, 8])
+}
+
+fn flat_ends() -> Profile { profile_of([5, 5, 5, 5, 5, 1, 4, 2, 8, 8, 8, 8]) }
+
+// A distance is only shown if it isn't exactly 0.
+fn shown(list: [Occurrence]) -> Text {
+  list
+    .map(found => {
+      "{found.position}"
+        + if found.distance == 0.0 { "" } else { " ({found.distance.to_fixed(4)})" }
+    })
+    .join(", ")
+}
+
+// A radius, as a share of the greatest distance, and how much wider than the window the spacing is.
+table Reach | share: F64 {
+  exact     | 0.0
+  near      | 0.2
+  far       | 0.6
+  unlimited | infinite
+}
+
+type Slack = Int where 0 <= it <= 9
+
+fn plain_for(series: [F64], window: Size, reach: Reach, slack: Slack) -> PlainSearch {
+  radius = reach.share * 2.0 * F64(window).sqrt()
+  PlainSearch { series, window, radius, spacing: window + slack }
+}
+
+test "a pattern is found at any level and scale, earliest first" {
+  found = ten_copies().pattern_occurrences([10.0, 30.0, 70.0, 50.0], radius: 0.0, spacing: 5)
+  expect shown(found) == "0, 8, 16, 24, 32"
+}
+
+test "a flat window isn't listed, and a flat pattern has no occurrences" {
+  profile = flat_ends()
+  expect shown(profile.pattern_occurrences([1.0, 1.0, 1.0, 0.0], infinite, 4)) == "2, 7 (3.2660)"
+  expect profile.pattern_occurrences([7.0; 4], infinite, 4).is_empty()
+}
+
+test "the largest spacing leaves a pattern its closest window" {
+  found = lookalikes().pattern_occurrences([0.0, 3.0, 9.0, 4.0], infinite, Int.max_value())
+  expect shown(found) == "8"
+}
+
+test "a pattern's occurrences agree with a plain search" (
+  sample: Sample,
+  kind: Kind,
+  reach: Reach,
+  slack: Slack,
+) {
+  series = sample.series()
+  plain = plain_for(series, sample.window, reach, slack)
+  pattern = samples.stretch(kind, sample.window, sample.seed)
+  profile = motifs.profile(series, sample.window, threads: each(1, 3))
+  expect profile.pattern_occurrences(pattern, plain.radius, plain.spacing)
+    == plain.pattern_occurrences(pattern)
+}
+
+test "a bad radius or spacing is refused, even if there's nothing to find" {
+  (radius, spacing, reason) = each<(F64, Int, SearchProblem)>(
+    (-1.0, 4, :negative_radius),
+    (-5e-324, 4, :negative_radius),
+    (-infinite, 3, :negative_radius),
+    (F64.nan(), 4, :radius_not_a_number),
+    (1.0, 3, :spacing_too_small),
+    (-0.0, Int.min_value(), :spacing_too_small),
+  )
+  profile = lookalikes()
+  for pattern in [[0.0, 3.0, 9.0, 4.0], [7.0; 4]] {
+    expect refusal(() => profile.pattern_occurrences(pattern, radius, spacing).size) == reason
+  }
+}
+
+fn refusal(search: fn() -> Int fails SearchProblem) -> SearchProblem? {
+  _ = search() catch e { return e }
+  none
+}
+
+test "a pattern of the wrong length is refused" {
+  pattern = List.filled_by(each(0, 3, 5), k => F64(k + 1))
+  expect lookalikes().pattern_occurrences(pattern, 1.0, 4) fails :wrong_pattern_length
+}
+
+test "a pattern's reading that isn't finite is refused, with its position" {
+  pattern = [1.0, 2.0, each(infinite, -infinite, F64.nan()), each(4.0, infinite)]
+  expect lookalikes().pattern_occurrences(pattern, 1.0, 4) fails :pattern_not_finite(2)
+  expect "{SearchProblem.pattern_not_finite(2)}".starts_with("reading 2 of the pattern")
+}
+
+test "a profile searches the readings as they were when it was made" {
+  var series: List<F64> = [0.0, 1.0, 3.0, 0.0, 1.0, 3.0]
+  profile = motifs.profile(series, 3, threads: 1)
+  series.reverse()
+  expect shown(profile.pattern_occurrences([0.0, 1.0, 3.0], 0.0, 3)) == "0, 3"
+  expect profile.pattern_occurrences(series[..3], 0.0, 3).is_empty()
+}
+
+test "profiles with the same matches are equal, though their readings differ" {
+  readings = [0, 2, 9, 6, 9, 0, 8, 1, 0]
+  expect profile_of(readings) == profile_of(readings.map(x => 3 * x + 7))
+  expect profile_of(readings) != profile_of(readings.reversed())
+}
