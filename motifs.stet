@@ -36,6 +36,7 @@ pub type SearchProblem =
   | negative_radius
   | radius_not_a_number
   | spacing_too_small  // It's less than the window, so the windows in a list could overlap.
+  | no_such_window
   | wrong_pattern_length
   | pattern_not_finite(Int)  // The pattern's reading at this position is a NaN or an infinity.
 
@@ -45,6 +46,7 @@ SearchProblem is Shown {
       :negative_radius => "the radius is negative"
       :radius_not_a_number => "the radius isn't a number"
       :spacing_too_small => "the spacing is smaller than the window"
+      :no_such_window => "there's no window at that position"
       :wrong_pattern_length => "the pattern needs to be just as long as the window"
       :pattern_not_finite(at) => "reading {at} of the pattern isn't a finite number"
     }
@@ -204,6 +206,18 @@ pub fn Profile.loneliest(self, count: Size) -> List<Match> {
     neighbour: link.neighbour,
     distance: grades.distance(link.grade, @window()),
   })
+}
+
+// Lists the window at `position`, and then those that are within `radius` of it, closest first, and
+// earliest first if they tie. One that's less than `spacing` from a window that's already listed is
+// passed over. A flat window has no occurrences, and is never listed.
+pub fn Profile.occurrences(self, position: Int, radius: F64, spacing: Int) -> List<Occurrence>
+    fails SearchProblem {
+  @check_search(radius, spacing)
+  if not (0 <= position < @size()) { fail :no_such_window }
+
+  var searched = Search.new(@series, @window(), radius, spacing)
+  searched.gather_around(position)
 }
 
 // Lists the windows that are within `radius` of the pattern, which is one window's worth of

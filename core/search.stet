@@ -23,6 +23,17 @@ pub fn Search.new(series: [F64], window: Size, radius: F64, spacing: Int) -> Sea
   Search { table, radius, spacing, covered }
 }
 
+// Lists a free window, and then its occurrences among the others.
+pub fn Search.gather_around(edit self, position: Size) -> List<Occurrence> {
+  require position < @covered.size
+
+  if @table.windows.is_flat(position) { return [] }
+
+  @cover(position)
+  others = @gather(@table.windows.series[position..position + @table.windows.size])
+  [Occurrence { position, distance: 0.0 }] + others
+}
+
 // Lists the free windows that are within the radius of these readings, closest first, passing over
 // each that isn't spaced from one that's been listed.
 pub fn Search.gather(edit self, readings: [F64]) -> List<Occurrence> {

@@ -11,6 +11,13 @@ pub fn PlainSearch.pattern_occurrences(self, pattern: [F64]) -> List<Occurrence>
   @spaced_from([], pattern)
 }
 
+pub fn PlainSearch.occurrences(self, position: Size) -> List<Occurrence> {
+  readings = @series[position..][..@window]
+  if Shape.of(readings).is_flat() { return [] }
+  first = Occurrence { position, distance: 0.0 }
+  [first] + @spaced_from([first], readings)
+}
+
 // The pattern's occurrences among the windows that are spaced from all of `earlier`.
 fn PlainSearch.spaced_from(self, earlier: [Occurrence], pattern: [F64]) -> List<Occurrence> {
   var left = @distances(pattern), listed = List<Occurrence>()

@@ -71,6 +71,54 @@ test "a pattern's occurrences agree with a plain search" (
     == plain.pattern_occurrences(pattern)
 }
 
+test "a window comes first, even if earlier ones are just like it" {
+  found = ten_copies().occurrences(6, radius: 0.0, spacing: 4)
+  expect shown(found) == "6, 2, 10, 14, 18, 22, 26, 30, 34"
+}
+
+test "a wider radius lists more, and an infinite one admits any distance" {
+  near = "8, 16, 0 (0.6306), 20 (1.1239)"
+  expect shown(lookalikes().occurrences(8, 1.2, 4)) == near
+  expect shown(lookalikes().occurrences(8, infinite, 4)) == "{near}, 12 (2.6011), 4 (2.7180)"
+}
+
+test "a distance is within the radius if, as reported, it's no greater" {
+  profile = lookalikes()
+  reported = profile.occurrences(8, 1.2, 4)[2].distance
+  expect shown(profile.occurrences(8, reported, 4)) == "8, 16, 0 (0.6306)"
+  expect shown(profile.occurrences(8, reported.nextafter(0.0), 4)) == "8, 16"
+}
+
+test "a flat window has no occurrences" {
+  expect flat_ends().occurrences(0, infinite, 4).is_empty()
+}
+
+test "the largest spacing leaves a window by itself" {
+  expect shown(lookalikes().occurrences(20, infinite, Int.max_value())) == "20"
+}
+
+test "a window's occurrences agree with a plain search" (
+  sample: Sample,
+  at: u8,
+  reach: Reach,
+  slack: Slack,
+) {
+  series = sample.series()
+  plain = plain_for(series, sample.window, reach, slack)
+  profile = motifs.profile(series, sample.window, threads: each(1, 3))
+  position = Int(at) % profile.size()
+  expect profile.occurrences(position, plain.radius, plain.spacing) == plain.occurrences(position)
+}
+
+test "a window's next occurrence is its match in the profile, to the last bit" (sample: Sample) {
+  profile = motifs.profile(sample.series(), sample.window, threads: 2)
+  for at in 0..profile.size() {
+    closest = profile.nearest(at) else continue
+    next = profile.occurrences(at, closest.distance, sample.window)[1]
+    expect next.position == closest.neighbour and next.distance.bits() == closest.distance.bits()
+  }
+}
+
 test "a bad radius or spacing is refused, even if there's nothing to find" {
   (radius, spacing, reason) = each<(F64, Int, SearchProblem)>(
     (-1.0, 4, :negative_radius),
@@ -81,6 +129,8 @@ test "a bad radius or spacing is refused, even if there's nothing to find" {
     (-0.0, Int.min_value(), :spacing_too_small),
   )
   profile = lookalikes()
+  expect refusal(() => profile.occurrences(8, radius, spacing).size) == reason
+  expect refusal(() => flat_ends().occurrences(0, radius, spacing).size) == reason
   for pattern in [[0.0, 3.0, 9.0, 4.0], [7.0; 4]] {
     expect refusal(() => profile.pattern_occurrences(pattern, radius, spacing).size) == reason
   }
@@ -89,6 +139,11 @@ test "a bad radius or spacing is refused, even if there's nothing to find" {
 fn refusal(search: fn() -> Int fails SearchProblem) -> SearchProblem? {
   _ = search() catch e { return e }
   none
+}
+
+test "a position with no window is refused" {
+  position = each(Int.min_value(), -1, 21, Int.max_value())
+  expect lookalikes().occurrences(position, 1.0, 4) fails :no_such_window
 }
 
 test "a pattern of the wrong length is refused" {
