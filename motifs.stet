@@ -64,6 +64,9 @@ pub data Pair { first: Size, second: Size, distance: F64 }
 // A window's `position`, and its `distance` from what was searched for.
 pub type Occurrence = search.Occurrence
 
+// The window that leads it, and then that window's other occurrences.
+pub type Family = List<Occurrence>
+
 // It keeps its own copy of the readings, to search.
 pub type Profile { series: List<F64>, minima: Minima }
   where 2 <= minima.window <= series.size and minima.size() == series.size - minima.window + 1
@@ -236,6 +239,18 @@ pub fn Profile.pattern_occurrences(
 
   var searched = Search.new(@series, @window(), radius, spacing)
   searched.gather(pattern)
+}
+
+// Forms up to `count` families, one after another. A window is free if it's at least `spacing` from
+// every member of the earlier families. A free window can lead if its closest match is free, spaced
+// from it and within `radius`. Of those, the one with the closest match leads, or the earliest if
+// they tie, and its family is its occurrences among the free windows.
+pub fn Profile.families(self, count: Size, radius: F64, spacing: Int) -> List<Family>
+    fails SearchProblem {
+  @check_search(radius, spacing)
+
+  var searched = Search.new(@series, @window(), radius, spacing)
+  searched.families(@minima, count)
 }
 
 fn Profile.check_search(self, radius: F64, spacing: Int) fails SearchProblem {

@@ -1,6 +1,11 @@
-// Lists the windows that are like a pattern. It all runs on the caller's thread.
+// Lists the windows that are like a pattern, and gathers them into families.
+//
+// A search compares its pattern with every free window, which costs the window times the length of
+// the series. But a longer window leaves room for fewer families, so listing them all costs at most
+// the square of the length, whatever the window. That's little enough for the caller's own thread.
 
 import ./grades
+import ./minima { Minima }
 import ./pattern { Pattern }
 import ./ranking
 import ./walk { Table }
@@ -21,6 +26,43 @@ pub fn Search.new(series: [F64], window: Size, radius: F64, spacing: Int) -> Sea
   table = Table.new(series, window)
   covered = List.filled(table.windows.count(), false)
   Search { table, radius, spacing, covered }
+}
+
+// A window that can't lead never can again, so one pass over them finds every leader.
+pub fn Search.families(edit self, minima: Minima, count: Size) -> List<List<Occurrence>> {
+  require @table.fits(minima)
+
+  var formed = List<List<Occurrence>>()
+  for leader in by_closest_match(minima) {
+    if formed.size == count { break }
+    if @can_lead(minima, leader.position) { formed.push(@gather_around(leader.position)) }
+  }
+
+  formed
+}
+
+// Each window that has a match, with the distance to it, in order.
+fn by_closest_match(minima: Minima) -> List<Occurrence> {
+  claim every found in result { found.position < minima.size() }
+
+  var matched = List<Occurrence>()
+  for position in 0..minima.size() {
+    closest = minima.nearest(position) else continue
+    matched.push(Occurrence { position, distance: grades.distance(closest.grade, minima.window) })
+  }
+
+  matched.sort_with((a, b) => is_before(a, b))
+  matched
+}
+
+fn Search.can_lead(self, minima: Minima, position: Size) -> Bool {
+  require @table.fits(minima), position < minima.size()
+
+  closest = minima.nearest(position) else return false
+  not @covered[position]
+    and not @covered[closest.position]
+    and (closest.position - position).abs() >= @spacing
+    and grades.distance(closest.grade, minima.window) <= @radius
 }
 
 // Lists a free window, and then its occurrences among the others.

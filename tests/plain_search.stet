@@ -1,6 +1,6 @@
 // The searches of a profile, written the slow and obvious way. Each pick looks at every window.
 
-import motifs { Occurrence }
+import motifs { Occurrence, Profile }
 import ../core/grades
 import ./plain
 import ./shapes { Shape }
@@ -16,6 +16,27 @@ pub fn PlainSearch.occurrences(self, position: Size) -> List<Occurrence> {
   if Shape.of(readings).is_flat() { return [] }
   first = Occurrence { position, distance: 0.0 }
   [first] + @spaced_from([first], readings)
+}
+
+pub fn PlainSearch.families(self, profile: Profile, count: Size) -> List<List<Occurrence>> {
+  matches = List.filled_by(profile.size(), at => at).filter_map(at => profile.nearest(at))
+  var formed = List<List<Occurrence>>(), members = List<Occurrence>()
+  while formed.size < count {
+    able = matches.filter(m => {
+      m.distance <= @radius
+        and (m.position - m.neighbour).abs() >= @spacing
+        and @is_spaced(m.position, members)
+        and @is_spaced(m.neighbour, members)
+    })
+
+    position = (able.min_by(m => (m.distance, m.position)) else break).position
+    leader = Occurrence { position, distance: 0.0 }
+    family = [leader] + @spaced_from(members + [leader], @series[position..][..@window])
+    members.extend(family)
+    formed.push(family)
+  }
+
+  formed
 }
 
 // The pattern's occurrences among the windows that are spaced from all of `earlier`.

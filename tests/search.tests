@@ -119,6 +119,59 @@ test "a window's next occurrence is its match in the profile, to the last bit" (
   }
 }
 
+fn families(profile: Profile, count: Size, radius: F64, spacing: Int) -> Text {
+  profile.families(count, radius, spacing).map(family => "[{shown(family)}]").join(" ")
+}
+
+test "ten exact copies make one closest pair, and their family lists them all" {
+  expect ten_copies().closest_pairs(10).size == 1
+  expect families(ten_copies(), 10, 0.0, 4) == "[0, 4, 8, 12, 16, 20, 24, 28, 32, 36]"
+}
+
+test "a window can't lead unless it's spaced from its closest match" {
+  expect families(ten_copies(), 10, 0.0, 8) == "[8, 0, 16, 24, 32]"
+  expect families(lookalikes(), 10, infinite, Int.max_value()) == ""
+}
+
+test "families are formed in order of their leaders' matches, up to the count" {
+  expect families(lookalikes(), 10, 0.6, 4) == "[8, 16] [4, 12 (0.2485)] [0, 20 (0.5046)]"
+  expect families(lookalikes(), 1, 0.6, 4) == "[8, 16]"
+  expect families(lookalikes(), 0, 0.6, 4) == ""
+}
+
+test "a family is spaced from the earlier ones" {
+  expect families(lookalikes(), 10, 0.6, 5) == "[8, 16]"
+}
+
+// Window 20 is within the radius of window 0, which is its closest match, but not of window 8.
+test "a window joins a family by its distance from the leader, and can't lead without its match" {
+  expect families(lookalikes(), 10, 0.7, 4) == "[8, 16, 0 (0.6306)] [4, 12 (0.2485)]"
+}
+
+test "a leader's match is within the radius if, as reported, it's no greater" {
+  reported = lookalikes().nearest(4)?.distance else panic("it has no match")
+  expect families(lookalikes(), 10, reported, 4) == "[8, 16] [4, 12 (0.2485)]"
+  expect families(lookalikes(), 10, reported.nextafter(0.0), 4) == "[8, 16]"
+}
+
+test "a flat series has no families" { expect families(profile_of([3; 20]), 10, infinite, 4) == "" }
+
+test "families agree with a plain search" (sample: Sample, count: u8, reach: Reach, slack: Slack) {
+  series = sample.series()
+  plain = plain_for(series, sample.window, reach, slack)
+  profile = motifs.profile(series, sample.window, threads: each(1, 3))
+  expect profile.families(count, plain.radius, plain.spacing) == plain.families(profile, count)
+}
+
+test "so do those of a longer series, which has several" {
+  series = samples.stretch(each(Kind.noise, :coin_flips, :glitches), 300, 1)
+  plain = plain_for(series, 5, :near, each(0, 2))
+  profile = motifs.profile(series, 5, threads: 2)
+  formed = profile.families(300, plain.radius, plain.spacing)
+  expect formed == plain.families(profile, 300)
+  expect formed.size >= 4
+}
+
 test "a bad radius or spacing is refused, even if there's nothing to find" {
   (radius, spacing, reason) = each<(F64, Int, SearchProblem)>(
     (-1.0, 4, :negative_radius),
@@ -131,6 +184,10 @@ test "a bad radius or spacing is refused, even if there's nothing to find" {
   profile = lookalikes()
   expect refusal(() => profile.occurrences(8, radius, spacing).size) == reason
   expect refusal(() => flat_ends().occurrences(0, radius, spacing).size) == reason
+  for count in [0, 10] {
+    expect refusal(() => profile.families(count, radius, spacing).size) == reason
+  }
+
   for pattern in [[0.0, 3.0, 9.0, 4.0], [7.0; 4]] {
     expect refusal(() => profile.pattern_occurrences(pattern, radius, spacing).size) == reason
   }
