@@ -3,12 +3,17 @@
 import motifs { Profile }
 import ../demo/volcano { History, Kind }
 import ./model { Model }
+import ./plain_search { PlainSearch }
 
 const window = 72
+const radius = 2.0
+const spacing = 144
 
 fn main() {
   history = volcano.simulate(5, seed: 1)
-  check_findings(history, check_series(history.tilt))
+  profile = check_series(history.tilt)
+  check_findings(history, profile)
+  check_kinds(history, profile)
 
   // The same, from an instrument with an offset, that sticks for a month and has glitches.
   var damaged = history.tilt.map(reading => reading + 1e9)
@@ -26,9 +31,12 @@ fn check_series(series: [F64]) -> Profile {
   profile = motifs.profile(series, window, threads: 1) catch e { panic("{e}") }
   check(Clock.monotonic() - start < 10s, "five years take seconds, even on one thread")
 
+  check_searches(series, profile)
+  families = profile.families(series.size, radius, spacing)
   for threads in [2, 3, 4, 7, 64] {
     divided = motifs.profile(series, window, threads) catch e { panic("{e}") }
     check(divided == profile, "{threads} threads give what one does")
+    check(divided.families(series.size, radius, spacing) == families, "so do their families")
   }
 
   model = Model.new(series, window)
@@ -52,6 +60,23 @@ fn check_series(series: [F64]) -> Profile {
   profile
 }
 
+fn check_searches(series: [F64], profile: Profile) {
+  plain = PlainSearch { series, window, radius, spacing }
+  families = profile.families(series.size, radius, spacing)
+  check(families == plain.families(profile, series.size), "the families are a plain search's")
+
+  unlimited = PlainSearch { series, window, radius: F64.infinity(), spacing: window }
+  other_station = volcano.simulate(5, seed: 2).tilt
+  for at in 100..profile.size() by 5001 {
+    found = profile.occurrences(at, unlimited.radius, unlimited.spacing)
+    check(found == unlimited.occurrences(at), "window {at} has a plain search's occurrences")
+
+    pattern = other_station[at..][..window]
+    like_it = profile.pattern_occurrences(pattern, unlimited.radius, unlimited.spacing)
+    check(like_it == unlimited.pattern_occurrences(pattern), "so has the other station's")
+  }
+}
+
 fn check_findings(history: History, profile: Profile) {
   for pair in profile.closest_pairs(10) {
     kind = history.kind_during(pair.first, window) else panic("a closest pair is quiet")
@@ -61,5 +86,15 @@ fn check_findings(history: History, profile: Profile) {
   strange = profile.loneliest(4).map(found => history.kind_during(found.position, window))
   for kind in Kind.all {
     check(strange.has(kind) != volcano.recurs(kind), "the loneliest are what happened only once")
+  }
+}
+
+fn check_kinds(history: History, profile: Profile) {
+  kinds = profile.families(3, radius, spacing).map(family => {
+    family.map(member => history.kind_during(member.position, window))
+  })
+
+  for kind in Kind.all.filter(volcano.recurs) {
+    check(kinds.has(List<Kind?>.filled(19, kind)), "the 19 events of each kind make a family")
   }
 }

@@ -31,9 +31,10 @@ pub fn PlainSearch.families(self, profile: Profile, count: Size) -> List<List<Oc
 
     position = (able.min_by(m => (m.distance, m.position)) else break).position
     leader = Occurrence { position, distance: 0.0 }
-    family = [leader] + @spaced_from(members + [leader], @series[position..][..@window])
-    members.extend(family)
-    formed.push(family)
+    members.push(leader)
+    others = @spaced_from(members, @series[position..][..@window])
+    members.extend(others)
+    formed.push([leader] + others)
   }
 
   formed

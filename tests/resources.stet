@@ -1,5 +1,5 @@
-// Makes one profile, checks the memory that it took, and prints how many threads the process then
-// has. Neither figure ever falls, so each case needs a process of its own.
+// Makes one profile and searches it, checks the memory that each took, and prints how many threads
+// the process then has. Neither figure ever falls, so each case needs a process of its own.
 
 import io
 import motifs
@@ -35,6 +35,13 @@ fn check(series: [F64], window: Int, threads: Int, per_reading: Int) {
   if taken > allowed {
     panic("{threads} threads took {taken} bytes, and may take {allowed}")
   }
+
+  // With no limit on the radius, every window is a candidate.
+  _ = profile.occurrences(0, F64.infinity(), window)
+  _ = profile.pattern_occurrences(series[..window], F64.infinity(), window)
+  for radius in [2.0, F64.infinity()] { _ = profile.families(20, radius, window) }
+  searching = peak_memory() - before
+  if searching > allowed + 50 * series.size { panic("searching took {searching} bytes") }
 
   started = io.list_names("/proc/self/task") catch e { panic("{e}") }
   Console.print("{started.size}")

@@ -3,11 +3,20 @@
 
 import motifs
 import unix { Process }
+import ../bench/tiltmeter
 import ../demo/volcano
 import ./samples { Kind }
 
 fn main() {
   tilt = volcano.simulate(5, seed: 1).tilt
+  check_one_search(tilt)
+
+  // A short window has thousands of families, at the right radius.
+  for window in [2, 3, 4, 5, 8, 24, 72, 720, volcano.hours_per_year, tilt.size / 2] {
+    check_families(tilt, window)
+    check_families(tiltmeter.axis(5, seed: 1), window)
+  }
+
   for window in [24, 168, 720] {
     check("faint noise", samples.with_extremes(tilt, 2000, is_decay: false), window, 10s)
     check("a decay to nothing", samples.with_extremes(tilt, 2000, is_decay: true), window, 10s)
@@ -42,8 +51,33 @@ fn check(name: Str, series: [F64], window: Size, limit: Duration) {
   profile = motifs.profile(series, window, threads: 4) catch e { panic("{e}") }
   _ = profile.closest_pairs(series.size)
   _ = profile.loneliest(series.size)
+  check_time("{name}, at a window of {window}", start, limit)
+
+  profiled = processor_time()
+  for radius in [0.0, 2.0, F64.infinity()] { _ = profile.families(series.size, radius, window) }
+  check_time("  and its families", profiled, 20s)
+}
+
+fn check_one_search(tilt: [F64]) {
+  profile = motifs.profile(tilt, 72, threads: 4)
+  start = processor_time()
+  _ = profile.occurrences(100, F64.infinity(), 72)
+  _ = profile.pattern_occurrences(samples.stretch(:tides, 72, 1), F64.infinity(), 72)
+  check_time("one search of each kind", start, 200ms)
+}
+
+fn check_families(tilt: [F64], window: Size) {
+  profile = motifs.profile(tilt, window, threads: 4)
+  for share in [0.0, 0.003, 0.03, 0.2, 1.0] {
+    start = processor_time()
+    formed = profile.families(tilt.size, share * 2.0 * F64(window).sqrt(), window)
+    check_time("{formed.size} families, at a window of {window}", start, 10s)
+  }
+}
+
+fn check_time(name: Str, start: Duration, limit: Duration) {
   taken = processor_time() - start
-  Console.print("{name}, at a window of {window}: {taken.ms()} ms")
+  Console.print("{name}: {taken.ms()} ms")
   if taken > limit { panic("that's over {limit}") }
 }
 
