@@ -1,11 +1,13 @@
 // Looks for repeated patterns and strange moments in five years of a simulated volcano's tilt.
 
 import cores
-import motifs
+import motifs { Family }
 import ./volcano { History }
 
 const years = 5
 const window = 72  // Three days.
+const radius = 2.0
+const spacing = 2 * window  // So an event's tail isn't counted as another event.
 
 fn main() {
   history = volcano.simulate(years, seed: 1)
@@ -20,6 +22,12 @@ fn main() {
     Console.print("    {describe(history, pair.second)}")
   }
 
+  Console.print("\nFamilies")
+  for family in profile.families(3, radius, spacing) {
+    Console.print("  {family.size} occurrences, on days {days_of(family)}")
+    Console.print("    {describe(history, family[0].position)}")
+  }
+
   Console.print("\nLoneliest windows")
   for found in profile.loneliest(4) {
     Console.print("  distance {found.distance.to_fixed(2)}")
@@ -29,9 +37,16 @@ fn main() {
 
 // When a window begins, how it looks, and what the volcano was really doing.
 fn describe(history: History, position: Size) -> Text {
-  day = "{position / 24 + 1}".pad_start(4)
+  day = "{day_of(position)}".pad_start(4)
   picture = sparkline(history.tilt[position..position + window])
   "day {day}  {picture}  {history.kind_during(position, window)?.title else "quiet"}"
+}
+
+fn day_of(position: Size) -> Int { position / 24 + 1 }
+
+// A family lists its closest members first, but these are in date order.
+fn days_of(family: Family) -> Text {
+  family.map(member => day_of(member.position)).sorted().map(day => "{day}").join(", ")
 }
 
 // Draws a bar for every two readings, which mustn't all be equal.

@@ -12,3 +12,6 @@ STET_CORES=1 "$work/demo" > "$work/one"
 STET_CORES=4 "$work/demo" > "$work/four"
 cmp "$work/one" "$work/four"
 grep -q "lava lake sloshing" "$work/one"
+for kind in "swelling and collapse" "deflation and refill" "gas pulses"; do
+  grep -A 1 "^  19 occurrences, on days" "$work/one" | grep -q "$kind"
+done
