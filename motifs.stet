@@ -8,9 +8,10 @@ must not panic
 
 import ./core/definition
 import ./core/grades
+import ./core/listing { Terms }
 import ./core/minima { Minima }
 import ./core/ranking
-import ./core/search { Search }
+import ./core/search
 import ./core/shares
 import ./core/sweep
 
@@ -62,10 +63,10 @@ pub data Match { position: Size, neighbour: Size, distance: F64 }
 pub data Pair { first: Size, second: Size, distance: F64 }
 
 // A window's `position`, and its `distance` from what was searched for.
-pub type Occurrence = search.Occurrence
+pub type Occurrence = listing.Occurrence
 
 // The window that leads it, and then that window's other occurrences.
-pub type Family = List<Occurrence>
+pub type Family = listing.Family
 
 // It keeps its own copy of the readings, to search.
 pub type Profile { series: List<F64>, minima: Minima }
@@ -216,11 +217,10 @@ pub fn Profile.loneliest(self, count: Size) -> List<Match> {
 // passed over. A flat window has no occurrences, and is never listed.
 pub fn Profile.occurrences(self, position: Int, radius: F64, spacing: Int) -> List<Occurrence>
     fails SearchProblem {
-  @check_search(radius, spacing)
+  terms = @terms(radius, spacing)
   if not (0 <= position < @size()) { fail :no_such_window }
 
-  var searched = Search.new(@series, @window(), radius, spacing)
-  searched.gather_around(position)
+  search.of_window(terms, position)
 }
 
 // Lists the windows that are within `radius` of the pattern, which is one window's worth of
@@ -233,12 +233,11 @@ pub fn Profile.pattern_occurrences(
   radius: F64,
   spacing: Int,
 ) -> List<Occurrence> fails SearchProblem {
-  @check_search(radius, spacing)
+  terms = @terms(radius, spacing)
   if pattern.size != @window() { fail :wrong_pattern_length }
   if pattern.find_where(x => not x.is_finite()) is some(at) { fail :pattern_not_finite(at) }
 
-  var searched = Search.new(@series, @window(), radius, spacing)
-  searched.gather(pattern)
+  search.of_pattern(terms, pattern)
 }
 
 // Forms up to `count` families, one after another. A window is free if it's at least `spacing` from
@@ -247,16 +246,14 @@ pub fn Profile.pattern_occurrences(
 // they tie, and its family is its occurrences among the free windows.
 pub fn Profile.families(self, count: Size, radius: F64, spacing: Int) -> List<Family>
     fails SearchProblem {
-  @check_search(radius, spacing)
-
-  var searched = Search.new(@series, @window(), radius, spacing)
-  searched.families(@minima, count)
+  search.families(@terms(radius, spacing), @minima, count)
 }
 
-fn Profile.check_search(self, radius: F64, spacing: Int) fails SearchProblem {
+fn Profile.terms(self, radius: F64, spacing: Int) -> Terms fails SearchProblem {
   if radius < 0.0 { fail :negative_radius }
   if radius.is_nan() { fail :radius_not_a_number }
   if spacing < @window() { fail :spacing_too_small }
+  Terms { series: @series, window: @window(), radius, spacing }
 }
 
 // How far rounding can move a distance. If d is reported and D is exact, then d² is within

@@ -3,9 +3,11 @@
 // The pairs of one pattern aren't on a diagonal, so there's nothing to roll. But they're graded as
 // ./walk's are: by an estimate if that leaves no doubt, and otherwise by direct comparison.
 
+import ./definition
 import ./direct
 import ./grades { Grade }
 import ./precise
+import ./shares
 import ./walk { Table }
 import ./windows { Windows }
 
@@ -38,4 +40,23 @@ fn grade_at_an_edge(a: [F64], b: [F64]) -> Grade {
 
   var roll = precise.Roll.new(a, b, a.size)
   grades.if_sure(roll.next(0)[0]) else direct.grade(a, b)
+}
+
+// The grade that this module gives the readings against a window. The claims take it as it is: that
+// it's always the one of ./direct rests on the error bounds, and is only tested.
+pub spec fn grade_of(readings: [F64], series: [F64], at: Size) -> Grade? {
+  opaque
+
+  claim if 2 <= readings.size and series.size <= shares.most_items {
+    (result is not none)
+      == (at + readings.size <= series.size
+        and not definition.is_flat(readings, readings.size, 0)
+        and not definition.is_flat(series, readings.size, at))
+  }
+
+  if readings.size < 2 or not (at + readings.size <= series.size <= shares.most_items) {
+    return none
+  }
+
+  Pattern.new(readings).grade(Table.new(series, readings.size), at)
 }

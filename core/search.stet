@@ -4,38 +4,57 @@
 // the series. But a longer window leaves room for fewer families, so listing them all costs at most
 // the square of the length, whatever the window. That's little enough for the caller's own thread.
 
+import ./definition
 import ./grades
+import ./listing { Family, Occurrence, Terms, ranks_before }
 import ./minima { Minima }
 import ./pattern { Pattern }
 import ./ranking
 import ./walk { Table }
 
-pub data Occurrence { position: Size, distance: F64 }
+pub fn of_pattern(terms: Terms, readings: [F64]) -> List<Occurrence> {
+  require readings.size == terms.window
+  claim terms.is_listing([], readings, result, 0)
 
-pub type Search {
-  table: Table,
-  radius: F64,
-  spacing: Int,
-  // Whether each window is less than the spacing from one that's been listed.
-  covered: List<Bool>,
-} where spacing > 0 and covered.size == table.gaps.size
+  var search = Search.new(terms), list = List<Occurrence>()
+  search.gather(readings, edit list, proof_only([]))
+  list
+}
 
-pub fn Search.new(series: [F64], window: Size, radius: F64, spacing: Int) -> Search {
-  require 2 <= window <= series.size, spacing > 0
+pub fn of_window(terms: Terms, position: Size) -> List<Occurrence> {
+  require position + terms.window <= terms.series.size
+  claim if definition.is_flat(terms.series, terms.window, position) {
+    result.is_empty()
+  } else {
+    terms.is_around([], position, result)
+  }
 
-  table = Table.new(series, window)
-  covered = List.filled(table.windows.count(), false)
-  Search { table, radius, spacing, covered }
+  var search = Search.new(terms)
+  if search.table.windows.is_flat(position) { return [] }
+  search.gather_around(position, proof_only([]))
 }
 
 // A window that can't lead never can again, so one pass over them finds every leader.
-pub fn Search.families(edit self, minima: Minima, count: Size) -> List<List<Occurrence>> {
-  require @table.fits(minima)
+pub fn families(terms: Terms, minima: Minima, count: Size) -> List<Family> {
+  require minima.size() == terms.series.size - terms.window + 1
+  claim result.size <= count and terms.are_families(minima, result)
+  claim result.size == count
+    or every at in 0..minima.size() { not terms.can_lead(minima, result, at) }
 
-  var formed = List<List<Occurrence>>()
-  for leader in by_closest_match(minima) {
+  var search = Search.new(terms), formed = List<Family>()
+  leaders = by_closest_match(minima)
+  for done, leader in leaders {
+    invariant identical(search.terms, terms) and search.covers(formed, [])
+    invariant formed.size <= count and terms.are_families(minima, formed)
+    invariant every k in 0..done { not terms.can_lead(minima, formed, leaders[k].position) }
+
     if formed.size == count { break }
-    if @can_lead(minima, leader.position) { formed.push(@gather_around(leader.position)) }
+    if not search.can_lead(minima, leader.position) { continue }
+    prove terms.leads(minima, formed, leader.position)
+    spec before = formed
+    formed.push(search.gather_around(leader.position, proof_only(formed)))
+    prove identical(formed[..before.size], before)
+    prove every i in 0..before.size { identical(formed[..i], before[..i]) }
   }
 
   formed
@@ -43,79 +62,156 @@ pub fn Search.families(edit self, minima: Minima, count: Size) -> List<List<Occu
 
 // Each window that has a match, with the distance to it, in order.
 fn by_closest_match(minima: Minima) -> List<Occurrence> {
-  claim every found in result { found.position < minima.size() }
+  claim is_sorted(result)
+  claim every found in result { listing.matched(minima, found.position) == found }
+  claim every at in 0..minima.size() {
+    if listing.matched(minima, at) is some(found) { result.has(found) }
+  }
 
   var matched = List<Occurrence>()
   for position in 0..minima.size() {
+    invariant every found in matched { listing.matched(minima, found.position) == found }
+    invariant every at in 0..position {
+      if listing.matched(minima, at) is some(found) { matched.has(found) }
+    }
+
     closest = minima.nearest(position) else continue
     matched.push(Occurrence { position, distance: grades.distance(closest.grade, minima.window) })
   }
 
-  matched.sort_with((a, b) => is_before(a, b))
+  sort(edit matched)
   matched
 }
 
-fn Search.can_lead(self, minima: Minima, position: Size) -> Bool {
-  require @table.fits(minima), position < minima.size()
+fn sort(edit list: [Occurrence]) {
+  proved require every found in list { found.distance >= 0.0 }
+  claim is_permutation(list, old list) and is_sorted(list)
 
-  closest = minima.nearest(position) else return false
-  not @covered[position]
-    and not @covered[closest.position]
-    and (closest.position - position).abs() >= @spacing
-    and grades.distance(closest.grade, minima.window) <= @radius
+  list.sort_with((a, b) => (a.distance, a.position) < (b.distance, b.position))
 }
 
-// Lists a free window, and then its occurrences among the others.
-pub fn Search.gather_around(edit self, position: Size) -> List<Occurrence> {
-  require position < @covered.size
-
-  if @table.windows.is_flat(position) { return [] }
-
-  @cover(position)
-  others = @gather(@table.windows.series[position..position + @table.windows.size])
-  [Occurrence { position, distance: 0.0 }] + others
-}
-
-// Lists the free windows that are within the radius of these readings, closest first, passing over
-// each that isn't spaced from one that's been listed.
-pub fn Search.gather(edit self, readings: [F64]) -> List<Occurrence> {
-  require readings.size == @table.windows.size
-
-  var listed = List<Occurrence>()
-  for found in @candidates(Pattern.new(readings)) {
-    if @covered[found.position] { continue }
-    listed.push(found)
-    @cover(found.position)
+spec fn is_sorted(list: [Occurrence]) -> Bool {
+  every i in 0..list.size {
+    every k in 0..i { not ranks_before(list[i], list[k]) }
   }
-
-  listed
 }
 
-// All the free windows that are within the radius, in order.
-simd fn Search.candidates(self, sought: Pattern) -> List<Occurrence> {
-  require sought.size() == @table.windows.size
-  claim every found in result { found.position < @covered.size }
+// A window is covered if it's less than the spacing from one that's been listed.
+type Search { terms: Terms, table: Table, covered: List<Bool> }
+  where table.windows.size == terms.window
+    and covered.size == table.gaps.size
+    and covered.size == terms.series.size - terms.window + 1
+  claim identical(@table, Table.new(@terms.series, @terms.window))
 
-  var near = List<Occurrence>()
-  for position in 0..@covered.size {
-    if @covered[position] { continue }
-    grade = sought.grade(@table, position) else continue
-    distance = grades.distance(grade, sought.size())
-    if distance <= @radius { near.push(Occurrence { position, distance }) }
+fn Search.new(terms: Terms) -> Search {
+  claim identical(result.terms, terms) and result.covers([], [])
+
+  table = Table.new(terms.series, terms.window)
+  covered = List.filled(table.windows.count(), false)
+  Search { terms, table, covered }
+}
+
+// Whether what's been listed is these families, and then this list.
+spec fn Search.covers(self, earlier: [Family], list: [Occurrence]) -> Bool {
+  every at, is_covered in @covered {
+    is_covered != (@terms.is_free(earlier, at) and @terms.is_spaced_from(list, at))
   }
-
-  near.sort_with((a, b) => is_before(a, b))
-  near
 }
 
 fn Search.cover(edit self, position: Size) {
   require position < @covered.size
+  claim identical(@terms, old @terms)
+  claim every at, was in old @covered {
+    @covered[at] == (was or not @terms.are_spaced(position, at))
+  }
 
   // A spacing of the series' length already covers every window.
-  ranking.cover(edit @covered, position, min(@spacing, @covered.size))
+  ranking.cover(edit @covered, position, min(@terms.spacing, @covered.size))
 }
 
-// Closest first, and earliest first if they tie.
-pub inline fn is_before(a: Occurrence, b: Occurrence) -> Bool {
-  a.distance < b.distance or (a.distance == b.distance and a.position < b.position)
+fn Search.can_lead(self, minima: Minima, position: Size) -> Bool {
+  require minima.size() == @covered.size, position < minima.size()
+
+  closest = minima.nearest(position) else return false
+  not @covered[position]
+    and not @covered[closest.position]
+    and (closest.position - position).abs() >= @terms.spacing
+    and grades.distance(closest.grade, minima.window) <= @terms.radius
+}
+
+// Lists a window, and then its occurrences among those that aren't covered.
+fn Search.gather_around(edit self, position: Size, earlier: ProofOnly<List<Family>>) -> Family {
+  require position < @covered.size
+  proved require @covers(earlier, [])
+  claim identical(@terms, old @terms) and @covers(earlier, result)
+  claim result.size > 0 and result[0].position == position
+  claim @terms.is_around(earlier, position, result)
+
+  var list: Family = [Occurrence { position, distance: 0.0 }]
+  @cover(position)
+  @gather(@terms.series[position..position + @terms.window], edit list, earlier)
+  list
+}
+
+// Adds the windows that are within the radius of the readings, closest first, passing over each
+// that's covered by then.
+fn Search.gather(
+  edit self,
+  readings: [F64],
+  edit list: List<Occurrence>,
+  earlier: ProofOnly<List<Family>>,
+) {
+  require readings.size == @terms.window
+  proved require list.size <= 1 and @covers(earlier, list)
+  claim identical(@terms, old @terms) and @covers(earlier, list)
+  claim old list.size <= list.size and identical(list[..old list.size], old list)
+  claim @terms.is_listing(earlier, readings, list, old list.size)
+
+  near = @candidates(readings)
+  for done, found in near {
+    invariant identical(@terms, old @terms) and @covers(earlier, list)
+    invariant old list.size <= list.size and identical(list[..old list.size], old list)
+    invariant @terms.is_in_order(earlier, readings, list, old list.size)
+    invariant every k in 0..done { @terms.is_accounted_for(list, old list.size, near[k]) }
+    invariant every k in done..near.size {
+      every i in old list.size..list.size { not ranks_before(near[k], list[i]) }
+    }
+
+    if @covered[found.position] { continue }
+    list.push(found)
+    @cover(found.position)
+  }
+}
+
+// All the windows that are within the radius and aren't covered, in order.
+simd fn Search.candidates(self, readings: [F64]) -> List<Occurrence> {
+  require readings.size == @terms.window
+  claim is_sorted(result)
+  claim @are_candidates(readings, result, @covered.size)
+
+  sought = Pattern.new(readings)
+  var near = List<Occurrence>()
+  for position in 0..@covered.size {
+    invariant @are_candidates(readings, near, position)
+
+    if @covered[position] { continue }
+    grade = sought.grade(@table, position) else continue
+    distance = grades.distance(grade, @terms.window)
+    if distance <= @terms.radius { near.push(Occurrence { position, distance }) }
+  }
+
+  sort(edit near)
+  near
+}
+
+spec fn Search.are_candidates(self, readings: [F64], list: [Occurrence], end: Size) -> Bool {
+  end <= @covered.size
+    and (every found in list {
+      found.position < end
+        and not @covered[found.position]
+        and @terms.near(readings, found.position) == found
+    })
+    and every at in 0..end {
+      if not @covered[at] and @terms.near(readings, at) is some(found) { list.has(found) }
+    }
 }
