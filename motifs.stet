@@ -4,12 +4,15 @@
 
 pub module
 
+part search_rules
+
 must not panic
 
 import ./core/definition
 import ./core/grades
 import ./core/listing { Terms }
 import ./core/minima { Minima }
+import ./core/pattern { grade_of }
 import ./core/ranking
 import ./core/search
 import ./core/shares
@@ -71,6 +74,9 @@ pub type Family = listing.Family
 // It keeps its own copy of the readings, to search.
 pub type Profile { series: List<F64>, minima: Minima }
   where 2 <= minima.window <= series.size and minima.size() == series.size - minima.window + 1
+  claim every at in 0..@minima.size() {
+    if @minima.nearest(at) is not none { not definition.is_flat(@series, @minima.window, at) }
+  }
 
 // Profiles are equal if they have the same matches, whatever readings those came from.
 pub Profile is Equal {
@@ -90,6 +96,7 @@ pub fn profile(series: [F64], window: Int, threads: Int) -> Profile fails Proble
     result.window() == window and result.size() == series.size - window + 1
   }
 
+  claim if succeeds { identical(result.readings(), series) }
   claim terminates
 
   // A refusal gives a reason that's true.
@@ -217,6 +224,22 @@ pub fn Profile.loneliest(self, count: Size) -> List<Match> {
 // passed over. A flat window has no occurrences, and is never listed.
 pub fn Profile.occurrences(self, position: Int, radius: F64, spacing: Int) -> List<Occurrence>
     fails SearchProblem {
+  claim succeeds == (radius >= 0.0 and spacing >= @window() and 0 <= position < @size())
+  claim if fails :negative_radius { radius < 0.0 }
+  claim if fails :radius_not_a_number { radius.is_nan() }
+  claim if fails :spacing_too_small { spacing < @window() }
+  claim if fails :no_such_window { not (0 <= position < @size()) }
+  claim not (fails :wrong_pattern_length or fails :pattern_not_finite(_))
+  claim terminates
+  claim if succeeds {
+    are_spaced(result, spacing)
+      and if @is_flat(position) {
+        result.is_empty()
+      } else {
+        @is_family([], position, result, radius, spacing)
+      }
+  }
+
   terms = @terms(radius, spacing)
   if not (0 <= position < @size()) { fail :no_such_window }
 
@@ -233,6 +256,24 @@ pub fn Profile.pattern_occurrences(
   radius: F64,
   spacing: Int,
 ) -> List<Occurrence> fails SearchProblem {
+  claim succeeds
+    == (radius >= 0.0
+      and spacing >= @window()
+      and pattern.size == @window()
+      and pattern.all(x => x.is_finite()))
+  claim if fails :negative_radius { radius < 0.0 }
+  claim if fails :radius_not_a_number { radius.is_nan() }
+  claim if fails :spacing_too_small { spacing < @window() }
+  claim if fails :wrong_pattern_length { pattern.size != @window() }
+  claim if fails :pattern_not_finite(at) { 0 <= at < pattern.size and not pattern[at].is_finite() }
+  claim never fails :no_such_window
+  claim terminates
+  claim if succeeds {
+    are_spaced(result, spacing) and @are_near(pattern, result, radius)
+  }
+
+  claim if succeeds { @misses_none([], pattern, result, radius, spacing) }
+
   terms = @terms(radius, spacing)
   if pattern.size != @window() { fail :wrong_pattern_length }
   if pattern.find_where(x => not x.is_finite()) is some(at) { fail :pattern_not_finite(at) }
@@ -246,6 +287,35 @@ pub fn Profile.pattern_occurrences(
 // they tie, and its family is its occurrences among the free windows.
 pub fn Profile.families(self, count: Size, radius: F64, spacing: Int) -> List<Family>
     fails SearchProblem {
+  claim succeeds == (radius >= 0.0 and spacing >= @window())
+  claim if fails :negative_radius { radius < 0.0 }
+  claim if fails :radius_not_a_number { radius.is_nan() }
+  claim if fails :spacing_too_small { spacing < @window() }
+  claim not (fails :no_such_window or fails :wrong_pattern_length or fails :pattern_not_finite(_))
+  claim terminates
+  claim if succeeds {
+    every i, family in result {
+      family.size > 0
+        and @leads(result[..i], family[0].position, radius, spacing)
+        and @is_family(result[..i], family[0].position, family, radius, spacing)
+    }
+  }
+
+  // No event is counted twice, even in different families.
+  claim if succeeds {
+    every i, family in result {
+      are_spaced(family, spacing)
+        and every member in family { is_free(result[..i], member.position, spacing) }
+    }
+  }
+
+  // It only stops early if no window can lead.
+  claim if succeeds {
+    result.size == count
+      or (result.size < count
+        and every at in 0..@size() { not @can_lead(result, at, radius, spacing) })
+  }
+
   search.families(@terms(radius, spacing), @minima, count)
 }
 
