@@ -45,16 +45,15 @@ pub fn families(terms: Terms, minima: Minima, count: Size) -> List<Family> {
   leaders = by_closest_match(minima)
   for done, leader in leaders {
     invariant identical(search.terms, terms) and search.covers(formed, [])
+
+    // The families so far are right, and no window that's been passed can lead another.
     invariant formed.size <= count and terms.are_families(minima, formed)
     invariant every k in 0..done { not terms.can_lead(minima, formed, leaders[k].position) }
 
     if formed.size == count { break }
     if not search.can_lead(minima, leader.position) { continue }
     prove terms.leads(minima, formed, leader.position)
-    spec before = formed
     formed.push(search.gather_around(leader.position, proof_only(formed)))
-    prove identical(formed[..before.size], before)
-    prove every i in 0..before.size { identical(formed[..i], before[..i]) }
   }
 
   formed
@@ -71,9 +70,6 @@ fn by_closest_match(minima: Minima) -> List<Occurrence> {
   var matched = List<Occurrence>()
   for position in 0..minima.size() {
     invariant every found in matched { listing.matched(minima, found.position) == found }
-    invariant every at in 0..position {
-      if listing.matched(minima, at) is some(found) { matched.has(found) }
-    }
 
     closest = minima.nearest(position) else continue
     matched.push(Occurrence { position, distance: grades.distance(closest.grade, minima.window) })
@@ -170,7 +166,6 @@ fn Search.gather(
   near = @candidates(readings)
   for done, found in near {
     invariant identical(@terms, old @terms) and @covers(earlier, list)
-    invariant old list.size <= list.size and identical(list[..old list.size], old list)
     invariant @terms.is_in_order(earlier, readings, list, old list.size)
     invariant every k in 0..done { @terms.is_accounted_for(list, old list.size, near[k]) }
     invariant every k in done..near.size {
