@@ -35,18 +35,76 @@ fn main() {
 | `profile.nearest(position)` | One window's closest match and its distance, if it has one. |
 | `profile.closest_pairs(count)` | The repeated patterns, closest first. |
 | `profile.loneliest(count)` | The windows that are farthest from their matches, farthest first. |
+| `profile.occurrences(position, radius, spacing)` | That window, and then every other that's like it, closest first. |
+| `profile.pattern_occurrences(pattern, radius, spacing)` | The windows that are like your own readings, closest first. |
+| `profile.families(count, radius, spacing)` | The repeated patterns, each as a list of its occurrences. |
 | `profile.size()`, `profile.window()` | The number of windows, and of readings in each. |
 | `tolerance(window)` | How far rounding can move a distance. |
 
 - **A distance** is Euclidean, once both windows have a mean of 0 and a standard deviation of 1. It
   runs from 0 for the same shape to 2√window for the opposite one.
-- **Ties** go to the earlier position, in matches and in both lists.
+- **Ties** go to the earlier position, in matches and in every list.
 - **Overlapping windows** are never matched, and no two windows in a list overlap.
 - **A flat window,** whose readings are all equal, has no shape. It has no match, is nobody's match
-  and is in neither list, so the flat stretch from a stuck instrument isn't reported as a pattern.
+  and is in no list, so the flat stretch from a stuck instrument isn't reported as a pattern.
 - **The tolerance** is t = √(window × (2⁻³² + (window + 8) × 2⁻⁴⁹)), which is 0.0002 for a week of
   hourly readings. A distance is within t of the exact one, and its square is within t², so a
   distance near 1 is good to seven places. That holds for any finite readings.
+
+## Occurrences and families
+
+Nineteen like swellings come back from `closest_pairs` as scattered pairs. A search lists them
+together, each with its position and distance.
+
+```stet
+import volcano/motifs
+
+fn main() {
+  readings = [0, 2, 9, 6, 9, 0, 8, 1, 0, 3, 9, 4, 9, 0, 9, 0, 1, 7, 19, 9, 0, 1, 9, 8]
+  profile = motifs.profile(readings.map(x => F64(x)), window: 4, threads: 1)
+
+  // When else did the shape at 8 happen? This finds 8, 16, 0 and 20.
+  for found in profile.occurrences(8, radius: 1.2, spacing: 4) {
+    Console.print("{found.position}, at a distance of {found.distance.to_fixed(4)}")
+  }
+
+  // Has another station's shape happened here? This finds 8 and 16.
+  for found in profile.pattern_occurrences([50.0, 80.0, 140.0, 90.0], radius: 0.5, spacing: 4) {
+    Console.print("{found.position}")
+  }
+
+  // What recurs? This finds [8, 16], [4, 12] and [0, 20].
+  for family in profile.families(10, radius: 0.6, spacing: 4) {
+    Console.print("{family.map(member => member.position)}")
+  }
+}
+```
+
+A distance is within the *radius* if, as reported, it's no greater. Two windows are *spaced* if
+their positions differ by at least the *spacing*.
+
+- **A window's occurrences** start with that window, at distance 0. Each next one is the closest
+  that's within the radius and spaced from all those listed. **A pattern's** are the same, with
+  nothing put first. A flat window or pattern has none.
+- **Families** are formed one after another. A window is *free* if it's spaced from every member of
+  the earlier families. A free window can lead if its closest match is free, spaced from it and
+  within the radius. The one with the closest match leads, and its family is its occurrences among
+  the free windows. The list ends early if none can lead, so a count of `profile.size()` gives them
+  all.
+- **A search fails** with a `SearchProblem` if the radius is negative or NaN, the spacing is less
+  than the window, there's no window at the position, or the pattern has the wrong length or a
+  reading that's NaN or infinite.
+
+**To choose a spacing,** start at twice the window. It should be long enough to pass over an event's
+lead-in and tail, and no longer than the shortest time between two events. On the demo's volcano, at
+a window of 72, a spacing of 72 lists the same events again in further families, and 144 doesn't.
+
+**To choose a radius,** list the occurrences of one of the closest pairs with a radius of
+`F64.infinity()`, which admits any distance, and look for a jump. A swelling's distances in the demo
+rise to 1.5 over 19 entries and then jump to 2.9, so 2 is a good radius. With a spacing of 144, it
+gives exactly the three recurring kinds first, and then families of quiet days, whose tides recur
+too. A radius of 1 splits each kind in two, and 3 mixes two kinds. Distances grow with the window: a
+radius of r admits correlations down to 1 − r² / (2 × window), which is 0.97 here.
 
 ## The demo
 
@@ -60,16 +118,20 @@ package isn't told which. Here's part of what it prints:
         day 1146  ▁▁▁▁▂▃▅▇███▆▄▂▁▁▁▃▄▆▇▇▆▅▄▂▁▁▁▂▄▅▅▅▅▄  gas pulses
         day 1603  ▁▁▁▁▂▃▅▇███▆▅▃▁▁▁▃▄▆▇▇▆▅▄▂▁▁▁▂▃▅▅▅▅▄  gas pulses
 
+    Families
+      19 occurrences, on days 19, 99, 191, 280, 375, 501, 586, 678, 781, 864, 994, 1087, …
+        day   19  ▅▅▅▅▅▆▆▆▆▇▇███████▆▅▃▂▁▁▁▁▁▁▁▁▁▁▁▁▁▁  swelling and collapse
+
     Loneliest windows
       distance 9.31
         day 1774  ▁▁▁▂▁▁▁▁▁▁▁▁▁▁▂▂▂▁▁▁▁▁▁▁▅▅▁▁▁▁▁▁▁▁▁▁  flank slip
 
 ## How it works
 
-Pairs are ranked by their correlation, rounded to a multiple of 2⁻³² (core/grades.stet), as comparing
-the two windows directly gives it, in exact arithmetic (core/direct.stet). So pairs that are equally
-close always tie. The rest of the package avoids that comparison, by estimates that carry bounds on
-their rounding errors.
+Pairs are ranked by their correlation, rounded to a multiple of 2⁻³² (core/grades.stet), as
+comparing the two windows directly gives it, in exact arithmetic (core/direct.stet). So pairs that
+are equally close always tie. The rest of the package avoids that comparison, by estimates that
+carry bounds on their rounding errors.
 
 1. **Guess.** A hash finds a close match for most windows (core/guesses.stet). From then on, a pair
    only matters if it might beat or tie the best match so far of one of its windows.
@@ -108,6 +170,13 @@ pairs all but tie takes up to about 10 s. The slowest that we've found take 5 to
 up: decays through hundreds of powers of ten, readings of every magnitude at a window of 2, and
 years of readings near 1e-318 beside one of 1e300, at a window of over a year.
 
+A search compares its pattern with each free window, and grades the pair as the sweep would
+(core/pattern.stet). It then takes those within the radius in order (core/search.stet). It runs on
+the caller's thread alone. On five years of tilt, one search takes under 0.01 s at a window of 72,
+and up to 0.3 s at a window of years. Listing every family takes up to about 2 s, at a window of 3
+or 4, where there can be thousands. A profile keeps 16 bytes for each reading, half of them for its
+copy of the series, and a search takes up to about 70 more while it runs.
+
 ## What's proved, and what's tested
 
 Proved, for any input and any number of threads:
@@ -117,8 +186,17 @@ Proved, for any input and any number of threads:
 - Each entry of a list is a window and its match. The entries are in order, earliest first if they
   tie, and no two of their windows overlap. A window or a pair is only left out if it overlaps an
   entry that ranks no lower, or if the list is full and all its entries rank no lower.
-- No call panics or runs forever, though one may run out of memory. `stet add` still mentions one
-  loop, the one that picks a list, since it takes the claims to show that it ends.
+- A search refuses just the input that's listed above, for a reason that's true.
+- No event is counted twice: any two windows in a search's answer are spaced, even in different
+  families. None of them is flat.
+- No occurrence is missed, going by the distances that the search works out: a window within the
+  radius is only left out if it isn't spaced from one that's listed and no farther, or from a member
+  of an earlier family. Those listed are within the radius, and in order. That those distances are
+  right is only tested.
+- Each family has the leader that's described above, going by the profile's matches, and the list
+  only ends early if no window can lead.
+- No call panics or runs forever, though one may run out of memory. `stet add` still mentions two
+  loops, since it takes the claims to show that they end.
 
 Proved, **provided that the estimates hold:**
 - Each window gets the closest match that direct comparison would give it, and the earliest of those
@@ -145,11 +223,16 @@ Only tested:
 - The tolerance, and that equal distances tie. The proofs take direct comparison and the formula for
   a distance as they are. Tests try direct comparison against exact sums, and on ties at the edge of
   a grade (core/direct.tests), and the distances against an independent model (tests/model.stet).
+- That a search gives two shapes the same distance as the profile would, to the last bit. Its grades
+  are compared with direct comparison, at every scale and on the edge of a grade
+  (core/pattern.tests), and its answers with a plain search's (tests/search.tests, and
+  test/five_years.sh at full size). A search uses no threads, so only the profile's matches could
+  make families depend on how many there are, and the proviso above covers those.
 - The whole, as optimized code on real threads. test/against_plain.sh compares long generated series
-  exactly with a sweep that neither rolls nor screens, test/five_years.sh divides the volcano 1 to 64
-  ways, and test/twenty_years.sh checks the benchmark's answers.
+  exactly with a sweep that neither rolls nor screens, test/five_years.sh divides the volcano 1 to
+  64 ways, and test/twenty_years.sh checks the benchmark's answers.
 - Speed. test/speed.sh limits the processor time for five years of many kinds of readings, extreme
-  scales and near ties among them.
+  scales and near ties among them, and for searching them.
 - Memory, and the limit on threads, which test/resources.sh measures on Linux. It's proved that the
   sweep has no more sets of minima than `threads`, but not that every parallel loop keeps to the
   limit. With 2 threads or more, Stet's runtime sometimes starts a spare one of its own.
