@@ -22,6 +22,9 @@ None.
     lists a flat window.
 11. On five years of hourly tilt, one search at a window of 72 takes a small fraction of a second,
     and listing every family takes seconds at any window, in memory proportional to the series.
+12. A window with a missing reading has no match, is nobody's match, and is in no list or family.
+13. A series with no missing readings gets the same answers as it did before they were accepted, to
+    the last bit.
 
 ## Other rules
 - Two distances are equal if they're reported as equal, which is on a grid of 2^-32 in the
@@ -33,10 +36,11 @@ None.
   that recurs many times may be listed fewer times than it could be: ten exact copies make one
   closest pair. Their family lists them all.
 - Pairs that tie are ordered by their earlier window, and then by their later one.
-- A window that overlaps all the others, as in the middle of a very short series, has no match, and
-  isn't counted as lonely.
+- A window has no match, and isn't counted as lonely, if each of the others overlaps it, is flat or
+  has a missing reading, as in the middle of a very short series. A search can still list it.
 - Only exactly equal readings make a window flat. One that differs in its last bit has a shape, as
   does one that's partly in a flat stretch.
+- Every NaN is a missing reading, whatever its sign or payload, even a signalling one.
 - `threads` is an upper limit. No more are used than there are cores, and never more than 256. The
   sweep uses no more than there are bands of 256 diagonals. Memory goes by the limit and not by the
   cores, since the package can't ask how many there are.
