@@ -75,7 +75,7 @@ pub type Family = listing.Family
 pub type Profile { series: List<F64>, minima: Minima }
   where 2 <= minima.window <= series.size and minima.size() == series.size - minima.window + 1
   claim every at in 0..@minima.size() {
-    if @minima.nearest(at) is not none { not definition.is_flat(@series, @minima.window, at) }
+    if @minima.nearest(at) is not none { not definition.is_left_out(@series, @minima.window, at) }
   }
 
 // Profiles are equal if they have the same matches, whatever readings those came from.
@@ -233,7 +233,7 @@ pub fn Profile.occurrences(self, position: Int, radius: F64, spacing: Int) -> Li
   claim terminates
   claim if succeeds {
     are_spaced(result, spacing)
-      and if @is_flat(position) {
+      and if @is_left_out(position) {
         result.is_empty()
       } else {
         @is_family([], position, result, radius, spacing)

@@ -6,7 +6,9 @@ pub spec fn Profile.readings(self) -> [F64] { @series }
 
 pub spec fn Profile.is_flat(self, at: Int) -> Bool { definition.is_flat(@series, @window(), at) }
 
-// A window, and its distance from these readings. It's none if either is flat.
+pub spec fn Profile.is_left_out(self, at: Int) -> Bool { @is_flat(at) }
+
+// A window, and its distance from these readings. It's none if either is left out.
 pub spec fn Profile.compared(self, readings: [F64], at: Size) -> Occurrence? {
   grade = try grade_of(readings, @series, at)
   Occurrence { position: at, distance: grades.distance(grade, @window()) }
@@ -29,7 +31,7 @@ pub spec fn is_free(earlier: [Family], at: Int, spacing: Int) -> Bool {
 pub spec fn Profile.are_near(self, readings: [F64], list: [Occurrence], radius: F64) -> Bool {
   every i, found in list {
     found.position < @size()
-      and not @is_flat(found.position)
+      and not @is_left_out(found.position)
       and @compared(readings, found.position) == found
       and found.distance <= radius
       and every other in list[..i] { listing.ranks_before(other, found) }
@@ -66,7 +68,7 @@ pub spec fn Profile.is_family(
   radius: F64,
   spacing: Int,
 ) -> Bool {
-  if not (0 <= leader < @size()) or @is_flat(leader) or list.size == 0 { return false }
+  if not (0 <= leader < @size()) or @is_left_out(leader) or list.size == 0 { return false }
   readings = @series[leader..leader + @window()]
   list[0].position == leader
     and list[0].distance == 0.0

@@ -8,12 +8,15 @@ pub spec fn is_flat(series: [F64], window: Int, at: Int) -> Bool {
   0 <= at and at + window <= series.size and every k in at..at + window { series[k] == series[at] }
 }
 
-// Whether there are windows at both positions, and they neither overlap nor are flat.
+// Such a window has no shape, so it's never matched or listed.
+pub spec fn is_left_out(series: [F64], window: Int, at: Int) -> Bool { is_flat(series, window, at) }
+
+// Whether there are windows at both positions, and they neither overlap nor are left out.
 pub spec fn may_match(series: [F64], window: Int, a: Int, b: Int) -> Bool {
   0 <= min(a, b)
     and min(a, b) + window <= max(a, b) <= series.size - window
-    and not is_flat(series, window, a)
-    and not is_flat(series, window, b)
+    and not is_left_out(series, window, a)
+    and not is_left_out(series, window, b)
 }
 
 // The grade that comparing two windows directly gives.

@@ -173,7 +173,7 @@ fn draw(
 
     edit some_weights = weights[at / lanes..]
     weigh(measured, unit, here, some_first[..count], some_last, some_spreads, edit some_weights)
-    mark_flat_groups(measured, grain.stride, here, edit some_spreads)
+    mark_left_out_groups(measured, grain.stride, here, edit some_spreads)
   }
 }
 
@@ -353,18 +353,16 @@ simd fn weigh(
   }
 }
 
-// Puts each group out of reach if its windows are all flat, or past the last one.
-fn mark_flat_groups(measured: Windows, stride: Size, start: Size, edit spreads: [F32]) {
+// Puts each group out of reach if its windows are all left out, or past the last one.
+fn mark_left_out_groups(measured: Windows, stride: Size, start: Size, edit spreads: [F32]) {
   require start <= measured.count()
 
-  whole = measured.spreads[start..]
-  for k, spread in whole.first_items(spreads.size) {
-    if spread == 0.0 and whole[k..].first_items(stride).all(other => other == 0.0) {
-      spreads[k] = out_of_reach
-    }
+  left_out = measured.left_out[start..]
+  for k, is_out in left_out.first_items(spreads.size) {
+    if is_out and not left_out[k..].first_items(stride).has(false) { spreads[k] = out_of_reach }
   }
 
-  spreads[min(whole.size, spreads.size)..].fill(out_of_reach)
+  spreads[min(left_out.size, spreads.size)..].fill(out_of_reach)
 }
 
 // For `count` groups from `start` on, the square of the longest remainder that would matter.

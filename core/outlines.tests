@@ -27,7 +27,7 @@ fn plain_outline(measured: Windows, sketches: Outlines, at: Size) -> List<F64> {
 fn clearance(series: [F64], window: Size, grain: Grain, i: Size, j: Size) -> F64? {
   var table = Table.new(series, window)
   count = table.windows.count()
-  if table.windows.is_flat(i) or table.windows.is_flat(j) { return none }
+  if table.windows.is_left_out(i) or table.windows.is_left_out(j) { return none }
 
   var minima = Minima.new(count, window)
   minima.record(i, j, direct.grade(series[i..i + window], series[j..j + window]))

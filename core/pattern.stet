@@ -24,11 +24,11 @@ pub fn Pattern.new(readings: [F64]) -> Pattern {
 
 pub fn Pattern.size(self) -> Size { @measured.size }
 
-// It's none if the pattern or the window is flat.
+// It's none if the pattern is flat, or the window is left out.
 pub inline fn Pattern.grade(self, table: Table, at: Size) -> Grade? {
   require table.windows.size == @size(), at < table.windows.count()
 
-  if @measured.is_flat(0) or table.windows.is_flat(at) { return none }
+  if @measured.is_left_out(0) or table.windows.is_left_out(at) { return none }
 
   correlation = @measured.correlation(0, table.suited_to(at), at)
   grades.if_sure(grades.estimate(correlation, @measured.doubt))
@@ -50,8 +50,8 @@ pub spec fn grade_of(readings: [F64], series: [F64], at: Size) -> Grade? {
   claim if 2 <= readings.size and series.size <= shares.most_items {
     (result is not none)
       == (at + readings.size <= series.size
-        and not definition.is_flat(readings, readings.size, 0)
-        and not definition.is_flat(series, readings.size, at))
+        and not definition.is_left_out(readings, readings.size, 0)
+        and not definition.is_left_out(series, readings.size, at))
   }
 
   if readings.size < 2 or not (at + readings.size <= series.size <= shares.most_items) {

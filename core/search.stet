@@ -23,14 +23,14 @@ pub fn of_pattern(terms: Terms, readings: [F64]) -> List<Occurrence> {
 
 pub fn of_window(terms: Terms, position: Size) -> List<Occurrence> {
   require position + terms.window <= terms.series.size
-  claim if definition.is_flat(terms.series, terms.window, position) {
+  claim if definition.is_left_out(terms.series, terms.window, position) {
     result.is_empty()
   } else {
     terms.is_around([], position, result)
   }
 
   var search = Search.new(terms)
-  if search.table.windows.is_flat(position) { return [] }
+  if search.table.windows.is_left_out(position) { return [] }
   search.gather_around(position, proof_only([]))
 }
 

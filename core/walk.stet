@@ -43,7 +43,7 @@ pub spec fn have(stretches: [Stretch], a: Int, b: Int) -> Bool {
 }
 
 // A pair can't beat or tie a window's match if its correlation is more than that window's gap below
-// 1. The gap of a flat window is negative, and no other is.
+// 1. The gap of a window that's left out is negative, and no other is.
 pub type Table {
   pub readonly windows: Windows,
   magnified: Windows?,
@@ -63,7 +63,10 @@ pub fn Table.new(series: [F64], window: Size, threads: Threads = 1) -> Table {
   claim every at in 0..result.gaps.size { result.admits(at) }
 
   measured = Windows.new(series, window, threads)
-  gaps = measured.spreads.map(spread => if spread == 0.0 { F32(-1) } else { widest_gap })
+  gaps = List.filled_by(measured.count(), at => {
+    if measured.is_left_out(at) { F32(-1) } else { widest_gap }
+  })
+
   magnified = if measured.has_faint() { Windows.magnified(series, window, threads) } else { none }
 
   // The four deviations cost (sqrt(m) / 2 + 92)u, and the arithmetic under 36u.
@@ -124,7 +127,7 @@ pub fn Table.narrow_gaps(edit self, parts: [Minima]) {
   })
 }
 
-// Sets the gaps of the windows in start..end, apart from flat ones.
+// Sets the gaps of the windows in start..end, apart from those that are left out.
 pub fn Table.set_gaps(edit self, start: Size, end: Size, gap: F32) {
   require start <= end <= @windows.count()
   claim identical(@windows, old @windows)
@@ -137,7 +140,7 @@ pub fn Table.set_gaps(edit self, start: Size, end: Size, gap: F32) {
   }
 
   for at in start..end {
-    if not @windows.is_flat(at) { @gaps[at] = gap }
+    if not @windows.is_left_out(at) { @gaps[at] = gap }
   }
 }
 
@@ -159,7 +162,7 @@ pub simd fn Table.walk(self, stretches: [Stretch], edit minima: Minima) {
       invariant @is_walked(minima, stretch.diagonal, stretch.start, row)
       decreases end - row
 
-      if @windows.is_flat(row) {
+      if @windows.is_left_out(row) {
         row += 1
       } else if row + stretch.diagonal + lanes <= @windows.count() {
         row = @roll(stretch.diagonal, row, end, edit minima)
@@ -316,7 +319,7 @@ simd fn Table.compare(self, diagonal: Size, i: Size, end: Int, edit minima: Mini
   claim result > i and @is_walked(minima, diagonal, i, result)
 
   j = i + diagonal
-  if @windows.is_flat(i) or @windows.is_flat(j) { return i + 1 }
+  if @windows.is_left_out(i) or @windows.is_left_out(j) { return i + 1 }
 
   correlation = @suited_to(i).correlation(i, @suited_to(j), j)
   estimate = grades.estimate(correlation, edge_width * @windows.doubt)
@@ -358,7 +361,7 @@ inline fn Table.try_estimate(self, i: Size, j: Size, estimate: F64, edit minima:
   claim builds_on(@windows, minima, old minima)
   claim if result { @is_done(minima, i, j) }
 
-  if @windows.is_flat(i) or @windows.is_flat(j) { return true }
+  if @windows.is_left_out(i) or @windows.is_left_out(j) { return true }
 
   grade = grades.if_sure(estimate) else return false
   minima.rely_on(proof_only(grade == definition.grade(@windows.series, @windows.size, i, j)))
@@ -370,7 +373,7 @@ fn Table.compare_exactly(self, i: Size, j: Size, edit minima: Minima) {
   require @fits(minima), i + minima.window <= j, j < @windows.count()
   claim builds_on(@windows, minima, old minima) and @is_done(minima, i, j)
 
-  if @windows.is_flat(i) or @windows.is_flat(j) { return }
+  if @windows.is_left_out(i) or @windows.is_left_out(j) { return }
   minima.record(i, j, @exact_grade(i, j))
 }
 

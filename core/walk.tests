@@ -12,7 +12,7 @@ test "a walk gives each pair its exact grade" (kind: Kind, next: Kind, seed: u8)
   var walked = Minima.new(count, window), compared = Minima.new(count, window)
   table.walk([Stretch { diagonal: 33, start: 5, end: count }], edit walked)
   for i in 5..count - 33 {
-    if table.windows.is_flat(i) or table.windows.is_flat(i + 33) { continue }
+    if table.windows.is_left_out(i) or table.windows.is_left_out(i + 33) { continue }
     compared.record(i, i + 33, table.exact_grade(i, i + 33))
   }
 
@@ -104,8 +104,8 @@ fn is_graded_exactly(series: [F64], window: Size, diagonal: Size, share: F64) ->
     table.set_gaps(row, row + 1, widest_gap)
     var minima = Minima.new(table.windows.count(), window)
     table.walk([Stretch { diagonal, start: 0, end: row + 1 }], edit minima)
-    table.windows.is_flat(row)
-      or table.windows.is_flat(row + diagonal)
+    table.windows.is_left_out(row)
+      or table.windows.is_left_out(row + diagonal)
       or minima.nearest(row)?.grade == table.exact_grade(row, row + diagonal)
   })
 }
@@ -162,7 +162,7 @@ fn expect_none_lost(series: [F64], window: Size, diagonal: Size) {
   count = table.windows.count()
   var walked = Minima.new(count, window), compared = Minima.new(count, window)
   for i in 0..count - diagonal {
-    if table.windows.is_flat(i) or table.windows.is_flat(i + diagonal) { continue }
+    if table.windows.is_left_out(i) or table.windows.is_left_out(i + diagonal) { continue }
     (a, b) = (series[i..][..window], series[i + diagonal..][..window])
     compared.record(i, i + diagonal, plain.grade(a, Shape.of(a), b, Shape.of(b)))
   }

@@ -25,6 +25,7 @@ pub type Windows {
   pub readonly series: [F64],
   // A copy of the series at another scale, if the estimates are made from one.
   scaled: List<F64>?,
+  pub readonly left_out: List<Bool>,
   // A mean is kept as its distance from the window's first reading, since their sum would round
   // away a small wiggle on a high level.
   pub readonly means: List<F64>,
@@ -40,8 +41,9 @@ pub type Windows {
     and (if scaled is some(readings) { readings.size == series.size })
     and means.size == series.size - size + 1
     and spreads.size == means.size
+    and left_out.size == means.size
   claim 0.0 <= @doubt <= 0.25
-  claim every at, spread in @spreads { (spread == 0.0) == definition.is_flat(@series, @size, at) }
+  claim every at, is_out in @left_out { is_out == definition.is_left_out(@series, @size, at) }
 
 // If some reading is near either end of the range of floats, returns a copy of the series that's
 // scaled to avoid overflow, and as far as it can be to avoid underflow.
@@ -89,19 +91,37 @@ fn Windows.of(series: [F64], take scaled: List<F64>?, size: Size, threads: Threa
 
   readings = if scaled is some(moved) { moved[..] } else { series }
   count = series.size - size + 1
+  left_out = find_left_out(series, size)
   var means = List.filled(count, 0.0), spreads = List.filled(count, 0.0)
   share = shares.size(count, threads, least_share)
   parallel.each_index(count.ceil_div(share), index => {
     start = index * share
     edit some_means = means.chunk_up_to(index, share)
     edit some_spreads = spreads.chunk_up_to(index, share)
-    measure(series[start..], readings[start..], size, edit some_means, edit some_spreads)
+    measure(readings[start..], left_out[start..], size, edit some_means, edit some_spreads)
   })
 
   // The estimate costs (m / 8 + 4 * sqrt(m) + 25)u. This is over three times as much.
   m = F64(size)
   doubt = (m / 5.0 + 9.0 * m.sqrt() + 68.0) * F64.epsilon()
-  Windows { size, series, scaled, means, spreads, doubt, threads }
+  Windows { size, series, scaled, left_out, means, spreads, doubt, threads }
+}
+
+// Whether each window is left out.
+fn find_left_out(series: [F64], size: Size) -> List<Bool> {
+  require 2 <= size <= series.size
+  claim result.size == series.size - size + 1
+  claim every at, is_out in result { is_out == definition.is_left_out(series, size, at) }
+
+  var left_out = List.filled(series.size - size + 1, false)
+  var level_from: Size = 0
+  for last, reading in series {
+    if reading != series[level_from] { level_from = last }
+    at = last - size + 1
+    if at >= 0 { left_out[at] = level_from <= at }
+  }
+
+  left_out
 }
 
 pub fn Windows.count(self) -> Size { @means.size }
@@ -113,11 +133,11 @@ pub inline fn Windows.readings(self) -> [F64] {
   if @scaled is some(moved) { moved[..] } else { @series }
 }
 
-// Whether all of the window's readings are equal.
-pub inline fn Windows.is_flat(self, at: Size) -> Bool {
+// Whether the window is flat.
+pub inline fn Windows.is_left_out(self, at: Size) -> Bool {
   require at < @count()
 
-  @spreads[at] == 0.0
+  @left_out[at]
 }
 
 pub fn Windows.has_faint(self) -> Bool {
@@ -142,15 +162,14 @@ pub inline fn Windows.correlation(self, i: Size, others: Windows, j: Size) -> F6
 }
 
 simd fn measure(
-  series: [F64],
   readings: [F64],
+  left_out: [Bool],
   size: Size,
   edit means: [F64],
   edit spreads: [F64],
 ) {
   require size > 0, spreads.size == means.size
-  require readings.size == series.size, means.size + size - 1 <= series.size
-  claim every at, spread in spreads { (spread == 0.0) == definition.is_flat(series, size, at) }
+  require means.size <= left_out.size, means.size + size - 1 <= readings.size
 
   share = 1.0 / F64(size)
   for at in 0..means.size {
@@ -162,7 +181,9 @@ simd fn measure(
     means[at] = rough + share * sum_of(window, x => x - first - rough)
     mean = means[at]
     squares = sum_of(window, x => (x - first - mean) * (x - first - mean))
-    spreads[at] = if series[at..at + size].all(x => x == series[at]) {
+
+    // Scaling can make a faint window's readings equal, though it isn't flat.
+    spreads[at] = if left_out[at] and window.all(x => x == first) {
       0.0
     } else if 1.0.ldexp(-800) < squares < 1.0.ldexp(800) {
       squares.sqrt()

@@ -8,7 +8,8 @@ fn expect_within_doubt(series: [F64], size: Size) {
   a = series[..size]
   for at in 0..measured.count() {
     b = series[at..at + size]
-    expect measured.is_flat(at) == Shape.of(b).is_flat()
+    expect measured.is_left_out(at) == Shape.of(b).is_flat()
+    expect (measured.spreads[at] == 0.0) == Shape.of(b).is_flat()
     if measured.spreads[0] > 0.0 and measured.spreads[at] > 0.0 {
       direct = exact.correlation(a, b)
       expect measured.correlation(0, measured, at).is_near(direct, measured.doubt / 2.0)
@@ -43,7 +44,7 @@ fn expect_near_exact(series: [F64], size: Size) {
   measured = Windows.new(series, size)
   (m, u) = (F64(size), F64.epsilon() / 2.0)
   for at in 0..measured.count() {
-    if measured.is_flat(at) or measured.spreads[at].is_nan() { continue }
+    if measured.is_left_out(at) or measured.spreads[at].is_nan() { continue }
     window = measured.readings()[at..at + size]
     spread = exact.spread(window)
     expect measured.means[at].is_near(
