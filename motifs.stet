@@ -22,7 +22,7 @@ pub type Problem =
   | no_threads
   | window_too_small  // It takes two readings to make a shape.
   | series_too_short  // It doesn't hold two windows side by side.
-  | not_finite(Int)   // The reading at this position is a NaN or an infinity.
+  | not_finite(Int)   // The reading at this position is the earliest infinite one.
 
 Problem is Shown {
   fn text(self) -> Text {
@@ -86,12 +86,15 @@ pub Profile is Equal {
 // Compares every run of `window` readings with every other that it doesn't overlap. The work is
 // divided among up to `threads` threads, or 256 if that's fewer, and the result is the same to the
 // last bit for any number.
+//
+// A NaN is a missing reading. It keeps its place, and every window that holds it is left out, as a
+// flat one is: it has no match, is nobody's match and is in no list.
 pub fn profile(series: [F64], window: Int, threads: Int) -> Profile fails Problem {
   claim succeeds
     == (threads >= 1
       and window >= 2
       and series.size >= 2 * window
-      and series.all(x => x.is_finite()))
+      and series.all(x => x.is_finite() or x.is_nan()))
   claim if succeeds {
     result.window() == window and result.size() == series.size - window + 1
   }
@@ -103,9 +106,13 @@ pub fn profile(series: [F64], window: Int, threads: Int) -> Profile fails Proble
   claim if fails :no_threads { threads < 1 }
   claim if fails :window_too_small { window < 2 }
   claim if fails :series_too_short { series.size < 2 * window }
-  claim if fails :not_finite(at) { 0 <= at < series.size and not series[at].is_finite() }
+  claim if fails :not_finite(at) {
+    0 <= at < series.size
+      and series[at].abs() == F64.infinity()
+      and series[..at].all(x => x.is_finite() or x.is_nan())
+  }
 
-  // A flat window has no match, and is nobody's match.
+  // A window that's flat, or has a missing reading, has no match and is nobody's match.
   claim if succeeds {
     every at in 0..result.size() {
       if result.nearest(at) is some(found) {
@@ -129,7 +136,9 @@ pub fn profile(series: [F64], window: Int, threads: Int) -> Profile fails Proble
   if threads < 1 { fail :no_threads }
   if window < 2 { fail :window_too_small }
   if window > series.size / 2 { fail :series_too_short }
-  if series.find_where(reading => not reading.is_finite()) is some(at) { fail :not_finite(at) }
+  if series.find_where(reading => reading.abs() == F64.infinity()) is some(at) {
+    fail :not_finite(at)
+  }
 
   // The readings are copied once the sweep has freed its memory.
   closest = sweep.find_minima(series, window, min(threads, shares.most_threads))
@@ -143,7 +152,7 @@ pub fn Profile.window(self) -> Size { @minima.window }
 pub fn Profile.size(self) -> Size { @minima.size() }
 
 // Returns the window's closest match, or the earliest of several that are equally close. It's none
-// if there's no such window, if the window is flat, or if all the others are flat or overlap it.
+// if there's no such window, if it's left out, or if all the others are left out or overlap it.
 pub fn Profile.nearest(self, position: Int) -> Match? {
   claim if result is some(found) {
     found.position == position
@@ -221,7 +230,8 @@ pub fn Profile.loneliest(self, count: Size) -> List<Match> {
 
 // Lists the window at `position`, and then those that are within `radius` of it, closest first, and
 // earliest first if they tie. One that's less than `spacing` from a window that's already listed is
-// passed over. A flat window has no occurrences, and is never listed.
+// passed over. A window that's flat, or has a missing reading, has no occurrences and is never
+// listed.
 pub fn Profile.occurrences(self, position: Int, radius: F64, spacing: Int) -> List<Occurrence>
     fails SearchProblem {
   claim succeeds == (radius >= 0.0 and spacing >= @window() and 0 <= position < @size())
@@ -249,7 +259,7 @@ pub fn Profile.occurrences(self, position: Int, radius: F64, spacing: Int) -> Li
 // Lists the windows that are within `radius` of the pattern, which is one window's worth of
 // readings at any level and scale. They're closest first, and earliest first if they tie. One
 // that's less than `spacing` from a window that's already listed is passed over. A flat pattern has
-// none.
+// none, and one with a missing reading is refused.
 pub fn Profile.pattern_occurrences(
   self,
   pattern: [F64],

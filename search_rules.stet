@@ -6,7 +6,9 @@ pub spec fn Profile.readings(self) -> [F64] { @series }
 
 pub spec fn Profile.is_flat(self, at: Int) -> Bool { definition.is_flat(@series, @window(), at) }
 
-pub spec fn Profile.is_left_out(self, at: Int) -> Bool { @is_flat(at) }
+pub spec fn Profile.is_left_out(self, at: Int) -> Bool {
+  @is_flat(at) or definition.has_missing(@series, @window(), at)
+}
 
 // A window, and its distance from these readings. It's none if either is left out.
 pub spec fn Profile.compared(self, readings: [F64], at: Size) -> Occurrence? {

@@ -1,7 +1,7 @@
 import ./outlines { Grain }
 import ./walk { Table }
 import ../tests/plain
-import ../tests/samples { Kind }
+import ../tests/samples { Kind, Outages }
 import ./minima { Minima }
 
 // Screens the first band, with the gaps as narrow as they can be. That's the hardest case, since
@@ -47,6 +47,11 @@ test "no window's closest match is screened out" (kind: Kind, next: Kind, seed: 
   _ = screen_and_check(series, 16, grains[seed % 4])
 }
 
+test "nor is it beside an outage" (kind: Kind, next: Kind, outages: Outages, seed: u8) {
+  series = samples.stretch(kind, 90, seed) + samples.stretch(next, 70, Int(seed) + 1)
+  _ = screen_and_check(outages.applied_to(series), 16, grains[seed % 4])
+}
+
 test "nor is it in a later tile, after a glitch" {
   var series = samples.stretch(each(Kind.tides, :cycle), 640, 1)
   series[100] = each(1e3, 1e30)
@@ -62,6 +67,12 @@ test "most pairs are screened out" {
 test "so are those of flat windows" {
   series = samples.stretch(:walk, 100, 1) + samples.stretch(:flat, 500, 1)
   expect screen_and_check(series, 16, grains[1]) < 0.15
+}
+
+test "so are those in and after an outage" {
+  var series = samples.stretch(each(Kind.walk, :high_level, :tiny), 600, 1)
+  series[each(0, 60)..][..each(1, 100)].fill(F64.nan())
+  expect screen_and_check(series, 16, grains[0]) < 0.1
 }
 
 // Gives each window the gap of its better pair on one diagonal, so that those pairs are right at

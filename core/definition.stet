@@ -8,8 +8,14 @@ pub spec fn is_flat(series: [F64], window: Int, at: Int) -> Bool {
   0 <= at and at + window <= series.size and every k in at..at + window { series[k] == series[at] }
 }
 
+pub spec fn has_missing(series: [F64], window: Int, at: Int) -> Bool {
+  0 <= at and at + window <= series.size and any k in at..at + window { series[k].is_nan() }
+}
+
 // Such a window has no shape, so it's never matched or listed.
-pub spec fn is_left_out(series: [F64], window: Int, at: Int) -> Bool { is_flat(series, window, at) }
+pub spec fn is_left_out(series: [F64], window: Int, at: Int) -> Bool {
+  is_flat(series, window, at) or has_missing(series, window, at)
+}
 
 // Whether there are windows at both positions, and they neither overlap nor are left out.
 pub spec fn may_match(series: [F64], window: Int, a: Int, b: Int) -> Bool {

@@ -73,7 +73,8 @@ pub type Roll {
   step_error: F64 = 1.0.ldexp(-98),
 } where 0 < window <= shares.most_items
 
-// Starts at the windows with which `a` and `b` begin. Neither may be flat.
+// Starts at the windows with which `a` and `b` begin. Neither may be flat. Every grade from a
+// missing reading on is in doubt.
 pub simd fn Roll.new(a: [F64], b: [F64], window: Size) -> Roll {
   require 0 < window <= min(a.size, b.size)
 

@@ -22,6 +22,16 @@ test "it grades every pair, at any level or scale" {
   }
 }
 
+test "it grades each pair before a missing reading, and none from there on" {
+  var a = samples.stretch(:walk, 45, 1)
+  (b, missing) = (samples.stretch(:walk, 45, 2), each(20..28))
+  a[missing] = F64.nan()
+  for at, estimate in estimates(a, b, 5) {
+    expected = if at + 5 <= missing { direct.grade(a[at..][..5], b[at..][..5]) } else { none }
+    expect grades.if_sure(estimate) == expected
+  }
+}
+
 // Steers the last pair to each side of a grade's edge, and returns how many get the wrong grade.
 fn misgraded(a: [F64], b: [F64], window: Size, share: F64) -> Int {
   last = a.size - window

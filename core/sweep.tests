@@ -1,6 +1,6 @@
 import ./outlines { Grain }
 import ../tests/plain
-import ../tests/samples { Kind, Sample }
+import ../tests/samples { Kind, Outages, Sample }
 
 test "rolling gives exactly what comparing directly does" (sample: Sample) {
   series = sample.series()
@@ -37,6 +37,20 @@ test "no plan changes the answer" (kind: Kind, next: Kind, start: u8, size: u8, 
   strip = Strip { start: 48 + Int(start) % 112, end: min(49 + Int(start) % 112 + size, 160) }
   grain = Grain { stride: 4, block: 1 << (seed % 3) }
   expect minima_by(series, 12, grain, [strip]) == plain.minima_of(series, 12)
+}
+
+test "nor does it if readings are missing" (kind: Kind, next: Kind, outages: Outages, seed: u8) {
+  complete = samples.stretch(kind, 90, seed) + samples.stretch(next, 81, Int(seed) + 1)
+  series = outages.applied_to(complete)
+  grain = Grain { stride: 4, block: 1 << (seed % 3) }
+  expect minima_by(series, 12, grain, [Strip { start: 100, end: 120 }])
+    == plain.minima_of(series, 12)
+}
+
+test "an outage doesn't spoil a roll of faint windows, or of pairs at a grade's edge" {
+  var series = each(samples.stretch(:tiny, 119, 1) + [1e300], samples.at_an_edge(120, 6, 1))
+  series[each(60..68)..][..each(1, 9)].fill(F64.nan())
+  expect find_minima(series, 6, 2) == plain.minima_of(series, 6)
 }
 
 test "a strip is paired with the windows in every band, on both sides of it" {

@@ -5,6 +5,10 @@
 // relative error of one operation. m is the number of readings in a window. The error of a mean is
 // under (sqrt(m) / 16 + 12)u times the spread, and that of a spread under (m / 32 + sqrt(m) + 6)u
 // times it.
+//
+// A NaN would spoil a roll from there on. So the estimates are made from a copy of the series that
+// bridges each outage. A bridge is only in windows that are left out, and the bounds cover rolling
+// over it as they do any other readings, so it can't change an answer.
 
 import math
 import parallel
@@ -23,8 +27,8 @@ const magnification = 1.0.ldexp(900)
 pub type Windows {
   pub readonly size: Size,
   pub readonly series: [F64],
-  // A copy of the series at another scale, if the estimates are made from one.
-  scaled: List<F64>?,
+  // A copy of the series that's bridged or at another scale, if the estimates are made from one.
+  adjusted: List<F64>?,
   pub readonly left_out: List<Bool>,
   // A mean is kept as its distance from the window's first reading, since their sum would round
   // away a small wiggle on a high level.
@@ -38,12 +42,28 @@ pub type Windows {
   pub readonly threads: Threads,
 }
   where 2 <= size <= series.size
-    and (if scaled is some(readings) { readings.size == series.size })
+    and (if adjusted is some(readings) { readings.size == series.size })
     and means.size == series.size - size + 1
     and spreads.size == means.size
     and left_out.size == means.size
   claim 0.0 <= @doubt <= 0.25
   claim every at, is_out in @left_out { is_out == definition.is_left_out(@series, @size, at) }
+
+// If some reading is missing, returns a copy of the series that repeats the one before each outage.
+// An outage at the start takes the one after it.
+fn bridged(series: [F64]) -> List<F64>? {
+  claim if result is some(whole) { whole.size == series.size }
+
+  if not series.any(reading => reading.is_nan()) { return none }
+
+  var whole = copy series
+  var latest = series.first_where(reading => not reading.is_nan()) else 0.0
+  for edit reading in whole {
+    if reading.is_nan() { reading = latest } else { latest = reading }
+  }
+
+  whole
+}
 
 // If some reading is near either end of the range of floats, returns a copy of the series that's
 // scaled to avoid overflow, and as far as it can be to avoid underflow.
@@ -69,11 +89,18 @@ pub fn Windows.new(series: [F64], size: Size, threads: Threads = 1) -> Windows {
   claim result.size == size and result.count() == series.size - size + 1
   claim identical(result.series, series) and result.threads == threads
 
-  Windows.of(series, rescaled(series), size, threads)
+  adjusted = if bridged(series) is some(whole) {
+    rescaled(whole) else whole
+  } else {
+    rescaled(series)
+  }
+
+  Windows.of(series, adjusted, size, threads)
 }
 
 // No one scale suits both the largest floats and the smallest. This measures the series at the
-// scale of the windows that are too faint for `new`. Here it's the loud ones that have no spread.
+// scale of the windows that are too faint for `new`. Here it's the loud ones that have no spread,
+// and those with a missing reading.
 pub fn Windows.magnified(series: [F64], size: Size, threads: Threads) -> Windows {
   require 2 <= size <= series.size
   claim result.size == size and result.count() == series.size - size + 1
@@ -83,13 +110,13 @@ pub fn Windows.magnified(series: [F64], size: Size, threads: Threads) -> Windows
   Windows.of(series, scaled, size, threads)
 }
 
-fn Windows.of(series: [F64], take scaled: List<F64>?, size: Size, threads: Threads) -> Windows {
+fn Windows.of(series: [F64], take adjusted: List<F64>?, size: Size, threads: Threads) -> Windows {
   require 2 <= size <= series.size
-  require if scaled is some(moved) { moved.size == series.size }
+  require if adjusted is some(moved) { moved.size == series.size }
   claim result.size == size and result.count() == series.size - size + 1
   claim identical(result.series, series) and result.threads == threads
 
-  readings = if scaled is some(moved) { moved[..] } else { series }
+  readings = if adjusted is some(moved) { moved[..] } else { series }
   count = series.size - size + 1
   left_out = find_left_out(series, size)
   var means = List.filled(count, 0.0), spreads = List.filled(count, 0.0)
@@ -104,7 +131,7 @@ fn Windows.of(series: [F64], take scaled: List<F64>?, size: Size, threads: Threa
   // The estimate costs (m / 8 + 4 * sqrt(m) + 25)u. This is over three times as much.
   m = F64(size)
   doubt = (m / 5.0 + 9.0 * m.sqrt() + 68.0) * F64.epsilon()
-  Windows { size, series, scaled, left_out, means, spreads, doubt, threads }
+  Windows { size, series, adjusted, left_out, means, spreads, doubt, threads }
 }
 
 // Whether each window is left out.
@@ -114,11 +141,14 @@ fn find_left_out(series: [F64], size: Size) -> List<Bool> {
   claim every at, is_out in result { is_out == definition.is_left_out(series, size, at) }
 
   var left_out = List.filled(series.size - size + 1, false)
-  var level_from: Size = 0
+
+  // Where the latest run of equal readings starts, and the latest run with none missing.
+  var level_from: Size = 0, complete_from: Size = 0
   for last, reading in series {
     if reading != series[level_from] { level_from = last }
+    if reading.is_nan() { complete_from = last + 1 }
     at = last - size + 1
-    if at >= 0 { left_out[at] = level_from <= at }
+    if at >= 0 { left_out[at] = level_from <= at or at < complete_from }
   }
 
   left_out
@@ -130,10 +160,10 @@ pub fn Windows.count(self) -> Size { @means.size }
 pub inline fn Windows.readings(self) -> [F64] {
   claim result.size == @series.size
 
-  if @scaled is some(moved) { moved[..] } else { @series }
+  if @adjusted is some(moved) { moved[..] } else { @series }
 }
 
-// Whether the window is flat.
+// Whether the window is flat, or has a missing reading.
 pub inline fn Windows.is_left_out(self, at: Size) -> Bool {
   require at < @count()
 
@@ -141,7 +171,7 @@ pub inline fn Windows.is_left_out(self, at: Size) -> Bool {
 }
 
 pub fn Windows.has_faint(self) -> Bool {
-  @scaled is not none and @spreads.any(spread => spread.is_nan())
+  @adjusted is not none and @spreads.any(spread => spread.is_nan())
 }
 
 // The sum of the products of the deviations of window i, multiplied by `gain`, and of window j of
@@ -154,7 +184,8 @@ pub inline fn Windows.covariance(self, i: Size, others: Windows, j: Size, gain: 
   sum_of_pairs(a, b, (x, y) => (x - a_first).mul_add(gain, a_shift) * (y - b_first - b_mean))
 }
 
-// It's NaN if either window is flat or has no spread. The two may be at different scales.
+// It's NaN if either window is flat or has no spread, and means nothing if either has a missing
+// reading. The two may be at different scales.
 pub inline fn Windows.correlation(self, i: Size, others: Windows, j: Size) -> F64 {
   require others.size == @size, i < @count(), j < others.count()
 

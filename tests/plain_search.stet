@@ -3,7 +3,6 @@
 import motifs { Occurrence, Profile }
 import ../core/grades
 import ./plain
-import ./shapes { Shape }
 
 pub data PlainSearch { series: [F64], window: Size, radius: F64, spacing: Int }
 
@@ -13,7 +12,7 @@ pub fn PlainSearch.pattern_occurrences(self, pattern: [F64]) -> List<Occurrence>
 
 pub fn PlainSearch.occurrences(self, position: Size) -> List<Occurrence> {
   readings = @series[position..][..@window]
-  if Shape.of(readings).is_flat() { return [] }
+  if plain.shape_of(readings) is none { return [] }
   first = Occurrence { position, distance: 0.0 }
   [first] + @spaced_from([first], readings)
 }
@@ -57,12 +56,11 @@ fn PlainSearch.is_spaced(self, position: Size, others: [Occurrence]) -> Bool {
 
 // Every window that has a distance from the pattern.
 fn PlainSearch.distances(self, pattern: [F64]) -> List<Occurrence> {
-  sought = Shape.of(pattern)
+  sought = plain.shape_of(pattern) else return []
   var all = List<Occurrence>()
   for position in 0..=@series.size - @window {
     readings = @series[position..][..@window]
-    shape = Shape.of(readings)
-    if sought.is_flat() or shape.is_flat() { continue }
+    shape = plain.shape_of(readings) else continue
     distance = grades.distance(plain.grade(pattern, sought, readings, shape), @window)
     all.push(Occurrence { position, distance })
   }

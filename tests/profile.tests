@@ -1,6 +1,8 @@
-import motifs { Match }
+import motifs { Match, Pair }
 import ./model { Model }
-import ./samples { Kind, Sample }
+import ./samples { Kind, Outages, Sample }
+
+const missing = F64.nan()
 
 fn expect_agreement(series: [F64], window: Size) {
   profile = motifs.profile(series, window, threads: 3)
@@ -23,6 +25,10 @@ fn expect_agreement(series: [F64], window: Size) {
 
 test "generated series agree with direct comparison" (sample: Sample) {
   expect_agreement(sample.series(), sample.window)
+}
+
+test "so do those with missing readings" (sample: Sample, outages: Outages) {
+  expect_agreement(outages.applied_to(sample.series()), sample.window)
 }
 
 test "each kind of series agrees with direct comparison" {
@@ -114,17 +120,43 @@ test "a flat window has no match, and is nobody's match" {
   expect profile.nearest(5) is none
 }
 
+test "any NaN is a missing reading, which keeps its place and leaves out its windows" {
+  nan = F64.from_bits(each<u64>(0x7ff8_0000_0000_0000, 0x7ff0_0000_0000_0001, u64.max_value()))
+  profile = motifs.profile([0.0, 1.0, 3.0, 2.0, nan, 0.0, 1.0, 3.0, 2.0], 4, threads: 3)
+  expect profile.size() == 6
+  expect profile.nearest(0) == Match { position: 0, neighbour: 5, distance: 0.0 }
+  expect profile.nearest(5) == Match { position: 5, neighbour: 0, distance: 0.0 }
+  expect profile.nearest(each(1..=4)) is none
+  expect profile.closest_pairs(10) == [Pair { first: 0, second: 5, distance: 0.0 }]
+  expect profile.loneliest(10).map(found => found.position) == [0, 5]
+}
+
+test "a series with one complete window, or none, has nothing to report" {
+  series = each([missing; 8], [0.0, 1.0, 3.0, 2.0, 0.0, 1.0, 3.0, missing])
+  profile = motifs.profile(series, 4, threads: 3)
+  expect profile.size() == 5 and profile.nearest(each(0..5)) is none
+  expect profile.closest_pairs(10).is_empty() and profile.loneliest(10).is_empty()
+  expect profile.families(10, F64.infinity(), 4).is_empty()
+}
+
 test "input that has no profile is refused" {
   series = [1.0, 2.0, 4.0, 3.0, 5.0]
   expect motifs.profile(series, each(Int.min_value(), 0, 1), threads: 3) fails :window_too_small
   expect motifs.profile(series, each(3, Int.max_value()), threads: 3) fails :series_too_short
   expect motifs.profile(series, 2, threads: each(Int.min_value(), 0)) fails :no_threads
   expect motifs.profile([], 2, threads: 3) fails :series_too_short
+  expect motifs.profile([missing; 7], 4, threads: 3) fails :series_too_short
 }
 
-test "a reading that isn't a number is refused, with its position" {
-  bad = each(F64.nan(), F64.infinity(), -F64.infinity())
+test "an infinite reading is refused, with its position" {
+  bad = each(F64.infinity(), -F64.infinity())
   expect motifs.profile([1.0, 2.0, bad, 3.0, bad], 2, threads: 3) fails :not_finite(2)
+}
+
+test "the reason names the earliest infinite reading, and never a missing one" {
+  series = [0.0, missing, 3.0, 2.0, 0.0, -F64.infinity(), 3.0, F64.infinity()]
+  expect motifs.profile(series, 4, threads: 3) fails :not_finite(5)
+  expect "{motifs.Problem.not_finite(5)}".starts_with("reading 5 ")
 }
 
 test "the tolerance is what README.md says" {

@@ -57,6 +57,24 @@ pub fn Sample.series(self) -> List<F64> {
   readings
 }
 
+// It starts this many 256ths of the way along.
+type Outage = (u8, Length)
+type MoreOutages = List<Outage> where it.size <= 2
+
+// One reading that's missing by itself, and up to two outages of any length.
+pub data Outages { single: u8, more: MoreOutages }
+
+pub fn Outages.applied_to(self, complete: [F64]) -> List<F64> {
+  var series = copy complete
+  series[Int(@single) * series.size / 256] = F64.nan()
+  for (place, size) in @more {
+    start = Int(place) * series.size / 256
+    series[start..min(start + size, series.size)].fill(F64.nan())
+  }
+
+  series
+}
+
 // Puts `size` of the smallest readings a quarter of the way along, and one of the largest later.
 pub fn with_extremes(ordinary: [F64], size: Size, is_decay: Bool) -> List<F64> {
   var series = copy ordinary

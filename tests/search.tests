@@ -1,6 +1,6 @@
 import motifs { Occurrence, Profile, SearchProblem }
 import ./plain_search { PlainSearch }
-import ./samples { Kind, Sample }
+import ./samples { Kind, Outages, Sample }
 
 const infinite = F64.infinity()
 
@@ -10,8 +10,14 @@ fn profile_of(readings: [Int]) -> Profile {
 
 fn ten_copies() -> Profile { profile_of(List.filled_by(40, at => [0, 1, 3, 2][at % 4])) }
 
-fn lookalikes() -> Profile {
-  profile_of([0, 2, 9, 6, 9, 0, 8, 1, 0, 3, 9, 4, 9, 0, 9, 0, 1, 7, 19, 9, 0, 1, 9, 8])
+const lookalike_readings = [0, 2, 9, 6, 9, 0, 8, 1, 0, 3, 9, 4, 9, 0, 9, 0, 1, 7, 19, 9, 0, 1, 9, 8]
+
+fn lookalikes() -> Profile { profile_of(lookalike_readings) }
+
+fn broken_lookalikes() -> Profile {
+  var series = lookalike_readings.map(x => F64(x))
+  series[9] = F64.nan()
+  motifs.profile(series, window: 4, threads: 2) catch e { panic("{e}") }
 }
 
 fn flat_ends() -> Profile { profile_of([5, 5, 5, 5, 5, 1, 4, 2, 8, 8, 8, 8]) }
@@ -170,6 +176,53 @@ test "so do those of a longer series, which has several" {
   formed = profile.families(300, plain.radius, plain.spacing)
   expect formed == plain.families(profile, 300)
   expect formed.size >= 4
+}
+
+test "every search agrees with a plain one if readings are missing" (
+  sample: Sample,
+  outages: Outages,
+  reach: Reach,
+  slack: Slack,
+) {
+  (complete, window) = (sample.series(), sample.window)
+  series = outages.applied_to(complete)
+  plain = plain_for(series, window, reach, slack)
+  profile = motifs.profile(series, window, threads: 3)
+  expect profile.families(99, plain.radius, plain.spacing) == plain.families(profile, 99)
+  for at in 0..profile.size() by 7 {
+    expect profile.occurrences(at, plain.radius, plain.spacing) == plain.occurrences(at)
+    pattern = complete[at..][..window]
+    expect profile.pattern_occurrences(pattern, plain.radius, plain.spacing)
+      == plain.pattern_occurrences(pattern)
+  }
+}
+
+test "a window with a missing reading has no occurrences" {
+  expect broken_lookalikes().occurrences(each(6..=9), infinite, 4).is_empty()
+}
+
+test "it has no match, and the window that it was most like gets its next best" {
+  profile = broken_lookalikes()
+  for at in 0..profile.size() { expect (profile.nearest(at) is none) == (6 <= at <= 9) }
+  found = profile.nearest(16) else panic("it has no match")
+  expect found.neighbour == 0 and found.distance.to_fixed(4) == "0.6306"
+}
+
+test "it isn't among a pattern's occurrences, or in a family" {
+  found = broken_lookalikes().pattern_occurrences([0.0, 3.0, 9.0, 4.0], 1.2, 4)
+  expect shown(found) == "16, 0 (0.6306), 20 (1.1239)"
+  expect families(broken_lookalikes(), 10, 0.6, 4) == "[4, 12 (0.2485)] [0, 20 (0.5046)]"
+}
+
+test "a missing reading counts towards the spacing" {
+  profile = motifs.profile([0.0, 1.0, 3.0, 2.0, F64.nan(), 0.0, 1.0, 3.0, 2.0], 4, threads: 2)
+  expect families(profile, 10, 0.0, 5) == "[0, 5]"
+  expect families(profile, 10, 0.0, 6) == ""
+}
+
+test "a pattern with a missing reading is refused, even if it's the series' own" {
+  pattern = [0.0, F64.nan(), 9.0, 4.0]
+  expect broken_lookalikes().pattern_occurrences(pattern, 1.2, 4) fails :pattern_not_finite(1)
 }
 
 test "a bad radius or spacing is refused, even if there's nothing to find" {
