@@ -162,7 +162,8 @@ pub simd fn Table.walk(self, stretches: [Stretch], edit minima: Minima) {
       invariant @is_walked(minima, stretch.diagonal, stretch.start, row)
       decreases end - row
 
-      if @windows.is_left_out(row) {
+      // A start costs a whole window, and a roll may not get far among those that are left out.
+      if @windows.is_left_out(row) or @windows.is_left_out(row + stretch.diagonal) {
         row += 1
       } else if row + stretch.diagonal + lanes <= @windows.count() {
         row = @roll(stretch.diagonal, row, end, edit minima)

@@ -75,6 +75,13 @@ pub fn Outages.applied_to(self, complete: [F64]) -> List<F64> {
   series
 }
 
+// Takes out the last `size` readings of every `period`.
+pub fn with_outages(complete: [F64], size: Size, period: Size) -> List<F64> {
+  List.filled_by(complete.size, at => {
+    if at % period < period - size { complete[at] } else { F64.nan() }
+  })
+}
+
 // Puts `size` of the smallest readings a quarter of the way along, and one of the largest later.
 pub fn with_extremes(ordinary: [F64], size: Size, is_decay: Bool) -> List<F64> {
   var series = copy ordinary

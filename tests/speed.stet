@@ -10,6 +10,7 @@ import ./samples { Kind }
 fn main() {
   tilt = volcano.simulate(5, seed: 1).tilt
   check_one_search(tilt)
+  for window in [4, 72, volcano.hours_per_year] { check_outages(tilt, window) }
 
   // A short window has thousands of families, at the right radius.
   for window in [2, 3, 4, 5, 8, 24, 72, 720, volcano.hours_per_year, tilt.size / 2] {
@@ -56,6 +57,13 @@ fn check(name: Str, series: [F64], window: Size, limit: Duration) {
   profiled = processor_time()
   for radius in [0.0, 2.0, F64.infinity()] { _ = profile.families(series.size, radius, window) }
   check_time("  and its families", profiled, 20s)
+}
+
+fn check_outages(tilt: [F64], window: Size) {
+  check("fifteen outages", samples.with_outages(tilt, 80, 2900), window, 10s)
+  check("an outage of years", samples.with_outages(tilt, 25_000, tilt.size), window, 10s)
+  check("few complete windows", samples.with_outages(tilt, 1, window + 12), window, 10s)
+  check("no readings at all", samples.with_outages(tilt, 1, 1), window, 10s)
 }
 
 fn check_one_search(tilt: [F64]) {
