@@ -30,6 +30,7 @@ for threads in 1 2 3 16; do
   check tilt 5 72 $threads
   check tilt 20 24 $threads
   check tilt 20 720 $threads
+  check outages 20 72 $threads
   check extremes 10 168 $threads
 done
 

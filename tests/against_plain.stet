@@ -26,6 +26,21 @@ fn main() {
 
   compare(ordinary + extreme + near_ties)
   for seed in 0..tries by 16 { compare(List.filled_by(16, k => generated(seed + k))) }
+
+  var rng = random.new(1)
+  all = ordinary + extreme + near_ties + List.filled_by(tries / 2, generated)
+  compare(all.map(one => with_outages(one, edit rng)))
+}
+
+// Takes out a few stretches of up to 512 readings, most of them short.
+fn with_outages(complete: Case, edit rng: random.Rng) -> Case {
+  var series = copy complete.series
+  for _ in 0..=rng.below(min(series.size / complete.window, 30)) {
+    at = rng.below(series.size)
+    series[at..min(at + 1 + rng.below(1 << rng.below(10)), series.size)].fill(F64.nan())
+  }
+
+  Case { name: "{complete.name}, with outages,", series, window: complete.window }
 }
 
 fn compare(all: [Case]) {

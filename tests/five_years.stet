@@ -4,6 +4,7 @@ import motifs { Profile }
 import ../demo/volcano { History, Kind }
 import ./model { Model }
 import ./plain_search { PlainSearch }
+import ./samples
 
 const window = 72
 const radius = 2.0
@@ -20,6 +21,9 @@ fn main() {
   damaged[5000..5720].fill(1e9)
   for at in 1000..damaged.size by 3001 { damaged[at] = 10.0.powi(at % 300) }
   _ = check_series(damaged)
+
+  broken = samples.with_outages(history.tilt, size: 80, period: 2900)
+  check_outages(broken, check_series(broken))
 }
 
 fn check(holds: Bool, rule: Str) {
@@ -74,6 +78,20 @@ fn check_searches(series: [F64], profile: Profile) {
     pattern = other_station[at..][..window]
     like_it = profile.pattern_occurrences(pattern, unlimited.radius, unlimited.spacing)
     check(like_it == unlimited.pattern_occurrences(pattern), "so has the other station's")
+  }
+}
+
+fn check_outages(series: [F64], profile: Profile) {
+  var reported =
+    List.filled_by(profile.size(), at => at).filter_map(at => profile.nearest(at)?.neighbour)
+  for pair in profile.closest_pairs(series.size) { reported.extend([pair.first, pair.second]) }
+  for found in profile.loneliest(series.size) { reported.push(found.position) }
+  for family in profile.families(series.size, F64.infinity(), window) {
+    reported.append(family.map(member => member.position))
+  }
+
+  for at in reported {
+    check(series[at..][..window].all(x => x.is_finite()), "window {at} touches no outage")
   }
 }
 

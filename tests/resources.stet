@@ -13,11 +13,15 @@ fn main() {
   var series = copy volcano.simulate(number(years.text()), seed: 1).tilt
   per_reading = match readings.text() {
     "tilt" => 36
+    "outages" => {
+      for at in 1000..series.size - 80 by 2900 { series[at..at + 80].fill(F64.nan()) }
+      44
+    }
     "extremes" => {
       series = samples.with_extremes(series, 2000, is_decay: false)
       68
     }
-    else => panic("the readings are tilt or extremes")
+    else => panic("the readings are tilt, outages or extremes")
   }
 
   check(series, number(window.text()), number(threads.text()), per_reading)
