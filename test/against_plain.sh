@@ -5,4 +5,4 @@ work=$(mktemp -d)
 trap 'rm -rf "$work"' EXIT
 
 stet build tests/against_plain.stet -o "$work/against_plain"
-STET_CORES=4 "$work/against_plain" 96
+STET_CORES=4 "$work/against_plain" 96 complete

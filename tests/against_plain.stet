@@ -1,6 +1,6 @@
 // Compares the sweep with its plain version, as optimized code on real threads. These series are
-// too long for an ordinary test, and have many bands, tiles and rounds. The argument is how many
-// generated ones to try.
+// too long for an ordinary test, and have many bands, tiles and rounds. The arguments are how many
+// generated ones to try, and whether they're all "complete" or have "outages".
 
 import parallel
 import random
@@ -12,7 +12,7 @@ import ./samples { Kind }
 type Case { name: Text, series: List<F64>, window: Size }
 
 fn main() {
-  [argument] = Env.args() else panic("give the number of series to try")
+  [argument, readings] = Env.args() else panic("give the number of series, and complete or outages")
   tries = argument.to_int() else panic("that isn't a number")
   tilt = copy tiltmeter.axis(years: 2, seed: 1)[..9000]
   ordinary = [720, 72, 24].map(window => Case { name: "the tiltmeter", series: tilt, window })
@@ -24,17 +24,17 @@ fn main() {
     Case { name: "a grade's edge", series: samples.at_an_edge(3000, window, 1), window }
   })
 
-  compare(ordinary + extreme + near_ties)
-  for seed in 0..tries by 16 { compare(List.filled_by(16, k => generated(seed + k))) }
-
-  var rng = random.new(1)
-  all = ordinary + extreme + near_ties + List.filled_by(tries / 2, generated)
-  compare(all.map(one => with_outages(one, edit rng)))
+  all = ordinary + extreme + near_ties + List.filled_by(tries, generated)
+  match readings.text() {
+    "complete" => compare(all)
+    "outages" => compare(List.filled_by(all.size, k => with_outages(all[k], seed: k)))
+    else => panic("the readings are complete or outages")
+  }
 }
 
 // Takes out a few stretches of up to 512 readings, most of them short.
-fn with_outages(complete: Case, edit rng: random.Rng) -> Case {
-  var series = copy complete.series
+fn with_outages(complete: Case, seed: Int) -> Case {
+  var rng = random.new(seed), series = copy complete.series
   for _ in 0..=rng.below(min(series.size / complete.window, 30)) {
     at = rng.below(series.size)
     series[at..min(at + 1 + rng.below(1 << rng.below(10)), series.size)].fill(F64.nan())
