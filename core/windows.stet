@@ -145,6 +145,15 @@ fn find_left_out(series: [F64], size: Size) -> List<Bool> {
   // Where the latest run of equal readings starts, and the latest run with none missing.
   var level_from: Size = 0, complete_from: Size = 0
   for last, reading in series {
+    invariant level_from <= max(last - 1, 0) and complete_from <= last
+    invariant every k in level_from + 1..last { series[k] == series[level_from] }
+    invariant level_from == 0 or series[level_from - 1] != series[level_from]
+    invariant every k in complete_from..last { not series[k].is_nan() }
+    invariant complete_from == 0 or series[complete_from - 1].is_nan()
+    invariant every k in 0..last - size + 1 {
+      left_out[k] == definition.is_left_out(series, size, k)
+    }
+
     if reading != series[level_from] { level_from = last }
     if reading.is_nan() { complete_from = last + 1 }
     at = last - size + 1
