@@ -75,7 +75,9 @@ pub type Family = listing.Family
 pub type Profile { series: List<F64>, minima: Minima }
   where 2 <= minima.window <= series.size and minima.size() == series.size - minima.window + 1
   claim every at in 0..@minima.size() {
-    if @minima.nearest(at) is not none { not definition.is_left_out(@series, @minima.window, at) }
+    if @minima.nearest(at) is some(found) {
+      definition.may_match(@series, @minima.window, at, found.position)
+    }
   }
 
 // Profiles are equal if they have the same matches, whatever readings those came from.
@@ -160,6 +162,8 @@ pub fn Profile.nearest(self, position: Int) -> Match? {
       and are_apart(position, found.neighbour, @window())
   }
 
+  claim if result is some(found) { @is_complete(position) and @is_complete(found.neighbour) }
+
   if not (0 <= position < @size()) { return none }
 
   found = try @minima.nearest(position)
@@ -171,6 +175,7 @@ pub fn Profile.nearest(self, position: Int) -> Match? {
 pub fn Profile.closest_pairs(self, count: Size) -> List<Pair> {
   claim result.size <= count
   claim every pair in result { pair.first + @window() <= pair.second < @size() }
+  claim every pair in result { @is_complete(pair.first) and @is_complete(pair.second) }
   claim every pair in result {
     @pair_at(pair.first) == pair or @pair_at(pair.second) == pair
   }
@@ -203,6 +208,10 @@ pub fn Profile.closest_pairs(self, count: Size) -> List<Pair> {
 pub fn Profile.loneliest(self, count: Size) -> List<Match> {
   claim result.size <= count
   claim every found in result { are_apart(found.position, found.neighbour, @window()) }
+  claim every found in result {
+    @is_complete(found.position) and @is_complete(found.neighbour)
+  }
+
   claim every found in result { @nearest(found.position) == found }
   claim every i, found in result {
     every other in result[..i] {
@@ -242,6 +251,10 @@ pub fn Profile.occurrences(self, position: Int, radius: F64, spacing: Int) -> Li
   claim not (fails :wrong_pattern_length or fails :pattern_not_finite(_))
   claim terminates
   claim if succeeds {
+    every found in result { @is_complete(found.position) }
+  }
+
+  claim if succeeds {
     are_spaced(result, spacing)
       and if @is_left_out(position) {
         result.is_empty()
@@ -278,6 +291,10 @@ pub fn Profile.pattern_occurrences(
   claim if fails :pattern_not_finite(at) { 0 <= at < pattern.size and not pattern[at].is_finite() }
   claim never fails :no_such_window
   claim terminates
+  claim if succeeds {
+    every found in result { @is_complete(found.position) }
+  }
+
   claim if succeeds {
     are_spaced(result, spacing) and @are_near(pattern, result, radius)
   }
@@ -319,6 +336,12 @@ pub fn Profile.families(self, count: Size, radius: F64, spacing: Int) -> List<Fa
     }
   }
 
+  claim if succeeds {
+    every family in result {
+      every member in family { @is_complete(member.position) }
+    }
+  }
+
   // It only stops early if no window can lead.
   claim if succeeds {
     result.size == count
@@ -346,6 +369,11 @@ pub fn tolerance(window: Size) -> F64 {
 
 // Whether every estimate that the sweep relied on was right.
 pub spec fn Profile.estimates_held(self) -> Bool { @minima.estimates_held }
+
+// Whether there's a window at this position, and none of its readings is missing.
+pub spec fn Profile.is_complete(self, at: Int) -> Bool {
+  0 <= at < @size() and every k in at..at + @window() { not @series[k].is_nan() }
+}
 
 // Whether the windows at these two positions share no reading.
 pub spec fn are_apart(a: Int, b: Int, window: Int) -> Bool { a + window <= b or b + window <= a }
