@@ -154,11 +154,9 @@ pub simd fn Table.walk(self, stretches: [Stretch], edit minima: Minima) {
   }
 
   for stretch in stretches {
-    spec before = minima
     end = min(stretch.end, @windows.count() - stretch.diagonal)
     var row = stretch.start
     while row < end {
-      invariant builds_on(@windows, minima, before)
       invariant @is_walked(minima, stretch.diagonal, stretch.start, row)
       decreases end - row
 

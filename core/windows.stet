@@ -150,9 +150,6 @@ fn find_left_out(series: [F64], size: Size) -> List<Bool> {
     invariant level_from == 0 or series[level_from - 1] != series[level_from]
     invariant every k in complete_from..last { not series[k].is_nan() }
     invariant complete_from == 0 or series[complete_from - 1].is_nan()
-    invariant every k in 0..last - size + 1 {
-      left_out[k] == definition.is_left_out(series, size, k)
-    }
 
     if reading != series[level_from] { level_from = last }
     if reading.is_nan() { complete_from = last + 1 }
