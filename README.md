@@ -31,7 +31,7 @@ fn main() {
 
 | Call | What it gives |
 |-|-|
-| `profile(series, window, threads)` | The profile. It fails if there are no threads, the window is under 2 readings, the series is shorter than two windows, or a reading is NaN or infinite. |
+| `profile(series, window, threads)` | The profile. It fails if there are no threads, the window is under 2 readings, the series is shorter than two windows, or a reading is infinite. A NaN is a missing reading. |
 | `profile.nearest(position)` | One window's closest match and its distance, if it has one. |
 | `profile.closest_pairs(count)` | The repeated patterns, closest first. |
 | `profile.loneliest(count)` | The windows that are farthest from their matches, farthest first. |
@@ -50,6 +50,26 @@ fn main() {
 - **The tolerance** is t = √(window × (2⁻³² + (window + 8) × 2⁻⁴⁹)), which is 0.0002 for a week of
   hourly readings. A distance is within t of the exact one, and its square is within t², so a
   distance near 1 is good to seven places. That holds for any finite readings.
+
+## Missing readings
+
+Mark a missing reading with `F64.nan()`, or any other NaN, and leave it in its place:
+
+```stet
+tilt[300..348].fill(F64.nan())  // The station was down for two days.
+```
+
+A window that holds one is left out, just as a flat one is. It has no match or occurrences, is
+nobody's match, and is in no list or family. The other windows are compared as usual, and nothing is
+filled in. A missing reading still counts towards the length of the series, the number of windows,
+overlap and spacing, so a position still tells the hour. If no window is complete, the profile has
+no matches and its lists are empty. A pattern that you supply has to be complete.
+
+**The cost** is that a single missing reading leaves out every window that holds it. At a window of
+72, one missing hour leaves out 72 windows, and one every three days leaves out all of them. An
+event that it falls in may go unreported, and that event's only twin may then look lonely. So you
+may still prefer to fill a gap of an hour or two. Don't fill a long one, or the filling may be
+reported as if the volcano had done it.
 
 ## Occurrences and families
 
@@ -85,7 +105,7 @@ their positions differ by at least the *spacing*.
 
 - **A window's occurrences** start with that window, at distance 0. Each next one is the closest
   that's within the radius and spaced from all those listed. **A pattern's** are the same, with
-  nothing put first. A flat window or pattern has none.
+  nothing put first. A flat window or pattern has none, and nor has a window with a missing reading.
 - **Families** are formed one after another. A window is *free* if it's spaced from every member of
   the earlier families. A free window can lead if its closest match is free, spaced from it and
   within the radius. The one with the closest match leads, and its family is its occurrences among
@@ -131,7 +151,8 @@ package isn't told which. Here's part of what it prints:
 Pairs are ranked by their correlation, rounded to a multiple of 2⁻³² (core/grades.stet), as
 comparing the two windows directly gives it, in exact arithmetic (core/direct.stet). So pairs that
 are equally close always tie. The rest of the package avoids that comparison, by estimates that
-carry bounds on their rounding errors.
+carry bounds on their rounding errors. So that they can roll on through an outage, they're made from
+a copy of the series that bridges it (core/windows.stet). No window with a bridge in it is matched.
 
 1. **Guess.** A hash finds a close match for most windows (core/guesses.stet). From then on, a pair
    only matters if it might beat or tie the best match so far of one of its windows.
@@ -156,11 +177,12 @@ carry bounds on their rounding errors.
 | 20 years | 720 | 0.45 s | 0.17 s | 16 MB |
 | 5 years of a perfect ramp, where every pair ties | 72 | 8 s | 2.6 s | |
 
-Time grows with the square of the length. Memory is about 36 bytes for each reading, and 8 more for
-each thread that you allow, up to 256. Readings near the ends of the range of floats take up to 32
-more, since they're rescaled, and the faintest are measured again at a scale of their own. Time an
-optimized build, since a development build is many times slower, as in `stet build bench/main.stet
--o tmp/bench && tmp/bench`. With only AVX2, it takes about twice as long.
+Time grows with the square of the length. Memory is about 37 bytes for each reading, and 8 more for
+each thread that you allow, up to 256. A series with outages takes 8 more, and about the same time.
+Readings near the ends of the range of floats take up to 32 more, since they're rescaled, and the
+faintest are measured again at a scale of their own. Time an optimized build, since a development
+build is many times slower, as in `stet build bench/main.stet -o tmp/bench && tmp/bench`. With only
+AVX2, it takes about twice as long.
 
 The screen can't rule out ties, or pairs that single precision can't tell apart: those of a smooth
 curve with no noise, or near a glitch that's thousands of times the usual swing. Nor does it help
@@ -180,9 +202,10 @@ copy of the series, and a search takes up to about 70 more while it runs.
 ## What's proved, and what's tested
 
 Proved, for any input and any number of threads:
-- `profile` refuses just the input that's listed above, for a reason that's true. Otherwise it has
-  an entry for every window.
+- `profile` refuses just the input that's listed above, for a reason that's true. If that names a
+  reading, it's the earliest infinite one. Otherwise it has an entry for every window.
 - No window is matched with one that overlaps it. A flat window has no match, and is nobody's match.
+- A window with a missing reading has no match, is nobody's match, and is in no list or family.
 - Each entry of a list is a window and its match. The entries are in order, earliest first if they
   tie, and no two of their windows overlap. A window or a pair is only left out if it overlaps an
   entry that ranks no lower, or if the list is full and all its entries rank no lower.
@@ -228,11 +251,15 @@ Only tested:
   (core/pattern.tests), and its answers with a plain search's (tests/search.tests, and
   test/five_years.sh at full size). A search uses no threads, so only the profile's matches could
   make families depend on how many there are, and the proviso above covers those.
+- That an outage doesn't upset the estimates for the windows around it. Series with missing readings
+  are compared exactly with a plain sweep and a plain search (core/sweep.tests, tests/search.tests,
+  and test/outages.sh for long ones). That a complete series gets the answers that it always did is
+  checked by the benchmark's digests.
 - The whole, as optimized code on real threads. test/against_plain.sh compares long generated series
   exactly with a sweep that neither rolls nor screens, test/five_years.sh divides the volcano 1 to
   64 ways, and test/twenty_years.sh checks the benchmark's answers.
 - Speed. test/speed.sh limits the processor time for five years of many kinds of readings, extreme
-  scales and near ties among them, and for searching them.
+  scales, near ties and outages among them, and for searching them.
 - Memory, and the limit on threads, which test/resources.sh measures on Linux. It's proved that the
   sweep has no more sets of minima than `threads`, but not that every parallel loop keeps to the
   limit. With 2 threads or more, Stet's runtime sometimes starts a spare one of its own.
