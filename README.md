@@ -259,7 +259,7 @@ Only tested:
   exactly with a sweep that neither rolls nor screens, test/five_years.sh divides the volcano 1 to
   64 ways, and test/twenty_years.sh checks the benchmark's answers.
 - Speed. test/speed.sh limits the processor time for five years of many kinds of readings, extreme
-  scales, near ties and outages among them, and for searching them.
+  scales and outages among them, and for searching them. test/near_ties.sh does so for near ties.
 - Memory, and the limit on threads, which test/resources.sh measures on Linux. It's proved that the
   sweep has no more sets of minima than `threads`, but not that every parallel loop keeps to the
   limit. With 2 threads or more, Stet's runtime sometimes starts a spare one of its own.

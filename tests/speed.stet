@@ -1,5 +1,6 @@
 // Checks that five years of readings take seconds, whatever they're like. It goes by processor
-// time, on all threads together, since other programs may be using the cores.
+// time, on all threads together, since other programs may be using the cores. The argument
+// says whether to time "near-ties", which are the slowest, or "the-rest".
 
 import motifs
 import unix { Process }
@@ -8,7 +9,28 @@ import ../demo/volcano
 import ./samples { Kind }
 
 fn main() {
+  [readings] = Env.args() else panic("give near-ties or the-rest")
   tilt = volcano.simulate(5, seed: 1).tilt
+  match readings.text() {
+    "near-ties" => check_near_ties(tilt.size)
+    "the-rest" => check_the_rest(tilt)
+    else => panic("the readings are near-ties or the-rest")
+  }
+}
+
+fn check_near_ties(size: Size) {
+  drift = List.filled_by(size, hour => (12.34567 * F64(hour)).round() / 100.0)
+  check("a drift, read to two places", drift, volcano.hours_per_year, 60s)
+
+  decay = List.filled_by(size, hour => (690.0 - F64(hour) / 32.0).exp())
+  check("one long decay", decay, volcano.hours_per_year, 80s)
+
+  for window in [24, 720, volcano.hours_per_year] {
+    check("pairs at the edge of a grade", samples.at_an_edge(size, window, 1), window, 90s)
+  }
+}
+
+fn check_the_rest(tilt: [F64]) {
   check_one_search(tilt)
   for window in [4, 72, volcano.hours_per_year] { check_outages(tilt, window) }
 
@@ -25,16 +47,6 @@ fn main() {
 
   check("years of faint noise", samples.with_extremes(tilt, 25_000, is_decay: false), 168, 10s)
   check("faint tilt", tilt.map(reading => reading * 1e-318) + [1e300], 4000, 15s)
-
-  drift = List.filled_by(tilt.size, hour => (12.34567 * F64(hour)).round() / 100.0)
-  check("a drift, read to two places", drift, volcano.hours_per_year, 60s)
-
-  decay = List.filled_by(tilt.size, hour => (690.0 - F64(hour) / 32.0).exp())
-  check("one long decay", decay, volcano.hours_per_year, 80s)
-
-  for window in [24, 720, volcano.hours_per_year] {
-    check("pairs at the edge of a grade", samples.at_an_edge(tilt.size, window, 1), window, 90s)
-  }
 
   // Nothing can be screened out of a ramp, where every pair ties.
   for kind in Kind.all {
