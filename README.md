@@ -178,11 +178,12 @@ a copy of the series that bridges it (core/windows.stet). No window with a bridg
 | 5 years of a perfect ramp, where every pair ties | 72 | 8 s | 2.6 s | |
 
 Time grows with the square of the length. Memory is about 37 bytes for each reading, and 8 more for
-each thread that you allow, up to 256. A series with outages takes 8 more, and about the same time.
-Readings near the ends of the range of floats take up to 32 more, since they're rescaled, and the
-faintest are measured again at a scale of their own. Time an optimized build, since a development
-build is many times slower, as in `stet build bench/main.stet -o tmp/bench && tmp/bench`. With only
-AVX2, it takes about twice as long.
+each thread that you allow, up to 256. A series with outages takes 8 more, and usually no longer,
+though an outage of years can make a quick profile take up to about three times as long. Readings
+near the ends of the range of floats take up to 32 more, since they're rescaled, and the faintest
+are measured again at a scale of their own. Time an optimized build, since a development build is
+many times slower, as in `stet build bench/main.stet -o tmp/bench && tmp/bench`. With only AVX2, it
+takes about twice as long.
 
 The screen can't rule out ties, or pairs that single precision can't tell apart: those of a smooth
 curve with no noise, or near a glitch that's thousands of times the usual swing. Nor does it help
