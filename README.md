@@ -46,7 +46,8 @@ fn main() {
 - **Ties** go to the earlier position, in matches and in every list.
 - **Overlapping windows** are never matched, and no two windows in a list overlap.
 - **A flat window,** whose readings are all equal, has no shape. It has no match, is nobody's match
-  and is in no list, so the flat stretch from a stuck instrument isn't reported as a pattern.
+  and is in no list. One that's only partly flat is compared as usual, so two spells of a stuck
+  instrument can still be reported as a pattern. To prevent that, mark those readings as missing.
 - **The tolerance** is t = √(window × (2⁻³² + (window + 8) × 2⁻⁴⁹)), which is 0.0002 for a week of
   hourly readings. A distance is within t of the exact one, and its square is within t², so a
   distance near 1 is good to seven places. That holds for any finite readings.
@@ -203,55 +204,59 @@ copy of the series, and a search takes up to about 70 more while it runs.
 ## What's proved, and what's tested
 
 Proved, for any input and any number of threads:
-- `profile` refuses just the input that's listed above, for a reason that's true. If that names a
-  reading, it's the earliest infinite one. Otherwise it has an entry for every window.
-- No window is matched with one that overlaps it. A flat window has no match, and is nobody's match.
-- A window with a missing reading has no match, is nobody's match, and is in no list or family.
-- Each entry of a list is a window and its match. The entries are in order, earliest first if they
-  tie, and no two of their windows overlap. A window or a pair is only left out if it overlaps an
-  entry that ranks no lower, or if the list is full and all its entries rank no lower.
-- A search refuses just the input that's listed above, for a reason that's true.
+- `profile` and the searches refuse just the input that's listed above, for a reason that's true. If
+  `profile` names a reading, it's the earliest infinite one.
+- No window is matched with one that overlaps it.
+- A window that's flat, or has a missing reading, has no match, is nobody's match, and is in no list
+  or family.
+- The closest pairs and the loneliest windows are in order, earliest first if they tie, and no two
+  windows in one list overlap.
+- Each entry of those two lists is a window and its own match, so no window is paired with its
+  second best. A possible entry is only passed over if it overlaps a listed one that ranks no lower,
+  or if the list is full of entries that rank no lower.
 - No event is counted twice: any two windows in a search's answer are spaced, even in different
-  families. None of them is flat.
-- No occurrence is missed, going by the distances that the search works out: a window within the
-  radius is only left out if it isn't spaced from one that's listed and no farther, or from a member
-  of an earlier family. Those listed are within the radius, and in order. That those distances are
-  right is only tested.
-- Each family has the leader that's described above, going by the profile's matches, and the list
-  only ends early if no window can lead.
-- No call panics or runs forever, though one may run out of memory. `stet add` still mentions two
-  loops, since it takes the claims to show that they end.
+  families.
+- Occurrences are within the radius, and in order. None is missed: a window within the radius is
+  only passed over if it isn't spaced from a listed one that's no farther, or from a member of an
+  earlier family.
+- Each family has the leader that's described above, and the list only ends early if no window can
+  lead.
+- No call panics or runs forever, though one may run out of memory. A count is a `Size`, so a
+  negative one panics in the caller. `stet add` warns of two loops that may not end, but they're
+  proved to.
 
-Proved, **provided that the estimates hold:**
-- Each window gets the closest match that direct comparison would give it, and the earliest of those
-  that tie (core/definition.stet). So the answer doesn't depend on the number of threads, the
-  guesses or the plan. The proof follows each window's closest match through the rounds, bands,
-  tiles, strips and stretches, and through the merge of the threads' minima.
+Those rules take the matches and distances as the package works them out. They don't show that a
+window gets its closest match, or any match, or that a distance is right. The rest of this section
+covers that.
 
-That proof takes three things on trust, each at a call of `Minima.rely_on`. They rest on the
-outlines' bound and the error bounds, which are worked out by hand. Nothing checks them as the code
-runs.
+Proved **only on the assumption that the quick estimates are right:**
+- Each window gets the closest match that comparing it directly with every other would give, and the
+  earliest of those that tie (core/definition.stet).
+- So the answers are the same for any number of threads.
 
-| Taken on trust | How it's tested |
+That assumption has three parts, each marked by a call of `Minima.rely_on`. They're only tested, and
+nothing checks them as the code runs. They rest on the code that makes the estimates, and on error
+bounds that were worked out by hand. Below, a pair's *grade* is its correlation, rounded to a
+multiple of 2⁻³².
+
+| Assumed | How it's tested |
 |-|-|
-| The screen flags a window's closest match, if that's within its gap | Bars are compared with outlines that lose nothing, where the bound is tightest (core/outlines.tests). Pairs right at their bars are screened with a quarter of the error bound (core/band.tests). |
-| A roll doesn't pass over such a pair | Walks are compared with direct comparison, on ties, glitches, overflow and changes of scale across the range of floats (core/walk.tests). |
-| A grade that's estimated is the one that direct comparison gives | Pairs on the very edge of a grade are rolled with an eighth of each step's bound, at both precisions (core/walk.tests, core/precise.tests). Means and spreads have at most half of their bounds (core/windows.tests). |
+| The screen never rules out a window's closest match | Its cut-offs are tried on outlines that lose nothing, where they're tightest (core/outlines.tests). Pairs right at a cut-off are screened with a quarter of the error bound (core/band.tests). |
+| The walk never passes over that match | Walks are compared with direct comparison, on ties, glitches, overflow and changes of scale across the range of floats (core/walk.tests). |
+| An estimated grade is the one that direct comparison gives | Pairs on the very edge of a grade are rolled with an eighth of each step's error bound, at both precisions (core/walk.tests, core/precise.tests). The errors of means and spreads are at most half of their bounds (core/windows.tests). |
 
-For a correlation that's held in one float, the last steps of that reasoning are proved: its grade
-is the nearest multiple of 2⁻³², a gap is wide enough for a tie, and an estimate only gives a grade
-if every float within its bound has that grade (core/grades.stet). At twice the precision, they're
-only tested.
+The last step is proved for estimates in double precision (core/grades.stet): one only gives a grade
+if every float within its error bound has that grade, and the walk's cut-off leaves room for a tie.
 
 Only tested:
-- The tolerance, and that equal distances tie. The proofs take direct comparison and the formula for
-  a distance as they are. Tests try direct comparison against exact sums, and on ties at the edge of
-  a grade (core/direct.tests), and the distances against an independent model (tests/model.stet).
+- That distances are within the tolerance, and that equally close windows tie. The proofs assume
+  that direct comparison and the formula for a distance are right. Tests try direct comparison
+  against exact sums, and on ties at the edge of a grade (core/direct.tests), and the distances
+  against an independent model (tests/model.stet).
 - That a search gives two shapes the same distance as the profile would, to the last bit. Its grades
   are compared with direct comparison, at every scale and on the edge of a grade
   (core/pattern.tests), and its answers with a plain search's (tests/search.tests, and
-  test/five_years.sh at full size). A search uses no threads, so only the profile's matches could
-  make families depend on how many there are, and the proviso above covers those.
+  test/five_years.sh at full size).
 - That an outage doesn't upset the estimates for the windows around it. Series with missing readings
   are compared exactly with a plain sweep and a plain search (core/sweep.tests, tests/search.tests,
   and test/outages.sh for long ones). That a complete series gets the answers that it always did is
