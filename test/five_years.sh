@@ -11,7 +11,14 @@ stet build demo/main.stet -o "$work/demo"
 STET_CORES=1 "$work/demo" > "$work/one"
 STET_CORES=4 "$work/demo" > "$work/four"
 cmp "$work/one" "$work/four"
-grep -q "lava lake sloshing" "$work/one"
+for kind in "lava lake sloshing" "flank slip" "dike intrusion"; do
+  listed=$(grep -c "$kind" "$work/one" || true)
+  if [ "$listed" != 1 ]; then
+    echo "the $kind happened once, and is listed $listed times" >&2
+    exit 1
+  fi
+done
+
 for kind in "swelling and collapse" "deflation and refill" "gas pulses"; do
   grep -A 1 "^  19 occurrences, on days" "$work/one" | grep -q "$kind"
 done
