@@ -24,6 +24,8 @@ fn main() {
 
   broken = samples.with_outages(history.tilt, size: 80, period: 2900)
   check_outages(broken, check_series(broken))
+
+  for seed in 1..=20 { check_events(seed) }
 }
 
 fn check(holds: Bool, rule: Str) {
@@ -104,6 +106,21 @@ fn check_findings(history: History, profile: Profile) {
   strange = profile.loneliest(4).map(found => history.kind_during(found.position, window))
   for kind in Kind.all {
     check(strange.has(kind) != volcano.recurs(kind), "the loneliest are what happened only once")
+  }
+}
+
+// However long a list is, only one of its windows holds any part of an event.
+fn check_events(seed: Int) {
+  history = volcano.simulate(5, seed)
+  profile = motifs.profile(history.tilt, window, threads: 4)
+  all = profile.size()
+  paired = profile.closest_pairs(all).flat_map(pair => [pair.first, pair.second])
+  lonely = profile.loneliest(all).map(found => found.position)
+  for listed in [paired, lonely] {
+    for event in history.events {
+      times = listed.count(at => event.start - window < at < event.start + event.kind.hours)
+      check(times <= 1, "with seed {seed}, the event at {event.start} is listed at most once")
+    }
   }
 }
 
