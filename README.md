@@ -35,6 +35,7 @@ fn main() {
 | `profile.nearest(position)` | One window's closest match and its distance, if it has one. |
 | `profile.closest_pairs(count)` | The repeated patterns, closest first. |
 | `profile.loneliest(count)` | The windows that are farthest from their matches, farthest first. |
+| `profile.spaced_closest_pairs(count, spacing)`, `profile.spaced_loneliest(count, spacing)` | The same lists, with their windows at least `spacing` apart, so that a long event isn't listed twice. |
 | `profile.occurrences(position, radius, spacing)` | That window, and then every other that's like it, closest first. |
 | `profile.pattern_occurrences(pattern, radius, spacing)` | The windows that are like your own readings, closest first. |
 | `profile.families(count, radius, spacing)` | The repeated patterns, each as a list of its occurrences. |
@@ -51,6 +52,24 @@ fn main() {
 - **The tolerance** is t = √(window × (2⁻³² + (window + 8) × 2⁻⁴⁹)), which is 0.0002 for a week of
   hourly readings. A distance is within t of the exact one, and its square is within t², so a
   distance near 1 is good to seven places. That holds for any finite readings.
+
+## Listing an event once
+
+Two windows that don't overlap can each hold part of one event, and the readings can't tell how long
+an event lasts. So either list can take a *spacing*, as in `profile.spaced_loneliest(3, spacing: 144)`.
+Two windows are *spaced* if their positions differ by at least that. For `closest_pairs` and
+`loneliest`, it's the window.
+
+- **A lonely window** is passed over if it isn't spaced from one that's already listed. Its match
+  isn't listed, so that may be anywhere.
+- **A pair** is passed over if its two windows aren't spaced from each other, or if either isn't
+  spaced from a listed one. It's still always a window and its own match.
+- **A spacing that's less than the window** fails with `SearchProblem.spacing_too_small`, even if the
+  count is 0.
+
+**An event can still be listed twice if the spacing is too short for it.** The event's length plus
+the window is always enough, which is 144 for three days at a window of 72. But of two events that
+are closer together than the spacing, only one may be listed.
 
 ## Missing readings
 
@@ -101,8 +120,7 @@ fn main() {
 }
 ```
 
-A distance is within the *radius* if, as reported, it's no greater. Two windows are *spaced* if
-their positions differ by at least the *spacing*.
+A distance is within the *radius* if, as reported, it's no greater. The *spacing* is as above.
 
 - **A window's occurrences** start with that window, at distance 0. Each next one is the closest
   that's within the radius and spaced from all those listed. **A pattern's** are the same, with
@@ -204,18 +222,18 @@ copy of the series, and a search takes up to about 70 more while it runs.
 ## What's proved, and what's tested
 
 Proved, for any input and any number of threads:
-- `profile` and the searches refuse just the input that's listed above, for a reason that's true. If
-  `profile` names a reading, it's the earliest infinite one.
+- `profile`, the lists and the searches refuse just the input that's listed above, for a reason
+  that's true. If `profile` names a reading, it's the earliest infinite one.
 - No window is matched with one that overlaps it.
 - A window that's flat, or has a missing reading, has no match, is nobody's match, and is in no list
   or family.
-- The closest pairs and the loneliest windows are in order, earliest first if they tie, and no two
-  windows in one list overlap.
+- The closest pairs and the loneliest windows are in order, earliest first if they tie, and any two
+  windows in one list are spaced, so they never overlap.
 - Each entry of those two lists is a window and its own match, so no window is paired with its
-  second best. A possible entry is only passed over if it overlaps a listed one that ranks no lower,
-  or if the list is full of entries that rank no lower.
-- No event is counted twice: any two windows in a search's answer are spaced, even in different
-  families.
+  second best. A possible entry is only passed over if it isn't spaced from a listed one that ranks
+  no lower, if the list is full of entries that rank no lower, or if it's a pair whose own windows
+  aren't spaced.
+- Any two windows in a search's answer are spaced, even in different families.
 - Occurrences are within the radius, and in order. None is missed: a window within the radius is
   only passed over if it isn't spaced from a listed one that's no farther, or from a member of an
   earlier family.

@@ -35,7 +35,7 @@ Problem is Shown {
   }
 }
 
-// Why a search of a profile was refused.
+// Why a search of a profile, or a list's spacing, was refused.
 pub type SearchProblem =
   | negative_radius
   | radius_not_a_number
@@ -173,30 +173,23 @@ pub fn Profile.nearest(self, position: Int) -> Match? {
 // Returns up to `count` repeated patterns, closest first, and earliest first if they tie. Each is a
 // window and its closest match, and no two windows in the list overlap.
 pub fn Profile.closest_pairs(self, count: Size) -> List<Pair> {
-  claim result.size <= count
-  claim every pair in result { pair.first + @window() <= pair.second < @size() }
-  claim every pair in result { @is_complete(pair.first) and @is_complete(pair.second) }
-  claim every pair in result {
-    @pair_at(pair.first) == pair or @pair_at(pair.second) == pair
-  }
+  claim @are_closest_pairs(result, count, @window())
 
-  claim every i, pair in result {
-    every other in result[..i] {
-      are_separate(pair, other, @window()) and is_closer(other, pair)
-    }
-  }
+  @spaced_closest_pairs(count, @window()) catch _ { never }
+}
 
-  // A pair is only left out for one that overlaps it and is no worse, or if the list is full.
-  claim every at in 0..@size() {
-    if @pair_at(at) is some(pair) {
-      (any other in result {
-        not are_separate(pair, other, @window()) and not is_closer(pair, other)
-      }) or (result.size == count and every other in result { not is_closer(pair, other) })
-    }
-  }
+// The same, but any two windows in the list are at least `spacing` apart, even those of one pair.
+// It's a call of its own so that callers of `closest_pairs` have no failure to handle.
+pub fn Profile.spaced_closest_pairs(self, count: Size, spacing: Int) -> List<Pair>
+    fails SearchProblem {
+  claim if spacing < @window() { fails :spacing_too_small } else { succeeds }
+  claim if succeeds { @are_closest_pairs(result, count, spacing) }
+  claim terminates
+
+  if spacing < @window() { fail :spacing_too_small }
 
   proof grades.distances_keep_order(@window())
-  ranking.closest(@minima, count).map(link => Pair {
+  ranking.closest(@minima, count, spacing).map(link => Pair {
     first: min(link.position, link.neighbour),
     second: max(link.position, link.neighbour),
     distance: grades.distance(link.grade, @window()),
@@ -206,31 +199,22 @@ pub fn Profile.closest_pairs(self, count: Size) -> List<Pair> {
 // Returns up to `count` windows that are farthest from their closest matches, farthest first, and
 // earliest first if they tie. No two of them overlap. A window that has no match is left out.
 pub fn Profile.loneliest(self, count: Size) -> List<Match> {
-  claim result.size <= count
-  claim every found in result { are_apart(found.position, found.neighbour, @window()) }
-  claim every found in result {
-    @is_complete(found.position) and @is_complete(found.neighbour)
-  }
+  claim @are_loneliest(result, count, @window())
 
-  claim every found in result { @nearest(found.position) == found }
-  claim every i, found in result {
-    every other in result[..i] {
-      are_apart(found.position, other.position, @window()) and is_lonelier(other, found)
-    }
-  }
+  @spaced_loneliest(count, @window()) catch _ { never }
+}
 
-  // A window is only left out for one that overlaps it and is no less lonely, or if the list is
-  // full.
-  claim every at in 0..@size() {
-    if @nearest(at) is some(found) {
-      (any other in result {
-        not are_apart(at, other.position, @window()) and not is_lonelier(found, other)
-      }) or (result.size == count and every other in result { not is_lonelier(found, other) })
-    }
-  }
+// The same, but any two of them are at least `spacing` apart. Their matches may be anywhere.
+pub fn Profile.spaced_loneliest(self, count: Size, spacing: Int) -> List<Match>
+    fails SearchProblem {
+  claim if spacing < @window() { fails :spacing_too_small } else { succeeds }
+  claim if succeeds { @are_loneliest(result, count, spacing) }
+  claim terminates
+
+  if spacing < @window() { fail :spacing_too_small }
 
   proof grades.distances_keep_order(@window())
-  ranking.loneliest(@minima, count).map(link => Match {
+  ranking.loneliest(@minima, count, spacing).map(link => Match {
     position: link.position,
     neighbour: link.neighbour,
     distance: grades.distance(link.grade, @window()),
@@ -375,10 +359,58 @@ pub spec fn Profile.is_complete(self, at: Int) -> Bool {
   0 <= at < @size() and every k in at..at + @window() { not @series[k].is_nan() }
 }
 
-// Whether the windows at these two positions share no reading.
+pub spec fn Profile.are_closest_pairs(self, list: [Pair], count: Size, spacing: Int) -> Bool {
+  list.size <= count
+    and (every pair in list {
+      pair.first + spacing <= pair.second < @size()
+        and @is_complete(pair.first)
+        and @is_complete(pair.second)
+        and (@pair_at(pair.first) == pair or @pair_at(pair.second) == pair)
+    })
+    and (every i, pair in list {
+      every other in list[..i] {
+        are_separate(pair, other, spacing) and is_closer(other, pair)
+      }
+    })
+    // A pair whose own windows are spaced is only passed over for one that it isn't spaced from and
+    // that's no worse, or if the list is full.
+    and every at in 0..@size() {
+      if @pair_at(at) is some(pair) and are_apart(pair.first, pair.second, spacing) {
+        (any other in list {
+          not are_separate(pair, other, spacing) and not is_closer(pair, other)
+        }) or (list.size == count and every other in list { not is_closer(pair, other) })
+      }
+    }
+}
+
+pub spec fn Profile.are_loneliest(self, list: [Match], count: Size, spacing: Int) -> Bool {
+  list.size <= count
+    and (every found in list {
+      are_apart(found.position, found.neighbour, @window())
+        and @is_complete(found.position)
+        and @is_complete(found.neighbour)
+        and @nearest(found.position) == found
+    })
+    and (every i, found in list {
+      every other in list[..i] {
+        are_apart(found.position, other.position, spacing) and is_lonelier(other, found)
+      }
+    })
+    // A window is only passed over for one that it isn't spaced from and that's no less lonely, or
+    // if the list is full.
+    and every at in 0..@size() {
+      if @nearest(at) is some(found) {
+        (any other in list {
+          not are_apart(at, other.position, spacing) and not is_lonelier(found, other)
+        }) or (list.size == count and every other in list { not is_lonelier(found, other) })
+      }
+    }
+}
+
+// Whether two positions are at least `window` apart, so that windows that long share no reading.
 pub spec fn are_apart(a: Int, b: Int, window: Int) -> Bool { a + window <= b or b + window <= a }
 
-// Whether neither window of one pair overlaps either window of the other.
+// Whether each window of one pair is that far from each window of the other.
 pub spec fn are_separate(a: Pair, b: Pair, window: Int) -> Bool {
   are_apart(a.first, b.first, window)
     and are_apart(a.first, b.second, window)

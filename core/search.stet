@@ -121,8 +121,7 @@ fn Search.cover(edit self, position: Size) {
     @covered[at] == (was or not @terms.are_spaced(position, at))
   }
 
-  // A spacing of the series' length already covers every window.
-  ranking.cover(edit @covered, position, min(@terms.spacing, @covered.size))
+  ranking.cover(edit @covered, position, @terms.spacing)
 }
 
 fn Search.can_lead(self, minima: Minima, position: Size) -> Bool {

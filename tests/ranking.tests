@@ -1,20 +1,21 @@
 import motifs { Match, Pair, Profile }
-import ./samples { Kind, Sample }
+import ./samples { Kind, Outages, Sample }
 
 fn matches(profile: Profile) -> List<Match> {
   List.filled_by(profile.size(), at => at).filter_map(at => profile.nearest(at))
 }
 
-fn is_clear(used: [Size], position: Size, window: Size) -> Bool {
-  used.all(other => (other - position).abs() >= window)
+fn is_clear(used: [Size], position: Size, spacing: Int) -> Bool {
+  used.all(other => (other - position).abs() >= spacing)
 }
 
 // These two search all that's left for each pick, as a person would.
-fn plain_pairs(profile: Profile, count: Size) -> List<Pair> {
+fn plain_pairs(profile: Profile, count: Size, spacing: Int) -> List<Pair> {
   var pairs = List<Pair>(), used = List<Size>()
   for _ in 0..count {
     left = matches(profile)
-      .filter(m => [m.position, m.neighbour].all(at => is_clear(used, at, profile.window())))
+      .filter(m => is_clear([m.neighbour], m.position, spacing))
+      .filter(m => [m.position, m.neighbour].all(at => is_clear(used, at, spacing)))
       .map(m => (m.distance, min(m.position, m.neighbour), max(m.position, m.neighbour)))
 
     (distance, first, second) = left.min_by(key => key) else break
@@ -25,10 +26,10 @@ fn plain_pairs(profile: Profile, count: Size) -> List<Pair> {
   pairs
 }
 
-fn plain_loneliest(profile: Profile, count: Size) -> List<Match> {
+fn plain_loneliest(profile: Profile, count: Size, spacing: Int) -> List<Match> {
   var loners = List<Match>(), used = List<Size>()
   for _ in 0..count {
-    left = matches(profile).filter(m => is_clear(used, m.position, profile.window()))
+    left = matches(profile).filter(m => is_clear(used, m.position, spacing))
     loner = left.min_by(m => (-m.distance, m.position)) else break
     loners.push(loner)
     used.push(loner.position)
@@ -39,15 +40,15 @@ fn plain_loneliest(profile: Profile, count: Size) -> List<Match> {
 
 test "both lists agree with a plain search" (sample: Sample, count: u8) {
   profile = motifs.profile(sample.series(), sample.window, threads: 2)
-  expect profile.closest_pairs(count) == plain_pairs(profile, count)
-  expect profile.loneliest(count) == plain_loneliest(profile, count)
+  expect profile.closest_pairs(count) == plain_pairs(profile, count, sample.window)
+  expect profile.loneliest(count) == plain_loneliest(profile, count, sample.window)
 }
 
 test "so do the lists of a series that has many blocks of windows" {
   series = samples.stretch(each(Kind.walk, :coin_flips, :cycle), 300, 1)
   profile = motifs.profile(series, each(3, 70), threads: 2)
-  expect profile.closest_pairs(300) == plain_pairs(profile, 300)
-  expect profile.loneliest(300) == plain_loneliest(profile, 300)
+  expect profile.closest_pairs(300) == plain_pairs(profile, 300, profile.window())
+  expect profile.loneliest(300) == plain_loneliest(profile, 300, profile.window())
 }
 
 test "a pattern that's planted twice in noise is the closest pair" {
@@ -76,3 +77,88 @@ test "a flat series has nothing to report" {
   profile = motifs.profile(List.filled(50, 3.0), 5, threads: 2)
   expect profile.closest_pairs(3).is_empty() and profile.loneliest(3).is_empty()
 }
+
+fn expect_plain_lists(profile: Profile, count: Size, spacing: Int) {
+  expect profile.spaced_closest_pairs(count, spacing) == plain_pairs(profile, count, spacing)
+  expect profile.spaced_loneliest(count, spacing) == plain_loneliest(profile, count, spacing)
+}
+
+type Slack = Int where 0 <= it <= 40
+
+test "both lists agree with a plain search at any spacing, even if readings are missing" (
+  sample: Sample,
+  outages: Outages?,
+  count: u8,
+  slack: Slack,
+) {
+  series = outages?.applied_to(sample.series()) else sample.series()
+  profile = motifs.profile(series, sample.window, threads: 2)
+  expect_plain_lists(profile, count, sample.window + slack)
+}
+
+test "so do they if the spacing takes in whole blocks of windows, or the whole series" {
+  series = samples.stretch(each(Kind.walk, :coin_flips, :cycle), 300, 1)
+  profile = motifs.profile(series, 3, threads: 2)
+  for spacing in [7, 64, 130, 297, 298, 299] { expect_plain_lists(profile, 300, spacing) }
+}
+
+fn profile_of(readings: [Int]) -> Profile {
+  motifs.profile(readings.map(x => F64(x)), window: 4, threads: 2) catch e { panic("{e}") }
+}
+
+fn lookalikes() -> Profile {
+  profile_of([0, 2, 9, 6, 9, 0, 8, 1, 0, 3, 9, 4, 9, 0, 9, 0, 1, 7, 19, 9, 0, 1, 9, 8])
+}
+
+fn shown_pairs(list: [Pair]) -> Text {
+  list.map(pair => "{pair.first} and {pair.second} ({pair.distance.to_fixed(4)})").join(", ")
+}
+
+fn shown_loners(list: [Match]) -> Text {
+  list.map(found => "{found.position} ({found.distance.to_fixed(4)})").join(", ")
+}
+
+test "a lonely window is passed over if it isn't spaced from a listed one" {
+  profile = lookalikes()
+  expect shown_loners(profile.loneliest(10)) == "18 (1.2041), 6 (0.9428), 1 (0.7691), 11 (0.5796)"
+  expect profile.spaced_loneliest(10, each(4, 5)) == profile.loneliest(10)
+  expect shown_loners(profile.spaced_loneliest(10, 6))
+    == "18 (1.2041), 6 (0.9428), 0 (0.5046), 12 (0.2485)"
+  expect shown_loners(profile.spaced_loneliest(10, 8)) == "18 (1.2041), 6 (0.9428)"
+}
+
+test "a pair is passed over if its windows aren't spaced from each other, or from a listed one" {
+  profile = lookalikes()
+  expect shown_pairs(profile.closest_pairs(10))
+    == "8 and 16 (0.0000), 4 and 12 (0.2485), 0 and 20 (0.5046)"
+  expect profile.spaced_closest_pairs(10, 4) == profile.closest_pairs(10)
+  expect profile.spaced_closest_pairs(10, 8) == [Pair { first: 8, second: 16, distance: 0.0 }]
+  expect shown_pairs(profile.spaced_closest_pairs(10, 9)) == "0 and 20 (0.5046)"
+}
+
+test "a pair is still a window and its own match, and a lonely window's match may be anywhere" {
+  profile = profile_of(List.filled_by(40, at => [0, 1, 3, 2][at % 4]))
+  expect profile.spaced_closest_pairs(10, 9) == [Pair { first: 0, second: 12, distance: 0.0 }]
+
+  loners = profile.spaced_loneliest(10, 9)
+  expect loners.map(found => found.position) == [0, 9, 18, 27, 36]
+  expect loners.all(found => found.distance == 0.0) and loners[0].neighbour == 4
+}
+
+test "the largest spacing leaves no pairs, and one lonely window" {
+  expect lookalikes().spaced_closest_pairs(10, Int.max_value()).is_empty()
+  expect shown_loners(lookalikes().spaced_loneliest(10, Int.max_value())) == "18 (1.2041)"
+}
+
+test "a spacing that's smaller than the window is refused, even with a count of 0" {
+  (count, spacing) = (each(0, 10), each(3, 0, -1, Int.min_value()))
+  expect lookalikes().spaced_closest_pairs(count, spacing) fails :spacing_too_small
+  expect lookalikes().spaced_loneliest(count, spacing) fails :spacing_too_small
+}
+
+// A caller that lists its failures would stop compiling if either of these could fail.
+fn count_entries(profile: Profile) -> Int fails nothing {
+  profile.closest_pairs(10).size + profile.loneliest(10).size
+}
+
+expect count_entries(lookalikes()) == 7
