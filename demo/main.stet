@@ -16,7 +16,7 @@ fn main() {
   Log.line("compared {profile.size()} windows in {(Clock.monotonic() - start).ms()} ms")
 
   Console.print("Closest pairs")
-  for pair in profile.closest_pairs(4) {
+  for pair in profile.spaced_closest_pairs(4, spacing) {
     Console.print("  distance {pair.distance.to_fixed(2)}")
     Console.print("    {describe(history, pair.first)}")
     Console.print("    {describe(history, pair.second)}")
@@ -29,7 +29,7 @@ fn main() {
   }
 
   Console.print("\nLoneliest windows")
-  for found in profile.loneliest(4) {
+  for found in profile.spaced_loneliest(4, spacing) {
     Console.print("  distance {found.distance.to_fixed(2)}")
     Console.print("    {describe(history, found.position)}")
   }

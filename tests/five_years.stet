@@ -107,6 +107,11 @@ fn check_findings(history: History, profile: Profile) {
   for kind in Kind.all {
     check(strange.has(kind) != volcano.recurs(kind), "the loneliest are what happened only once")
   }
+
+  touching = profile.loneliest(3).map(found => found.position)
+  check(touching == [22_064, 42_574, 22_136], "with no spacing given, windows may touch")
+  spaced = profile.spaced_loneliest(4, spacing).map(found => found.position)
+  check(spaced == [22_064, 42_574, 11_139, 2395], "a spacing passes over the rest of the sloshing")
 }
 
 // However long a list is, only one of its windows holds any part of an event.
@@ -114,13 +119,18 @@ fn check_events(seed: Int) {
   history = volcano.simulate(5, seed)
   profile = motifs.profile(history.tilt, window, threads: 4)
   all = profile.size()
-  paired = profile.closest_pairs(all).flat_map(pair => [pair.first, pair.second])
-  lonely = profile.loneliest(all).map(found => found.position)
+  paired = profile.spaced_closest_pairs(all, spacing).flat_map(pair => [pair.first, pair.second])
+  lonely = profile.spaced_loneliest(all, spacing).map(found => found.position)
   for listed in [paired, lonely] {
     for event in history.events {
       times = listed.count(at => event.start - window < at < event.start + event.kind.hours)
       check(times <= 1, "with seed {seed}, the event at {event.start} is listed at most once")
     }
+  }
+
+  strangest = lonely[..3].map(at => history.kind_during(at, window))
+  for kind in [Kind.sloshing, :landslide, :dike] {
+    check(strangest.has(kind), "with seed {seed}, the {kind.title} is one of the three loneliest")
   }
 }
 
