@@ -32,6 +32,7 @@ fn check_near_ties(size: Size) {
 
 fn check_the_rest(tilt: [F64]) {
   check_one_search(tilt)
+  check_lists()
   for window in [4, 72, volcano.hours_per_year] { check_outages(tilt, window) }
 
   // A short window has thousands of families, at the right radius.
@@ -84,6 +85,17 @@ fn check_one_search(tilt: [F64]) {
   _ = profile.occurrences(100, F64.infinity(), 72)
   _ = profile.pattern_occurrences(samples.stretch(:tides, 72, 1), F64.infinity(), 72)
   check_time("one search of each kind", start, 200ms)
+}
+
+// The series is long enough to show up any cost that grows with both its length and the spacing.
+fn check_lists() {
+  profile = motifs.profile(volcano.simulate(20, seed: 1).tilt, 72, threads: 4)
+  for spacing in [72, 144, 5000, profile.size() / 2, profile.size(), Int.max_value()] {
+    start = processor_time()
+    _ = profile.spaced_closest_pairs(profile.size(), spacing)
+    _ = profile.spaced_loneliest(profile.size(), spacing)
+    check_time("both lists, at a spacing of {spacing}", start, 100ms)
+  }
 }
 
 fn check_families(tilt: [F64], window: Size) {
