@@ -29,6 +29,7 @@ None.
     one that ranks no lower, if the list is full, or if it's a pair whose own windows aren't spaced.
 15. A program that gives those lists no spacing works as it did before they took one, and gets the
     same answers to the last bit. They're as quick at any spacing as with none.
+16. A profile's count of windows left out is of just those that are flat or hold a missing reading.
 
 ## Other rules
 - Two distances are equal if they're reported as equal, which is on a grid of 2^-32 in the
@@ -52,4 +53,5 @@ None.
   position or the pattern's length, and the pattern's earliest reading that isn't finite. A radius
   of -0 is 0, and isn't negative.
 - Two profiles are equal if their windows have the same matches, even if their readings differ. So
-  equal profiles of different series may list different occurrences.
+  equal profiles of different series may list different occurrences, or leave out different numbers
+  of windows.

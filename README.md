@@ -19,6 +19,8 @@ fn main() {
   tilt[500] += 30.0
 
   profile = motifs.profile(tilt, window: 24, threads: cores.count())
+  Console.print("{profile.left_out_count()} of {profile.size()} windows were left out")
+
   for pair in profile.closest_pairs(1) {
     Console.print("hour {pair.first} recurs at hour {pair.second}")
   }
@@ -40,6 +42,7 @@ fn main() {
 | `profile.pattern_occurrences(pattern, radius, spacing)` | The windows that are like your own readings, closest first. |
 | `profile.families(count, radius, spacing)` | The repeated patterns, each as a list of its occurrences. |
 | `profile.size()`, `profile.window()` | The number of windows, and of readings in each. |
+| `profile.left_out_count()` | The number of windows that were left out, for being flat or holding a missing reading. |
 | `tolerance(window)` | How far rounding can move a distance. |
 
 - **A distance** is Euclidean, once both windows have a mean of 0 and a standard deviation of 1. It
@@ -90,6 +93,11 @@ no matches and its lists are empty. A pattern that you supply has to be complete
 event that it falls in may go unreported, and that event's only twin may then look lonely. So you
 may still prefer to fill a gap of an hour or two. Don't fill a long one, or the filling may be
 reported as if the volcano had done it.
+
+**Check `profile.left_out_count()` against `profile.size()`** before you trust the lists, since
+nothing else tells you. If every window is left out, they're empty, as if nothing had happened. With
+5% of the demo's readings missing at random, 97% of its windows are left out, and ordinary deflations
+top the loneliest. The count doesn't include a window that just has nothing to be compared with.
 
 ## Occurrences and families
 
@@ -226,7 +234,7 @@ Proved, for any input and any number of threads:
   that's true. If `profile` names a reading, it's the earliest infinite one.
 - No window is matched with one that overlaps it.
 - A window that's flat, or has a missing reading, has no match, is nobody's match, and is in no list
-  or family.
+  or family. `left_out_count` is the number of those windows.
 - The closest pairs and the loneliest windows are in order, earliest first if they tie, and any two
   windows in one list are spaced, so they never overlap.
 - Each entry of those two lists is a window and its own match, so no window is paired with its

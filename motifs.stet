@@ -17,6 +17,7 @@ import ./core/ranking
 import ./core/search
 import ./core/shares
 import ./core/sweep
+import ./core/windows
 
 pub type Problem =
   | no_threads
@@ -153,6 +154,15 @@ pub fn Profile.window(self) -> Size { @minima.window }
 // The number of windows. Their positions start at 0.
 pub fn Profile.size(self) -> Size { @minima.size() }
 
+// The number of windows that are left out, for being flat or holding a missing reading. One that
+// just has nothing to be compared with isn't counted. Each call goes through the readings.
+pub fn Profile.left_out_count(self) -> Size {
+  claim result == range_list(0, @size()).count(at => @is_left_out(at))
+  claim terminates
+
+  windows.find_left_out(@series, @window()).count(is_out => is_out)
+}
+
 // Returns the window's closest match, or the earliest of several that are equally close. It's none
 // if there's no such window, if it's left out, or if all the others are left out or overlap it.
 pub fn Profile.nearest(self, position: Int) -> Match? {
@@ -197,7 +207,7 @@ pub fn Profile.spaced_closest_pairs(self, count: Size, spacing: Int) -> List<Pai
 }
 
 // Returns up to `count` windows that are farthest from their closest matches, farthest first, and
-// earliest first if they tie. No two of them overlap. A window that has no match is left out.
+// earliest first if they tie. No two of them overlap. A window that has no match isn't listed.
 pub fn Profile.loneliest(self, count: Size) -> List<Match> {
   claim @are_loneliest(result, count, @window())
 

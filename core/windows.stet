@@ -135,7 +135,7 @@ fn Windows.of(series: [F64], take adjusted: List<F64>?, size: Size, threads: Thr
 }
 
 // Whether each window is left out.
-fn find_left_out(series: [F64], size: Size) -> List<Bool> {
+pub fn find_left_out(series: [F64], size: Size) -> List<Bool> {
   require 2 <= size <= series.size
   claim result.size == series.size - size + 1
   claim every at, is_out in result { is_out == definition.is_left_out(series, size, at) }

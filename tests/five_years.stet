@@ -15,6 +15,10 @@ fn main() {
   profile = check_series(history.tilt)
   check_findings(history, profile)
   check_kinds(history, profile)
+  check(profile.left_out_count() == 0, "none of the volcano's windows is left out")
+
+  patchy = motifs.profile(samples.with_outages(history.tilt, size: 1, period: 72), window, 4)
+  check(patchy.left_out_count() == 43_759, "missing every 72nd reading leaves them all out")
 
   // The same, from an instrument with an offset, that sticks for a month and has glitches.
   var damaged = history.tilt.map(reading => reading + 1e9)
@@ -46,6 +50,8 @@ fn check_series(series: [F64]) -> Profile {
   }
 
   model = Model.new(series, window)
+  check(profile.left_out_count() == model.left_out_count(), "the count of those left out is right")
+
   allowed = motifs.tolerance(window).powi(2)
   for at in 0..profile.size() {
     if profile.nearest(at) is some(found) {

@@ -23,6 +23,8 @@ pub fn Model.new(series: [F64], window: Size) -> Model {
   Model { window, shapes }
 }
 
+pub fn Model.left_out_count(self) -> Size { @shapes.count(shape => shape is none) }
+
 // Returns none for windows that may not be matched.
 pub fn Model.squared_distance(self, i: Int, j: Int) -> F64? {
   if (i - j).abs() < @window { return none }

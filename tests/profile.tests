@@ -9,6 +9,7 @@ fn expect_agreement(series: [F64], window: Size) {
   model = Model.new(series, window)
   allowed = motifs.tolerance(window).powi(2)
   expect profile.size() == series.size - window + 1
+  expect profile.left_out_count() == model.left_out_count()
   for at in 0..profile.size() {
     least = model.least_squared_distance(at)
     expect (profile.nearest(at) is none) == (least is none)
@@ -137,6 +138,24 @@ test "a series with one complete window, or none, has nothing to report" {
   expect profile.size() == 5 and profile.nearest(each(0..5)) is none
   expect profile.closest_pairs(10).is_empty() and profile.loneliest(10).is_empty()
   expect profile.families(10, F64.infinity(), 4).is_empty()
+}
+
+// How many windows are left out, how many have no match, and how many there are.
+fn counts(series: [F64]) -> (Int, Int, Int) {
+  profile = motifs.profile(series, 4, threads: 3) catch e { panic("{e}") }
+  matches = List.filled_by(profile.size(), at => profile.nearest(at))
+  (profile.left_out_count(), matches.count(found => found is none), profile.size())
+}
+
+test "a profile counts the windows that are flat or hold a missing reading" {
+  expect counts([5.0, 5.0, 5.0, 5.0, 5.0, 1.0, 4.0, 2.0, 8.0, 8.0, 8.0, 8.0]) == (3, 5, 9)
+  expect counts([0.0, 1.0, 3.0, 2.0, missing, 0.0, 1.0, 3.0, 2.0]) == (4, 4, 6)
+  expect counts([missing; 8]) == (5, 5, 5)
+}
+
+test "it doesn't count a window that just has nothing to be compared with" {
+  expect counts([0.0, 1.0, 3.0, 2.0, 0.0, 1.0, 3.0, 2.0]) == (0, 3, 5)
+  expect counts([5.0, 5.0, 5.0, 5.0, missing, 0.0, 1.0, 3.0, 2.0]) == (5, 6, 6)
 }
 
 test "input that has no profile is refused" {
