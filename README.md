@@ -147,11 +147,16 @@ lead-in and tail, and no longer than the shortest time between two events. On th
 a window of 72, a spacing of 72 lists the same events again in further families, and 144 doesn't.
 
 **To choose a radius,** list the occurrences of one of the closest pairs with a radius of
-`F64.infinity()`, which admits any distance, and look for a jump. A swelling's distances in the demo
-rise to 1.5 over 19 entries and then jump to 2.9, so 2 is a good radius. With a spacing of 144, it
-gives exactly the three recurring kinds first, and then families of quiet days, whose tides recur
-too. A radius of 1 splits each kind in two, and 3 mixes two kinds. Distances grow with the window: a
-radius of r admits correlations down to 1 − r² / (2 × window), which is 0.97 here.
+`F64.infinity()`, which admits any distance, and take a jump as a first guess. A swelling's distances
+in the demo rise to 1.5 over 19 entries and then jump to 2.9, which suggests 2. With a spacing of
+144, that gives exactly the three recurring kinds first, and then families of quiet days, whose tides
+recur too. A radius of 1 splits each kind in two, and 3 mixes two kinds. Distances grow with the
+window: a radius of r admits correlations down to 1 − r² / (2 × window), which is 0.97 here.
+
+**A family can hold two kinds of event,** and the jump may come only after both. So look at a
+family's farthest members, which are its last, and lower the radius if they're unlike its leader. On
+7 of the demo's seeds from 1 to 20, a radius of 2 puts deflations and swellings in the first family.
+At 1.5, none of the first three families is mixed on any of those seeds, though some lose members.
 
 ## The demo
 

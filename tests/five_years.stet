@@ -29,7 +29,12 @@ fn main() {
   broken = samples.with_outages(history.tilt, size: 80, period: 2900)
   check_outages(broken, check_series(broken))
 
-  for seed in 1..=20 { check_events(seed) }
+  for seed in 1..=20 {
+    other = volcano.simulate(5, seed)
+    other_profile = motifs.profile(other.tilt, window, threads: 4)
+    check_events(other, other_profile, seed)
+    check_lower_radius(other, other_profile, seed)
+  }
 }
 
 fn check(holds: Bool, rule: Str) {
@@ -121,9 +126,7 @@ fn check_findings(history: History, profile: Profile) {
 }
 
 // However long a list is, only one of its windows holds any part of an event.
-fn check_events(seed: Int) {
-  history = volcano.simulate(5, seed)
-  profile = motifs.profile(history.tilt, window, threads: 4)
+fn check_events(history: History, profile: Profile, seed: Int) {
   all = profile.size()
   paired = profile.spaced_closest_pairs(all, spacing).flat_map(pair => [pair.first, pair.second])
   lonely = profile.spaced_loneliest(all, spacing).map(found => found.position)
@@ -137,6 +140,23 @@ fn check_events(seed: Int) {
   strangest = lonely[..3].map(at => history.kind_during(at, window))
   for kind in [Kind.sloshing, :landslide, :dike] {
     check(strangest.has(kind), "with seed {seed}, the {kind.title} is one of the three loneliest")
+  }
+}
+
+// README.md's advice, for a family that holds two kinds of event.
+fn check_lower_radius(history: History, profile: Profile, seed: Int) {
+  for family in profile.families(3, radius, spacing) {
+    kinds = family.map(member => history.kind_during(member.position, window))
+    is_mixed = kinds.any(kind => kind != kinds[0])
+    check(
+      is_mixed == (kinds[kinds.size - 1] != kinds[0]),
+      "with seed {seed}, the farthest shows it",
+    )
+  }
+
+  for family in profile.families(3, 1.5, spacing) {
+    kinds = family.map(member => history.kind_during(member.position, window))
+    check(kinds.all(kind => kind == kinds[0]), "with seed {seed}, a lower radius parts the kinds")
   }
 }
 
