@@ -50,8 +50,7 @@ fn main() {
 - **Ties** go to the earlier position, in matches and in every list.
 - **Overlapping windows** are never matched, and no two windows in a list overlap.
 - **A flat window,** whose readings are all equal, has no shape. It has no match, is nobody's match
-  and is in no list. One that's only partly flat is compared as usual, so two spells of a stuck
-  instrument can still be reported as a pattern. To prevent that, mark those readings as missing.
+  and is in no list. One that's only partly flat is compared as usual.
 - **The tolerance** is t = √(window × (2⁻³² + (window + 8) × 2⁻⁴⁹)), which is 0.0002 for a week of
   hourly readings. A distance is within t of the exact one, and its square is within t², so a
   distance near 1 is good to seven places. That holds for any finite readings.
@@ -98,6 +97,18 @@ reported as if the volcano had done it.
 nothing else tells you. If every window is left out, they're empty, as if nothing had happened. With
 5% of the demo's readings missing at random, 97% of its windows are left out, and ordinary deflations
 top the loneliest. The count doesn't include a window that just has nothing to be compared with.
+
+## Faults in the record
+
+The package can't tell these from real readings, so they can outrank the volcano, with no warning.
+Look at the readings behind the first few entries of a list, mend any faults, and profile again.
+
+| Fault | What it does | What to do |
+|-|-|-|
+| A stuck instrument | Windows at its edges are only partly flat, so two spells can make the closest pair and the first family. | Mark the stuck readings as missing. |
+| A code for "no reading", such as -9999 | Any two look just alike, so they can make the closest pair and the first family. | Replace each with `F64.nan()`. |
+| A stretch that's recorded twice, as when downloads overlap | The copies make the closest pairs and the first families. An event in them matches its own copy, so it's no longer lonely. | Check the times of the readings, and remove the second copy. If it overwrote other hours, mark it as missing instead, so that positions still tell the hour. |
+| A filled gap that varies only by rounding, such as a line between two equal readings | It isn't flat, and its rounding errors count as a shape, so it can be the loneliest window. | Mark the gap as missing, and don't fill it. |
 
 ## Occurrences and families
 
