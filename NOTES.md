@@ -9,8 +9,8 @@ None.
 3. Every distance is what comparing the windows directly would give, within the stated tolerance,
    and no closer window is missed. That holds after a glitch in the readings too.
 4. No window is matched with one that overlaps it.
-5. Any two windows in a list of closest pairs, or in a list of loneliest windows, are spaced. With no
-   spacing given, it's the window.
+5. Any two windows in a list of closest pairs, or in a list of loneliest windows, are spaced. With
+   no spacing given, it's the window.
 6. Five years of hourly readings take seconds, and each thread's memory is proportional to the
    length of the series.
 7. The package keeps to the limit on threads that I give it.
@@ -43,12 +43,10 @@ None.
 - Pairs that tie are ordered by their earlier window, and then by their later one.
 - A window has no match, and isn't counted as lonely, if each of the others overlaps it, is flat or
   has a missing reading, as in the middle of a very short series. A search can still list it.
-- Only exactly equal readings make a window flat. One that differs in its last bit has a shape, as
-  does one that's partly in a flat stretch.
+- Only exactly equal readings make a window flat. One that differs in its last bit has a shape.
 - Every NaN is a missing reading, whatever its sign or payload, even a signalling one.
 - `threads` is an upper limit. No more are used than there are cores, and never more than 256. The
-  sweep uses no more than there are bands of 256 diagonals. Memory goes by the limit and not by the
-  cores, since the package can't ask how many there are.
+  sweep uses no more than there are bands of 256 diagonals.
 - A search with several things wrong is refused for the first of: its radius, its spacing, its
   position or the pattern's length, and the pattern's earliest reading that isn't finite. A radius
   of -0 is 0, and isn't negative.

@@ -51,6 +51,8 @@ fn main() {
 - **Overlapping windows** are never matched, and no two windows in a list overlap.
 - **A flat window,** whose readings are all equal, has no shape. It has no match, is nobody's match
   and is in no list. One that's only partly flat is compared as usual.
+- **Give no more `threads` than there are cores,** which `cores.count()` tells you. Memory goes by
+  the limit that you give, so a higher one takes more and is no quicker.
 - **The tolerance** is t = √(window × (2⁻³² + (window + 8) × 2⁻⁴⁹)), which is 0.0002 for a week of
   hourly readings. A distance is within t of the exact one, and its square is within t², so a
   distance near 1 is good to seven places. That holds for any finite readings.
@@ -58,16 +60,16 @@ fn main() {
 ## Listing an event once
 
 Two windows that don't overlap can each hold part of one event, and the readings can't tell how long
-an event lasts. So either list can take a *spacing*, as in `profile.spaced_loneliest(3, spacing: 144)`.
-Two windows are *spaced* if their positions differ by at least that. For `closest_pairs` and
-`loneliest`, it's the window.
+an event lasts. So either list can take a *spacing*, as in
+`profile.spaced_loneliest(3, spacing: 144)`. Two windows are *spaced* if their positions differ by
+at least that. For `closest_pairs` and `loneliest`, it's the window.
 
 - **A lonely window** is passed over if it isn't spaced from one that's already listed. Its match
   isn't listed, so that may be anywhere.
 - **A pair** is passed over if its two windows aren't spaced from each other, or if either isn't
   spaced from a listed one. It's still always a window and its own match.
-- **A spacing that's less than the window** fails with `SearchProblem.spacing_too_small`, even if the
-  count is 0.
+- **A spacing that's less than the window** fails with `SearchProblem.spacing_too_small`, even if
+  the count is 0.
 
 **An event can still be listed twice if the spacing is too short for it.** The event's length plus
 the window is always enough, which is 144 for three days at a window of 72. But of two events that
@@ -95,8 +97,9 @@ reported as if the volcano had done it.
 
 **Check `profile.left_out_count()` against `profile.size()`** before you trust the lists, since
 nothing else tells you. If every window is left out, they're empty, as if nothing had happened. With
-5% of the demo's readings missing at random, 97% of its windows are left out, and ordinary deflations
-top the loneliest. The count doesn't include a window that just has nothing to be compared with.
+5% of the demo's readings missing at random, 97% of its windows are left out, and ordinary
+deflations top the loneliest. The count doesn't include a window that just has nothing to be
+compared with.
 
 ## Faults in the record
 
@@ -158,11 +161,12 @@ lead-in and tail, and no longer than the shortest time between two events. On th
 a window of 72, a spacing of 72 lists the same events again in further families, and 144 doesn't.
 
 **To choose a radius,** list the occurrences of one of the closest pairs with a radius of
-`F64.infinity()`, which admits any distance, and take a jump as a first guess. A swelling's distances
-in the demo rise to 1.5 over 19 entries and then jump to 2.9, which suggests 2. With a spacing of
-144, that gives exactly the three recurring kinds first, and then families of quiet days, whose tides
-recur too. A radius of 1 splits each kind in two, and 3 mixes two kinds. Distances grow with the
-window: a radius of r admits correlations down to 1 − r² / (2 × window), which is 0.97 here.
+`F64.infinity()`, which admits any distance, and take a jump as a first guess. A swelling's
+distances in the demo rise to 1.5 over 19 entries and then jump to 2.9, which suggests 2. With a
+spacing of 144, that gives exactly the three recurring kinds first, and then families of quiet days,
+whose tides recur too. A radius of 1 splits each kind in two, and 3 mixes two kinds. Distances grow
+with the window: a radius of r admits correlations down to 1 − r² / (2 × window), which is 0.97
+here.
 
 **A family can hold two kinds of event,** and the jump may come only after both. So look at a
 family's farthest members, which are its last, and lower the radius if they're unlike its leader. On
@@ -239,9 +243,12 @@ years of readings near 1e-318 beside one of 1e300, at a window of over a year.
 A search compares its pattern with each free window, and grades the pair as the sweep would
 (core/pattern.stet). It then takes those within the radius in order (core/search.stet). It runs on
 the caller's thread alone. On five years of tilt, one search takes under 0.01 s at a window of 72,
-and up to 0.3 s at a window of years. Listing every family takes up to about 2 s, at a window of 3
-or 4, where there can be thousands. A profile keeps 16 bytes for each reading, half of them for its
-copy of the series, and a search takes up to about 70 more while it runs.
+and up to 0.3 s at a window of years. But smooth readings or a long window can make one take
+seconds, and longer than the profile did: 1.8 s for five years of a smooth curve at a window of a
+year, and 13 s for a year of readings a minute apart at a window of 30 days. Listing every family of
+five years of tilt takes up to about 2 s, at a window of 3 or 4, where there can be thousands. A
+profile keeps 16 bytes for each reading, half of them for its copy of the series, and a search takes
+up to about 70 more while it runs.
 
 ## What's proved, and what's tested
 

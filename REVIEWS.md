@@ -81,3 +81,8 @@ it says otherwise, the series is the demo's five years (seed 1), at a window of 
    closest pair's first window took 1.8 s. And with a long window, one search can cost more than the
    profile did on four threads: 13 s against 6 s, for a year of readings a minute apart at a window
    of 30 days. Is that acceptable?
+
+## 2027-01-07: the owner has settled all seven questions
+
+The two lists can take a spacing (4), and a profile counts the windows that it left out (2). The
+other behavior stays, and README.md says what to expect and what to do (1, 3, 5, 6 and 7).
