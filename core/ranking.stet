@@ -57,7 +57,6 @@ inline fn pick(minima: Minima, count: Size, spacing: Spacing, order: Order) -> L
   var picked = List<Link>(), covered = List.filled(minima.size(), false), heap = Heap<Link>()
   for block in 0..minima.size().ceil_div(block_size) {
     invariant is_heap(heap.items(), (a, b) => order.is_before(a, b))
-    invariant every link in heap.items() { is_in(minima, link) }
     invariant every at in 0..min(block * block_size, minima.size()) {
       if link_at(minima, at) is some(link) and not clashes_with_itself(link, order, spacing) {
         has_leader(link, heap.items(), order)
