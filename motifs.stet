@@ -322,7 +322,7 @@ pub fn Profile.families(self, count: Size, radius: F64, spacing: Int) -> List<Fa
     }
   }
 
-  // No event is counted twice, even in different families.
+  // Any two members are spaced, even in different families.
   claim if succeeds {
     every i, family in result {
       are_spaced(family, spacing)
