@@ -145,6 +145,23 @@ test "a pair is still a window and its own match, and a lonely window's match ma
   expect loners.all(found => found.distance == 0.0) and loners[0].neighbour == 4
 }
 
+test "pairs that tie go by their earlier windows" {
+  profile = profile_of([0, 1, 3, 2, 9, 0, 8, 1, 9, 0, 8, 1, 0, 1, 3, 2])
+  expect shown_pairs(profile.closest_pairs(10)) == "0 and 12 (0.0000), 4 and 8 (0.0000)"
+}
+
+test "both lists are spaced across a missing reading" {
+  var series =
+    [0, 2, 9, 6, 9, 0, 8, 1, 0, 3, 9, 4, 9, 0, 9, 0, 1, 7, 19, 9, 0, 1, 9, 8].map(x => F64(x))
+  series[9] = F64.nan()
+  profile = motifs.profile(series, window: 4, threads: 2)
+  expect shown_pairs(profile.spaced_closest_pairs(10, 6)) == "4 and 12 (0.2485)"
+  expect shown_loners(profile.spaced_loneliest(10, 6)) == "18 (2.0626), 1 (1.7377), 11 (0.5796)"
+  expect shown_loners(profile.spaced_loneliest(2, 6)) == "18 (2.0626), 1 (1.7377)"
+  expect shown_pairs(profile.spaced_closest_pairs(10, 9)) == "0 and 20 (0.5046)"
+  expect shown_loners(profile.spaced_loneliest(10, 9)) == "18 (2.0626), 1 (1.7377)"
+}
+
 test "the largest spacing leaves no pairs, and one lonely window" {
   expect lookalikes().spaced_closest_pairs(10, Int.max_value()).is_empty()
   expect shown_loners(lookalikes().spaced_loneliest(10, Int.max_value())) == "18 (1.2041)"

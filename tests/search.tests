@@ -95,6 +95,15 @@ test "a distance is within the radius if, as reported, it's no greater" {
   expect shown(profile.occurrences(8, reported.nextafter(0.0), 4)) == "8, 16"
 }
 
+test "a window that has no match isn't lonely, but a search can still list it" {
+  profile = profile_of([0, 1, 3, 2, 0, 1, 3, 2])
+  expect profile.nearest(2) is none
+  expect profile.loneliest(10).map(found => (found.position, found.distance))
+    == [(0, 0.0), (4, 0.0)]
+  expect shown(profile.pattern_occurrences([3.0, 2.0, 0.0, 1.0], 0.0, 4)) == "2"
+  expect shown(profile.occurrences(2, infinite, 4)) == "2"
+}
+
 test "a flat window has no occurrences" {
   expect flat_ends().occurrences(0, infinite, 4).is_empty()
 }
@@ -251,6 +260,33 @@ fn refusal(search: fn() -> Int fails SearchProblem) -> SearchProblem? {
   none
 }
 
+fn reason(search: fn() -> List<Occurrence> fails SearchProblem) -> Text {
+  _ = search() catch e { return "{e}" }
+  "it wasn't refused"
+}
+
+test "a window's search is refused for the first of its radius, spacing and position" {
+  profile = lookalikes()
+  expect reason(() => profile.occurrences(-1, -1.0, 3)) == "the radius is negative"
+  expect reason(() => profile.occurrences(-1, F64.nan(), 3)) == "the radius isn't a number"
+  expect reason(() => profile.occurrences(-1, 1.0, 3)) == "the spacing is smaller than the window"
+  expect reason(() => profile.occurrences(-1, 1.0, 4)) == "there's no window at that position"
+}
+
+test "a pattern's search is refused for the first of its spacing, length and readings" {
+  (profile, short) = (lookalikes(), [1.0, F64.nan(), 3.0])
+  expect reason(() => profile.pattern_occurrences(short, 1.0, 3))
+    == "the spacing is smaller than the window"
+  expect reason(() => profile.pattern_occurrences(short, 1.0, 4))
+    == "the pattern needs to be just as long as the window"
+  expect reason(() => profile.pattern_occurrences([1.0, F64.nan(), 3.0, infinite], 1.0, 4))
+    == "reading 1 of the pattern isn't a finite number"
+}
+
+test "a radius of -0 isn't negative" {
+  expect shown(lookalikes().occurrences(8, -0.0, 4)) == "8, 16"
+}
+
 test "a position with no window is refused" {
   position = each(Int.min_value(), -1, 21, Int.max_value())
   expect lookalikes().occurrences(position, 1.0, 4) fails :no_such_window
@@ -279,4 +315,14 @@ test "profiles with the same matches are equal, though their readings differ" {
   readings = [0, 2, 9, 6, 9, 0, 8, 1, 0]
   expect profile_of(readings) == profile_of(readings.map(x => 3 * x + 7))
   expect profile_of(readings) != profile_of(readings.reversed())
+}
+
+test "profiles with no matches are equal whatever they leave out, unless their windows differ" {
+  broken = motifs.profile([0.0, 1.0, 3.0, 2.0, 0.0, 1.0, 3.0, F64.nan()], 4, threads: 2)
+  flat = profile_of([5; 8])
+  expect broken == flat and broken.left_out_count() == 1 and flat.left_out_count() == 5
+
+  shorter = motifs.profile([5.0; 7], window: 3, threads: 2)
+  expect shorter.size() == 5 and shorter.nearest(each(0..5)) is none
+  expect shorter != flat
 }
