@@ -1,4 +1,7 @@
-// What a search's answer has to be, for claims to use. It knows nothing of sorting or covering.
+// What ./search has to give, for its claims to use. It knows nothing of sorting or covering.
+//
+// The rules that a caller relies on are in rules/searches.stet, which says why they're stated
+// twice.
 
 import ./grades
 import ./minima { Minima }

@@ -1,14 +1,10 @@
 // The words in which the searches of a profile make their claims.
+//
+// These say what a caller gets, in terms of a Profile's own methods. core/search.stet works below
+// that type, and its loops have to describe a list that's only partly made. So core/listing.stet
+// states the rules again in that form, and these are proved from those.
 
 part of motifs
-
-pub spec fn Profile.readings(self) -> [F64] { @series }
-
-pub spec fn Profile.is_flat(self, at: Int) -> Bool { definition.is_flat(@series, @window(), at) }
-
-pub spec fn Profile.is_left_out(self, at: Int) -> Bool {
-  @is_flat(at) or definition.has_missing(@series, @window(), at)
-}
 
 // A window, and its distance from these readings. It's none if either is left out.
 pub spec fn Profile.compared(self, readings: [F64], at: Size) -> Occurrence? {
