@@ -5,7 +5,7 @@
 pub module
 
 // The words that the claims below are made in.
-part rules/profile, rules/lists, rules/searches
+part rules/profile, rules/lists, rules/searches, rules/former_names
 
 must not panic
 
@@ -17,6 +17,7 @@ import ./core/pattern { grade_of }
 import ./core/ranking
 import ./core/search
 import ./core/shares
+import ./core/spacing { is_spaced_from }
 import ./core/sweep
 import ./core/windows
 
@@ -170,7 +171,7 @@ pub fn Profile.nearest(self, position: Int) -> Match? {
   claim if result is some(found) {
     found.position == position
       and found.neighbour < @size()
-      and are_apart(position, found.neighbour, @window())
+      and is_spaced_from(position, found.neighbour, @window())
   }
 
   claim if result is some(found) { @is_complete(position) and @is_complete(found.neighbour) }

@@ -6,6 +6,7 @@
 import ./grades
 import ./minima { Minima }
 import ./pattern
+import ./spacing { is_spaced_from }
 
 pub data Occurrence { position: Size, distance: F64 }
 
@@ -21,19 +22,15 @@ pub spec fn ranks_before(a: Occurrence, b: Occurrence) -> Bool {
 
 pub spec fn Terms.count(self) -> Int { @series.size - @window + 1 }
 
-pub spec fn Terms.are_spaced(self, a: Int, b: Int) -> Bool {
-  a + @spacing <= b or b + @spacing <= a
-}
-
-pub spec fn Terms.is_spaced_from(self, list: [Occurrence], at: Int) -> Bool {
-  every found in list { @are_spaced(found.position, at) }
+pub spec fn Terms.is_spaced_from_all(self, list: [Occurrence], at: Int) -> Bool {
+  every found in list { is_spaced_from(found.position, at, @spacing) }
 }
 
 pub spec fn Terms.is_free(self, earlier: [Family], at: Int) -> Bool {
-  every family in earlier { @is_spaced_from(family, at) }
+  every family in earlier { @is_spaced_from_all(family, at) }
 }
 
-// A window and its distance from the readings, if that's within the radius.
+// A window and its distance from the readings, if it's near them, which means within the radius.
 pub spec fn Terms.near(self, readings: [F64], at: Size) -> Occurrence? {
   grade = try pattern.grade_of(readings, @series, at)
   distance = grades.distance(grade, @window)
@@ -66,7 +63,7 @@ pub spec fn Terms.is_in_order(
   every i in start..list.size {
     @near(readings, list[i].position) == list[i]
       and @is_free(earlier, list[i].position)
-      and (every k in 0..i { @are_spaced(list[k].position, list[i].position) })
+      and (every k in 0..i { is_spaced_from(list[k].position, list[i].position, @spacing) })
       and every k in start..i { ranks_before(list[k], list[i]) }
   }
 }
@@ -79,13 +76,13 @@ pub spec fn Terms.is_accounted_for(
   found: Occurrence,
 ) -> Bool {
   any i in 0..list.size {
-    not @are_spaced(list[i].position, found.position)
+    not is_spaced_from(list[i].position, found.position, @spacing)
       and (i < start or not ranks_before(found, list[i]))
   }
 }
 
 // Whether the list is of this window, and then its occurrences among the free windows.
-pub spec fn Terms.is_around(self, earlier: [Family], at: Size, list: [Occurrence]) -> Bool {
+pub spec fn Terms.is_family(self, earlier: [Family], at: Size, list: [Occurrence]) -> Bool {
   opaque
 
   at < @count()
@@ -106,7 +103,7 @@ pub spec fn Terms.can_lead(self, minima: Minima, earlier: [Family], at: Size) ->
     and minima.nearest(at) is some(closest)
     and @is_free(earlier, at)
     and @is_free(earlier, closest.position)
-    and @are_spaced(at, closest.position)
+    and is_spaced_from(at, closest.position, @spacing)
     and grades.distance(closest.grade, minima.window) <= @radius
 }
 
@@ -127,6 +124,6 @@ pub spec fn Terms.are_families(self, minima: Minima, families: [Family]) -> Bool
   every i, family in families {
     family.size > 0
       and @leads(minima, families[..i], family[0].position)
-      and @is_around(families[..i], family[0].position, family)
+      and @is_family(families[..i], family[0].position, family)
   }
 }

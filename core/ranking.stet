@@ -7,6 +7,7 @@
 
 import ./grades { Grade }
 import ./minima { Minima }
+import ./spacing { is_spaced_from }
 
 const block_size = 64
 
@@ -175,19 +176,19 @@ inline fn Order.is_free(self, link: Link, covered: [Bool], spacing: Spacing) -> 
 // Marks every window that's less than the spacing from this one.
 pub fn cover(edit covered: [Bool], position: Size, spacing: Spacing) {
   require position < covered.size
-  claim every at, was in old covered { covered[at] == (was or are_near(position, at, spacing)) }
+  claim every at, was in old covered {
+    covered[at] == (was or not is_spaced_from(position, at, spacing))
+  }
 
   // A spacing of the series' length already covers every window.
   reach = min(spacing, covered.size)
   covered[max(position - reach + 1, 0)..min(position + reach, covered.size)].fill(true)
 }
 
-spec fn are_near(a: Size, b: Size, spacing: Int) -> Bool { a < b + spacing and b < a + spacing }
-
 // Whether listing this link rules out the window at `at`.
 spec fn takes_up(link: Link, at: Size, order: Order, spacing: Int) -> Bool {
-  are_near(link.position, at, spacing)
-    or (order is :closest_pairs and are_near(link.neighbour, at, spacing))
+  not is_spaced_from(link.position, at, spacing)
+    or (order is :closest_pairs and not is_spaced_from(link.neighbour, at, spacing))
 }
 
 // Whether two links can't both be listed.
@@ -197,7 +198,7 @@ spec fn clash(a: Link, b: Link, order: Order, spacing: Int) -> Bool {
 }
 
 spec fn clashes_with_itself(link: Link, order: Order, spacing: Int) -> Bool {
-  order is :closest_pairs and are_near(link.position, link.neighbour, spacing)
+  order is :closest_pairs and not is_spaced_from(link.position, link.neighbour, spacing)
 }
 
 spec fn is_in_order(minima: Minima, spacing: Int, order: Order, links: [Link]) -> Bool {

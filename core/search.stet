@@ -10,6 +10,7 @@ import ./listing { Family, Occurrence, Terms, ranks_before }
 import ./minima { Minima }
 import ./pattern { Pattern }
 import ./ranking
+import ./spacing { is_spaced_from }
 import ./walk { Table }
 
 pub fn of_pattern(terms: Terms, readings: [F64]) -> List<Occurrence> {
@@ -26,7 +27,7 @@ pub fn of_window(terms: Terms, position: Size) -> List<Occurrence> {
   claim if definition.is_left_out(terms.series, terms.window, position) {
     result.is_empty()
   } else {
-    terms.is_around([], position, result)
+    terms.is_family([], position, result)
   }
 
   var search = Search.new(terms)
@@ -110,7 +111,7 @@ fn Search.new(terms: Terms) -> Search {
 // Whether what's been listed is these families, and then this list.
 spec fn Search.covers(self, earlier: [Family], list: [Occurrence]) -> Bool {
   every at, is_covered in @covered {
-    is_covered != (@terms.is_free(earlier, at) and @terms.is_spaced_from(list, at))
+    is_covered != (@terms.is_free(earlier, at) and @terms.is_spaced_from_all(list, at))
   }
 }
 
@@ -118,7 +119,7 @@ fn Search.cover(edit self, position: Size) {
   require position < @covered.size
   claim identical(@terms, old @terms)
   claim every at, was in old @covered {
-    @covered[at] == (was or not @terms.are_spaced(position, at))
+    @covered[at] == (was or not is_spaced_from(position, at, @terms.spacing))
   }
 
   ranking.cover(edit @covered, position, @terms.spacing)
@@ -140,7 +141,7 @@ fn Search.gather_around(edit self, position: Size, earlier: ProofOnly<List<Famil
   proved require @covers(earlier, [])
   claim identical(@terms, old @terms) and @covers(earlier, result)
   claim result.size > 0 and result[0].position == position
-  claim @terms.is_around(earlier, position, result)
+  claim @terms.is_family(earlier, position, result)
 
   var list: Family = [Occurrence { position, distance: 0.0 }]
   @cover(position)

@@ -16,15 +16,15 @@ pub spec fn Profile.are_closest_pairs(self, list: [Pair], count: Size, spacing: 
     })
     and (every i, pair in list {
       every other in list[..i] {
-        are_separate(pair, other, spacing) and is_closer(other, pair)
+        pair.is_spaced_from(other, spacing) and is_closer(other, pair)
       }
     })
     // A pair whose own windows are spaced is only passed over for one that it isn't spaced from and
     // that's no worse, or if the list is full.
     and every at in 0..@size() {
-      if @pair_at(at) is some(pair) and are_apart(pair.first, pair.second, spacing) {
+      if @pair_at(at) is some(pair) and is_spaced_from(pair.first, pair.second, spacing) {
         (any other in list {
-          not are_separate(pair, other, spacing) and not is_closer(pair, other)
+          not pair.is_spaced_from(other, spacing) and not is_closer(pair, other)
         }) or (list.size == count and every other in list { not is_closer(pair, other) })
       }
     }
@@ -33,14 +33,14 @@ pub spec fn Profile.are_closest_pairs(self, list: [Pair], count: Size, spacing: 
 pub spec fn Profile.are_loneliest(self, list: [Match], count: Size, spacing: Int) -> Bool {
   list.size <= count
     and (every found in list {
-      are_apart(found.position, found.neighbour, @window())
+      is_spaced_from(found.position, found.neighbour, @window())
         and @is_complete(found.position)
         and @is_complete(found.neighbour)
         and @nearest(found.position) == found
     })
     and (every i, found in list {
       every other in list[..i] {
-        are_apart(found.position, other.position, spacing) and is_lonelier(other, found)
+        is_spaced_from(found.position, other.position, spacing) and is_lonelier(other, found)
       }
     })
     // A window is only passed over for one that it isn't spaced from and that's no less lonely, or
@@ -48,21 +48,18 @@ pub spec fn Profile.are_loneliest(self, list: [Match], count: Size, spacing: Int
     and every at in 0..@size() {
       if @nearest(at) is some(found) {
         (any other in list {
-          not are_apart(at, other.position, spacing) and not is_lonelier(found, other)
+          not is_spaced_from(at, other.position, spacing) and not is_lonelier(found, other)
         }) or (list.size == count and every other in list { not is_lonelier(found, other) })
       }
     }
 }
 
-// Whether two positions are at least `window` apart, so that windows that long share no reading.
-pub spec fn are_apart(a: Int, b: Int, window: Int) -> Bool { a + window <= b or b + window <= a }
-
-// Whether each window of one pair is that far from each window of the other.
-pub spec fn are_separate(a: Pair, b: Pair, window: Int) -> Bool {
-  are_apart(a.first, b.first, window)
-    and are_apart(a.first, b.second, window)
-    and are_apart(a.second, b.first, window)
-    and are_apart(a.second, b.second, window)
+// Whether each window of one pair is spaced from each window of the other.
+pub spec fn Pair.is_spaced_from(self, other: Pair, spacing: Int) -> Bool {
+  is_spaced_from(@first, other.first, spacing)
+    and is_spaced_from(@first, other.second, spacing)
+    and is_spaced_from(@second, other.first, spacing)
+    and is_spaced_from(@second, other.second, spacing)
 }
 
 // The order of the closest pairs.

@@ -12,20 +12,21 @@ pub spec fn Profile.compared(self, readings: [F64], at: Size) -> Occurrence? {
   Occurrence { position: at, distance: grades.distance(grade, @window()) }
 }
 
+// Whether each window in the list is spaced from all the others.
 pub spec fn are_spaced(list: [Occurrence], spacing: Int) -> Bool {
   every i, found in list {
-    every other in list[..i] { are_apart(other.position, found.position, spacing) }
+    every other in list[..i] { is_spaced_from(other.position, found.position, spacing) }
   }
 }
 
 // Whether a window is spaced from every member of the earlier families.
 pub spec fn is_free(earlier: [Family], at: Int, spacing: Int) -> Bool {
   every family in earlier {
-    every member in family { are_apart(member.position, at, spacing) }
+    every member in family { is_spaced_from(member.position, at, spacing) }
   }
 }
 
-// Whether each entry is a window within the radius of the readings, and they're in order.
+// Whether each entry is near the readings, which means within the radius, and they're in order.
 pub spec fn Profile.are_near(self, readings: [F64], list: [Occurrence], radius: F64) -> Bool {
   every i, found in list {
     found.position < @size()
@@ -36,8 +37,8 @@ pub spec fn Profile.are_near(self, readings: [F64], list: [Occurrence], radius: 
   }
 }
 
-// Whether a free window within the radius is only left out for one that it isn't spaced from, and
-// that's closer, or as close and earlier.
+// Whether a free window within the radius is only passed over for one that it isn't spaced from,
+// and that's closer, or as close and earlier.
 pub spec fn Profile.misses_none(
   self,
   earlier: [Family],
@@ -51,7 +52,7 @@ pub spec fn Profile.misses_none(
         and @compared(readings, at) is some(found)
         and found.distance <= radius {
       any other in list {
-        not are_apart(other.position, at, spacing) and not listing.ranks_before(found, other)
+        not is_spaced_from(other.position, at, spacing) and not listing.ranks_before(found, other)
       }
     }
   }
@@ -78,7 +79,7 @@ pub spec fn Profile.can_lead(self, earlier: [Family], at: Size, radius: F64, spa
   @nearest(at) is some(found)
     and is_free(earlier, at, spacing)
     and is_free(earlier, found.neighbour, spacing)
-    and are_apart(at, found.neighbour, spacing)
+    and is_spaced_from(at, found.neighbour, spacing)
     and found.distance <= radius
 }
 

@@ -179,3 +179,15 @@ fn count_entries(profile: Profile) -> Int fails nothing {
 }
 
 expect count_entries(lookalikes()) == 7
+
+// So would one whose claims use the names in rules/former_names.stet, if those went.
+fn best_pairs(profile: Profile) -> List<Pair> {
+  claim every i, pair in result {
+    motifs.are_apart(pair.first, pair.second, window: profile.window())
+      and every other in result[..i] { motifs.are_separate(pair, other, window: profile.window()) }
+  }
+
+  profile.closest_pairs(2)
+}
+
+expect best_pairs(lookalikes()).size == 2
