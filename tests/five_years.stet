@@ -2,6 +2,7 @@
 
 import motifs { Profile }
 import ../demo/volcano { History, Kind }
+import ./answers
 import ./model { Model }
 import ./plain_search { PlainSearch }
 import ./samples
@@ -95,8 +96,7 @@ fn check_searches(series: [F64], profile: Profile) {
 }
 
 fn check_outages(series: [F64], profile: Profile) {
-  var reported =
-    List.filled_by(profile.size(), at => at).filter_map(at => profile.nearest(at)?.neighbour)
+  var reported = answers.matches(profile).map(found => found.neighbour)
   for pair in profile.closest_pairs(series.size) { reported.extend([pair.first, pair.second]) }
   for found in profile.loneliest(series.size) { reported.push(found.position) }
   for family in profile.families(series.size, F64.infinity(), window) {

@@ -2,6 +2,7 @@
 
 import motifs { Occurrence, Profile }
 import ../core/grades
+import ./answers
 import ./plain
 
 pub data PlainSearch { series: [F64], window: Size, radius: F64, spacing: Int }
@@ -18,7 +19,7 @@ pub fn PlainSearch.occurrences(self, position: Size) -> List<Occurrence> {
 }
 
 pub fn PlainSearch.families(self, profile: Profile, count: Size) -> List<List<Occurrence>> {
-  matches = List.filled_by(profile.size(), at => at).filter_map(at => profile.nearest(at))
+  matches = answers.matches(profile)
   var formed = List<List<Occurrence>>(), members = List<Occurrence>()
   while formed.size < count {
     able = matches.filter(m => {

@@ -1,8 +1,8 @@
 import motifs { Match, Pair }
+import ./answers { matches }
+import ./examples { missing, profile_of }
 import ./model { Model }
 import ./samples { Kind, Outages, Sample }
-
-const missing = F64.nan()
 
 fn expect_agreement(series: [F64], window: Size) {
   profile = motifs.profile(series, window, threads: 3)
@@ -36,12 +36,9 @@ test "each kind of series agrees with direct comparison" {
   expect_agreement(samples.stretch(each(Kind.all), 120, 1), each(2, 3, 35))
 }
 
-fn bits_of(series: [F64], window: Size, threads: Int) -> List<(Size, u64)?> {
+fn bits_of(series: [F64], window: Size, threads: Int) -> List<(Size, Size, u64)> {
   profile = motifs.profile(series, window, threads)
-  List.filled_by(
-    profile.size(),
-    at => profile.nearest(at).map(m => (m.neighbour, m.distance.bits())),
-  )
+  matches(profile).map(found => (found.position, found.neighbour, found.distance.bits()))
 }
 
 test "the number of threads doesn't change a bit" (sample: Sample) {
@@ -59,7 +56,7 @@ test "nor does it when each thread has many bands, or ties to settle" {
 }
 
 test "a shape is found again at another level and scale" {
-  profile = motifs.profile([0.0, 1.0, 3.0, 2.0, -9.0, 100.0, 110.0, 130.0, 120.0], 4, threads: 3)
+  profile = profile_of([0.0, 1.0, 3.0, 2.0, -9.0, 100.0, 110.0, 130.0, 120.0])
   expect profile.nearest(0) == Match { position: 0, neighbour: 5, distance: 0.0 }
   expect profile.nearest(5) == Match { position: 5, neighbour: 0, distance: 0.0 }
   expect profile.nearest(each(-1, 6)) is none
@@ -96,7 +93,7 @@ test "it wins even if the last bit of a sum could change the distance" {
     ([0, 104, 36, 14], 7, [0, 97, 27, 13]),
   )
   series = (swell[..] + swell.map(x => scale * x) + lookalike[..]).map(x => F64(x))
-  expect motifs.profile(series, 4, threads: 3).nearest(8)?.neighbour == 0
+  expect profile_of(series).nearest(8)?.neighbour == 0
 }
 
 // The squares of each half add up to 2^33, so the correlation is 1 - 2^-33. No estimate can tell
@@ -123,7 +120,7 @@ test "a flat window has no match, and is nobody's match" {
 
 test "any NaN is a missing reading, which keeps its place and leaves out its windows" {
   nan = F64.from_bits(each<u64>(0x7ff8_0000_0000_0000, 0x7ff0_0000_0000_0001, u64.max_value()))
-  profile = motifs.profile([0.0, 1.0, 3.0, 2.0, nan, 0.0, 1.0, 3.0, 2.0], 4, threads: 3)
+  profile = profile_of([0.0, 1.0, 3.0, 2.0, nan, 0.0, 1.0, 3.0, 2.0])
   expect profile.size() == 6
   expect profile.nearest(0) == Match { position: 0, neighbour: 5, distance: 0.0 }
   expect profile.nearest(5) == Match { position: 5, neighbour: 0, distance: 0.0 }
@@ -134,7 +131,7 @@ test "any NaN is a missing reading, which keeps its place and leaves out its win
 
 test "a series with one complete window, or none, has nothing to report" {
   series = each([missing; 8], [0.0, 1.0, 3.0, 2.0, 0.0, 1.0, 3.0, missing])
-  profile = motifs.profile(series, 4, threads: 3)
+  profile = profile_of(series)
   expect profile.size() == 5 and profile.nearest(each(0..5)) is none
   expect profile.closest_pairs(10).is_empty() and profile.loneliest(10).is_empty()
   expect profile.families(10, F64.infinity(), 4).is_empty()
@@ -142,9 +139,8 @@ test "a series with one complete window, or none, has nothing to report" {
 
 // How many windows are left out, how many have no match, and how many there are.
 fn counts(series: [F64]) -> (Int, Int, Int) {
-  profile = motifs.profile(series, 4, threads: 3) catch e { panic("{e}") }
-  matches = List.filled_by(profile.size(), at => profile.nearest(at))
-  (profile.left_out_count(), matches.count(found => found is none), profile.size())
+  profile = profile_of(series)
+  (profile.left_out_count(), profile.size() - matches(profile).size, profile.size())
 }
 
 test "a profile counts the windows that are flat or hold a missing reading" {
@@ -163,7 +159,7 @@ test "readings of 0 and -0 are equal, so they make a window flat" {
 }
 
 test "a window whose readings differ in one last bit isn't flat" {
-  profile = motifs.profile([1.0, 1.0, 1.0, 1.0.nextafter(2.0), 0.0, 0.0, 0.0, 5.0], 4, threads: 3)
+  profile = profile_of([1.0, 1.0, 1.0, 1.0.nextafter(2.0), 0.0, 0.0, 0.0, 5.0])
   expect profile.left_out_count() == 0
   expect profile.closest_pairs(10) == [Pair { first: 0, second: 4, distance: 0.0 }]
 }

@@ -1,9 +1,7 @@
 import motifs { Match, Pair, Profile }
+import ./answers { matches, shown_loners, shown_pairs }
+import ./examples { broken_lookalikes, floats, lookalikes, profile_of, ten_copies }
 import ./samples { Kind, Outages, Sample }
-
-fn matches(profile: Profile) -> List<Match> {
-  List.filled_by(profile.size(), at => at).filter_map(at => profile.nearest(at))
-}
 
 fn is_clear(used: [Size], position: Size, spacing: Int) -> Bool {
   used.all(other => (other - position).abs() >= spacing)
@@ -102,22 +100,6 @@ test "so do they if the spacing takes in whole blocks of windows, or the whole s
   for spacing in [7, 64, 130, 297, 298, 299] { expect_plain_lists(profile, 300, spacing) }
 }
 
-fn profile_of(readings: [Int]) -> Profile {
-  motifs.profile(readings.map(x => F64(x)), window: 4, threads: 2) catch e { panic("{e}") }
-}
-
-fn lookalikes() -> Profile {
-  profile_of([0, 2, 9, 6, 9, 0, 8, 1, 0, 3, 9, 4, 9, 0, 9, 0, 1, 7, 19, 9, 0, 1, 9, 8])
-}
-
-fn shown_pairs(list: [Pair]) -> Text {
-  list.map(pair => "{pair.first} and {pair.second} ({pair.distance.to_fixed(4)})").join(", ")
-}
-
-fn shown_loners(list: [Match]) -> Text {
-  list.map(found => "{found.position} ({found.distance.to_fixed(4)})").join(", ")
-}
-
 test "a lonely window is passed over if it isn't spaced from a listed one" {
   profile = lookalikes()
   expect shown_loners(profile.loneliest(10)) == "18 (1.2041), 6 (0.9428), 1 (0.7691), 11 (0.5796)"
@@ -129,15 +111,14 @@ test "a lonely window is passed over if it isn't spaced from a listed one" {
 
 test "a pair is passed over if its windows aren't spaced from each other, or from a listed one" {
   profile = lookalikes()
-  expect shown_pairs(profile.closest_pairs(10))
-    == "8 and 16 (0.0000), 4 and 12 (0.2485), 0 and 20 (0.5046)"
+  expect shown_pairs(profile.closest_pairs(10)) == "8 and 16, 4 and 12 (0.2485), 0 and 20 (0.5046)"
   expect profile.spaced_closest_pairs(10, 4) == profile.closest_pairs(10)
   expect profile.spaced_closest_pairs(10, 8) == [Pair { first: 8, second: 16, distance: 0.0 }]
   expect shown_pairs(profile.spaced_closest_pairs(10, 9)) == "0 and 20 (0.5046)"
 }
 
 test "a pair is still a window and its own match, and a lonely window's match may be anywhere" {
-  profile = profile_of(List.filled_by(40, at => [0, 1, 3, 2][at % 4]))
+  profile = ten_copies()
   expect profile.spaced_closest_pairs(10, 9) == [Pair { first: 0, second: 12, distance: 0.0 }]
 
   loners = profile.spaced_loneliest(10, 9)
@@ -146,15 +127,12 @@ test "a pair is still a window and its own match, and a lonely window's match ma
 }
 
 test "pairs that tie go by their earlier windows" {
-  profile = profile_of([0, 1, 3, 2, 9, 0, 8, 1, 9, 0, 8, 1, 0, 1, 3, 2])
-  expect shown_pairs(profile.closest_pairs(10)) == "0 and 12 (0.0000), 4 and 8 (0.0000)"
+  profile = profile_of(floats([0, 1, 3, 2, 9, 0, 8, 1, 9, 0, 8, 1, 0, 1, 3, 2]))
+  expect shown_pairs(profile.closest_pairs(10)) == "0 and 12, 4 and 8"
 }
 
 test "both lists are spaced across a missing reading" {
-  var series =
-    [0, 2, 9, 6, 9, 0, 8, 1, 0, 3, 9, 4, 9, 0, 9, 0, 1, 7, 19, 9, 0, 1, 9, 8].map(x => F64(x))
-  series[9] = F64.nan()
-  profile = motifs.profile(series, window: 4, threads: 2)
+  profile = broken_lookalikes()
   expect shown_pairs(profile.spaced_closest_pairs(10, 6)) == "4 and 12 (0.2485)"
   expect shown_loners(profile.spaced_loneliest(10, 6)) == "18 (2.0626), 1 (1.7377), 11 (0.5796)"
   expect shown_loners(profile.spaced_loneliest(2, 6)) == "18 (2.0626), 1 (1.7377)"

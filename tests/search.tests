@@ -1,36 +1,12 @@
-import motifs { Occurrence, Profile, SearchProblem }
+import motifs { Occurrence, SearchProblem }
+import ./answers { shown, shown_families }
+import ./examples {
+  broken_lookalikes, flat_ends, floats, lookalikes, missing, profile_of, ten_copies,
+}
 import ./plain_search { PlainSearch }
 import ./samples { Kind, Outages, Sample }
 
 const infinite = F64.infinity()
-
-fn profile_of(readings: [Int]) -> Profile {
-  motifs.profile(readings.map(x => F64(x)), window: 4, threads: 2) catch e { panic("{e}") }
-}
-
-fn ten_copies() -> Profile { profile_of(List.filled_by(40, at => [0, 1, 3, 2][at % 4])) }
-
-const lookalike_readings = [0, 2, 9, 6, 9, 0, 8, 1, 0, 3, 9, 4, 9, 0, 9, 0, 1, 7, 19, 9, 0, 1, 9, 8]
-
-fn lookalikes() -> Profile { profile_of(lookalike_readings) }
-
-fn broken_lookalikes() -> Profile {
-  var series = lookalike_readings.map(x => F64(x))
-  series[9] = F64.nan()
-  motifs.profile(series, window: 4, threads: 2) catch e { panic("{e}") }
-}
-
-fn flat_ends() -> Profile { profile_of([5, 5, 5, 5, 5, 1, 4, 2, 8, 8, 8, 8]) }
-
-// A distance is only shown if it isn't exactly 0.
-fn shown(list: [Occurrence]) -> Text {
-  list
-    .map(found => {
-      "{found.position}"
-        + if found.distance == 0.0 { "" } else { " ({found.distance.to_fixed(4)})" }
-    })
-    .join(", ")
-}
 
 // A radius, as a share of the greatest distance, and how much wider than the window the spacing is.
 table Reach | share: F64 {
@@ -96,7 +72,7 @@ test "a distance is within the radius if, as reported, it's no greater" {
 }
 
 test "a window that has no match isn't lonely, but a search can still list it" {
-  profile = profile_of([0, 1, 3, 2, 0, 1, 3, 2])
+  profile = profile_of(floats([0, 1, 3, 2, 0, 1, 3, 2]))
   expect profile.nearest(2) is none
   expect profile.loneliest(10).map(found => (found.position, found.distance))
     == [(0, 0.0), (4, 0.0)]
@@ -134,42 +110,42 @@ test "a window's next occurrence is its match in the profile, to the last bit" (
   }
 }
 
-fn families(profile: Profile, count: Size, radius: F64, spacing: Int) -> Text {
-  profile.families(count, radius, spacing).map(family => "[{shown(family)}]").join(" ")
-}
-
 test "ten exact copies make one closest pair, and their family lists them all" {
   expect ten_copies().closest_pairs(10).size == 1
-  expect families(ten_copies(), 10, 0.0, 4) == "[0, 4, 8, 12, 16, 20, 24, 28, 32, 36]"
+  expect shown_families(ten_copies().families(10, 0.0, 4))
+    == "[0, 4, 8, 12, 16, 20, 24, 28, 32, 36]"
 }
 
 test "a window can't lead unless it's spaced from its closest match" {
-  expect families(ten_copies(), 10, 0.0, 8) == "[8, 0, 16, 24, 32]"
-  expect families(lookalikes(), 10, infinite, Int.max_value()) == ""
+  expect shown_families(ten_copies().families(10, 0.0, 8)) == "[8, 0, 16, 24, 32]"
+  expect shown_families(lookalikes().families(10, infinite, Int.max_value())) == ""
 }
 
 test "families are formed in order of their leaders' matches, up to the count" {
-  expect families(lookalikes(), 10, 0.6, 4) == "[8, 16] [4, 12 (0.2485)] [0, 20 (0.5046)]"
-  expect families(lookalikes(), 1, 0.6, 4) == "[8, 16]"
-  expect families(lookalikes(), 0, 0.6, 4) == ""
+  expect shown_families(lookalikes().families(10, 0.6, 4))
+    == "[8, 16] [4, 12 (0.2485)] [0, 20 (0.5046)]"
+  expect shown_families(lookalikes().families(1, 0.6, 4)) == "[8, 16]"
+  expect shown_families(lookalikes().families(0, 0.6, 4)) == ""
 }
 
 test "a family is spaced from the earlier ones" {
-  expect families(lookalikes(), 10, 0.6, 5) == "[8, 16]"
+  expect shown_families(lookalikes().families(10, 0.6, 5)) == "[8, 16]"
 }
 
 // Window 20 is within the radius of window 0, which is its closest match, but not of window 8.
 test "a window joins a family by its distance from the leader, and can't lead without its match" {
-  expect families(lookalikes(), 10, 0.7, 4) == "[8, 16, 0 (0.6306)] [4, 12 (0.2485)]"
+  expect shown_families(lookalikes().families(10, 0.7, 4)) == "[8, 16, 0 (0.6306)] [4, 12 (0.2485)]"
 }
 
 test "a leader's match is within the radius if, as reported, it's no greater" {
   reported = lookalikes().nearest(4)?.distance else panic("it has no match")
-  expect families(lookalikes(), 10, reported, 4) == "[8, 16] [4, 12 (0.2485)]"
-  expect families(lookalikes(), 10, reported.nextafter(0.0), 4) == "[8, 16]"
+  expect shown_families(lookalikes().families(10, reported, 4)) == "[8, 16] [4, 12 (0.2485)]"
+  expect shown_families(lookalikes().families(10, reported.nextafter(0.0), 4)) == "[8, 16]"
 }
 
-test "a flat series has no families" { expect families(profile_of([3; 20]), 10, infinite, 4) == "" }
+test "a flat series has no families" {
+  expect shown_families(profile_of([3.0; 20]).families(10, infinite, 4)) == ""
+}
 
 test "families agree with a plain search" (sample: Sample, count: u8, reach: Reach, slack: Slack) {
   series = sample.series()
@@ -220,13 +196,14 @@ test "it has no match, and the window that it was most like gets its next best" 
 test "it isn't among a pattern's occurrences, or in a family" {
   found = broken_lookalikes().pattern_occurrences([0.0, 3.0, 9.0, 4.0], 1.2, 4)
   expect shown(found) == "16, 0 (0.6306), 20 (1.1239)"
-  expect families(broken_lookalikes(), 10, 0.6, 4) == "[4, 12 (0.2485)] [0, 20 (0.5046)]"
+  expect shown_families(broken_lookalikes().families(10, 0.6, 4))
+    == "[4, 12 (0.2485)] [0, 20 (0.5046)]"
 }
 
 test "a missing reading counts towards the spacing" {
-  profile = motifs.profile([0.0, 1.0, 3.0, 2.0, F64.nan(), 0.0, 1.0, 3.0, 2.0], 4, threads: 2)
-  expect families(profile, 10, 0.0, 5) == "[0, 5]"
-  expect families(profile, 10, 0.0, 6) == ""
+  profile = profile_of([0.0, 1.0, 3.0, 2.0, missing, 0.0, 1.0, 3.0, 2.0])
+  expect shown_families(profile.families(10, 0.0, 5)) == "[0, 5]"
+  expect shown_families(profile.families(10, 0.0, 6)) == ""
 }
 
 test "a pattern with a missing reading is refused, even if it's the series' own" {
@@ -312,14 +289,14 @@ test "a profile searches the readings as they were when it was made" {
 }
 
 test "profiles with the same matches are equal, though their readings differ" {
-  readings = [0, 2, 9, 6, 9, 0, 8, 1, 0]
-  expect profile_of(readings) == profile_of(readings.map(x => 3 * x + 7))
+  readings = floats([0, 2, 9, 6, 9, 0, 8, 1, 0])
+  expect profile_of(readings) == profile_of(readings.map(x => 3.0 * x + 7.0))
   expect profile_of(readings) != profile_of(readings.reversed())
 }
 
 test "profiles with no matches are equal whatever they leave out, unless their windows differ" {
-  broken = motifs.profile([0.0, 1.0, 3.0, 2.0, 0.0, 1.0, 3.0, F64.nan()], 4, threads: 2)
-  flat = profile_of([5; 8])
+  broken = profile_of([0.0, 1.0, 3.0, 2.0, 0.0, 1.0, 3.0, missing])
+  flat = profile_of([5.0; 8])
   expect broken == flat and broken.left_out_count() == 1 and flat.left_out_count() == 5
 
   shorter = motifs.profile([5.0; 7], window: 3, threads: 2)
