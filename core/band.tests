@@ -1,7 +1,8 @@
 import ./outlines { Grain }
 import ./walk { Table }
 import ../tests/plain
-import ../tests/samples { Kind, Outages }
+import ../tests/outages { Outages }
+import ../tests/samples { Kind }
 import ./minima { Minima }
 
 // Screens the first band, with the gaps as narrow as they can be. That's the hardest case, since
@@ -43,12 +44,12 @@ const grains = [
 ]
 
 test "no window's closest match is screened out" (kind: Kind, next: Kind, seed: u8) {
-  series = samples.stretch(kind, 90, seed) + samples.stretch(next, 70, Int(seed) + 1)
+  series = samples.joined([(kind, 90), (next, 70)], seed)
   _ = screen_and_check(series, 16, grains[seed % 4])
 }
 
 test "nor is it beside an outage" (kind: Kind, next: Kind, outages: Outages, seed: u8) {
-  series = samples.stretch(kind, 90, seed) + samples.stretch(next, 70, Int(seed) + 1)
+  series = samples.joined([(kind, 90), (next, 70)], seed)
   _ = screen_and_check(outages.applied_to(series), 16, grains[seed % 4])
 }
 
@@ -65,7 +66,7 @@ test "most pairs are screened out" {
 }
 
 test "so are those of flat windows" {
-  series = samples.stretch(:walk, 100, 1) + samples.stretch(:flat, 500, 1)
+  series = samples.joined([(:walk, 100), (:flat, 500)], 1)
   expect screen_and_check(series, 16, grains[1]) < 0.15
 }
 
@@ -108,7 +109,7 @@ test "a pair at its bar is flagged in any lane, with a quarter of the bound" (
   lane: u8,
   seed: u8,
 ) {
-  series = samples.stretch(kind, 80, seed) + samples.stretch(next, 80 + Int(lane), Int(seed) + 1)
+  series = samples.joined([(kind, 80), (next, 80 + Int(lane))], seed)
   expect missed(series, 16, grains[seed % 4], lane, share: 0.25) == 0
 }
 

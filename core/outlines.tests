@@ -54,7 +54,7 @@ fn clearance(series: [F64], window: Size, grain: Grain, i: Size, j: Size) -> F64
 const spare = 1.0.ldexp(-23)
 
 test "a pair clears the bar that its own grade sets" (kind: Kind, next: Kind, seed: u8) {
-  series = samples.stretch(kind, 50, seed) + samples.stretch(next, 40, Int(seed) + 1)
+  series = samples.joined([(kind, 50), (next, 40)], seed)
   (i, j) = (Int(seed) % 20, 44 + Int(seed) % 23)
   if clearance(series, 24, grains[each(0..4)], i, j) is some(height) { expect height > spare }
 }

@@ -1,7 +1,6 @@
 import ../tests/edges
+import ../tests/model { is_flat }
 import ../tests/samples { Kind }
-
-fn is_flat(window: [F64]) -> Bool { window.all(x => x == window[0]) }
 
 // The profile puts the earlier of two windows first, and a pattern may be either.
 fn expect_exact_grades(readings: [F64], series: [F64]) {
@@ -24,7 +23,7 @@ test "a pattern gets its exact grades, whatever its scale and the series'" (
   seed: u8,
 ) {
   size = [2, 3, 8, 20][seed % 4]
-  series = samples.stretch(kind, size + 2, seed) + samples.stretch(next, size, Int(seed) + 1)
+  series = samples.joined([(kind, size + 2), (next, size)], seed)
   expect_exact_grades(samples.stretch(own, size, Int(seed) + 2), series)
 }
 
@@ -40,9 +39,7 @@ test "so it does on each side of a grade's edge" (own: Kind, kind: Kind, seed: u
   for moved in edges.astride(a, b) { expect_exact_grades(a, moved) }
 }
 
-// The correlation is 1 - 2^-33, so no estimate can tell which way it rounds.
 test "so it does exactly between two grades" {
-  rest: List<F64> = [92681.0, 408.0, 19.0, 2.0, 1.0]
-  (a, b) = (rest + [0.0, 1.0], rest + [1.0, 0.0])
-  expect_exact_grades(a + a.map(x => -x), b + b.map(x => -x))
+  (a, b) = edges.exactly_between_grades()
+  expect_exact_grades(a, b)
 }

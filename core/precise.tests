@@ -1,5 +1,6 @@
 import ./direct
 import ../tests/edges
+import ../tests/model { is_flat }
 import ../tests/samples { Kind }
 
 // Rolls along two series of one size, with only a share of the bound on each step's error.
@@ -10,8 +11,6 @@ fn estimates(a: [F64], b: [F64], window: Size, share: F64 = 1.0) -> List<F64> {
   all.truncate(a.size - window + 1)
   all
 }
-
-fn is_flat(window: [F64]) -> Bool { window.all(x => x == window[0]) }
 
 // Otherwise the answers would still be right, but slow.
 test "it grades every pair, at any level or scale" {
@@ -49,7 +48,7 @@ test "a pair on the edge of a grade isn't misgraded, with an eighth of the bound
   other: Kind,
   seed: u8,
 ) {
-  a = samples.stretch(kind, 30, seed) + samples.stretch(next, 30, Int(seed) + 1)
+  a = samples.joined([(kind, 30), (next, 30)], seed)
   b = samples.stretch(other, 60, Int(seed) + 2)
   (first, second) = if seed % 2 == 0 { (a, b) } else { (b, a) }
   expect misgraded(first, second, [3, 8, 20][seed % 3], share: 0.125) == 0

@@ -1,6 +1,7 @@
 import ./outlines { Grain }
 import ../tests/plain
-import ../tests/samples { Kind, Outages, Sample }
+import ../tests/outages { Outages }
+import ../tests/samples { Kind, Sample }
 
 test "rolling gives exactly what comparing directly does" (sample: Sample) {
   series = sample.series()
@@ -8,7 +9,7 @@ test "rolling gives exactly what comparing directly does" (sample: Sample) {
 }
 
 test "no kind of stretch spoils the ordinary readings after it" {
-  series = samples.stretch(each(Kind.all), 90, 1) + samples.stretch(:walk, 130, 2)
+  series = samples.joined([(each(Kind.all), 90), (:walk, 130)], 1)
   window = each(2, 8, 33)
   expect find_minima(series, window, 2) == plain.minima_of(series, window)
 }
@@ -19,7 +20,7 @@ test "a diagonal may run off the table at any lane" {
 }
 
 test "a series may have several bands, tiles and rounds" {
-  series = samples.stretch(:walk, 500, 1) + samples.stretch(each(Kind.noise, :glitches), 400, 2)
+  series = samples.joined([(:walk, 500), (each(Kind.noise, :glitches), 400)], 1)
   expected = plain.minima_of(series, 8)
   for threads in [1, 2, 3] { expect find_minima(series, 8, threads) == expected }
 }
@@ -33,14 +34,14 @@ fn minima_by(series: [F64], window: Size, grain: Grain, take strips: List<Strip>
 }
 
 test "no plan changes the answer" (kind: Kind, next: Kind, start: u8, size: u8, seed: u8) {
-  series = samples.stretch(kind, 90, seed) + samples.stretch(next, 81, Int(seed) + 1)
+  series = samples.joined([(kind, 90), (next, 81)], seed)
   strip = Strip { start: 48 + Int(start) % 112, end: min(49 + Int(start) % 112 + size, 160) }
   grain = Grain { stride: 4, block: 1 << (seed % 3) }
   expect minima_by(series, 12, grain, [strip]) == plain.minima_of(series, 12)
 }
 
 test "nor does it if readings are missing" (kind: Kind, next: Kind, outages: Outages, seed: u8) {
-  complete = samples.stretch(kind, 90, seed) + samples.stretch(next, 81, Int(seed) + 1)
+  complete = samples.joined([(kind, 90), (next, 81)], seed)
   series = outages.applied_to(complete)
   grain = Grain { stride: 4, block: 1 << (seed % 3) }
   expect minima_by(series, 12, grain, [Strip { start: 100, end: 120 }])

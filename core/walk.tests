@@ -5,7 +5,7 @@ import ../tests/shapes { Shape }
 
 // On one diagonal, nearly every pair is some window's closest, so nearly every grade is checked.
 test "a walk gives each pair its exact grade" (kind: Kind, next: Kind, seed: u8) {
-  series = samples.stretch(kind, 70, seed) + samples.stretch(next, 50, Int(seed) + 1)
+  series = samples.joined([(kind, 70), (next, 50)], seed)
   window = each(2, 3, 20)
   table = Table.new(series, window)
   count = table.windows.count()
@@ -56,7 +56,7 @@ test "a roll stops once a glitch has gone by, and the next one goes on" {
 
 // A pair with no estimate is compared from scratch, which takes hundreds of times as long.
 test "every window has a scale at which it can be estimated" (kind: Kind, next: Kind, seed: u8) {
-  var series = samples.stretch(kind, 40, seed) + samples.stretch(next, 40, Int(seed) + 1)
+  var series = samples.joined([(kind, 40), (next, 40)], seed)
   series += List.filled_by(120, at => 1.5.ldexp(120 - 10 * at)) + [each(1e300, F64.max_value())]
   table = Table.new(series, each(2, 5))
   for at in 0..table.windows.count() { expect table.suited_to(at).spreads[at].is_finite() }
@@ -115,7 +115,7 @@ test "a pair on the edge of a grade is graded exactly, with an eighth of the bou
   next: Kind,
   seed: u8,
 ) {
-  series = samples.stretch(kind, 60, seed) + samples.stretch(next, 140, Int(seed) + 1)
+  series = samples.joined([(kind, 60), (next, 140)], seed)
   expect is_graded_exactly(series, each(3, 8, 20), 150, share: 0.125)
 }
 

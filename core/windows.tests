@@ -1,6 +1,6 @@
 import ../tests/exact
+import ../tests/model { is_flat }
 import ../tests/samples { Kind }
-import ../tests/shapes { Shape }
 
 // Checks the first window against each of the others.
 fn expect_within_doubt(series: [F64], size: Size) {
@@ -8,8 +8,8 @@ fn expect_within_doubt(series: [F64], size: Size) {
   a = series[..size]
   for at in 0..measured.count() {
     b = series[at..at + size]
-    expect measured.is_left_out(at) == Shape.of(b).is_flat()
-    expect (measured.spreads[at] == 0.0) == Shape.of(b).is_flat()
+    expect measured.is_left_out(at) == is_flat(b)
+    expect (measured.spreads[at] == 0.0) == is_flat(b)
     if measured.spreads[0] > 0.0 and measured.spreads[at] > 0.0 {
       direct = exact.correlation(a, b)
       expect measured.correlation(0, measured, at).is_near(direct, measured.doubt / 2.0)
@@ -18,7 +18,7 @@ fn expect_within_doubt(series: [F64], size: Size) {
 }
 
 test "an estimate is within its doubt of direct comparison" (kind: Kind, next: Kind, seed: u8) {
-  series = samples.stretch(kind, 50, seed) + samples.stretch(next, 40, Int(seed) + 1)
+  series = samples.joined([(kind, 50), (next, 40)], seed)
   expect_within_doubt(series, each(2, 3, 16, 37))
 }
 
@@ -28,12 +28,12 @@ test "so is that of long windows" {
 
 test "so is that of a magnified window, with one at either scale" (kind: Kind, seed: u8) {
   size = each(2, 3, 16)
-  series = samples.stretch(:tiny, 20, seed) + samples.stretch(kind, 20, Int(seed) + 1) + [1e300]
+  series = samples.joined([(:tiny, 20), (kind, 20)], seed) + [1e300]
   (usual, faint) = (Windows.new(series, size), Windows.magnified(series, size, threads: 1))
   a = series[..size]
   for at in 0..usual.count() {
     b = series[at..at + size]
-    if Shape.of(a).is_flat() or Shape.of(b).is_flat() { continue }
+    if is_flat(a) or is_flat(b) { continue }
     estimate = faint.correlation(0, if usual.spreads[at].is_nan() { faint } else { usual }, at)
     expect estimate.is_near(exact.correlation(a, b), usual.doubt / 2.0)
   }
@@ -56,7 +56,7 @@ fn expect_near_exact(series: [F64], size: Size) {
 }
 
 test "means and spreads have half the error that they may have" (kind: Kind, next: Kind, seed: u8) {
-  series = samples.stretch(kind, 25, seed) + samples.stretch(next, 25, Int(seed) + 1)
+  series = samples.joined([(kind, 25), (next, 25)], seed)
   expect_near_exact(series, each(2, 3, 16, 37))
 }
 

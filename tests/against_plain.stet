@@ -6,6 +6,7 @@ import parallel
 import random
 import ../bench/tiltmeter
 import ../core/sweep
+import ./outages
 import ./plain
 import ./samples { Kind }
 
@@ -27,20 +28,14 @@ fn main() {
   all = ordinary + extreme + near_ties + List.filled_by(tries, generated)
   match readings.text() {
     "complete" => compare(all)
-    "outages" => compare(List.filled_by(all.size, k => with_outages(all[k], seed: k)))
+    "outages" => compare(List.filled_by(all.size, k => all[k].broken(seed: k)))
     else => panic("the readings are complete or outages")
   }
 }
 
-// Takes out a few stretches of up to 512 readings, most of them short.
-fn with_outages(complete: Case, seed: Int) -> Case {
-  var rng = random.new(seed), series = copy complete.series
-  for _ in 0..=rng.below(min(series.size / complete.window, 30)) {
-    at = rng.below(series.size)
-    series[at..min(at + 1 + rng.below(1 << rng.below(10)), series.size)].fill(F64.nan())
-  }
-
-  Case { name: "{complete.name}, with outages,", series, window: complete.window }
+fn Case.broken(self, seed: Int) -> Case {
+  series = outages.scattered(@series, most: min(@series.size / @window, 30), seed)
+  Case { name: "{@name}, with outages,", series, window: @window }
 }
 
 fn compare(all: [Case]) {

@@ -19,4 +19,12 @@ pub fn astride(a: [F64], b: [F64]) -> List<List<F64>> {
   [near, far].map(last => rest + [last])
 }
 
+// Two windows of 14 readings. The squares of each add up to 2^33, so their correlation is
+// 1 - 2^-33, and no estimate can tell which way that rounds.
+pub fn exactly_between_grades() -> (List<F64>, List<F64>) {
+  rest: List<F64> = [92681.0, 408.0, 19.0, 2.0, 1.0]
+  (a, b) = (rest + [0.0, 1.0], rest + [1.0, 0.0])
+  (a + a.map(x => -x), b + b.map(x => -x))
+}
+
 fn grade(a: [F64], a_shape: Shape, b: [F64]) -> Int { plain.grade(a, a_shape, b, Shape.of(b)) }

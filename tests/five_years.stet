@@ -4,8 +4,8 @@ import motifs { Profile }
 import ../demo/volcano { History, Kind }
 import ./answers
 import ./model { Model }
+import ./outages
 import ./plain_search { PlainSearch }
-import ./samples
 
 const window = 72
 const radius = 2.0
@@ -18,7 +18,7 @@ fn main() {
   check_kinds(history, profile)
   check(profile.left_out_count() == 0, "none of the volcano's windows is left out")
 
-  patchy = motifs.profile(samples.with_outages(history.tilt, size: 1, period: 72), window, 4)
+  patchy = motifs.profile(outages.periodic(history.tilt, size: 1, period: 72), window, 4)
   check(patchy.left_out_count() == 43_759, "missing every 72nd reading leaves them all out")
 
   // The same, from an instrument with an offset, that sticks for a month and has glitches.
@@ -27,7 +27,7 @@ fn main() {
   for at in 1000..damaged.size by 3001 { damaged[at] = 10.0.powi(at % 300) }
   _ = check_series(damaged)
 
-  broken = samples.with_outages(history.tilt, size: 80, period: 2900)
+  broken = outages.periodic(history.tilt, size: 80, period: 2900)
   check_outages(broken, check_series(broken))
 
   for seed in 1..=20 {

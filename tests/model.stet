@@ -2,10 +2,12 @@
 
 import math
 
+pub fn is_flat(window: [F64]) -> Bool { window.all(x => x == window[0]) }
+
 // Gives the window a mean of 0 and a standard deviation of 1, or returns none if it's flat or has a
 // missing reading.
 fn normalised(window: [F64]) -> List<F64>? {
-  if window.any(x => x.is_nan()) or window.all(x => x == window[0]) { return none }
+  if window.any(x => x.is_nan()) or is_flat(window) { return none }
 
   // These two steps don't change the shape. They keep extreme levels and scales within a float.
   (_, exponent) = (window.map(x => x.abs()).max() else panic("the window is empty")).frexp()

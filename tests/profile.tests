@@ -1,8 +1,10 @@
 import motifs { Match, Pair }
 import ./answers { matches }
+import ./edges
 import ./examples { missing, profile_of }
 import ./model { Model }
-import ./samples { Kind, Outages, Sample }
+import ./outages { Outages }
+import ./samples { Kind, Sample }
 
 fn expect_agreement(series: [F64], window: Size) {
   profile = motifs.profile(series, window, threads: 3)
@@ -96,12 +98,9 @@ test "it wins even if the last bit of a sum could change the distance" {
   expect profile_of(series).nearest(8)?.neighbour == 0
 }
 
-// The squares of each half add up to 2^33, so the correlation is 1 - 2^-33. No estimate can tell
-// which way that rounds.
 test "a pair exactly between two grades gets the farther one" {
-  rest: List<F64> = [92681.0, 408.0, 19.0, 2.0, 1.0]
-  (a, b) = (rest + [0.0, 1.0], rest + [1.0, 0.0])
-  profile = motifs.profile(a + a.map(x => -x) + b + b.map(x => -x), 14, threads: 3)
+  (a, b) = edges.exactly_between_grades()
+  profile = motifs.profile(a + b, 14, threads: 3)
   expect profile.nearest(0)?.distance == 28.0.ldexp(-32).sqrt()
 }
 

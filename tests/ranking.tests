@@ -1,7 +1,8 @@
 import motifs { Match, Pair, Profile }
 import ./answers { matches, shown_loners, shown_pairs }
 import ./examples { broken_lookalikes, floats, lookalikes, profile_of, ten_copies }
-import ./samples { Kind, Outages, Sample }
+import ./outages { Outages }
+import ./samples { Kind, Sample }
 
 fn is_clear(used: [Size], position: Size, spacing: Int) -> Bool {
   used.all(other => (other - position).abs() >= spacing)

@@ -5,6 +5,7 @@ import io
 import motifs
 import unix { Process }
 import ../demo/volcano
+import ./outages
 import ./samples
 
 fn main() {
@@ -14,7 +15,7 @@ fn main() {
   per_reading = match readings.text() {
     "tilt" => 36
     "outages" => {
-      for at in 1000..series.size - 80 by 2900 { series[at..at + 80].fill(F64.nan()) }
+      series = outages.periodic(series, size: 80, period: 2900)
       44
     }
     "extremes" => {

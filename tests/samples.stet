@@ -44,6 +44,13 @@ pub fn stretch(kind: Kind, size: Size, seed: Int) -> List<F64> {
   readings
 }
 
+// Puts stretches of these kinds and sizes end to end. Each takes the next seed.
+pub fn joined(stretches: [(Kind, Size)], seed: Int) -> List<F64> {
+  var readings = List<F64>()
+  for i, (kind, size) in stretches { readings.append(stretch(kind, size, seed + i)) }
+  readings
+}
+
 type Window = Int where 2 <= it <= 12
 type Length = Int where 1 <= it <= 30
 type Stretches = List<(Kind, Length)> where it.size <= 4
@@ -52,34 +59,8 @@ pub data Sample { window: Window, start: Kind, rest: Stretches, seed: u8 }
 
 // It always has room for two windows.
 pub fn Sample.series(self) -> List<F64> {
-  var readings = stretch(@start, 2 * @window, @seed)
-  for i, (kind, size) in @rest { readings.append(stretch(kind, size, Int(@seed) + i + 1)) }
-  readings
-}
-
-// It starts this many 256ths of the way along.
-type Outage = (u8, Length)
-type MoreOutages = List<Outage> where it.size <= 2
-
-// One reading that's missing by itself, and up to two outages of any length.
-pub data Outages { single: u8, more: MoreOutages }
-
-pub fn Outages.applied_to(self, complete: [F64]) -> List<F64> {
-  var series = copy complete
-  series[Int(@single) * series.size / 256] = F64.nan()
-  for (place, size) in @more {
-    start = Int(place) * series.size / 256
-    series[start..min(start + size, series.size)].fill(F64.nan())
-  }
-
-  series
-}
-
-// Takes out the last `size` readings of every `period`.
-pub fn with_outages(complete: [F64], size: Size, period: Size) -> List<F64> {
-  List.filled_by(complete.size, at => {
-    if at % period < period - size { complete[at] } else { F64.nan() }
-  })
+  rest = @rest.map(((kind, size)) => (kind, Size(size)))
+  joined([(@start, Size(2 * @window))] + rest, @seed)
 }
 
 // Puts `size` of the smallest readings a quarter of the way along, and one of the largest later.

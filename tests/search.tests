@@ -4,7 +4,8 @@ import ./examples {
   broken_lookalikes, flat_ends, floats, lookalikes, missing, profile_of, ten_copies,
 }
 import ./plain_search { PlainSearch }
-import ./samples { Kind, Outages, Sample }
+import ./outages { Outages }
+import ./samples { Kind, Sample }
 
 const infinite = F64.infinity()
 

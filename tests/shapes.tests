@@ -56,7 +56,7 @@ test "direct comparison has an eighth of the error that it may have" (
   next: Kind,
   seed: u8,
 ) {
-  series = samples.stretch(kind, 40, seed) + samples.stretch(next, 40, Int(seed) + 1)
+  series = samples.joined([(kind, 40), (next, 40)], seed)
   expect_near_exact(series, each(2, 3, 5, 16, 37, 60))
 }
 

@@ -6,6 +6,7 @@ import motifs
 import unix { Process }
 import ../bench/tiltmeter
 import ../demo/volcano
+import ./outages
 import ./samples { Kind }
 
 fn main() {
@@ -73,10 +74,10 @@ fn check(name: Str, series: [F64], window: Size, limit: Duration) {
 }
 
 fn check_outages(tilt: [F64], window: Size) {
-  check("fifteen outages", samples.with_outages(tilt, 80, 2900), window, 10s)
-  check("an outage of years", samples.with_outages(tilt, 25_000, tilt.size), window, 10s)
-  check("few complete windows", samples.with_outages(tilt, 1, window + 12), window, 10s)
-  check("no readings at all", samples.with_outages(tilt, 1, 1), window, 10s)
+  check("fifteen outages", outages.periodic(tilt, 80, 2900), window, 10s)
+  check("an outage of years", outages.periodic(tilt, 25_000, tilt.size), window, 10s)
+  check("few complete windows", outages.periodic(tilt, 1, window + 12), window, 10s)
+  check("no readings at all", outages.periodic(tilt, 1, 1), window, 10s)
 }
 
 fn check_one_search(tilt: [F64]) {
