@@ -1,53 +1,41 @@
-import motifs { Match, Pair, Profile }
-import ./answers { matches, shown_loners, shown_pairs }
+import motifs { Pair, Profile }
+import ./answers { shown_loners, shown_pairs }
 import ./examples { broken_lookalikes, floats, lookalikes, profile_of, ten_copies }
 import ./outages { Outages }
+import ./plain_lists
 import ./samples { Kind, Sample }
 
-fn is_clear(used: [Size], position: Size, spacing: Int) -> Bool {
-  used.all(other => (other - position).abs() >= spacing)
-}
-
-// These two search all that's left for each pick, as a person would.
-fn plain_pairs(profile: Profile, count: Size, spacing: Int) -> List<Pair> {
-  var pairs = List<Pair>(), used = List<Size>()
-  for _ in 0..count {
-    left = matches(profile)
-      .filter(m => is_clear([m.neighbour], m.position, spacing))
-      .filter(m => [m.position, m.neighbour].all(at => is_clear(used, at, spacing)))
-      .map(m => (m.distance, min(m.position, m.neighbour), max(m.position, m.neighbour)))
-
-    (distance, first, second) = left.min_by(key => key) else break
-    pairs.push(Pair { first, second, distance })
-    used.extend([first, second])
+// Checks both lists with no spacing, and with each of these.
+fn expect_plain_lists(profile: Profile, count: Size, spacings: [Int]) {
+  expect profile.closest_pairs(count) == plain_lists.closest_pairs(profile, count, profile.window())
+  expect profile.loneliest(count) == plain_lists.loneliest(profile, count, profile.window())
+  for spacing in spacings {
+    expect profile.spaced_closest_pairs(count, spacing)
+      == plain_lists.closest_pairs(profile, count, spacing)
+    expect profile.spaced_loneliest(count, spacing)
+      == plain_lists.loneliest(profile, count, spacing)
   }
-
-  pairs
 }
 
-fn plain_loneliest(profile: Profile, count: Size, spacing: Int) -> List<Match> {
-  var loners = List<Match>(), used = List<Size>()
-  for _ in 0..count {
-    left = matches(profile).filter(m => is_clear(used, m.position, spacing))
-    loner = left.min_by(m => (-m.distance, m.position)) else break
-    loners.push(loner)
-    used.push(loner.position)
+type Slack = Int where 0 <= it <= 40
+
+test "both lists agree with plain ones at any spacing, whether or not readings are missing" (
+  sample: Sample,
+  outages: Outages,
+  count: u8,
+  slack: Slack,
+) {
+  for series in [sample.series(), outages.applied_to(sample.series())] {
+    profile = motifs.profile(series, sample.window, threads: 2)
+    expect_plain_lists(profile, count, [sample.window + slack])
   }
-
-  loners
 }
 
-test "both lists agree with a plain search" (sample: Sample, count: u8) {
-  profile = motifs.profile(sample.series(), sample.window, threads: 2)
-  expect profile.closest_pairs(count) == plain_pairs(profile, count, sample.window)
-  expect profile.loneliest(count) == plain_loneliest(profile, count, sample.window)
-}
-
-test "so do the lists of a series that has many blocks of windows" {
+test "both lists agree with plain ones if a spacing takes in whole blocks, or the whole series" {
   series = samples.stretch(each(Kind.walk, :coin_flips, :cycle), 300, 1)
   profile = motifs.profile(series, each(3, 70), threads: 2)
-  expect profile.closest_pairs(300) == plain_pairs(profile, 300, profile.window())
-  expect profile.loneliest(300) == plain_loneliest(profile, 300, profile.window())
+  spacings = [7, 64, 130, 297, 298, 299].filter(spacing => spacing >= profile.window())
+  expect_plain_lists(profile, 300, spacings)
 }
 
 test "a pattern that's planted twice in noise is the closest pair" {
@@ -75,30 +63,6 @@ test "when everything ties, the earliest windows are reported" {
 test "a flat series has nothing to report" {
   profile = motifs.profile(List.filled(50, 3.0), 5, threads: 2)
   expect profile.closest_pairs(3).is_empty() and profile.loneliest(3).is_empty()
-}
-
-fn expect_plain_lists(profile: Profile, count: Size, spacing: Int) {
-  expect profile.spaced_closest_pairs(count, spacing) == plain_pairs(profile, count, spacing)
-  expect profile.spaced_loneliest(count, spacing) == plain_loneliest(profile, count, spacing)
-}
-
-type Slack = Int where 0 <= it <= 40
-
-test "both lists agree with a plain search at any spacing, even if readings are missing" (
-  sample: Sample,
-  outages: Outages?,
-  count: u8,
-  slack: Slack,
-) {
-  series = outages?.applied_to(sample.series()) else sample.series()
-  profile = motifs.profile(series, sample.window, threads: 2)
-  expect_plain_lists(profile, count, sample.window + slack)
-}
-
-test "so do they if the spacing takes in whole blocks of windows, or the whole series" {
-  series = samples.stretch(each(Kind.walk, :coin_flips, :cycle), 300, 1)
-  profile = motifs.profile(series, 3, threads: 2)
-  for spacing in [7, 64, 130, 297, 298, 299] { expect_plain_lists(profile, 300, spacing) }
 }
 
 test "a lonely window is passed over if it isn't spaced from a listed one" {
