@@ -3,6 +3,7 @@
 import motifs { Profile }
 
 pub const missing = F64.nan()
+pub const infinite = F64.infinity()
 
 pub fn profile_of(series: [F64]) -> Profile {
   motifs.profile(series, window: 4, threads: 3) catch e { panic("{e}") }

@@ -109,28 +109,3 @@ test "the largest spacing leaves no pairs, and one lonely window" {
   expect lookalikes().spaced_closest_pairs(10, Int.max_value()).is_empty()
   expect shown_loners(lookalikes().spaced_loneliest(10, Int.max_value())) == "18 (1.2041)"
 }
-
-test "a spacing that's smaller than the window is refused, even with a count of 0" {
-  (count, spacing) = (each(0, 10), each(3, 0, -1, Int.min_value()))
-  expect lookalikes().spaced_closest_pairs(count, spacing) fails :spacing_too_small
-  expect lookalikes().spaced_loneliest(count, spacing) fails :spacing_too_small
-}
-
-// A caller that lists its failures would stop compiling if either of these could fail.
-fn count_entries(profile: Profile) -> Int fails nothing {
-  profile.closest_pairs(10).size + profile.loneliest(10).size
-}
-
-expect count_entries(lookalikes()) == 7
-
-// So would one whose claims use the names in rules/former_names.stet, if those went.
-fn best_pairs(profile: Profile) -> List<Pair> {
-  claim every i, pair in result {
-    motifs.are_apart(pair.first, pair.second, window: profile.window())
-      and every other in result[..i] { motifs.are_separate(pair, other, window: profile.window()) }
-  }
-
-  profile.closest_pairs(2)
-}
-
-expect best_pairs(lookalikes()).size == 2

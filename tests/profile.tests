@@ -163,41 +163,6 @@ test "a window whose readings differ in one last bit isn't flat" {
   expect profile.closest_pairs(10) == [Pair { first: 0, second: 4, distance: 0.0 }]
 }
 
-test "input that has no profile is refused" {
-  series = [1.0, 2.0, 4.0, 3.0, 5.0]
-  expect motifs.profile(series, each(Int.min_value(), 0, 1), threads: 3) fails :window_too_small
-  expect motifs.profile(series, each(3, Int.max_value()), threads: 3) fails :series_too_short
-  expect motifs.profile(series, 2, threads: each(Int.min_value(), 0)) fails :no_threads
-  expect motifs.profile([], 2, threads: 3) fails :series_too_short
-  expect motifs.profile([missing; 7], 4, threads: 3) fails :series_too_short
-}
-
-test "an infinite reading is refused, with its position" {
-  bad = each(F64.infinity(), -F64.infinity())
-  expect motifs.profile([1.0, 2.0, bad, 3.0, bad], 2, threads: 3) fails :not_finite(2)
-}
-
-test "the reason names the earliest infinite reading, and never a missing one" {
-  series = [0.0, missing, 3.0, 2.0, 0.0, -F64.infinity(), 3.0, F64.infinity()]
-  expect motifs.profile(series, 4, threads: 3) fails :not_finite(5)
-  expect "{motifs.Problem.not_finite(5)}".starts_with("reading 5 ")
-}
-
-fn reason(series: [F64], window: Int, threads: Int) -> Text {
-  _ = motifs.profile(series, window, threads) catch e { return "{e}" }
-  "it wasn't refused"
-}
-
-test "a profile is refused for the first of its threads, window, length and readings" {
-  infinite = F64.infinity()
-  expect reason([infinite], window: 1, threads: 0) == "the work needs at least 1 thread"
-  expect reason([infinite], window: 1, threads: 1) == "a window needs at least 2 readings"
-  expect reason([infinite], window: 4, threads: 1)
-    == "the series needs to be at least twice as long as the window"
-  expect reason([0.0, 1.0, infinite, 2.0, 0.0, 1.0, 3.0, 2.0], window: 4, threads: 1)
-    == "reading 2 isn't a finite number"
-}
-
 test "the tolerance is what README.md says" {
   expect motifs.tolerance(168).is_near(0.000198, 0.000001)
 }

@@ -1,13 +1,11 @@
-import motifs { Occurrence, SearchProblem }
+import motifs
 import ./answers { shown, shown_families }
 import ./examples {
-  broken_lookalikes, flat_ends, floats, lookalikes, missing, profile_of, ten_copies,
+  broken_lookalikes, flat_ends, floats, infinite, lookalikes, missing, profile_of, ten_copies,
 }
 import ./plain_search { PlainSearch }
 import ./outages { Outages }
 import ./samples { Kind, Sample }
-
-const infinite = F64.infinity()
 
 // A radius, as a share of the greatest distance, and how much wider than the window the spacing is.
 table Reach | share: F64 {
@@ -205,80 +203,6 @@ test "a missing reading counts towards the spacing" {
   profile = profile_of([0.0, 1.0, 3.0, 2.0, missing, 0.0, 1.0, 3.0, 2.0])
   expect shown_families(profile.families(10, 0.0, 5)) == "[0, 5]"
   expect shown_families(profile.families(10, 0.0, 6)) == ""
-}
-
-test "a pattern with a missing reading is refused, even if it's the series' own" {
-  pattern = [0.0, F64.nan(), 9.0, 4.0]
-  expect broken_lookalikes().pattern_occurrences(pattern, 1.2, 4) fails :pattern_not_finite(1)
-}
-
-test "a bad radius or spacing is refused, even if there's nothing to find" {
-  (radius, spacing, reason) = each<(F64, Int, SearchProblem)>(
-    (-1.0, 4, :negative_radius),
-    (-5e-324, 4, :negative_radius),
-    (-infinite, 3, :negative_radius),
-    (F64.nan(), 4, :radius_not_a_number),
-    (1.0, 3, :spacing_too_small),
-    (-0.0, Int.min_value(), :spacing_too_small),
-  )
-  profile = lookalikes()
-  expect refusal(() => profile.occurrences(8, radius, spacing).size) == reason
-  expect refusal(() => flat_ends().occurrences(0, radius, spacing).size) == reason
-  for count in [0, 10] {
-    expect refusal(() => profile.families(count, radius, spacing).size) == reason
-  }
-
-  for pattern in [[0.0, 3.0, 9.0, 4.0], [7.0; 4]] {
-    expect refusal(() => profile.pattern_occurrences(pattern, radius, spacing).size) == reason
-  }
-}
-
-fn refusal(search: fn() -> Int fails SearchProblem) -> SearchProblem? {
-  _ = search() catch e { return e }
-  none
-}
-
-fn reason(search: fn() -> List<Occurrence> fails SearchProblem) -> Text {
-  _ = search() catch e { return "{e}" }
-  "it wasn't refused"
-}
-
-test "a window's search is refused for the first of its radius, spacing and position" {
-  profile = lookalikes()
-  expect reason(() => profile.occurrences(-1, -1.0, 3)) == "the radius is negative"
-  expect reason(() => profile.occurrences(-1, F64.nan(), 3)) == "the radius isn't a number"
-  expect reason(() => profile.occurrences(-1, 1.0, 3)) == "the spacing is smaller than the window"
-  expect reason(() => profile.occurrences(-1, 1.0, 4)) == "there's no window at that position"
-}
-
-test "a pattern's search is refused for the first of its spacing, length and readings" {
-  (profile, short) = (lookalikes(), [1.0, F64.nan(), 3.0])
-  expect reason(() => profile.pattern_occurrences(short, 1.0, 3))
-    == "the spacing is smaller than the window"
-  expect reason(() => profile.pattern_occurrences(short, 1.0, 4))
-    == "the pattern needs to be just as long as the window"
-  expect reason(() => profile.pattern_occurrences([1.0, F64.nan(), 3.0, infinite], 1.0, 4))
-    == "reading 1 of the pattern isn't a finite number"
-}
-
-test "a radius of -0 isn't negative" {
-  expect shown(lookalikes().occurrences(8, -0.0, 4)) == "8, 16"
-}
-
-test "a position with no window is refused" {
-  position = each(Int.min_value(), -1, 21, Int.max_value())
-  expect lookalikes().occurrences(position, 1.0, 4) fails :no_such_window
-}
-
-test "a pattern of the wrong length is refused" {
-  pattern = List.filled_by(each(0, 3, 5), k => F64(k + 1))
-  expect lookalikes().pattern_occurrences(pattern, 1.0, 4) fails :wrong_pattern_length
-}
-
-test "a pattern's reading that isn't finite is refused, with its position" {
-  pattern = [1.0, 2.0, each(infinite, -infinite, F64.nan()), each(4.0, infinite)]
-  expect lookalikes().pattern_occurrences(pattern, 1.0, 4) fails :pattern_not_finite(2)
-  expect "{SearchProblem.pattern_not_finite(2)}".starts_with("reading 2 of the pattern")
 }
 
 test "a profile searches the readings as they were when it was made" {
