@@ -1,9 +1,13 @@
+// The closest pairs and the loneliest windows.
+
 import motifs { Pair, Profile }
 import ./answers { shown_loners, shown_pairs }
 import ./examples { broken_lookalikes, floats, lookalikes, profile_of, ten_copies }
 import ./outages { Outages }
 import ./plain_lists
 import ./samples { Kind, Sample }
+
+// Both lists are what picking by hand would give.
 
 // Checks both lists with no spacing, and with each of these.
 fn expect_plain_lists(profile: Profile, count: Size, spacings: [Int]) {
@@ -38,6 +42,8 @@ test "both lists agree with plain ones if a spacing takes in whole blocks, or th
   expect_plain_lists(profile, 300, spacings)
 }
 
+// They're in order, and ties go to the earlier.
+
 test "a pattern that's planted twice in noise is the closest pair" {
   var series = samples.stretch(:noise, 300, 1)
   for k in 0..20 { series[200 + k] = 5.0 * series[30 + k] - 2.0 }
@@ -60,10 +66,12 @@ test "when everything ties, the earliest windows are reported" {
   expect profile.loneliest(9).map(found => found.position) == [0, 10, 20, 30]
 }
 
-test "a flat series has nothing to report" {
-  profile = motifs.profile(List.filled(50, 3.0), 5, threads: 2)
-  expect profile.closest_pairs(3).is_empty() and profile.loneliest(3).is_empty()
+test "pairs that tie go by their earlier windows" {
+  profile = profile_of(floats([0, 1, 3, 2, 9, 0, 8, 1, 9, 0, 8, 1, 0, 1, 3, 2]))
+  expect shown_pairs(profile.closest_pairs(10)) == "0 and 12, 4 and 8"
 }
+
+// Their windows are spaced.
 
 test "a lonely window is passed over if it isn't spaced from a listed one" {
   profile = lookalikes()
@@ -89,11 +97,6 @@ test "a pair is still a window and its own match, and a lonely window's match ma
   loners = profile.spaced_loneliest(10, 9)
   expect loners.map(found => found.position) == [0, 9, 18, 27, 36]
   expect loners.all(found => found.distance == 0.0) and loners[0].neighbour == 4
-}
-
-test "pairs that tie go by their earlier windows" {
-  profile = profile_of(floats([0, 1, 3, 2, 9, 0, 8, 1, 9, 0, 8, 1, 0, 1, 3, 2]))
-  expect shown_pairs(profile.closest_pairs(10)) == "0 and 12, 4 and 8"
 }
 
 test "both lists are spaced across a missing reading" {

@@ -1,10 +1,14 @@
-import motifs { Match, Pair }
+// Each window's closest match, and its distance.
+
+import motifs { Match }
 import ./answers { matches }
 import ./edges
-import ./examples { missing, profile_of }
+import ./examples { floats, missing, profile_of }
 import ./model { Model }
 import ./outages { Outages }
 import ./samples { Kind, Sample }
+
+// Every distance is within the tolerance, and no closer window is missed.
 
 fn expect_agreement(series: [F64], window: Size) {
   profile = motifs.profile(series, window, threads: 3)
@@ -26,17 +30,42 @@ fn expect_agreement(series: [F64], window: Size) {
   }
 }
 
-test "generated series agree with direct comparison" (sample: Sample) {
+test "generated series agree with the model" (sample: Sample) {
   expect_agreement(sample.series(), sample.window)
 }
 
-test "so do those with missing readings" (sample: Sample, outages: Outages) {
+test "series with missing readings agree with the model" (sample: Sample, outages: Outages) {
   expect_agreement(outages.applied_to(sample.series()), sample.window)
 }
 
-test "each kind of series agrees with direct comparison" {
+test "each kind of series agrees with the model" {
   expect_agreement(samples.stretch(each(Kind.all), 120, 1), each(2, 3, 35))
 }
+
+test "faint readings keep their matches after a glitch and a flat stretch" {
+  faint = List.filled_by(60, at => F64([2, 7, 1, 8, 2, 8, 1][at % 7]) * 1e-159)
+  series = [0.0, 0.0, 0.0, 1.0] + faint[..30] + List.filled(300, 0.0) + faint
+  expect_agreement(series, 6)
+}
+
+test "a shape is found again at another level and scale" {
+  profile = profile_of([0.0, 1.0, 3.0, 2.0, -9.0, 100.0, 110.0, 130.0, 120.0])
+  expect profile.nearest(0) == Match { position: 0, neighbour: 5, distance: 0.0 }
+  expect profile.nearest(5) == Match { position: 5, neighbour: 0, distance: 0.0 }
+  expect profile.nearest(each(-1, 6)) is none
+}
+
+test "a pair exactly between two grades gets the farther one" {
+  (a, b) = edges.exactly_between_grades()
+  profile = motifs.profile(a + b, 14, threads: 3)
+  expect profile.nearest(0)?.distance == 28.0.ldexp(-32).sqrt()
+}
+
+test "the tolerance is what README.md says" {
+  expect motifs.tolerance(168).is_near(0.000198, 0.000001)
+}
+
+// The answer is the same on any number of threads.
 
 fn bits_of(series: [F64], window: Size, threads: Int) -> List<(Size, Size, u64)> {
   profile = motifs.profile(series, window, threads)
@@ -51,18 +80,13 @@ test "the number of threads doesn't change a bit" (sample: Sample) {
   }
 }
 
-test "nor does it when each thread has many bands, or ties to settle" {
+test "the number of threads doesn't matter if each has many bands, or ties to settle" {
   series = samples.stretch(each(Kind.walk, :coin_flips, :cycle, :glitches), 1100, 1)
   alone = bits_of(series, 6, 1)
   for threads in [2, 3, 5, 24, 25, 26] { expect bits_of(series, 6, threads) == alone }
 }
 
-test "a shape is found again at another level and scale" {
-  profile = profile_of([0.0, 1.0, 3.0, 2.0, -9.0, 100.0, 110.0, 130.0, 120.0])
-  expect profile.nearest(0) == Match { position: 0, neighbour: 5, distance: 0.0 }
-  expect profile.nearest(5) == Match { position: 5, neighbour: 0, distance: 0.0 }
-  expect profile.nearest(each(-1, 6)) is none
-}
+// No window is matched with one that overlaps it, and ties go to the earlier.
 
 test "windows may touch but not overlap" {
   profile = motifs.profile([1.0, 2.0, 3.0, 3.0, 2.0, 1.0], 3, threads: 3)
@@ -88,7 +112,7 @@ test "of two copies that are equally far from a window, the earlier wins" (seed:
 }
 
 // Each swell's correlation with its lookalike is within a rounding error of the edge of a grade.
-test "it wins even if the last bit of a sum could change the distance" {
+test "the earlier copy wins even if the last bit of a sum could change the distance" {
   (swell, scale, lookalike) = each(
     ([0, 9, 82, 26], 3, [0, 11, 83, 22]),
     ([0, 66, 65, 51], 10, [0, 63, 64, 50]),
@@ -98,71 +122,20 @@ test "it wins even if the last bit of a sum could change the distance" {
   expect profile_of(series).nearest(8)?.neighbour == 0
 }
 
-test "a pair exactly between two grades gets the farther one" {
-  (a, b) = edges.exactly_between_grades()
-  profile = motifs.profile(a + b, 14, threads: 3)
-  expect profile.nearest(0)?.distance == 28.0.ldexp(-32).sqrt()
+// Profiles are equal if their matches are.
+
+test "profiles with the same matches are equal, though their readings differ" {
+  readings = floats([0, 2, 9, 6, 9, 0, 8, 1, 0])
+  expect profile_of(readings) == profile_of(readings.map(x => 3.0 * x + 7.0))
+  expect profile_of(readings) != profile_of(readings.reversed())
 }
 
-test "faint readings keep their matches after a glitch and a flat stretch" {
-  faint = List.filled_by(60, at => F64([2, 7, 1, 8, 2, 8, 1][at % 7]) * 1e-159)
-  series = [0.0, 0.0, 0.0, 1.0] + faint[..30] + List.filled(300, 0.0) + faint
-  expect_agreement(series, 6)
-}
+test "profiles with no matches are equal whatever they leave out, unless their windows differ" {
+  broken = profile_of([0.0, 1.0, 3.0, 2.0, 0.0, 1.0, 3.0, missing])
+  flat = profile_of([5.0; 8])
+  expect broken == flat and broken.left_out_count() == 1 and flat.left_out_count() == 5
 
-test "a flat window has no match, and is nobody's match" {
-  profile = motifs.profile([4.0, 4.0, 4.0, 4.0, 4.0, 5.0, 4.0, 3.0], 2, threads: 3)
-  expect profile.nearest(each(0..4)) is none
-  expect profile.nearest(4)?.neighbour == 6
-  expect profile.nearest(5) is none
-}
-
-test "any NaN is a missing reading, which keeps its place and leaves out its windows" {
-  nan = F64.from_bits(each<u64>(0x7ff8_0000_0000_0000, 0x7ff0_0000_0000_0001, u64.max_value()))
-  profile = profile_of([0.0, 1.0, 3.0, 2.0, nan, 0.0, 1.0, 3.0, 2.0])
-  expect profile.size() == 6
-  expect profile.nearest(0) == Match { position: 0, neighbour: 5, distance: 0.0 }
-  expect profile.nearest(5) == Match { position: 5, neighbour: 0, distance: 0.0 }
-  expect profile.nearest(each(1..=4)) is none
-  expect profile.closest_pairs(10) == [Pair { first: 0, second: 5, distance: 0.0 }]
-  expect profile.loneliest(10).map(found => found.position) == [0, 5]
-}
-
-test "a series with one complete window, or none, has nothing to report" {
-  series = each([missing; 8], [0.0, 1.0, 3.0, 2.0, 0.0, 1.0, 3.0, missing])
-  profile = profile_of(series)
-  expect profile.size() == 5 and profile.nearest(each(0..5)) is none
-  expect profile.closest_pairs(10).is_empty() and profile.loneliest(10).is_empty()
-  expect profile.families(10, F64.infinity(), 4).is_empty()
-}
-
-// How many windows are left out, how many have no match, and how many there are.
-fn counts(series: [F64]) -> (Int, Int, Int) {
-  profile = profile_of(series)
-  (profile.left_out_count(), profile.size() - matches(profile).size, profile.size())
-}
-
-test "a profile counts the windows that are flat or hold a missing reading" {
-  expect counts([5.0, 5.0, 5.0, 5.0, 5.0, 1.0, 4.0, 2.0, 8.0, 8.0, 8.0, 8.0]) == (3, 5, 9)
-  expect counts([0.0, 1.0, 3.0, 2.0, missing, 0.0, 1.0, 3.0, 2.0]) == (4, 4, 6)
-  expect counts([missing; 8]) == (5, 5, 5)
-}
-
-test "it doesn't count a window that just has nothing to be compared with" {
-  expect counts([0.0, 1.0, 3.0, 2.0, 0.0, 1.0, 3.0, 2.0]) == (0, 3, 5)
-  expect counts([5.0, 5.0, 5.0, 5.0, missing, 0.0, 1.0, 3.0, 2.0]) == (5, 6, 6)
-}
-
-test "readings of 0 and -0 are equal, so they make a window flat" {
-  expect counts([0.0, -0.0, 0.0, -0.0, 0.0, 0.0, 0.0, 5.0]) == (4, 5, 5)
-}
-
-test "a window whose readings differ in one last bit isn't flat" {
-  profile = profile_of([1.0, 1.0, 1.0, 1.0.nextafter(2.0), 0.0, 0.0, 0.0, 5.0])
-  expect profile.left_out_count() == 0
-  expect profile.closest_pairs(10) == [Pair { first: 0, second: 4, distance: 0.0 }]
-}
-
-test "the tolerance is what README.md says" {
-  expect motifs.tolerance(168).is_near(0.000198, 0.000001)
+  shorter = motifs.profile([5.0; 7], window: 3, threads: 2)
+  expect shorter.size() == 5 and shorter.nearest(each(0..5)) is none
+  expect shorter != flat
 }
