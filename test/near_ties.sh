@@ -4,5 +4,5 @@ set -e
 work=$(mktemp -d)
 trap 'rm -rf "$work"' EXIT
 
-stet build tests/speed.stet -o "$work/speed"
-STET_CORES=4 timeout 240 "$work/speed" near-ties
+stet build tests/near_ties.stet -o "$work/near_ties"
+STET_CORES=4 timeout 240 "$work/near_ties"

@@ -5,4 +5,4 @@ work=$(mktemp -d)
 trap 'rm -rf "$work"' EXIT
 
 stet build tests/speed.stet -o "$work/speed"
-STET_CORES=4 timeout 240 "$work/speed" the-rest
+STET_CORES=4 timeout 240 "$work/speed"
