@@ -65,7 +65,7 @@ pub simd fn Screen.move_to(
   (block, blocks) = (sketches.grain.block, sketches.grain.blocks(measured.size))
   @row_outlines.grow_to(blocks, [0.0; 4])
   for r in 0..4 {
-    shared = measured.readings()[row + skew - 16 * r + sketches.grain.stride - 1..]
+    shared = measured.usual.readings()[row + skew - 16 * r + sketches.grain.stride - 1..]
     var total = 0.0
     for t, edit sums in @row_outlines {
       var sum = 0.0
@@ -175,7 +175,7 @@ simd fn Screen.start(edit self, measured: Windows, sketches: Outlines, column: S
   error = @row_weight * sketches.error_weight(column, column + span + height)
 
   // The rows' outlines sum to 0, so the columns' means needn't be subtracted.
-  readings = measured.readings()[column + sketches.grain.stride - 1..]
+  readings = measured.usual.readings()[column + sketches.grain.stride - 1..]
   (anchor, scale) = (readings[0], sketches.scale)
   @column_sums.clear()
   @column_sums.grow_to(span + (@row_outlines.size - 1) * block, 0.0)

@@ -9,7 +9,7 @@
 import random
 import sorted/numbers
 import ./shares
-import ./walk { Stretch, Table }
+import ./walk { Stretch }
 import ./windows { Windows }
 
 const max_samples = 32
@@ -22,23 +22,26 @@ const least_share = 16 * batch_size  // Fewer probes aren't worth a thread.
 // For each probe, the position of the window that's guessed to be like it.
 pub type Guesses { probes: Probes, partners: List<Size> } where partners.size == probes.count
 
-pub fn Guesses.new(table: Table) -> Guesses {
-  claim result.window() == table.windows.size
+pub fn Guesses.new(measured: Windows) -> Guesses {
+  claim result.window() == measured.size
 
   var rng = random.new(1)
-  probes = Probes.new(table.windows, edit rng)
+  probes = Probes.new(measured, edit rng)
   var normals = List<F32>()
   for _ in 0..probes.offsets.size * planes { normals.push(F32(rng.float() - 0.5)) }
 
-  share = shares.size(probes.count, table.windows.threads, least_share)
+  share = shares.size(probes.count, measured.threads, least_share)
 
   var keys = List.filled(probes.count, 0)
-  keys.parallel_chunks(share, (first, edit chunk) => probes.hash(table, normals, first, edit chunk))
+  keys.parallel_chunks(
+    share,
+    (first, edit chunk) => probes.hash(measured, normals, first, edit chunk),
+  )
   numbers.sort_ints(edit keys)
 
   var found = List.filled(probes.count, Size(0))
   found.parallel_chunks(share, (first, edit chunk) => {
-    probes.pair_up(table, keys[first..][..chunk.size], edit chunk)
+    probes.pair_up(measured, keys[first..][..chunk.size], edit chunk)
   })
 
   var partners = List.filled(probes.count, Size(0))
@@ -70,9 +73,9 @@ type Probes { window: Size, positions: Size, spacing: Size, count: Size, offsets
     and count * spacing <= positions <= shares.most_items
     and offsets.all(offset => offset < window)
 
-// Whether these are the probes of that table.
-fn Probes.fit(self, table: Table) -> Bool {
-  @window == table.windows.size and @positions == table.windows.count()
+// Whether these are the probes of those windows.
+fn Probes.fit(self, measured: Windows) -> Bool {
+  @window == measured.size and @positions == measured.count()
 }
 
 // The probes and their samples are spaced unevenly, or they could all be at one point of a cycle.
@@ -108,25 +111,25 @@ inline fn Probes.named_by(self, key: Int) -> Size { key.floor_mod(@count) }
 // Fills one column of `samples` with normalised readings from the window at this position.
 inline fn Probes.sample(
   self,
-  table: Table,
+  measured: Windows,
   at: Size,
   column: Size,
   edit samples: [[F32; batch_size]],
 ) {
-  require @fit(table), at < table.windows.count()
+  require @fit(measured), at < measured.count()
   require column < batch_size, samples.size == @offsets.size
 
-  measured = table.suited_to(at)
-  window = measured.readings()[at..at + @window]
-  (first, mean, gain) = (window[0], measured.means[at], 1.0 / measured.spreads[at])
+  suited = measured.suited_to(at)
+  window = suited.readings()[at..at + @window]
+  (first, mean, gain) = (window[0], suited.means[at], 1.0 / suited.spreads[at])
   for t, offset in @offsets {
     samples[t][column] = F32((window[offset] - first - mean) * gain)
   }
 }
 
 // Works out the keys of the probes from `first` on.
-simd fn Probes.hash(self, table: Table, normals: [F32], first: Size, edit keys: [Int]) {
-  require @fit(table), normals.size == planes * @offsets.size, first + keys.size <= @count
+simd fn Probes.hash(self, measured: Windows, normals: [F32], first: Size, edit keys: [Int]) {
+  require @fit(measured), normals.size == planes * @offsets.size, first + keys.size <= @count
 
   var samples = List.filled(@offsets.size, [F32(0); batch_size])
   var hashes = List.filled(batch_size, u32(0))
@@ -134,7 +137,7 @@ simd fn Probes.hash(self, table: Table, normals: [F32], first: Size, edit keys: 
     edit batch = keys[start..min(start + batch_size, keys.size)]
     for b in 0..batch.size {
       at = @position(first + start + b)
-      @sample(table, at, b, edit samples)
+      @sample(measured, at, b, edit samples)
     }
 
     for v in 0..batch.size.ceil_div(lanes) {
@@ -163,8 +166,8 @@ simd fn Probes.hash(self, table: Table, normals: [F32], first: Size, edit keys: 
 }
 
 // For each key's probe, finds the position of the one in its batch that's most like it.
-simd fn Probes.pair_up(self, table: Table, keys: [Int], edit partners: [Size]) {
-  require @fit(table), partners.size == keys.size, keys.size <= @count
+simd fn Probes.pair_up(self, measured: Windows, keys: [Int], edit partners: [Size]) {
+  require @fit(measured), partners.size == keys.size, keys.size <= @count
 
   var samples = List.filled(@offsets.size, [F32(0); batch_size])
   var handicaps = List.filled(batch_size, F32(0)), places = List.filled(batch_size, F32(0))
@@ -174,7 +177,7 @@ simd fn Probes.pair_up(self, table: Table, keys: [Int], edit partners: [Size]) {
     for b, key in batch {
       positions[b] = @position(@named_by(key))
       places[b] = F32(positions[b]) / F32(@window)
-      @sample(table, positions[b], b, edit samples)
+      @sample(measured, positions[b], b, edit samples)
     }
 
     // The nearest b to a is the one with the highest a·b - b·b / 2.

@@ -213,7 +213,7 @@ pub fn Outlines.set_bars(edit self, table: Table) {
 fn typical_spread(measured: Windows) -> F64 {
   var sample = List<F64>()
   for at in 0..measured.count() by measured.count().ceil_div(64) {
-    if measured.spreads[at] > 0.0 { sample.push(measured.spreads[at]) }
+    if measured.usual.spreads[at] > 0.0 { sample.push(measured.usual.spreads[at]) }
   }
 
   sample.sort()
@@ -241,7 +241,8 @@ simd fn Piece.new(measured: Windows, grain: Grain, scale: F64, start: Size, coun
 
   blocks = grain.blocks(measured.size)
   size = count.round_up(lanes) + (blocks - 1) * grain.block
-  var levels = copy measured.readings()[start + grain.stride - 1..].first_items(size + grain.block)
+  var levels =
+    copy measured.usual.readings()[start + grain.stride - 1..].first_items(size + grain.block)
   levels.grow_to(size + grain.block, levels[levels.size - 1])
   var wiggles = List.filled(size, 0.0)
   for k in 1..grain.block {
@@ -303,10 +304,11 @@ simd fn copy_windows(
   require count <= first.size, count <= last.size, count <= spreads.size
 
   (firsts, lasts) = (
-    measured.readings()[start..][..count],
-    measured.readings()[start + measured.size - 1..][..count],
+    measured.usual.readings()[start..][..count],
+    measured.usual.readings()[start + measured.size - 1..][..count],
   )
-  (means, whole) = (measured.means[start..][..count], measured.spreads[start..][..count])
+  (means, whole) =
+    (measured.usual.means[start..][..count], measured.usual.spreads[start..][..count])
   weight = unit * (F64(measured.size) / F64(measured.size - 1)).sqrt()
   for k, edit x in first[..count] { x = narrowed(-means[k] * weight) }
   for k, edit x in last[..count] { x = narrowed((lasts[k] - firsts[k] - means[k]) * weight) }
@@ -333,7 +335,7 @@ simd fn weigh(
   // 2^-39 + m^1.5 * 2^-50 times the windows' spreads. The floor is for numbers under `least`.
   share = 1.0.ldexp(-14) + F64(measured.size).pow(1.5) * 1.0.ldexp(-25)
   floor = 1.0.ldexp(-56)
-  whole = measured.spreads[start..][..first.size]
+  whole = measured.usual.spreads[start..][..first.size]
   (a, b, c) = (first[..whole.size], last[..whole.size], spreads[..whole.size])
   var all_weights = List.filled(whole.size, 0.0)
   for k, edit weight in all_weights {
@@ -379,7 +381,7 @@ simd fn longest_remainders(
   // The margin covers rounding the spreads and the bars, and their products.
   margin = 1.0.ldexp(-20) + F64(table.windows.size) * 1.0.ldexp(-48)
   gaps = table.gaps[start..].first_items(count + stride)
-  spreads = table.windows.spreads[start..start + gaps.size]
+  spreads = table.windows.usual.spreads[start..start + gaps.size]
   var squares = List.filled(count + stride, 0.0)
   for at, edit square in squares[..gaps.size] {
     (gap, spread) = (F64(gaps[at]), spreads[at] * unit)

@@ -12,7 +12,7 @@ const grains = [
 // An outline, worked out as the top of outlines.stet describes it.
 fn plain_outline(measured: Windows, sketches: Outlines, at: Size) -> List<F64> {
   block = sketches.grain.block
-  shared = measured.readings()[at + sketches.grain.stride - 1..at + measured.size]
+  shared = measured.usual.readings()[at + sketches.grain.stride - 1..at + measured.size]
   sums = List.filled_by(shared.size / block, t => {
     math.exact_sum(shared[t * block..][..block].map(x => x - shared[0])) * sketches.scale
   })

@@ -8,10 +8,9 @@ import ./direct
 import ./grades { Grade }
 import ./precise
 import ./shares
-import ./walk { Table }
 import ./windows { Windows }
 
-// It's measured as a series of just one window, which gives it a scale of its own.
+// It's measured as a series of just one window, so its usual scale always suits it.
 pub type Pattern { measured: Windows } where measured.series.size == measured.size
 
 // The readings must be finite.
@@ -25,14 +24,14 @@ pub fn Pattern.new(readings: [F64]) -> Pattern {
 pub fn Pattern.size(self) -> Size { @measured.size }
 
 // It's none if the pattern is flat, or the window is left out.
-pub inline fn Pattern.grade(self, table: Table, at: Size) -> Grade? {
-  require table.windows.size == @size(), at < table.windows.count()
+pub inline fn Pattern.grade(self, others: Windows, at: Size) -> Grade? {
+  require others.size == @size(), at < others.count()
 
-  if @measured.is_left_out(0) or table.windows.is_left_out(at) { return none }
+  if @measured.is_left_out(0) or others.is_left_out(at) { return none }
 
-  correlation = @measured.correlation(0, table.suited_to(at), at)
+  correlation = @measured.usual.correlation(0, others.suited_to(at), at)
   grades.if_sure(grades.estimate(correlation, @measured.doubt))
-    else grade_at_an_edge(@measured.series, table.windows.series[at..at + @size()])
+    else grade_at_an_edge(@measured.series, others.series[at..at + @size()])
 }
 
 fn grade_at_an_edge(a: [F64], b: [F64]) -> Grade {
@@ -58,5 +57,5 @@ pub spec fn grade_of(readings: [F64], series: [F64], at: Size) -> Grade? {
     return none
   }
 
-  Pattern.new(readings).grade(Table.new(series, readings.size), at)
+  Pattern.new(readings).grade(Windows.new(series, readings.size), at)
 }

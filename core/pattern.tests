@@ -4,14 +4,14 @@ import ../tests/samples { Kind }
 
 // The profile puts the earlier of two windows first, and a pattern may be either.
 fn expect_exact_grades(readings: [F64], series: [F64]) {
-  (pattern, table) = (Pattern.new(readings), Table.new(series, readings.size))
-  for at in 0..table.windows.count() {
+  (pattern, measured) = (Pattern.new(readings), Windows.new(series, readings.size))
+  for at in 0..measured.count() {
     window = series[at..][..readings.size]
     if is_flat(readings) or is_flat(window) {
-      expect pattern.grade(table, at) is none
+      expect pattern.grade(measured, at) is none
     } else {
-      expect pattern.grade(table, at) == direct.grade(readings, window)
-      expect pattern.grade(table, at) == direct.grade(window, readings)
+      expect pattern.grade(measured, at) == direct.grade(readings, window)
+      expect pattern.grade(measured, at) == direct.grade(window, readings)
     }
   }
 }

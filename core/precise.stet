@@ -2,7 +2,7 @@
 // too near the edge of a grade for ./walk to grade them, and this takes constant time for each.
 //
 // It rolls the sums of each side's readings and their squares, and of the two sides' products. It
-// uses nothing from ./windows, whose means and spreads aren't precise enough.
+// uses nothing from ./measures, whose means and spreads aren't precise enough.
 
 import ./grades
 import ./shares

@@ -11,7 +11,7 @@ import ./minima { Minima }
 import ./pattern { Pattern }
 import ./ranking
 import ./spacing { is_spaced_from }
-import ./walk { Table }
+import ./windows { Windows }
 
 pub fn of_pattern(terms: Terms, readings: [F64]) -> List<Occurrence> {
   require readings.size == terms.window
@@ -31,7 +31,7 @@ pub fn of_window(terms: Terms, position: Size) -> List<Occurrence> {
   }
 
   var search = Search.new(terms)
-  if search.table.windows.is_left_out(position) { return [] }
+  if search.windows.is_left_out(position) { return [] }
   search.gather_around(position, proof_only([]))
 }
 
@@ -94,18 +94,18 @@ spec fn is_sorted(list: [Occurrence]) -> Bool {
 }
 
 // A window is covered if it's less than the spacing from one that's been listed.
-type Search { terms: Terms, table: Table, covered: List<Bool> }
-  where table.windows.size == terms.window
-    and covered.size == table.gaps.size
+type Search { terms: Terms, windows: Windows, covered: List<Bool> }
+  where windows.size == terms.window
+    and covered.size == windows.count()
     and covered.size == terms.series.size - terms.window + 1
-  claim identical(@table, Table.new(@terms.series, @terms.window))
+  claim identical(@windows, Windows.new(@terms.series, @terms.window))
 
 fn Search.new(terms: Terms) -> Search {
   claim identical(result.terms, terms) and result.covers([], [])
 
-  table = Table.new(terms.series, terms.window)
-  covered = List.filled(table.windows.count(), false)
-  Search { terms, table, covered }
+  windows = Windows.new(terms.series, terms.window)
+  covered = List.filled(windows.count(), false)
+  Search { terms, windows, covered }
 }
 
 // Whether what's been listed is these families, and then this list.
@@ -190,7 +190,7 @@ simd fn Search.candidates(self, readings: [F64]) -> List<Occurrence> {
     invariant @are_candidates(readings, near, position)
 
     if @covered[position] { continue }
-    grade = sought.grade(@table, position) else continue
+    grade = sought.grade(@windows, position) else continue
     distance = grades.distance(grade, @terms.window)
     if distance <= @terms.radius { near.push(Occurrence { position, distance }) }
   }

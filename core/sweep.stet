@@ -45,14 +45,14 @@ pub fn find_minima(series: [F64], window: Size, threads: Threads) -> Minima {
   }
 
   var sweep = Sweep.new(Table.new(series, window, threads))
-  sweep.follow(Guesses.new(sweep.table))
+  sweep.follow(Guesses.new(sweep.table.windows))
   sweep.carry_out(plan.choose(sweep.table))
   sweep.merged()
 }
 
 // What all the threads read, and each one's minima.
 type Sweep { table: Table, parts: List<Minima> }
-  where table.windows.size < table.windows.spreads.size
+  where table.windows.size < table.windows.count()
     and 1 <= parts.size <= shares.most_threads
     and parts.all(part => table.fits(part))
   claim @parts.size <= @table.windows.threads

@@ -28,7 +28,7 @@ test "a series may have several bands, tiles and rounds" {
 // These series are too short to be planned for, so this imposes a plan.
 fn minima_by(series: [F64], window: Size, grain: Grain, take strips: List<Strip>) -> Minima {
   var sweep = Sweep.new(Table.new(series, window, threads: 2))
-  sweep.follow(Guesses.new(sweep.table))
+  sweep.follow(Guesses.new(sweep.table.windows))
   sweep.carry_out(Plan { sketches: Outlines.new(sweep.table, grain), strips })
   sweep.merged()
 }

@@ -9,6 +9,7 @@ import masks
 import ./definition
 import ./direct
 import ./grades { Grade }
+import ./measures
 import ./minima { Minima }
 import ./precise
 import ./progress { builds_on, is_settled }
@@ -46,15 +47,10 @@ pub spec fn have(stretches: [Stretch], a: Int, b: Int) -> Bool {
 // 1. The gap of a window that's left out is negative, and no other is.
 pub type Table {
   pub readonly windows: Windows,
-  magnified: Windows?,
   pub readonly gaps: List<F32>,
   // Twice what a step of a roll can add to the error, as a share of the product of the two spreads.
   step_error: F64,
-}
-  where gaps.size == windows.spreads.size
-    and if magnified is some(faint) {
-      faint.size == windows.size and faint.spreads.size == gaps.size
-    }
+} where gaps.size == windows.count()
 
 pub fn Table.new(series: [F64], window: Size, threads: Threads = 1) -> Table {
   require 2 <= window <= series.size
@@ -67,19 +63,9 @@ pub fn Table.new(series: [F64], window: Size, threads: Threads = 1) -> Table {
     if measured.is_left_out(at) { F32(-1) } else { widest_gap }
   })
 
-  magnified = if measured.has_faint() { Windows.magnified(series, window, threads) } else { none }
-
   // The four deviations cost (sqrt(m) / 2 + 92)u, and the arithmetic under 36u.
   step_error = (F64(window).sqrt() / 2.0 + 128.0) * F64.epsilon()
-  Table { windows: measured, magnified, gaps, step_error }
-}
-
-// The windows, at a scale that suits this one.
-pub inline fn Table.suited_to(self, at: Size) -> read Windows {
-  require at < @windows.count()
-  claim result.size == @windows.size and result.count() == @windows.count()
-
-  if @magnified is some(faint) and @windows.spreads[at].is_nan() { faint } else { @windows }
+  Table { windows: measured, gaps, step_error }
 }
 
 // Whether these are minima for the table's windows.
@@ -181,8 +167,8 @@ inline fn Table.roll(self, diagonal: Size, start: Size, end: Int, edit minima: M
   claim result > start and @is_walked(minima, diagonal, start, result)
 
   var i = start, j = start + diagonal
-  rows = @suited_to(i)
-  columns = @suited_to(j)
+  rows = @windows.suited_to(i)
+  columns = @windows.suited_to(j)
   (row_readings, column_readings, last) = (rows.readings(), columns.readings(), @windows.size - 1)
   gaps = @gaps[..]
 
@@ -228,7 +214,7 @@ inline fn Table.roll(self, diagonal: Size, start: Size, end: Int, edit minima: M
 
     @pass_over(i, j, reached, edit minima)
     if reached != 0 {
-      error = (start_error + step_error * windows.total(all_sizes)) * headroom
+      error = (start_error + step_error * measures.total(all_sizes)) * headroom
       var estimates = [0.0; lanes]
       for k in 0..lanes {
         scale = 1.0 / norms[k]
@@ -320,7 +306,7 @@ simd fn Table.compare(self, diagonal: Size, i: Size, end: Int, edit minima: Mini
   j = i + diagonal
   if @windows.is_left_out(i) or @windows.is_left_out(j) { return i + 1 }
 
-  correlation = @suited_to(i).correlation(i, @suited_to(j), j)
+  correlation = @windows.suited_to(i).correlation(i, @windows.suited_to(j), j)
   estimate = grades.estimate(correlation, edge_width * @windows.doubt)
   if @try_estimate(i, j, estimate, edit minima) { return i + 1 }
   @roll_precisely(diagonal, i, end, edit minima)

@@ -54,14 +54,6 @@ test "a roll stops once a glitch has gone by, and the next one goes on" {
   expect table.roll(50, 16, 56, edit minima) == 56
 }
 
-// A pair with no estimate is compared from scratch, which takes hundreds of times as long.
-test "every window has a scale at which it can be estimated" (kind: Kind, next: Kind, seed: u8) {
-  var series = samples.joined([(kind, 40), (next, 40)], seed)
-  series += List.filled_by(120, at => 1.5.ldexp(120 - 10 * at)) + [each(1e300, F64.max_value())]
-  table = Table.new(series, each(2, 5))
-  for at in 0..table.windows.count() { expect table.suited_to(at).spreads[at].is_finite() }
-}
-
 // The rows at which a walk down one diagonal starts afresh.
 fn fresh_starts(series: [F64]) -> List<Size> {
   table = Table.new(series, 8)

@@ -1,7 +1,7 @@
 // Normalises a window for level and scale, and compares two windows in double precision. That's
 // quick enough for ./plain to do for every pair, which core/direct isn't.
 //
-// As in core/windows, u is 2^-53 and m is the number of readings in a window.
+// As in core/measures, u is 2^-53 and m is the number of readings in a window.
 
 import math
 
