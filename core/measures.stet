@@ -33,7 +33,7 @@ pub type Measures {
   // away a small wiggle on a high level.
   pub readonly means: List<F64>,
   // A spread is the root of the sum of squared deviations, which is 0 for a flat window. A window
-  // that can't be estimated at this scale has no spread, and a NaN here.
+  // that this scale doesn't suit has no spread, and a NaN here.
   pub readonly spreads: List<F64>,
 }
   where 2 <= size <= source.readings().size

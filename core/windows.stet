@@ -1,20 +1,18 @@
-// The windows of a series: which are left out, and which readings each one's estimates are made
-// from.
+// The windows of a series: which are left out, and which readings each one is estimated from.
 //
-// A pair's grade is defined by the series as it was given, and ./direct and ./precise read that.
-// But ./measures can't use every reading as it is, so its estimates may be made from a copy:
+// A pair's grade is defined by the series as it was given, which ./direct and ./precise read. But
+// ./measures can't use every reading as it is, so its estimates may be made from a copy:
+// - A NaN would spoil a roll from there on, so each outage is first *bridged*. A bridge is only in
+//   windows that are left out, and the bounds cover rolling over it as they do any other readings,
+//   so it can't change an answer.
+// - Readings near either end of the range of floats would overflow or underflow, so a series that
+//   has any is *rescaled* by a power of 2. Rescaled or not, it's then at its *usual* scale.
+// - No one scale suits both the largest floats and the smallest. So if some window is too faint for
+//   the usual scale, the bridged series is also measured at a *magnified* one.
 //
-// 1. A NaN would spoil a roll from there on, so each outage is *bridged*. A bridge is only in
-//    windows that are left out, and the bounds cover rolling over it as they do any other readings,
-//    so it can't change an answer.
-// 2. Readings near either end of the range of floats would overflow or underflow, so a series that
-//    has any is *rescaled* by a power of 2. Rescaled or not, it's then at its *usual* scale.
-// 3. No one scale suits both the largest floats and the smallest. If some window is too faint for
-//    the usual one, the series is measured again, *magnified*. There it's the loud windows that
-//    have no spread, and those with a missing reading.
-//
-// The screen only reads the usual scale, and lets through any pair of a window that has no spread
-// there. Every other estimate takes each window at the scale that `suited_to` chooses for it.
+// At either scale, a window has no spread only if that scale doesn't suit it. The screen reads just
+// the usual scale, and lets through every pair of such a window. All other estimates take each
+// window at the scale that `suited_to` chooses.
 
 import ./definition
 import ./measures { Measures, Source }
@@ -85,10 +83,16 @@ fn at_usual_scale(series: [F64]) -> Source {
   if rescaled(series) is some(scaled) { :copied(scaled) } else { :original(series) }
 }
 
+// A reading that's too loud to magnify becomes a NaN, which leaves its windows with no spread.
 fn at_magnified_scale(series: [F64]) -> Source {
   claim result.readings().size == series.size
 
-  :copied(series.map(x => if x.abs() < most_magnified { x * magnification } else { F64.nan() }))
+  var readings = bridged(series) else copy series
+  for edit reading in readings {
+    reading = if reading.abs() < most_magnified { reading * magnification } else { F64.nan() }
+  }
+
+  :copied(readings)
 }
 
 // If some reading is missing, returns a copy of the series that repeats the one before each outage.

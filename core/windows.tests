@@ -1,5 +1,6 @@
 import ../tests/exact
 import ../tests/model { is_flat }
+import ../tests/outages
 import ../tests/samples { Kind }
 
 // Checks the first window against each of the others.
@@ -52,5 +53,11 @@ test "every window has a scale at which it can be estimated" (kind: Kind, next: 
   var series = samples.joined([(kind, 40), (next, 40)], seed)
   series += List.filled_by(120, at => 1.5.ldexp(120 - 10 * at)) + [each(1e300, F64.max_value())]
   measured = Windows.new(series, each(2, 5))
+  for at in 0..measured.count() { expect measured.suited_to(at).spreads[at].is_finite() }
+}
+
+test "an outage leaves no window without a spread, however faint the readings around it" {
+  series = outages.periodic(samples.stretch(:tiny, 40, 1) + [1e300], size: each(1, 9), period: 20)
+  measured = Windows.new(series, 5)
   for at in 0..measured.count() { expect measured.suited_to(at).spreads[at].is_finite() }
 }
