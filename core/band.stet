@@ -1,24 +1,18 @@
-// Rolls the covariance of outlines down a band of 256 neighbouring diagonals, in single precision,
-// and flags the stretches in which some pair might matter.
-//
-// The band's covariances fill 16 vectors. Vector 4c + r is at row `row + skew - 16r`, and its lanes
-// are at the columns from `column + 64c` on. Staggering the rows like that gives each lane a
-// diagonal of its own, and lets four vectors share each load, which would otherwise set the pace.
+// Rolls the covariance of outlines down a band of neighbouring diagonals, in single precision, and
+// flags the stretches in which some pair might matter. ./layout says which is where.
 //
 // A band is rolled a tile at a time. Each starts afresh, with a bound on all of its rounding errors
 // added in, so the rolled covariance is never below the true one.
 
 import masks
+import ./layout {
+  column_sets, column_step, drop, lanes, skew, span, staggered_rows, top, vectors, width,
+  words_per_group,
+}
 import ./outlines { Outlines }
 import ./runs { Run, Tile }
 import ./walk { Stretch }
 import ./windows { Windows }
-
-pub const width = runs.width
-pub const skew = runs.skew
-
-const lanes = 16
-const span = 3 * 64 + lanes  // The number of columns from the first lane's to the last one's.
 
 // The number of rows in a tile. A taller one needs fewer fresh starts, but has more error.
 pub fn tile_height(sketches: Outlines) -> Size {
@@ -33,8 +27,8 @@ pub fn tile_height(sketches: Outlines) -> Size {
 pub type Screen {
   pub readonly row: Size = 0,
   pub readonly height: Size = 0,
-  // The outlines at the four staggered rows, interleaved, and the rows' share of a tile's error.
-  row_outlines: List<[F64; 4]> = [],
+  // The outlines at the staggered rows, interleaved, and the rows' share of a tile's error.
+  row_outlines: List<[F64; staggered_rows]> = [],
   row_weight: F64 = 0.0,
   column_sums: List<F64> = [],
   covariances: List<F32> = List.filled(width, F32(0)),
@@ -63,9 +57,9 @@ pub simd fn Screen.move_to(
   end = min(row + skew + height, measured.count())
   @row_weight = sketches.error_weight(row, end)
   (block, blocks) = (sketches.grain.block, sketches.grain.blocks(measured.size))
-  @row_outlines.grow_to(blocks, [0.0; 4])
-  for r in 0..4 {
-    shared = measured.usual.readings()[row + skew - 16 * r + sketches.grain.stride - 1..]
+  @row_outlines.grow_to(blocks, [0.0; staggered_rows])
+  for r in 0..staggered_rows {
+    shared = measured.usual.readings()[row + drop(r) + sketches.grain.stride - 1..]
     var total = 0.0
     for t, edit sums in @row_outlines {
       var sum = 0.0
@@ -79,28 +73,25 @@ pub simd fn Screen.move_to(
   }
 }
 
-// The row at which a lane comes into the tile that starts at `row`.
-pub spec fn top(row: Int, lane: Int) -> Int { row + skew - lane / 16 % 4 * 16 }
-
 // Whether the pair of windows (i, j) is in a tile. Tiles that follow each other from row 0 cover a
 // band between them. Any other tile has all its rows from `skew` on.
 pub spec fn is_in_tile(row: Int, height: Int, diagonal: Int, window: Int, i: Int, j: Int) -> Bool {
-  lane = j - i - diagonal
-  0 <= lane < width
-    and i < top(row + height, lane)
-    and (i >= top(row, lane) or (row == 0 and diagonal >= window))
+  offset = j - i - diagonal
+  0 <= offset < width
+    and i < top(row + height, offset)
+    and (i >= top(row, offset) or (row == 0 and diagonal >= window))
 }
 
 // Whether the latest scan flagged this pair of its tile, or couldn't screen it.
 pub spec fn Screen.lets_through(self, sketches: Outlines, diagonal: Int, i: Int, j: Int) -> Bool {
-  lane = j - i - diagonal
-  group = (i - top(@row, lane)) / sketches.grain.stride
-  i < top(@row, lane) or runs.is_set(@flags, width * (group + 1) + lane)
+  offset = j - i - diagonal
+  group = (i - top(@row, offset)) / sketches.grain.stride
+  i < top(@row, offset) or runs.is_set(@flags, width * (group + 1) + offset)
 }
 
-spec fn has_top(stretches: [Stretch], diagonal: Int, lane: Int) -> Bool {
-  top(0, lane) == 0 or any stretch in stretches {
-    stretch.diagonal == diagonal + lane and stretch.start == 0 and stretch.end == top(0, lane)
+spec fn has_top(stretches: [Stretch], diagonal: Int, offset: Int) -> Bool {
+  top(0, offset) == 0 or any stretch in stretches {
+    stretch.diagonal == diagonal + offset and stretch.start == 0 and stretch.end == top(0, offset)
   }
 }
 
@@ -123,12 +114,12 @@ pub simd fn Screen.scan(edit self, measured: Windows, sketches: Outlines, diagon
   @stretches.clear()
   if @row == 0 and diagonal >= measured.size {
     // The stagger leaves out the top of three diagonals in four.
-    for lane in 0..min(width, measured.count() - diagonal) {
-      invariant every done in 0..lane { has_top(@stretches, diagonal, done) }
+    for offset in 0..min(width, measured.count() - diagonal) {
+      invariant every done in 0..offset { has_top(@stretches, diagonal, done) }
 
-      end = skew - lane / 16 % 4 * 16
+      end = layout.stagger(offset)
       if end > 0 {
-        @stretches.push(Stretch { diagonal: diagonal + lane, start: 0, end })
+        @stretches.push(Stretch { diagonal: diagonal + offset, start: 0, end })
       }
     }
   }
@@ -137,12 +128,12 @@ pub simd fn Screen.scan(edit self, measured: Windows, sketches: Outlines, diagon
   if column >= measured.count() { return }
 
   height = min(@height, measured.count() - column)
-  used = 16 * height.ceil_div(sketches.grain.stride)
-  padded = 16 + (used + 16).round_up(64)
+  used = words_per_group * height.ceil_div(sketches.grain.stride)
+  padded = words_per_group + (used + words_per_group).round_up(runs.words_at_once)
   @flags.grow_to(padded, 0)
-  @flags[16 + used..padded].fill(0)
+  @flags[words_per_group + used..padded].fill(0)
   @start(measured, sketches, column, height)
-  roll(sketches, @covariances, @row, column, edit @flags[16..16 + used])
+  roll(sketches, @covariances, @row, column, edit @flags[words_per_group..words_per_group + used])
   tile = Tile { row: @row, lowest: diagonal, stride: sketches.grain.stride, window: measured.size }
   runs.collect(tile, @flags[..padded], edit @latest, edit @stretches)
 
@@ -156,14 +147,14 @@ pub simd fn Screen.scan(edit self, measured: Windows, sketches: Outlines, diagon
       }
     }
   } by {
-    spec lane = j - i - diagonal
-    spec group = (i - top(@row, lane)) / tile.stride
+    spec offset = j - i - diagonal
+    spec group = (i - top(@row, offset)) / tile.stride
     prove 0 <= group < height.ceil_div(tile.stride)
-    prove runs.matters(tile, @flags[..padded], width * group + lane)
-    prove runs.first_row(tile, width * group + lane)
+    prove runs.matters(tile, @flags[..padded], width * group + offset)
+    prove runs.first_row(tile, width * group + offset)
       <= min(i, j)
-      < runs.first_row(tile, width * group + lane) + tile.stride
-    prove runs.is_listed(tile, @stretches, width * group + lane)
+      < runs.first_row(tile, width * group + offset) + tile.stride
+    prove runs.is_listed(tile, @stretches, width * group + offset)
   }
 }
 
@@ -184,72 +175,76 @@ simd fn Screen.start(edit self, measured: Windows, sketches: Outlines, column: S
     for at, edit sum in @column_sums[..later.size] { sum += (later[at] - anchor) * scale }
   }
 
-  for c in 0..4 {
-    var sums = [[0.0; lanes]; 4]
+  for c in 0..column_sets {
+    var sums = [[0.0; lanes]; staggered_rows]
     for t in 0..@row_outlines.size {
-      others = @column_sums[64 * c + t * block..][..lanes]
-      for r in 0..4 {
+      others = @column_sums[column_step * c + t * block..][..lanes]
+      for r in 0..staggered_rows {
         for k in 0..lanes {
           sums[r][k] = @row_outlines[t][r].mul_add(others[k], sums[r][k])
         }
       }
     }
 
-    edit out = @covariances[64 * c..][..64]
-    for r in 0..4 {
-      for k in 0..lanes { out[16 * r + k] = F32(sums[r][k] + error) }
+    edit out = @covariances[staggered_rows * lanes * c..][..staggered_rows * lanes]
+    for r in 0..staggered_rows {
+      for k in 0..lanes { out[lanes * r + k] = F32(sums[r][k] + error) }
     }
   }
 }
 
 simd fn roll(sketches: Outlines, start: [F32], row: Size, column: Size, edit flags: [u16]) {
-  require start.size == width, flags.size % 16 == 0
-  require row + flags.size / 16 * sketches.grain.stride + skew < sketches.first.size
-  require column + flags.size / 16 * sketches.grain.stride + span <= sketches.first.size
+  require start.size == width, flags.size % words_per_group == 0
+  require row + flags.size / words_per_group * sketches.grain.stride + skew < sketches.first.size
+  require column + flags.size / words_per_group * sketches.grain.stride + span
+    <= sketches.first.size
 
   block = sketches.grain.block
   steps = sketches.grain.stride / block
   (first, last) = (sketches.first[..], sketches.last[..])
   (spreads, bars) = (sketches.spreads[..], sketches.bars[..])
-  var covariances = [[F32(0); lanes]; 16], i = row, j = column
-  for v in 0..16 {
+  var covariances = [[F32(0); lanes]; vectors], i = row, j = column
+  for v in 0..vectors {
     for k in 0..lanes { covariances[v][k] = start[lanes * v + k] }
   }
 
-  for at in 0..flags.size by 16 {
-    invariant at % 16 == 0
-    invariant i == row + at / 16 * sketches.grain.stride and j == i + column - row
+  for at in 0..flags.size by words_per_group {
+    invariant at % words_per_group == 0
+    invariant i == row + at / words_per_group * sketches.grain.stride and j == i + column - row
 
     (spread_i, bar_i) = (spreads[i..i + skew + 1], bars[i..i + skew + 1])
     (spread_j, bar_j) = (spreads[j..j + span], bars[j..j + span])
-    edit out = flags[at..at + 16]
-    for r in 0..4 {
-      for c in 0..4 {
+    edit out = flags[at..at + words_per_group]
+    for r in 0..staggered_rows {
+      for c in 0..column_sets {
         var bar = [F32(0); lanes]
         for k in 0..lanes {
-          for_i = bar_i[skew - 16 * r] * spread_j[64 * c + k]
-          for_j = spread_i[skew - 16 * r] * bar_j[64 * c + k]
+          for_i = bar_i[drop(r)] * spread_j[column_step * c + k]
+          for_j = spread_i[drop(r)] * bar_j[column_step * c + k]
           bar[k] = if for_i < for_j { for_i } else { for_j }
         }
 
         // It's this way round so that a NaN is flagged.
-        out[4 * c + r] = masks.bitmask_x16(k => not (covariances[4 * c + r][k] < bar[k]))
+        out[staggered_rows * c + r] =
+          masks.bitmask_x16(k => not (covariances[staggered_rows * c + r][k] < bar[k]))
       }
     }
 
     for step in 0..steps {
-      invariant i == row + at / 16 * sketches.grain.stride + step * block and j == i + column - row
+      invariant i == row + at / words_per_group * sketches.grain.stride + step * block
+        and j == i + column - row
 
       (first_i, first_j) = (first[i..i + skew + 1], first[j..j + span])
       i += block
       j += block
       (last_i, last_j) = (last[i..i + skew + 1], last[j..j + span])
-      for r in 0..4 {
-        for c in 0..4 {
+      for r in 0..staggered_rows {
+        for c in 0..column_sets {
           for k in 0..lanes {
-            before = covariances[4 * c + r][k]
-            shared = (-first_j[64 * c + k]).mul_add(first_i[skew - 16 * r], before)
-            covariances[4 * c + r][k] = last_i[skew - 16 * r].mul_add(last_j[64 * c + k], shared)
+            before = covariances[staggered_rows * c + r][k]
+            shared = (-first_j[column_step * c + k]).mul_add(first_i[drop(r)], before)
+            covariances[staggered_rows * c + r][k] =
+              last_i[drop(r)].mul_add(last_j[column_step * c + k], shared)
           }
         }
       }

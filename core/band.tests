@@ -77,12 +77,12 @@ test "so are those in and after an outage" {
 }
 
 // Gives each window the gap of its better pair on one diagonal, so that those pairs are right at
-// their bars, and screens them with only a share of the bound on the tile's rounding errors.
-// Returns how many weren't flagged. It reads the flags, since a stretch may bridge one that's
-// missing.
-fn missed(series: [F64], window: Size, grain: Grain, offset: Size, share: F64) -> Int {
+// their bars. That diagonal is `beyond` past the first. It screens them with only a share of the
+// bound on the tile's rounding errors. Returns how many weren't flagged. It reads the flags, since
+// a stretch may bridge one that's missing.
+fn missed(series: [F64], window: Size, grain: Grain, beyond: Size, share: F64) -> Int {
   var table = Table.new(series, window)
-  (count, diagonal, lane) = (table.windows.count(), window + offset, offset % width)
+  (count, diagonal, offset) = (table.windows.count(), window + beyond, beyond % width)
   var known = Minima.new(count, window)
   table.walk([Stretch { diagonal, start: 0, end: count }], edit known)
   table.narrow_gaps([known])
@@ -91,26 +91,27 @@ fn missed(series: [F64], window: Size, grain: Grain, offset: Size, share: F64) -
   var screen = Screen.new(), total = 0
   screen.move_to(table.windows, sketches, 0, tile_height(sketches))
   screen.row_weight *= share
-  screen.scan(table.windows, sketches, diagonal - lane)
-  first = skew - lane / 16 % 4 * 16
+  screen.scan(table.windows, sketches, diagonal - offset)
+  first = layout.stagger(offset)
   for i in first..min(first + tile_height(sketches), count - diagonal) {
     j = i + diagonal
     if known.nearest(i)?.position != j and known.nearest(j)?.position != i { continue }
-    flags = screen.flags[16 + (i - first) / grain.stride * 16 + lane / 16]
-    if (flags >> (lane % 16)) & 1 == 0 { total += 1 }
+    group = (i - first) / grain.stride
+    word = screen.flags[words_per_group * (group + 1) + offset / layout.flags_per_word]
+    if (word >> (offset % layout.flags_per_word)) & 1 == 0 { total += 1 }
   }
 
   total
 }
 
-test "a pair at its bar is flagged in any lane, with a quarter of the bound" (
+test "a pair at its bar is flagged at any offset, with a quarter of the bound" (
   kind: Kind,
   next: Kind,
-  lane: u8,
+  offset: u8,
   seed: u8,
 ) {
-  series = samples.joined([(kind, 80), (next, 80 + Int(lane))], seed)
-  expect missed(series, 16, grains[seed % 4], lane, share: 0.25) == 0
+  series = samples.joined([(kind, 80), (next, 80 + Int(offset))], seed)
+  expect missed(series, 16, grains[seed % 4], offset, share: 0.25) == 0
 }
 
 // Each cycle is a fainter copy of the one before, so the pairs tie while the errors grow beside
@@ -129,11 +130,11 @@ test "so it is all down a tile that fades, where no bound at all would lose it" 
 
 // The stagger and the band's width take the lanes past the tile's own rows and columns.
 test "the bound takes in a glitch in a tile's last rows or columns" {
-  (offset, at) = each((3 * width, 535), (207, 700), (255, 740))
+  (beyond, at) = each((3 * width, 535), (207, 700), (255, 740))
   for seed in 0..4 {
     var series = samples.stretch(:tides, 1400, seed)
     series[at] = 1e7
-    expect missed(series, 16, grains[0], offset, share: 0.25) == 0
+    expect missed(series, 16, grains[0], beyond, share: 0.25) == 0
   }
 }
 

@@ -37,7 +37,7 @@ spec fn band_of(measured: Windows, at: Int) -> Int {
   if other < 0 {
     -1
   } else {
-    (max(at, other) - min(at, other) - measured.size) / band.width
+    (max(at, other) - min(at, other) - measured.size) / layout.width
   }
 }
 
@@ -70,10 +70,10 @@ spec fn has_covered(table: Table, minima: Minima, start: Int, end: Int) -> Bool 
 spec fn has_covered_to(table: Table, minima: Minima, start: Int, end: Int, row: Int) -> Bool {
   every at in 0..table.windows.count() {
     other = partner(table.windows, at)
-    lane = (max(at, other) - min(at, other) - table.windows.size) % band.width
+    offset = (max(at, other) - min(at, other) - table.windows.size) % layout.width
     if table.admits(at)
         and is_in_bands(table.windows, at, start, end)
-        and min(at, other) < band.top(row, lane) {
+        and min(at, other) < layout.top(row, offset) {
       progress.is_settled(table.windows, minima, at)
     }
   }
@@ -92,8 +92,8 @@ spec fn sharer(measured: Windows, strip: Strip, index: Size, at: Int, threads: T
   claim if strip.start <= at { 0 <= result < threads }
 
   crossing = column(measured, strip, at)
-  share = measured.count().ceil_div(band.width).ceil_div(threads)
-  if crossing < 0 { index % threads } else { crossing / band.width / share }
+  share = measured.count().ceil_div(layout.width).ceil_div(threads)
+  if crossing < 0 { index % threads } else { crossing / layout.width / share }
 }
 
 spec fn has_shared(

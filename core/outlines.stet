@@ -11,6 +11,7 @@
 
 import math
 import parallel
+import ./layout
 import ./shares
 import ./walk { Table }
 import ./windows { Windows }
@@ -18,7 +19,7 @@ import ./windows { Windows }
 pub const max_stride = 64
 
 // The lists go on this far past the last window, so that a band can run off the table's edge.
-const padding = 256 + max_stride
+const padding = layout.width + max_stride
 
 const piece_size = 2048  // A thread works on this many outlines at a time.
 const lanes = 16

@@ -10,6 +10,7 @@
 
 import parallel
 import ./band { Screen }
+import ./layout
 import ./outlines { Grain, Outlines }
 import ./walk { Stretch, Table }
 
@@ -34,7 +35,7 @@ const max_strip = 1024                 // A taller strip would have too much rou
 const unit = 16                        // Costs are added up for this many windows at a time.
 
 // The windows in start..end. A strip's tile begins a little above it.
-pub data Strip { start: Size, end: Size } where band.skew <= start < end
+pub data Strip { start: Size, end: Size } where layout.skew <= start < end
 
 pub data Plan { sketches: Outlines, strips: List<Strip> }
   where strips.all(strip => strip.end <= sketches.count)
@@ -43,7 +44,7 @@ pub fn choose(table: Table) -> Plan {
   claim result.sketches.fit(table.windows)
 
   (count, window) = (table.windows.count(), table.windows.size)
-  if count - window < least_bands * band.width {
+  if count - window < least_bands * layout.width {
     return Plan { sketches: Outlines.new(table, outlines.finest), strips: [] }
   }
 
@@ -111,7 +112,7 @@ fn Trial.may_be_beaten_by(self, table: Table, grain: Grain) -> Bool {
 // A vector takes two instructions to roll on by a block, and four to test.
 fn rolling_cost(table: Table, grain: Grain) -> F64 {
   pairs = F64(table.windows.count() - table.windows.size).powi(2) / 2.0
-  pairs / 16.0 * (2.0 / F64(grain.block) + 4.0 / F64(grain.stride))
+  pairs / F64(layout.lanes) * (2.0 / F64(grain.block) + 4.0 / F64(grain.stride))
 }
 
 // Estimates what the whole table's stretches would cost, for each `unit` of windows that's to
@@ -138,7 +139,7 @@ fn walking_costs(table: Table, sketches: Outlines) -> List<F64> {
   })
 
   // On average, those bands are 7/8 as long as the longest, and all of them half as long.
-  scale = F64(count - window) / F64(sampled_bands * band.width) * 4.0 / 7.0
+  scale = F64(count - window) / F64(sampled_bands * layout.width) * 4.0 / 7.0
   var costs = List.filled(units, 0.0)
   for thread in 0..threads {
     for at, cost in samples.chunk(thread, units) { costs[at] += scale * F64(cost) }
@@ -167,11 +168,12 @@ fn worthwhile_strips(table: Table, costs: [F64], stride: Size) -> List<(Strip, F
   claim result.all(found => found.0.end <= table.windows.count())
 
   (count, window) = (table.windows.count(), table.windows.size)
-  unit_cost = F64(count) / 16.0 * 6.0 * F64(unit)
-  start_cost = F64(count) / F64(band.width) * F64(96 * (band.skew + stride) + 40 * window + 1000)
+  unit_cost = F64(count) / F64(layout.lanes) * 6.0 * F64(unit)
+  start_cost =
+    F64(count) / F64(layout.width) * F64(96 * (layout.skew + stride) + 40 * window + 1000)
 
   // Each run starts at a unit that's worth it, and ends where it had saved the most.
-  var strips = List<(Strip, F64)>(), start = band.skew / unit
+  var strips = List<(Strip, F64)>(), start = layout.skew / unit
   while start < costs.size {
     var end = start + 1, saving = costs[start] - unit_cost, most = saving
     for at in start + 1..min(start + max_strip / unit, costs.size) {

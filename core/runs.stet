@@ -1,15 +1,16 @@
 // Turns the flags of a tile into stretches to walk.
 //
 // A tile's rows are in groups of `stride`, and each group has a bit for each of the band's
-// diagonals. Those are numbered in order, so bit n is for group n / 256 and lane n % 256.
+// diagonals. Those are numbered in order, so bit n is for group n / width and offset n % width.
 
 import masks
+import ./layout { flags_per_word, skew, width, words_per_group }
 import ./outlines
 import ./shares
 import ./walk { Stretch }
 
-pub const width = 256
-pub const skew = 48
+// Words of flags are compared this many at a time, which makes a u64 of bits.
+pub const words_at_once = 64
 
 // The tile that starts at `row`, in the band whose first diagonal is `lowest`.
 pub data Tile { row: Size, lowest: Int, stride: Size, window: Size }
@@ -23,119 +24,121 @@ pub data Run { start: Size, end: Size }
 
 pub const no_run = Run { start: 0, end: 0 }
 
-// The position of the earlier window of a lane's first pair in a group.
-inline fn Tile.start(self, group: Size, lane: Size) -> Size {
-  @row + skew - lane / 16 % 4 * 16 + group * @stride + min(@lowest + lane, 0)
+// The position of the earlier window of a diagonal's first pair in a group.
+inline fn Tile.start(self, group: Size, offset: Size) -> Size {
+  @row + layout.stagger(offset) + group * @stride + min(@lowest + offset, 0)
 }
 
-inline fn Tile.diagonal(self, lane: Size) -> Size { (@lowest + lane).abs() }
+inline fn Tile.diagonal(self, offset: Size) -> Size { (@lowest + offset).abs() }
 
 // Adds stretches that take in every flagged group, apart from those of windows that overlap. The
 // flags begin and end with a group that's clear. It only visits the bits that differ from the group
 // before, so a long run costs no more than a short one.
 pub simd fn collect(tile: Tile, flags: [u16], edit runs: [Run], edit stretches: List<Stretch>) {
-  require flags.size % 64 == 16, runs.size == width
+  require flags.size % words_at_once == words_per_group, runs.size == width
   require stretches.all(stretch => stretch.diagonal >= tile.window)
-  proved require every at in flags.size - 16..flags.size { flags[at] == 0 }
+  proved require every at in flags.size - words_per_group..flags.size { flags[at] == 0 }
   claim stretches.all(stretch => stretch.diagonal >= tile.window)
   claim (old stretches).is_prefix_of(stretches)
-  claim every n in 0..16 * (flags.size - 16) {
+  claim every n in 0..flags_per_word * (flags.size - words_per_group) {
     if matters(tile, flags, n) { is_listed(tile, stretches, n) }
   }
 
   runs.fill(no_run)
   spec var done = 0
-  for at in 0..flags.size - 16 by 64 {
-    invariant at % 64 == 0 and done == 16 * at
+  for at in 0..flags.size - words_per_group by words_at_once {
+    invariant at % words_at_once == 0 and done == flags_per_word * at
     invariant (old stretches).is_prefix_of(stretches)
     invariant has_reached(tile, flags, runs, stretches, done)
 
-    (before, after) = (flags[at..at + 64], flags[at + 16..at + 80])
+    (before, after) = (flags[at..][..words_at_once], flags[at + words_per_group..][..words_at_once])
     var changed = masks.bitmask_x64(k => before[k] != after[k])
     while changed != 0 {
-      invariant 16 * at <= done <= 16 * (at + 64) and done % 16 == 0
+      invariant flags_per_word * at <= done <= flags_per_word * (at + words_at_once)
+        and done % flags_per_word == 0
       invariant (old stretches).is_prefix_of(stretches)
       invariant has_reached(tile, flags, runs, stretches, done)
-      invariant every k in 0..64 {
-        has_bit(changed, k) == (done <= 16 * (at + k) and before[k] != after[k])
+      invariant every k in 0..words_at_once {
+        has_bit(changed, k) == (done <= flags_per_word * (at + k) and before[k] != after[k])
       }
 
       k = masks.first_set_bit(changed)
       changed = masks.clear_first_set_bit(changed)
-      proof pass(tile, flags, runs, stretches, done, 16 * (at + k))
-      spec done = 16 * (at + k)
+      proof pass(tile, flags, runs, stretches, done, flags_per_word * (at + k))
+      spec done = flags_per_word * (at + k)
       var bits = u64(before[k] ^ after[k])
       while bits != 0 {
-        invariant bits < 1 << 16 and 16 * (at + k) <= done <= 16 * (at + k + 1)
+        invariant bits < 1 << flags_per_word
+          and flags_per_word * (at + k) <= done <= flags_per_word * (at + k + 1)
         invariant (old stretches).is_prefix_of(stretches)
         invariant has_reached(tile, flags, runs, stretches, done)
-        invariant every bit in 0..16 {
-          n = 16 * (at + k) + bit
+        invariant every bit in 0..flags_per_word {
+          n = flags_per_word * (at + k) + bit
           has_bit(bits, bit) == (done <= n and is_set(flags, n) != is_set(flags, n + width))
         }
 
         bit = masks.first_set_bit(bits)
         bits = masks.clear_first_set_bit(bits)
-        n = 16 * (at + k) + bit
+        n = flags_per_word * (at + k) + bit
         proof pass(tile, flags, runs, stretches, done, n)
         turn(tile, flags, n, edit runs, edit stretches)
         spec done = n + 1
       }
 
-      proof pass(tile, flags, runs, stretches, done, 16 * (at + k + 1))
-      spec done = 16 * (at + k + 1)
+      proof pass(tile, flags, runs, stretches, done, flags_per_word * (at + k + 1))
+      spec done = flags_per_word * (at + k + 1)
     }
 
-    proof pass(tile, flags, runs, stretches, done, 16 * (at + 64))
-    spec done = 16 * (at + 64)
+    proof pass(tile, flags, runs, stretches, done, flags_per_word * (at + words_at_once))
+    spec done = flags_per_word * (at + words_at_once)
   }
 
-  prove has_reached(tile, flags, runs, stretches, 16 * (flags.size - 16))
-  for lane, run in runs {
+  prove has_reached(tile, flags, runs, stretches, flags_per_word * (flags.size - words_per_group))
+  for offset, run in runs {
     invariant (old stretches).is_prefix_of(stretches)
-    invariant every n in 0..16 * (flags.size - 16) {
+    invariant every n in 0..flags_per_word * (flags.size - words_per_group) {
       if matters(tile, flags, n) {
-        is_listed(tile, stretches, n) or (n % width >= lane and is_in(tile, runs[n % width], n))
+        is_listed(tile, stretches, n) or (n % width >= offset and is_in(tile, runs[n % width], n))
       }
     }
 
-    close(tile, lane, run, edit stretches)
+    close(tile, offset, run, edit stretches)
   }
 }
 
 // Begins or ends a run, at a flag that differs from the one in the group before.
 inline fn turn(tile: Tile, flags: [u16], n: Size, edit runs: [Run], edit stretches: List<Stretch>) {
-  proved require runs.size == width and n + width < 16 * flags.size
+  proved require runs.size == width and n + width < flags_per_word * flags.size
   proved require is_set(flags, n) != is_set(flags, n + width)
   proved require has_reached(tile, flags, runs, stretches, n)
   claim (old stretches).is_prefix_of(stretches)
   claim has_reached(tile, flags, runs, stretches, n + 1)
 
-  lane = n % width
-  here = tile.start(n / width, lane)
-  begins = (flags[n / 16 + 16] >> (n % 16)) & 1 == 1
+  offset = n % width
+  here = tile.start(n / width, offset)
+  begins = (flags[n / flags_per_word + words_per_group] >> (n % flags_per_word)) & 1 == 1
 
   // Rolling across a short gap is quicker than a fresh start after it.
-  if begins & (here - (8 + tile.window / 8) > runs[lane].end) {
-    close(tile, lane, runs[lane], edit stretches)
-    runs[lane].start = here
+  if begins & (here - (8 + tile.window / 8) > runs[offset].end) {
+    close(tile, offset, runs[offset], edit stretches)
+    runs[offset].start = here
   }
 
-  runs[lane].end = here
+  runs[offset].end = here
 }
 
-inline fn close(tile: Tile, lane: Size, run: Run, edit stretches: List<Stretch>) {
-  proved require lane < width
+inline fn close(tile: Tile, offset: Size, run: Run, edit stretches: List<Stretch>) {
+  proved require offset < width
   claim (old stretches).is_prefix_of(stretches)
   claim every n: Size {
     if is_listed(tile, old stretches, n)
-        or (n % width == lane and is_in(tile, run, n) and tile.diagonal(lane) >= tile.window) {
+        or (n % width == offset and is_in(tile, run, n) and tile.diagonal(offset) >= tile.window) {
       is_listed(tile, stretches, n)
     }
   }
 
-  if run.start < run.end and tile.diagonal(lane) >= tile.window {
-    stretches.push(Stretch { diagonal: tile.diagonal(lane), start: run.start, end: run.end })
+  if run.start < run.end and tile.diagonal(offset) >= tile.window {
+    stretches.push(Stretch { diagonal: tile.diagonal(offset), start: run.start, end: run.end })
   }
 }
 
@@ -143,12 +146,13 @@ inline fn close(tile: Tile, lane: Size, run: Run, edit stretches: List<Stretch>)
 pub spec fn is_set(flags: [u16], n: Int) -> Bool {
   opaque
 
-  0 <= n < 16 * flags.size and has_bit(u64(flags[n / 16]), n % 16)
+  0 <= n < flags_per_word * flags.size
+    and has_bit(u64(flags[n / flags_per_word]), n % flags_per_word)
 }
 
 pub spec fn first_row(tile: Tile, n: Int) -> Int {
-  lane = n % width
-  tile.row + skew - lane / 16 % 4 * 16 + n / width * tile.stride + min(tile.lowest + lane, 0)
+  offset = n % width
+  layout.top(tile.row, offset) + n / width * tile.stride + min(tile.lowest + offset, 0)
 }
 
 pub spec fn matters(tile: Tile, flags: [u16], n: Int) -> Bool {
@@ -167,8 +171,8 @@ spec fn is_in(tile: Tile, run: Run, n: Int) -> Bool {
   run.start <= first_row(tile, n) and first_row(tile, n) + tile.stride <= run.end
 }
 
-// Whether each flag before bit `done` is in a stretch, or in its lane's run, or will be once that
-// ends.
+// Whether each flag before bit `done` is in a stretch, or in its diagonal's run, or will be once
+// that ends.
 spec fn has_reached(
   tile: Tile,
   flags: [u16],
@@ -185,13 +189,13 @@ spec fn has_reached(
       if matters(tile, flags, n) {
         is_listed(tile, stretches, n)
           or is_in(tile, run, n)
-          or (run.start <= first_row(tile, n) and is_set(flags, next_in_lane(done, n)))
+          or (run.start <= first_row(tile, n) and is_set(flags, next_on_diagonal(done, n)))
       }
     }
 }
 
-// The first bit from `done` on that's in the same lane as bit n.
-spec fn next_in_lane(done: Int, n: Int) -> Int { done + (n - done).floor_mod(width) }
+// The first bit from `done` on that's for the same diagonal as bit n.
+spec fn next_on_diagonal(done: Int, n: Int) -> Int { done + (n - done).floor_mod(width) }
 
 // There's nothing to do for the flags that are the same as in the group before.
 proof fn pass(tile: Tile, flags: [u16], runs: [Run], stretches: [Stretch], start: Int, end: Int) {

@@ -1,7 +1,11 @@
-// One row to a group, and the flags of one lane in these groups.
-fn stretches_of(lowest: Int, lane: Size, groups: [Size]) -> List<(Size, Size, Size)> {
-  var flags = List.filled(16 + 64 * 16, u16(0)), stretches = List<Stretch>()
-  for group in groups { flags[16 + 16 * group + lane / 16] |= u16(1) << (lane % 16) }
+// One row to a group, and the flags of one diagonal in these groups.
+fn stretches_of(lowest: Int, offset: Size, groups: [Size]) -> List<(Size, Size, Size)> {
+  var flags = List.filled(words_per_group * (1 + 64), u16(0)), stretches = List<Stretch>()
+  for group in groups {
+    flags[words_per_group * (group + 1) + offset / flags_per_word] |= u16(1)
+      << (offset % flags_per_word)
+  }
+
   var latest = List.filled(width, no_run)
   collect(Tile { row: 1000, lowest, stride: 1, window: 8 }, flags, edit latest, edit stretches)
   stretches.map(stretch => (stretch.diagonal, stretch.start, stretch.end))

@@ -20,6 +20,7 @@ import ./band { Screen }
 import ./deal { Deal }
 import ./definition
 import ./guesses { Guesses }
+import ./layout
 import ./minima { Minima }
 import ./outlines { Outlines }
 import ./plan { Plan, Strip }
@@ -73,7 +74,7 @@ fn Sweep.new(take table: Table) -> Sweep {
 }
 
 fn band_count(table: Table) -> Size {
-  max(table.windows.count() - table.windows.size, 0).ceil_div(band.width)
+  max(table.windows.count() - table.windows.size, 0).ceil_div(layout.width)
 }
 
 fn Sweep.merged(take self) -> Minima {
@@ -254,7 +255,7 @@ fn cover_sheaf(
   claim builds_on(table.windows, minima, old minima)
 
   (count, window, height) = (table.windows.count(), table.windows.size, band.tile_height(sketches))
-  for row in 0..count - window - start * band.width by height {
+  for row in 0..count - window - start * layout.width by height {
     invariant row == 0 or has_covered_to(table, minima, start, end, row)
 
     spec before = minima
@@ -263,7 +264,7 @@ fn cover_sheaf(
       invariant builds_on(table.windows, minima, before)
       invariant has_covered_to(table, minima, start, index, row + height)
 
-      cover_tile(table, sketches, window + index * band.width, edit screen, edit minima)
+      cover_tile(table, sketches, window + index * layout.width, edit screen, edit minima)
     }
   }
 }
@@ -276,7 +277,7 @@ fn cover_tile(
   edit minima: Minima,
 ) {
   require table.fits(minima), sketches.fit(table.windows)
-  require -(screen.row + band.skew) <= diagonal <= table.windows.count() + band.width
+  require -(screen.row + layout.skew) <= diagonal <= table.windows.count() + layout.width
   require diagonal >= 0 or screen.row + screen.height <= table.windows.count()
   proved require identical(sketches.gaps, table.gaps)
   claim builds_on(table.windows, minima, old minima)
@@ -341,7 +342,7 @@ fn cover_share(
   claim builds_on(table.windows, minima, old minima)
   claim has_shared(table, minima, strips, thread, threads)
 
-  bands = table.windows.count().ceil_div(band.width)
+  bands = table.windows.count().ceil_div(layout.width)
   share = bands.ceil_div(threads)
   (start, end) = (thread * share, min(thread * share + share, bands))
   var screen = Screen.new()
@@ -365,20 +366,20 @@ fn cover_strip(
   edit minima: Minima,
 ) {
   require table.fits(minima), sketches.fit(table.windows), strip.end <= sketches.count
-  require end <= sketches.count.ceil_div(band.width)
+  require end <= sketches.count.ceil_div(layout.width)
   proved require identical(sketches.gaps, table.gaps)
   claim builds_on(table.windows, minima, old minima)
   claim every at in strip.start..strip.end {
     if table.admits(at)
-        and start * band.width <= column(table.windows, strip, at) < end * band.width {
+        and start * layout.width <= column(table.windows, strip, at) < end * layout.width {
       progress.is_settled(table.windows, minima, at)
     }
   }
 
-  row = strip.start - band.skew
+  row = strip.start - layout.skew
   screen.move_to(table.windows, sketches, row, strip.end - row)
   for index in start..end {
-    cover_tile(table, sketches, index * band.width - strip.start, edit screen, edit minima)
+    cover_tile(table, sketches, index * layout.width - strip.start, edit screen, edit minima)
   }
 }
 
