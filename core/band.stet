@@ -89,12 +89,6 @@ pub spec fn Screen.lets_through(self, sketches: Outlines, diagonal: Int, i: Int,
   i < top(@row, offset) or runs.is_set(@flags, width * (group + 1) + offset)
 }
 
-spec fn has_top(stretches: [Stretch], diagonal: Int, offset: Int) -> Bool {
-  top(0, offset) == 0 or any stretch in stretches {
-    stretch.diagonal == diagonal + offset and stretch.start == 0 and stretch.end == top(0, offset)
-  }
-}
-
 // Flags the pairs in one tile of the band that may be within the gap of one of their windows, and
 // sets `stretches` to cover them. A negative diagonal pairs each window with an earlier one.
 pub simd fn Screen.scan(edit self, measured: Windows, sketches: Outlines, diagonal: Int) {
@@ -113,27 +107,14 @@ pub simd fn Screen.scan(edit self, measured: Windows, sketches: Outlines, diagon
 
   @stretches.clear()
   if @row == 0 and diagonal >= measured.size {
-    // The stagger leaves out the top of three diagonals in four.
-    for offset in 0..min(width, measured.count() - diagonal) {
-      invariant every done in 0..offset { has_top(@stretches, diagonal, done) }
-
-      end = layout.stagger(offset)
-      if end > 0 {
-        @stretches.push(Stretch { diagonal: diagonal + offset, start: 0, end })
-      }
-    }
+    add_top(diagonal, measured.count(), edit @stretches)
   }
 
   column = @row + skew + diagonal
   if column >= measured.count() { return }
 
   height = min(@height, measured.count() - column)
-  used = words_per_group * height.ceil_div(sketches.grain.stride)
-  padded = words_per_group + (used + words_per_group).round_up(runs.words_at_once)
-  @flags.grow_to(padded, 0)
-  @flags[words_per_group + used..padded].fill(0)
-  @start(measured, sketches, column, height)
-  roll(sketches, @covariances, @row, column, edit @flags[words_per_group..words_per_group + used])
+  padded = @flag(measured, sketches, column, height)
   tile = Tile { row: @row, lowest: diagonal, stride: sketches.grain.stride, window: measured.size }
   runs.collect(tile, @flags[..padded], edit @latest, edit @stretches)
 
@@ -156,6 +137,47 @@ pub simd fn Screen.scan(edit self, measured: Windows, sketches: Outlines, diagon
       < runs.first_row(tile, width * group + offset) + tile.stride
     prove runs.is_listed(tile, @stretches, width * group + offset)
   }
+}
+
+// The stagger leaves most of a band's diagonals with a few rows above its first tile. Those aren't
+// screened, so this adds a stretch for each diagonal that has any. There are `count` windows.
+inline fn add_top(diagonal: Size, count: Size, edit stretches: List<Stretch>) {
+  proved require stretches.is_empty()
+  claim stretches.all(stretch => stretch.diagonal >= diagonal)
+  claim every offset in 0..min(width, count - diagonal) { has_top(stretches, diagonal, offset) }
+
+  for offset in 0..min(width, count - diagonal) {
+    invariant every done in 0..offset { has_top(stretches, diagonal, done) }
+
+    end = layout.stagger(offset)
+    if end > 0 {
+      stretches.push(Stretch { diagonal: diagonal + offset, start: 0, end })
+    }
+  }
+}
+
+spec fn has_top(stretches: [Stretch], diagonal: Int, offset: Int) -> Bool {
+  top(0, offset) == 0 or any stretch in stretches {
+    stretch.diagonal == diagonal + offset and stretch.start == 0 and stretch.end == top(0, offset)
+  }
+}
+
+// Sets the flags for `height` rows of the tile whose first column is `column`. Returns how many
+// words of flags ./runs has to read.
+inline fn Screen.flag(
+  edit self,
+  measured: Windows,
+  sketches: Outlines,
+  column: Size,
+  height: Size,
+) -> Size {
+  require sketches.fit(measured), column < measured.count(), column + height <= measured.count()
+
+  used = words_per_group * height.ceil_div(sketches.grain.stride)
+  padded = runs.make_room(edit @flags, used)
+  @start(measured, sketches, column, height)
+  roll(sketches, @covariances, @row, column, edit @flags[words_per_group..words_per_group + used])
+  padded
 }
 
 // Works out the covariances at the top of a tile, and adds the bound on its errors.

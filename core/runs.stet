@@ -10,7 +10,7 @@ import ./shares
 import ./walk { Stretch }
 
 // Words of flags are compared this many at a time, which makes a u64 of bits.
-pub const words_at_once = 64
+const words_at_once = 64
 
 // The tile that starts at `row`, in the band whose first diagonal is `lowest`.
 pub data Tile { row: Size, lowest: Int, stride: Size, window: Size }
@@ -30,6 +30,17 @@ inline fn Tile.start(self, group: Size, offset: Size) -> Size {
 }
 
 inline fn Tile.diagonal(self, offset: Size) -> Size { (@lowest + offset).abs() }
+
+// Makes room for `used` words of flags after the clear group at the start, and clears as many after
+// them as `collect` needs. Returns the number of words in all.
+pub inline fn make_room(edit flags: List<u16>, used: Size) -> Size {
+  require used <= words_per_group * shares.most_items
+
+  padded = words_per_group + (used + words_per_group).round_up(words_at_once)
+  flags.grow_to(padded, 0)
+  flags[words_per_group + used..padded].fill(0)
+  padded
+}
 
 // Adds stretches that take in every flagged group, apart from those of windows that overlap. The
 // flags begin and end with a group that's clear. It only visits the bits that differ from the group
