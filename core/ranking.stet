@@ -7,14 +7,12 @@
 
 import ./grades { Grade }
 import ./minima { Minima }
-import ./spacing { is_spaced_from }
+import ./spacing { Spacing, cover, is_spaced_from }
 
 const block_size = 64
 
 // A window and its closest match.
 pub data Link { position: Size, neighbour: Size, grade: Grade }
-
-pub type Spacing = Int where it > 0
 
 pub type Order = closest_pairs | loneliest_windows
 
@@ -171,18 +169,6 @@ inline fn Order.is_free(self, link: Link, covered: [Bool], spacing: Spacing) -> 
   not covered[link.position]
     and (self is :loneliest_windows
       or (not covered[link.neighbour] and (link.neighbour - link.position).abs() >= spacing))
-}
-
-// Marks every window that's less than the spacing from this one.
-pub fn cover(edit covered: [Bool], position: Size, spacing: Spacing) {
-  require position < covered.size
-  claim every at, was in old covered {
-    covered[at] == (was or not is_spaced_from(position, at, spacing))
-  }
-
-  // A spacing of the series' length already covers every window.
-  reach = min(spacing, covered.size)
-  covered[max(position - reach + 1, 0)..min(position + reach, covered.size)].fill(true)
 }
 
 // Whether listing this link rules out the window at `at`.

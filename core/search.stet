@@ -9,8 +9,7 @@ import ./grades
 import ./listing { Family, Occurrence, Terms, ranks_before }
 import ./minima { Minima }
 import ./pattern { Pattern }
-import ./ranking
-import ./spacing { is_spaced_from }
+import ./spacing { cover, is_spaced_from }
 import ./windows { Windows }
 
 pub fn of_pattern(terms: Terms, readings: [F64]) -> List<Occurrence> {
@@ -93,7 +92,7 @@ spec fn is_sorted(list: [Occurrence]) -> Bool {
   }
 }
 
-// A window is covered if it's less than the spacing from one that's been listed.
+// `covered` marks the windows that aren't spaced from one that's been listed.
 type Search { terms: Terms, windows: Windows, covered: List<Bool> }
   where windows.size == terms.window
     and covered.size == windows.count()
@@ -115,16 +114,6 @@ spec fn Search.covers(self, earlier: [Family], list: [Occurrence]) -> Bool {
   }
 }
 
-fn Search.cover(edit self, position: Size) {
-  require position < @covered.size
-  claim identical(@terms, old @terms)
-  claim every at, was in old @covered {
-    @covered[at] == (was or not is_spaced_from(position, at, @terms.spacing))
-  }
-
-  ranking.cover(edit @covered, position, @terms.spacing)
-}
-
 fn Search.can_lead(self, minima: Minima, position: Size) -> Bool {
   require minima.size() == @covered.size, position < minima.size()
 
@@ -144,7 +133,7 @@ fn Search.gather_around(edit self, position: Size, earlier: ProofOnly<List<Famil
   claim @terms.is_family(earlier, position, result)
 
   var list: Family = [Occurrence { position, distance: 0.0 }]
-  @cover(position)
+  cover(edit @covered, position, @terms.spacing)
   @gather(@terms.series[position..position + @terms.window], edit list, earlier)
   list
 }
@@ -174,7 +163,7 @@ fn Search.gather(
 
     if @covered[found.position] { continue }
     list.push(found)
-    @cover(found.position)
+    cover(edit @covered, found.position, @terms.spacing)
   }
 }
 
