@@ -12,13 +12,13 @@ fn expect_within_doubt(series: [F64], size: Size) {
     expect measured.is_left_out(at) == is_flat(b)
     expect (measured.usual.spreads[at] == 0.0) == is_flat(b)
     if measured.usual.spreads[0] > 0.0 and measured.usual.spreads[at] > 0.0 {
-      direct = exact.correlation(a, b)
-      expect measured.usual.correlation(0, measured.usual, at).is_near(direct, measured.doubt / 2.0)
+      estimate = measured.usual.correlation(0, measured.usual, at)
+      expect estimate.is_near(exact.correlation(a, b), measured.doubt / 2.0)
     }
   }
 }
 
-test "an estimate is within its doubt of direct comparison" (kind: Kind, next: Kind, seed: u8) {
+test "an estimate is within its doubt of the exact correlation" (kind: Kind, next: Kind, seed: u8) {
   series = samples.joined([(kind, 50), (next, 40)], seed)
   expect_within_doubt(series, each(2, 3, 16, 37))
 }

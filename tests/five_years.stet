@@ -71,8 +71,8 @@ fn check_matches_against_the_model(series: [F64], profile: Profile) {
   allowed = motifs.tolerance(window).powi(2)
   for at in 0..profile.size() {
     if profile.nearest(at) is some(found) {
-      direct = model.squared_distance(at, found.neighbour) else panic("{at} has a forbidden match")
-      check((found.distance.powi(2) - direct).abs() <= allowed, "the distance at {at} is right")
+      square = model.squared_distance(at, found.neighbour) else panic("{at} has a forbidden match")
+      check((found.distance.powi(2) - square).abs() <= allowed, "the distance at {at} is right")
     }
   }
 

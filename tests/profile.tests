@@ -20,12 +20,12 @@ fn expect_agreement(series: [F64], window: Size) {
     least = model.least_squared_distance(at)
     expect (profile.nearest(at) is none) == (least is none)
     if profile.nearest(at) is some(found) and least is some(best) {
-      direct = model.squared_distance(at, found.neighbour) else panic("a forbidden match")
-      expect (found.distance.powi(2) - direct).abs() <= allowed
+      square = model.squared_distance(at, found.neighbour) else panic("a forbidden match")
+      expect (found.distance.powi(2) - square).abs() <= allowed
       expect (found.distance.powi(2) - best).abs() <= allowed
 
       // No earlier window is just as close.
-      for earlier in 0..found.neighbour { expect model.squared_distance(at, earlier) != direct }
+      for earlier in 0..found.neighbour { expect model.squared_distance(at, earlier) != square }
     }
   }
 }

@@ -11,9 +11,8 @@ const max_shift = 1000
 
 // How to normalise one window, so that its readings have a mean of 0 and a sum of squares of 1.
 pub type Shape {
-  // The readings are multiplied by `scale`, which is 2^shift. That brings the largest near 1, where
-  // squares neither overflow nor vanish.
-  shift: Int,
+  // The readings are multiplied by this power of 2. That brings the largest near 1, where squares
+  // neither overflow nor vanish.
   scale: F64,
   // The first scaled reading, and the mean's distance from it. Their sum would round away a small
   // wiggle on a high level, so they're subtracted one at a time.
@@ -35,7 +34,7 @@ pub simd fn Shape.of(window: [F64]) -> Shape {
 
   // An ordinary sum's error would grow with the window, and the bounds count on one that doesn't.
   mean = math.exact_sum(window.map(reading => reading * scale - anchor)) / F64(window.size)
-  centred = Shape { shift, scale, anchor, mean, gain: 1.0 }
+  centred = Shape { scale, anchor, mean, gain: 1.0 }
   squares = math.sum_of(window, reading => centred.normalise(reading).powi(2))
   Shape { ..centred, gain: if squares == 0.0 { 0.0 } else { 1.0 / squares.sqrt() } }
 }

@@ -51,7 +51,7 @@ fn expect_near_exact(series: [F64], window: Size) {
   expect compare(a, b).is_near(exact.correlation(a, b), allowed_error(window) / 8.0)
 }
 
-test "direct comparison has an eighth of the error that it may have" (
+test "the estimate from two shapes has an eighth of the error that it may have" (
   kind: Kind,
   next: Kind,
   seed: u8,
