@@ -1,8 +1,6 @@
 #!/bin/sh
 # Builds and runs the full-size check, and then the demo on one core and on several.
-set -e
-work=$(mktemp -d)
-trap 'rm -rf "$work"' EXIT
+. test/common
 
 stet build tests/five_years.stet -o "$work/five_years"
 STET_CORES=4 "$work/five_years"

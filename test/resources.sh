@@ -1,14 +1,12 @@
 #!/bin/sh
 # Checks the limit on threads, and each thread's memory. Twenty years are enough for every parallel
 # loop to have work for more threads than it may use.
-set -e
+. test/common
+
 if [ ! -d /proc/self/task ]; then
   echo "there's no /proc to count threads in" > "$SKIP_FILE"
   exit 0
 fi
-
-work=$(mktemp -d)
-trap 'rm -rf "$work"' EXIT
 
 stet build tests/resources.stet -o "$work/resources"
 export STET_CORES=4

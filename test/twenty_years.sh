@@ -1,8 +1,6 @@
 #!/bin/sh
 # Runs the benchmark. These are digests of all its answers, which no tuning may change.
-set -e
-work=$(mktemp -d)
-trap 'rm -rf "$work"' EXIT
+. test/common
 
 stet build bench/main.stet -o "$work/bench"
 STET_CORES=4 "$work/bench" > "$work/digests"
