@@ -12,8 +12,8 @@ goes here, with the others for its rule:
 | refusals.tests | Bad input |
 | callers.tests | That programs which use the package still compile |
 
-A file here that has a `main` needs optimized code or real threads. A script in test/ builds and runs
-it, and `stet test --scripts` runs those. Keep each script under a minute.
+A file here that has a `main` needs optimized code or real threads. A script in test/ builds and
+runs it, and `stet test --scripts` runs those. Keep each script under a minute.
 
 ## What to compare with
 

@@ -35,7 +35,7 @@ fn check(series: [F64], window: Int, threads: Int, per_reading: Int) {
   _ = profile.loneliest(100)
   taken = peak_memory() - before
 
-  // These are at most README.md's figures, with room for the code and each core's workspace.
+  // These are at most INTERNALS.md's figures, with room for the code and each core's workspace.
   allowed = (per_reading + 8 * min(threads, 256)) * series.size + (3 + min(threads, 4)) * 500_000
   if taken > allowed {
     panic("{threads} threads took {taken} bytes, and may take {allowed}")
