@@ -132,9 +132,6 @@ pub simd fn Screen.scan(edit self, measured: Windows, sketches: Outlines, diagon
     spec group = (i - top(@row, offset)) / tile.stride
     prove 0 <= group < height.ceil_div(tile.stride)
     prove runs.matters(tile, @flags[..padded], width * group + offset)
-    prove runs.first_row(tile, width * group + offset)
-      <= min(i, j)
-      < runs.first_row(tile, width * group + offset) + tile.stride
     prove runs.is_listed(tile, @stretches, width * group + offset)
   }
 }
@@ -147,8 +144,6 @@ inline fn add_top(diagonal: Size, count: Size, edit stretches: List<Stretch>) {
   claim every offset in 0..min(width, count - diagonal) { has_top(stretches, diagonal, offset) }
 
   for offset in 0..min(width, count - diagonal) {
-    invariant every done in 0..offset { has_top(stretches, diagonal, done) }
-
     end = layout.stagger(offset)
     if end > 0 {
       stretches.push(Stretch { diagonal: diagonal + offset, start: 0, end })

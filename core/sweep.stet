@@ -202,6 +202,7 @@ fn Sweep.cover_bands(edit self, sketches: Outlines, start: Size, end: Size) {
     cover_hand(@table, sketches, deal, thread, edit part)
   })
 
+  // Each thread has done its hand, so a window is settled by the one that was dealt its band.
   prove every thread in 0..@parts.size {
     builds_on(@table.windows, @parts[thread], (old @parts)[thread])
       and has_played(@table, @parts[thread], deal, thread)
@@ -309,6 +310,7 @@ fn Sweep.cover_strips(edit self, sketches: Outlines, strips: [Strip]) {
     cover_share(@table, sketches, strips, thread, threads, edit part)
   })
 
+  // Each thread has done its share, so a window is settled by the one whose share has its match.
   prove every thread in 0..@parts.size {
     builds_on(@table.windows, @parts[thread], (old @parts)[thread])
       and has_shared(@table, @parts[thread], strips, thread, threads)
