@@ -36,6 +36,8 @@ None.
 - Only exactly equal readings make a window flat. One that differs in its last bit has a shape.
 - No more threads are used than there are cores, and never more than 256. The sweep uses no more
   than there are bands of 256 diagonals.
+- A profile with several things wrong is refused for the first of: its threads, its window, the
+  series' length, and the earliest infinite reading.
 - A search with several things wrong is refused for the first of: its radius, its spacing, its
   position or the pattern's length, and the pattern's earliest reading that isn't finite. A radius
   of -0 is 0, and isn't negative.
